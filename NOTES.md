@@ -1,0 +1,45 @@
+# Notes
+
+## Open questions
+
+The brief is silent on these. Each has the answer that the app gives today.
+
+- **May a trainee try a case twice?** No. Handing in shows them the ranges, so a second attempt would only be copying. A supervisor can copy a case and change it instead.
+- **How do the adjusted sales become one final value?** It's their average, to the nearest dollar. Trainees don't weight the sales, since a weight has no range to be marked against.
+- **When is a final value believable?** When it's between the value that all the ranges' low ends give and the one that all their high ends give.
+- **When are errors large?** The supervisor sets a dollar figure for each case. A believable value is pointed out when the highs add up to at least that figure, and so do the lows. So several small lows that hide one big high count too.
+- **May anyone sign up?** No, people are invited. Otherwise a trainee could hand in nonsense from a second account, and read the ranges there.
+- **Does each supervisor have trainees of their own?** No. One server is one office, whose supervisors share its cases and trainees.
+- **What if a supervisor is made a trainee?** They lose sight of the ranges, but may remember them. The app doesn't stop them from trying those cases.
+
+## Rules that always hold
+
+### Who may see and do what
+
+- A **visitor** sees only the sign-in form.
+- A **trainee** sees the published cases, and their own worksheets, attempts and feedback. They see nothing of another trainee's.
+- A **supervisor** writes, publishes and closes cases, sees every range and every attempt that's been handed in, gives feedback, and invites trainees. They can't hand in an attempt.
+- An **admin** is a supervisor who also gives out roles.
+- Nobody but its trainee sees a worksheet that hasn't been handed in.
+
+### Marking
+
+- An adjustment inside its range has no error. Both ends are inside.
+- Any other adjustment's error is its distance from the nearer end of its range.
+- The score adds up those distances. A high never offsets a low, so only an attempt with every adjustment in range scores $0.
+- A believable final value that hides large errors in opposite directions is always pointed out.
+
+### Attempts
+
+- A trainee sees a case's ranges only after handing in their attempt at it.
+- Nobody can change or remove an attempt that's been handed in.
+- A trainee hands in only in their own name, while the case is open, and with an amount for every adjustment.
+- Only its trainee can write in a worksheet.
+- Only a supervisor gives feedback, and only on an attempt that's been handed in.
+
+### Cases
+
+- Only a supervisor can change a case or its ranges.
+- A published case has a range for every adjustment, and no range's low end is above its high end.
+- A case and its ranges can be edited or deleted only while it's a draft.
+- Once someone has handed in, a case can't go back to being a draft. So a marking never changes.
