@@ -1,0 +1,30 @@
+// The part of a case that trainees work from: the practice house, the sales that it's compared
+// with, and how they differ. It has no ranges.
+import ./dollars { Price }
+
+pub const max_sales = 6
+pub const max_features = 25
+
+// A form shows the message that follows each `where`.
+pub type Label = Text
+  where not it.is_blank() and it.char_count() <= 80, "Enter from 1 to 80 characters."
+
+pub type Prose = Text where it.char_count() <= 5_000, "Keep this to 5,000 characters."
+
+// Something that houses are compared on, such as a garage. `detail` is what the practice house has.
+pub data Feature { key id: Int, name: Label, detail: Label }
+
+pub data Sale { key id: Int, address: Label, price: Price }
+
+// One way in which a sale isn't like the practice house. `detail` is what the sale has. Each
+// difference takes one adjustment.
+pub data Difference { key id: Int, sale_id: Int, feature_id: Int, detail: Label }
+
+pub data Sheet {
+  title: Label,
+  address: Label,
+  notes: Prose = "",
+  features: List<Feature> = [],
+  sales: List<Sale> = [],
+  differences: List<Difference> = [],
+}
