@@ -1,0 +1,89 @@
+// How an attempt is marked. The ranges are passed in, so nothing here is secret.
+import ./dollars { Amount, Price, Range }
+
+// What a trainee entered for one difference, and what the supervisor would accept.
+pub data Adjustment { amount: Amount, range: Range }
+
+// How far the amount is above its range. It's negative for one that's below.
+pub fn Adjustment.error(self) -> Int {
+  claim (result == 0) == (@range.low <= @amount <= @range.high)
+  claim if @amount > @range.high { @amount - result == @range.high }
+  claim if @amount < @range.low { @amount - result == @range.low }
+
+  Int(@amount) - Int(@amount).clamp(@range.low, @range.high)
+}
+
+// The value that some sales point to: the average of their prices once `net_adjustment` has been
+// added, to the nearest dollar.
+pub fn indicated_value(prices: [Price], net_adjustment: Int) -> Int {
+  require prices.size > 0
+  spec total = prices.sum(price => Int(price)) + net_adjustment
+  claim -prices.size < 2 * (result * prices.size - total) <= prices.size
+
+  adjusted_total = prices.sum(price => Int(price)) + net_adjustment
+  (2 * adjusted_total + prices.size).floor_div(2 * prices.size)
+}
+
+pub table Verdict | label: Str {
+  right_reasons   | "Right for the right reasons"
+  believable      | "Believable, with errors"
+  wrong_reasons   | "Right for the wrong reasons"
+  too_high        | "Too high"
+  too_low         | "Too low"
+}
+
+pub data Marking {
+  value: Int,
+
+  // The least and the most that the value could be with every adjustment in its range.
+  lowest: Int,
+  highest: Int,
+
+  // The distances above the ranges, and those below them, each added up.
+  highs: Int,
+  lows: Int,
+  score: Int,
+  verdict: Verdict,
+}
+
+// Marks the adjustments to these sales, which may be all of a case's or just one.
+pub fn mark(prices: [Price], adjustments: [Adjustment], large_error: Price) -> Marking {
+  require prices.size > 0
+  claim result.highs == adjustments.sum(it => max(0, it.amount - it.range.high))
+  claim result.lows == adjustments.sum(it => max(0, it.range.low - it.amount))
+  claim result.score == adjustments.sum(it => it.error().abs())
+  claim (result.verdict == :wrong_reasons)
+    == (result.lowest <= result.value <= result.highest
+      and result.highs >= large_error
+      and result.lows >= large_error)
+
+  // No mistake is hidden by another, and nobody is faulted who made none.
+  spec is_faultless = every it in adjustments { it.range.low <= it.amount <= it.range.high }
+  claim every it in adjustments { result.score >= it.error().abs() }
+  claim (result.score == 0) == is_faultless
+  claim (result.verdict == :right_reasons) == is_faultless
+  claim if is_faultless { result.lowest <= result.value <= result.highest }
+
+  value = indicated_value(prices, adjustments.sum(it => Int(it.amount)))
+  lowest = indicated_value(prices, adjustments.sum(it => Int(it.range.low)))
+  highest = indicated_value(prices, adjustments.sum(it => Int(it.range.high)))
+  highs = adjustments.sum(it => max(0, it.error()))
+  lows = adjustments.sum(it => max(0, -it.error()))
+  score = highs + lows
+  verdict = verdict_for(
+    has_errors: score > 0,
+    is_above: value > highest,
+    is_below: value < lowest,
+    cancels: min(highs, lows) >= large_error,
+  )
+
+  Marking { value, lowest, highest, highs, lows, score, verdict }
+}
+
+table verdict_for(has_errors: Bool, is_above: Bool, is_below: Bool, cancels: Bool) -> Verdict {
+  false | _    | _    | _     => :right_reasons
+  _     | true | _    | _     => :too_high
+  _     | _    | true | _     => :too_low
+  _     | _    | _    | true  => :wrong_reasons
+  _     | _    | _    | false => :believable
+}
