@@ -28,3 +28,17 @@ pub data Sheet {
   sales: List<Sale> = [],
   differences: List<Difference> = [],
 }
+  where sales.size <= max_sales
+    and features.size <= max_features
+    and fit_together(features, sales, differences)
+
+// Whether each difference is in a sale and a feature that exist, and nothing is there twice.
+pub fn fit_together(features: [Feature], sales: [Sale], differences: [Difference]) -> Bool {
+  feature_ids = Set.of(features.map(it => it.id))
+  sale_ids = Set.of(sales.map(it => it.id))
+  feature_ids.size == features.size
+    and sale_ids.size == sales.size
+    and Set.of(differences.map(it => it.id)).size == differences.size
+    and Set.of(differences.map(it => (it.sale_id, it.feature_id))).size == differences.size
+    and differences.all(it => sale_ids.has(it.sale_id) and feature_ids.has(it.feature_id))
+}

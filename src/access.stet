@@ -1,8 +1,18 @@
 // Who may see and do what. Queries and mutations get their rows from these functions, and don't
 // test the user themselves.
+import calls
 import server/backend { User }
+import server/private_rows
 import ./roles
-import ./state { Case, State }
+import ./state { AnswerKey, Case, State }
+
+pub fn check_supervises(user: User) {
+  if not roles.supervises(user.role) { fail calls.forbidden("That's only for supervisors.") }
+}
+
+// ## Cases
+
+const no_such_case = "That case isn't here. It may have been withdrawn."
 
 // The cases that this user may see, with their ids, newest first.
 pub fn cases(db: State, user: User) -> List<(Text, Case)> {
@@ -11,3 +21,26 @@ pub fn cases(db: State, user: User) -> List<(Text, Case)> {
 }
 
 fn may_see(user: User, saved: Case) -> Bool { saved.is_published or roles.supervises(user.role) }
+
+pub fn case_to_supervise(db: State, user: User, id: Str) -> Case {
+  check_supervises(user)
+  db.cases.get(id) else fail calls.not_found(no_such_case)
+}
+
+pub fn draft_to_edit(db: State, user: User, id: Str) -> Case {
+  saved = case_to_supervise(db, user, id)
+  if saved.is_published {
+    fail calls.invalid("That case has been published, so it can't be changed.")
+  }
+
+  saved
+}
+
+// This is the only way to a case's ranges.
+pub fn answer_key(db: State, user: User, case_id: Str) -> AnswerKey {
+  claim if succeeds { roles.supervises(user.role) }
+
+  check_supervises(user)
+  stored = db.answer_keys.get(case_id) else fail calls.not_found(no_such_case)
+  stored.read(private_rows.read_as(case_id)) else panic("an answer key's owner is its case")
+}

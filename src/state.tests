@@ -1,13 +1,20 @@
 // These tests break each rule in `State.rules` on purpose. The mutations never do, so nothing else
 // would notice if a rule were weakened or removed.
+import ./case_form
+import ./fixtures { elm_street }
 
 fn sample_case() -> Case {
-  Case { sheet: Sheet { title: "Elm Street", address: "1 Elm St" } }
+  Case { sheet: case_form.sheet_of(elm_street()) catch _ { never } }
+}
+
+fn sample_key(id: Str) -> Private<AnswerKey> {
+  Private(id, case_form.answers_of(elm_street()) catch _ { never })
 }
 
 fn sample_state() -> State {
   var sample = State {}
   sample.cases.insert("draft", sample_case())
+  sample.answer_keys.insert("draft", sample_key("draft"))
   sample
 }
 
@@ -27,8 +34,9 @@ test "only a supervisor can set someone else's name" {
   expect not is_allowed("bo", db => db.names.put("ann", "Ann"))
 }
 
-test "only a supervisor can change a case" {
+test "only a supervisor can change a case or its ranges" {
   who = each("sue", "ann")
   expect is_allowed(who, db => db.cases.put("new", sample_case())) == (who == "sue")
   expect is_allowed(who, db => db.cases.remove("draft")) == (who == "sue")
+  expect is_allowed(who, db => db.answer_keys.remove("draft")) == (who == "sue")
 }

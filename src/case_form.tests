@@ -1,0 +1,41 @@
+import ./fixtures { elm_street }
+
+test "a range has both ends, in order, or neither" {
+  var form = elm_street()
+  form.differences[1].high = -6_001
+  expect answers_of(form) fails e and e.field == "differences[1].high"
+  form.differences[1].high = -6_000
+  expect answers_of(form).ranges.get(2) == Range { low: -6_000, high: -6_000 }
+  form.differences[1].high = none
+  expect answers_of(form) fails e and e.message.contains("both ends")
+  form.differences[1].low = none
+  expect answers_of(form).ranges.keys() == [1, 3, 4]
+}
+
+test "a difference goes with its sale or its feature" {
+  var form = elm_street()
+  _ = form.sales.remove(0)
+  _ = form.features.remove(2)
+  expect sheet_of(form).differences.map(it => it.id) == [3]
+  expect answers_of(form).ranges.keys() == [3]
+}
+
+test "nothing is in a case twice" {
+  var form = elm_street()
+  match each(0..4) {
+    0 => form.sales.push(form.sales[0])
+    1 => form.features.push(form.features[0])
+    2 => form.differences[1].id = 1
+    else => form.differences[1].feature_id = 10
+  }
+
+  expect sheet_of(form) fails e and e.message.contains("twice")
+}
+
+test "a seventh sale is refused" {
+  var form = elm_street()
+  for id in 0..4 { form.sales.push(Sale { id, address: "Elsewhere", price: 1 }) }
+  expect sheet_of(form).sales.size == 6
+  form.sales.push(Sale { id: 4, address: "Elsewhere", price: 1 })
+  expect sheet_of(form) fails e and e.message.contains("up to 6 sales")
+}
