@@ -1,10 +1,12 @@
 // A small case that the scenes share.
 import calls { Seen }
 import server/scenarios { TestClient }
+import ../share/dollars { Amount }
 import ../share/sheet { Feature, Sale }
 import ./authoring { Version }
 import ./case_form { CaseForm, RangedDifference }
 import ./people { invited }
+import ./publishing
 
 // The sales average $310,000. The low ends add up to −$2,000 and the high ends to $6,000, so a
 // value from $309,000 to $313,000 is believable.
@@ -24,42 +26,32 @@ pub fn elm_street() -> CaseForm {
       Sale { id: 21, address: "3 Pine Rd", price: 320_000 },
     ],
     differences: [
-      RangedDifference {
-        id: 1,
-        sale_id: 20,
-        feature_id: 10,
-        detail: "1-car",
-        low: 8_000,
-        high: 10_000,
-      },
-      RangedDifference {
-        id: 2,
-        sale_id: 20,
-        feature_id: 11,
-        detail: "3",
-        low: -6_000,
-        high: -4_000,
-      },
-      RangedDifference {
-        id: 3,
-        sale_id: 21,
-        feature_id: 10,
-        detail: "Carport",
-        low: 11_000,
-        high: 12_000,
-      },
-      RangedDifference {
-        id: 4,
-        sale_id: 21,
-        feature_id: 12,
-        detail: "Heated",
-        low: -15_000,
-        high: -12_000,
-      },
+      difference(1, 20, 10, "1-car", 8_000, 10_000),
+      difference(2, 20, 11, "3", -6_000, -4_000),
+      difference(3, 21, 10, "Carport", 11_000, 12_000),
+      difference(4, 21, 12, "Heated", -15_000, -12_000),
     ],
   }
+}
+
+fn difference(
+  id: Int,
+  sale_id: Int,
+  feature_id: Int,
+  detail: Str,
+  low: Amount,
+  high: Amount,
+) -> RangedDifference {
+  RangedDifference { id, sale_id, feature_id, detail, low, high }
 }
 
 pub fn supervisor(name: Str = "sue") -> TestClient { invited(name, :supervisor).0 }
 
 pub fn version(id: Str, revision: Int) -> Seen<Version> { Seen.of(Version { id, revision }) }
+
+// Returns the id of a case that's open, and at its second revision.
+pub fn published(author: TestClient, form: CaseForm) -> Text {
+  id = author.send(Server.authoring.add(form))
+  author.send(Server.publishing.publish(version(id, 1), none))
+  id
+}

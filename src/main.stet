@@ -17,8 +17,8 @@ import ./people
 import ./routes
 import ./state { database }
 
-// Only these functions can look inside a private row, and each claims whom it does that for.
-claim never uses private_rows.read_as except [access.answer_key]
+// Nothing else can look inside a private row. Those in access.stet claim whom they do it for.
+claim never uses private_rows.read_as except [access.answer_key, state.State.rules]
 
 fn main() {
   system.private_file_modes()  // so that this machine's other users can't read what it saves

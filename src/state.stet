@@ -13,10 +13,28 @@ pub type UserName = Text
   where not it.is_blank() and it.char_count() <= 100, "Enter a name of up to 100 characters."
 
 // `revision` goes up with each change.
-pub data Case { sheet: Sheet, is_published: Bool = false, revision: Int = 1 }
+pub data Case {
+  sheet: Sheet,
+  is_published: Bool = false,
+  deadline: Moment? = none,
+  revision: Int = 1,
+}
+
+pub type Status = draft | open | closed
+
+pub fn Case.status(self, now: Moment) -> Status {
+  if not @is_published { return :draft }
+  if @deadline is some(deadline) and deadline <= now { :closed } else { :open }
+}
 
 // The secret part of a case. `ranges` is by the id of each difference.
 pub data AnswerKey { large_error: Price, ranges: Map<Int, Range> }
+
+pub fn AnswerKey.covers(self, sheet: Sheet) -> Bool {
+  claim result == every difference in sheet.differences { @ranges.has(difference.id) }
+
+  sheet.differences.all(difference => @ranges.has(difference.id))
+}
 
 pub type State {
   // By user id. Show these to others, and not email addresses.
@@ -63,5 +81,31 @@ pub State is saved_state.Stored {
       is_supervisor or leaves_cases,
     )
     proved require kept_authors
+
+    sheets_stay = cases.all_changes(before.cases, (id, old_case, new_case) => {
+      not before.is_published(id) or new_case?.sheet == old_case?.sheet
+    })
+
+    ranges_stay =
+      answer_keys.all_changes(before.answer_keys, (id, _, _) => not before.is_published(id))
+    kept_published =
+      tx.keeps_rule("only a draft can be edited or deleted", sheets_stay and ranges_stay)
+    proved require kept_published
+
+    has_ranges = cases.all_changes(before.cases, (id, _, _) => {
+      before.is_published(id) or not after.is_published(id) or after.has_every_range(id)
+    })
+
+    kept_ranges = tx.keeps_rule("a published case has a range for every adjustment", has_ranges)
+    proved require kept_ranges
   }
+}
+
+fn State.is_published(self, case_id: Str) -> Bool { @cases.get(case_id)?.is_published == true }
+
+fn State.has_every_range(self, case_id: Str) -> Bool {
+  @cases.get(case_id) is some(saved)
+    and @answer_keys.get(case_id) is some(stored)
+    and stored.read(private_rows.read_as(case_id)) is some(answers)
+    and answers.covers(saved.sheet)
 }

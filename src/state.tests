@@ -7,6 +7,8 @@ fn sample_case() -> Case {
   Case { sheet: case_form.sheet_of(elm_street()) catch _ { never } }
 }
 
+fn open_case() -> Case { Case { ..sample_case(), is_published: true } }
+
 fn sample_key(id: Str) -> Private<AnswerKey> {
   Private(id, case_form.answers_of(elm_street()) catch _ { never })
 }
@@ -15,6 +17,8 @@ fn sample_state() -> State {
   var sample = State {}
   sample.cases.insert("draft", sample_case())
   sample.answer_keys.insert("draft", sample_key("draft"))
+  sample.cases.insert("open", open_case())
+  sample.answer_keys.insert("open", sample_key("open"))
   sample
 }
 
@@ -39,4 +43,28 @@ test "only a supervisor can change a case or its ranges" {
   expect is_allowed(who, db => db.cases.put("new", sample_case())) == (who == "sue")
   expect is_allowed(who, db => db.cases.remove("draft")) == (who == "sue")
   expect is_allowed(who, db => db.answer_keys.remove("draft")) == (who == "sue")
+}
+
+fn empty_key(id: Str) -> Private<AnswerKey> {
+  Private(id, AnswerKey { large_error: 1, ranges: Map() })
+}
+
+test "only a draft can be edited or deleted" {
+  id = each("draft", "open")
+  expect is_allowed("sue", db => db.cases.remove(id)) == (id == "draft")
+  expect is_allowed("sue", db => db.answer_keys.put(id, empty_key(id))) == (id == "draft")
+  may_reprice = is_allowed("sue", db => {
+    _ = db.cases.update(id, it => { it.sheet.sales[0].price = 1 })
+  })
+
+  expect may_reprice == (id == "draft")
+}
+
+test "a published case has a range for every adjustment" {
+  expect is_allowed("sue", db => db.cases.put("draft", open_case()))
+  expect not is_allowed("sue", db => db.cases.put("new", open_case()))
+  expect not is_allowed("sue", db => {
+    db.answer_keys.put("draft", empty_key("draft"))
+    db.cases.put("draft", open_case())
+  })
 }

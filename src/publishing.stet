@@ -1,0 +1,79 @@
+// Opening a case to trainees, and closing it again.
+import calls { Seen }
+import server/backend { Now, User }
+import ../share/sheet { Sheet }
+import ./access
+import ./authoring { Version }
+import ./state { AnswerKey, Case, State }
+
+export mutation publish(
+  user: User,
+  now: Now,
+  edit db: State,
+  seen: Seen<Version>,
+  deadline: Moment?,
+) {
+  id = seen.value.id
+  saved = case_as_seen(db, user, seen)
+  if obstacle(saved.sheet, access.answer_key(db, user, id)) is some(reason) {
+    fail calls.invalid(reason)
+  }
+
+  check_deadline(deadline, now)
+  db.cases.put(id, Case { ..saved, is_published: true, deadline, revision: saved.revision + 1 })
+}
+
+// Takes a case back to being a draft, so that it can be corrected.
+export mutation withdraw(user: User, edit db: State, seen: Seen<Version>) {
+  id = seen.value.id
+  saved = case_as_seen(db, user, seen)
+  db.cases.put(id, Case { sheet: saved.sheet, revision: saved.revision + 1 })
+}
+
+// This also reopens a case that has closed.
+export mutation set_deadline(
+  user: User,
+  now: Now,
+  edit db: State,
+  seen: Seen<Version>,
+  deadline: Moment?,
+) {
+  saved = published_case_as_seen(db, user, seen)
+  check_deadline(deadline, now)
+  db.cases.put(seen.value.id, Case { ..saved, deadline, revision: saved.revision + 1 })
+}
+
+export mutation close(user: User, now: Now, edit db: State, seen: Seen<Version>) {
+  saved = published_case_as_seen(db, user, seen)
+  if saved.status(now) == :closed { return }
+  db.cases.put(seen.value.id, Case { ..saved, deadline: now, revision: saved.revision + 1 })
+}
+
+// Why a draft can't be published yet, or none if it can.
+pub fn obstacle(sheet: Sheet, answers: AnswerKey) -> Text? {
+  if sheet.differences.is_empty() {
+    return "Add a sale that differs from the practice house before you publish."
+  }
+
+  if not answers.covers(sheet) { return "Give every difference a range before you publish." }
+  none
+}
+
+fn case_as_seen(db: State, user: User, seen: Seen<Version>) -> Case {
+  id = seen.value.id
+  saved = access.case_to_supervise(db, user, id)
+  seen.check_unchanged(Version { id, revision: saved.revision })
+  saved
+}
+
+fn published_case_as_seen(db: State, user: User, seen: Seen<Version>) -> Case {
+  saved = case_as_seen(db, user, seen)
+  if not saved.is_published { fail calls.invalid("That case is still a draft.") }
+  saved
+}
+
+fn check_deadline(deadline: Moment?, now: Moment) {
+  if deadline is some(time) and time <= now {
+    fail calls.invalid("That time has already passed.", field: "deadline")
+  }
+}
