@@ -4,7 +4,7 @@ import calls
 import server/backend { User }
 import server/private_rows
 import ./roles
-import ./state { AnswerKey, Case, State }
+import ./state { AnswerKey, Case, State, Work }
 
 pub fn check_supervises(user: User) {
   if not roles.supervises(user.role) { fail calls.forbidden("That's only for supervisors.") }
@@ -36,6 +36,27 @@ pub fn draft_to_edit(db: State, user: User, id: Str) -> Case {
   saved
 }
 
+// To a trainee, a draft is no different from a case that doesn't exist.
+pub fn case_to_practice(db: State, user: User, id: Str) -> Case {
+  if roles.supervises(user.role) {
+    fail calls.forbidden("Supervisors can see the ranges, so only trainees work on cases.")
+  }
+
+  if db.cases.get(id) is some(saved) and may_see(user, saved) { return saved }
+  fail calls.not_found(no_such_case)
+}
+
+pub fn case_to_work_on(db: State, user: User, now: Moment, id: Str) -> Case {
+  saved = case_to_practice(db, user, id)
+  if saved.status(now) != :open {
+    fail calls.invalid("This case has closed. Ask your supervisor to reopen it.")
+  }
+
+  saved
+}
+
+// ## Private rows
+
 // This is the only way to a case's ranges.
 pub fn answer_key(db: State, user: User, case_id: Str) -> AnswerKey {
   claim if succeeds { roles.supervises(user.role) }
@@ -43,4 +64,12 @@ pub fn answer_key(db: State, user: User, case_id: Str) -> AnswerKey {
   check_supervises(user)
   stored = db.answer_keys.get(case_id) else fail calls.not_found(no_such_case)
   stored.read(private_rows.read_as(case_id)) else panic("an answer key's owner is its case")
+}
+
+// What the user has saved in their own worksheet, which may be nothing yet.
+pub fn own_work(db: State, user: User, case_id: Str) -> Work {
+  claim before private_rows.read_as(owner) { owner == user.id }
+
+  stored = db.worksheets.get((case_id, user.id)) else return Work {}
+  stored.read(private_rows.read_as(user.id)) else panic("a worksheet's owner is its trainee")
 }

@@ -43,6 +43,7 @@ export mutation delete(user: User, edit db: State, seen: Seen<Version>) {
   seen.check_unchanged(Version { id, revision: saved.revision })
   db.cases.remove(id)
   db.answer_keys.remove(id)
+  for key in db.worksheets.all().under(id).keys() { db.worksheets.remove(key) }
 }
 
 fn add_draft(edit db: State, edit tx: Tx, form: CaseForm) -> Text {

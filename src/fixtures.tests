@@ -7,6 +7,7 @@ import ./authoring { Version }
 import ./case_form { CaseForm, RangedDifference }
 import ./people { invited }
 import ./publishing
+import ./worksheet { Entry, Worksheet }
 
 // The sales average $310,000. The low ends add up to −$2,000 and the high ends to $6,000, so a
 // value from $309,000 to $313,000 is believable.
@@ -55,3 +56,10 @@ pub fn published(author: TestClient, form: CaseForm) -> Text {
   author.send(Server.publishing.publish(version(id, 1), none))
   id
 }
+
+// A worksheet for Elm Street, with its first few adjustments entered.
+pub fn filled_in(amounts: [Amount]) -> Worksheet {
+  Worksheet { entries: List.filled_by(4, i => Entry { id: i + 1, amount: amounts.get(i) }) }
+}
+
+pub fn blank() -> Worksheet { filled_in([]) }

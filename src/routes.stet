@@ -6,6 +6,7 @@ import ./account_mail
 import ./authoring
 import ./home
 import ./people
+import ./practice
 import ./publishing
 import ./reset
 import ./state { database }
@@ -23,6 +24,7 @@ pub fn add(edit router: backend.Router) {
   authoring.add_routes(edit router)
   home.add_routes(edit router)
   people.add_routes(edit router)
+  practice.add_routes(edit router)
   publishing.add_routes(edit router)
   reset.add_routes(edit router)
   backend.add_sign_out(edit router, database)

@@ -4,8 +4,8 @@ import server/members
 import server/private_rows { Private }
 import server/saved_state
 import server/store
-import ../share/dollars { Price, Range }
-import ../share/sheet { Sheet }
+import ../share/dollars { Amount, Price, Range }
+import ../share/sheet { Prose, Sheet }
 import ./roles { Role }
 
 // A form shows the message that follows each `where`.
@@ -36,6 +36,12 @@ pub fn AnswerKey.covers(self, sheet: Sheet) -> Bool {
   sheet.differences.all(difference => @ranges.has(difference.id))
 }
 
+// What a trainee has entered. `amounts` is by the id of each difference.
+pub data Work { amounts: Map<Int, Amount> = Map(), reasoning: Prose = "" }
+
+// A case's id, and then a trainee's.
+pub type WorkKey = (Text, Text)
+
 pub type State {
   // By user id. Show these to others, and not email addresses.
   pub names: store.Table<Text, UserName> = store.Table(),
@@ -43,6 +49,9 @@ pub type State {
 
   // By case id, which is also each row's owner.
   pub answer_keys: store.Table<Text, Private<AnswerKey>> = store.Table(),
+
+  // Each of these rows is owned by its trainee.
+  pub worksheets: store.Table<WorkKey, Private<Work>> = store.Table(),
 }
 
 pub State is store.Tables
@@ -68,7 +77,7 @@ pub State is saved_state.Stored {
   // This runs after every change, whichever mutation, job or sign-up made it. If a rule is broken,
   // nothing is saved. state.tests breaks each one on purpose.
   fn rules(before: State, after: State, edit tx: saved_state.Tx) {
-    State { names, cases, answer_keys } = after
+    State { names, cases, answer_keys, worksheets } = after
     is_supervisor = roles.supervises(tx.role)
 
     only_own_name = names.all_changes(before.names, (member_id, _, _) => member_id == tx.user_id)
@@ -98,6 +107,18 @@ pub State is saved_state.Stored {
 
     kept_ranges = tx.keeps_rule("a published case has a range for every adjustment", has_ranges)
     proved require kept_ranges
+
+    // A worksheet also goes when its case is deleted.
+    only_own_worksheets = worksheets.all_changes(
+      before.worksheets,
+      (key, _, new_row) => match new_row {
+        some(row) => key.1 == tx.user_id and row.owner == tx.user_id
+        none => key.1 == tx.user_id or not cases.has(key.0)
+      },
+    )
+    kept_worksheets =
+      tx.keeps_rule("only its trainee can write in a worksheet", only_own_worksheets)
+    proved require kept_worksheets
   }
 }
 

@@ -19,6 +19,7 @@ fn sample_state() -> State {
   sample.answer_keys.insert("draft", sample_key("draft"))
   sample.cases.insert("open", open_case())
   sample.answer_keys.insert("open", sample_key("open"))
+  sample.worksheets.insert(("open", "ann"), Private("ann", Work {}))
   sample
 }
 
@@ -67,4 +68,12 @@ test "a published case has a range for every adjustment" {
     db.answer_keys.put("draft", empty_key("draft"))
     db.cases.put("draft", open_case())
   })
+}
+
+test "only its trainee can write in a worksheet" {
+  (who, owner) = (each("ann", "bo", "sue"), each("ann", "bo"))
+  changed = Private(owner, Work { reasoning: "A guess" })
+  expect is_allowed(who, db => db.worksheets.put(("open", "ann"), changed))
+    == (who == "ann" and owner == "ann")
+  expect is_allowed(who, db => db.worksheets.remove(("open", "ann"))) == (who == "ann")
 }
