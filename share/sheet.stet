@@ -32,6 +32,11 @@ pub data Sheet {
     and features.size <= max_features
     and fit_together(features, sales, differences)
 
+// Returns none if the sale is like the practice house in that feature.
+pub fn Sheet.difference(self, sale_id: Int, feature_id: Int) -> Difference? {
+  @differences.first_where(it => it.sale_id == sale_id and it.feature_id == feature_id)
+}
+
 // Whether each difference is in a sale and a feature that exist, and nothing is there twice.
 pub fn fit_together(features: [Feature], sales: [Sale], differences: [Difference]) -> Bool {
   feature_ids = Set.of(features.map(it => it.id))

@@ -13,3 +13,19 @@
 .sign-in-again > .row { order: -1 }
 .sign-in-again::backdrop { background: var(--background) }
 fieldset[name=code] { display: contents }
+
+input.dollars { text-align: end; font-variant-numeric: tabular-nums }
+
+/* Two cards side by side, or one above the other if there isn't room. */
+.halves { display: grid; grid-template-columns: repeat(auto-fit, minmax(min(24rem, 100%), 1fr)); gap: 1rem }
+.halves > * { align-content: start }
+
+/* A long form's buttons, which stay in view. */
+.action-bar {
+  position: sticky;
+  bottom: 0;
+  z-index: 2;
+  padding-block: .75rem;
+  border-top: 1px solid var(--border);
+  background: var(--background);
+}

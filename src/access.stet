@@ -4,7 +4,7 @@ import calls
 import server/backend { User }
 import server/private_rows
 import ./roles
-import ./state { AnswerKey, Case, State, Work }
+import ./state { AnswerKey, Attempt, Case, State, Work }
 
 pub fn check_supervises(user: User) {
   if not roles.supervises(user.role) { fail calls.forbidden("That's only for supervisors.") }
@@ -22,9 +22,15 @@ pub fn cases(db: State, user: User) -> List<(Text, Case)> {
 
 fn may_see(user: User, saved: Case) -> Bool { saved.is_published or roles.supervises(user.role) }
 
+// To a trainee, a draft is no different from a case that doesn't exist.
+pub fn case(db: State, user: User, id: Str) -> Case {
+  if db.cases.get(id) is some(saved) and may_see(user, saved) { return saved }
+  fail calls.not_found(no_such_case)
+}
+
 pub fn case_to_supervise(db: State, user: User, id: Str) -> Case {
   check_supervises(user)
-  db.cases.get(id) else fail calls.not_found(no_such_case)
+  case(db, user, id)
 }
 
 pub fn draft_to_edit(db: State, user: User, id: Str) -> Case {
@@ -36,18 +42,20 @@ pub fn draft_to_edit(db: State, user: User, id: Str) -> Case {
   saved
 }
 
-// To a trainee, a draft is no different from a case that doesn't exist.
 pub fn case_to_practice(db: State, user: User, id: Str) -> Case {
   if roles.supervises(user.role) {
     fail calls.forbidden("Supervisors can see the ranges, so only trainees work on cases.")
   }
 
-  if db.cases.get(id) is some(saved) and may_see(user, saved) { return saved }
-  fail calls.not_found(no_such_case)
+  case(db, user, id)
 }
 
 pub fn case_to_work_on(db: State, user: User, now: Moment, id: Str) -> Case {
   saved = case_to_practice(db, user, id)
+  if has_handed_in(db, user, id) {
+    fail calls.invalid("You've already handed this in, so it can't be changed.")
+  }
+
   if saved.status(now) != :open {
     fail calls.invalid("This case has closed. Ask your supervisor to reopen it.")
   }
@@ -57,11 +65,17 @@ pub fn case_to_work_on(db: State, user: User, now: Moment, id: Str) -> Case {
 
 // ## Private rows
 
+pub fn has_handed_in(db: State, user: User, case_id: Str) -> Bool {
+  db.attempts.has((case_id, user.id))
+}
+
 // This is the only way to a case's ranges.
 pub fn answer_key(db: State, user: User, case_id: Str) -> AnswerKey {
-  claim if succeeds { roles.supervises(user.role) }
+  claim if succeeds {
+    roles.supervises(user.role) or db.attempts.row((case_id, user.id)) is not none
+  }
 
-  check_supervises(user)
+  if not has_handed_in(db, user, case_id) { check_supervises(user) }
   stored = db.answer_keys.get(case_id) else fail calls.not_found(no_such_case)
   stored.read(private_rows.read_as(case_id)) else panic("an answer key's owner is its case")
 }
@@ -72,4 +86,16 @@ pub fn own_work(db: State, user: User, case_id: Str) -> Work {
 
   stored = db.worksheets.get((case_id, user.id)) else return Work {}
   stored.read(private_rows.read_as(user.id)) else panic("a worksheet's owner is its trainee")
+}
+
+// A trainee can't tell whether another has handed in.
+pub fn attempt(db: State, user: User, case_id: Str, trainee_id: Str) -> Attempt {
+  claim if succeeds { trainee_id == user.id or roles.supervises(user.role) }
+
+  may_read = trainee_id == user.id or roles.supervises(user.role)
+  if may_read and db.attempts.get((case_id, trainee_id)) is some(stored) {
+    return stored.read(private_rows.read_as(trainee_id)) else panic("its owner is its trainee")
+  }
+
+  fail calls.not_found("There's no such attempt.")
 }

@@ -2,6 +2,7 @@ import server/access_test { Customer }
 import server/scenarios { anonymous }
 import server/two_worlds
 import ./account { joined, signed_in }
+import ./fixtures { canceling, elm_street, handing_in, published }
 import ./main { play }
 import ./people { invited }
 
@@ -12,6 +13,8 @@ test "each route keeps users apart" with scenarios {
   access_test.run(play, set_up_users, [
     :shared("/_calls/account/join"),
     :shared("/_calls/reset/*"),
+    :shared_reply("/_calls/home/cases"),  // Every trainee is offered every published case.
+    :shared_input("/_calls/practice/*", "id"),
   ])
 }
 
@@ -44,6 +47,8 @@ fn set_up_users(name: Str) -> Customer {
   expect signed_out.post("/_calls/sign_out", "").status() == 204
   ((clerk, _), (leaver, leaver_id)) =
     (invited("clerk-{name}", :supervisor), invited("left-{name}", :supervisor))
+  _ = published(clerk, elm_street())
+  user.send(handing_in(published(clerk, elm_street()), canceling, reasoning: "{name}'s reasons"))
   Customer {
     people: [user],
     staff: [copy admin, copy clerk],  // They may see every user's data.

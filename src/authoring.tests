@@ -1,7 +1,9 @@
+import test_tabs { css }
 import server/scenarios
 import ./account { joined }
 import ./fixtures { elm_street, supervisor, version }
 import ./main { play }
+import ./home
 
 with scenarios
 
@@ -43,5 +45,55 @@ test "a trainee can't read, write, copy or delete a draft" {
     expect ann.send(Server.authoring.update(id, change)) fails e and e.kind is :forbidden
     expect ann.send(Server.authoring.duplicate(id)) fails e and e.kind is :forbidden
     expect ann.send(Server.authoring.delete(version(id, 1))) fails e and e.kind is :forbidden
+  })
+}
+
+// ## Through the page
+
+test "a supervisor writes a case, and mends a range that's backward" with test_tabs {
+  play(() => {
+    sue = supervisor()
+    tab = sue.open_tab("/new-case")
+    tab.type("Title", "Cottage")
+    tab.type("Address", "9 Mill Ln")
+    tab.click("Add a feature")
+    tab.type("Feature 1", "Deck")
+    tab.type("What the house has for feature 1", "None")
+    tab.click("Add a sale")
+    tab.type("Address of sale 1", "7 Mill Ln")
+    tab.type("Price of sale 1", "$250,000")
+    tab.click("Add a difference in Deck, sale 1")
+    tab.type("Deck, sale 1", "Cedar")
+    tab.type("Lowest for Deck, sale 1", "-2,000")
+    tab.type("Highest for Deck, sale 1", "(4,000)")
+    tab.click("Save draft")
+    expect tab.texts(css(".difference .field-error")) == ["The highest can't be below the lowest."]
+
+    tab.type("Lowest for Deck, sale 1", "-6000")
+    tab.click("Save draft")
+    saved = sue.send(Server.authoring.draft(sue.send(Server.home.cases())[0].id))
+    expect saved.title == "Cottage"
+      and saved.large_error == 5_000
+      and saved.sales[0].price == 250_000
+    expect saved.differences.map(it => (it.low, it.high)) == [(some(-6_000), some(-4_000))]
+  })
+}
+
+test "a supervisor reorders features, and removes a sale and a feature" with test_tabs {
+  play(() => {
+    sue = supervisor()
+    id = sue.send(Server.authoring.add(elm_street()))
+    tab = sue.open_tab("/cases/{id}/edit")
+    expect tab.value("Lowest for Pool, sale 2") == "−$15,000"
+    tab.click("Remove sale 1")
+    tab.click("Remove feature 1")
+    tab.click("Move Baths")
+    tab.press("down")
+    tab.press("enter")
+    tab.click("Save draft")
+
+    saved = sue.send(Server.authoring.draft(id))
+    expect saved.features.map(it => it.id) == [12, 11] and saved.sales.map(it => it.id) == [21]
+    expect saved.differences == [elm_street().differences[3]]
   })
 }

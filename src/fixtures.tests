@@ -1,5 +1,5 @@
 // A small case that the scenes share.
-import calls { Seen }
+import calls { ExportCall, Seen }
 import server/scenarios { TestClient }
 import ../share/dollars { Amount }
 import ../share/sheet { Feature, Sale }
@@ -8,6 +8,7 @@ import ./case_form { CaseForm, RangedDifference }
 import ./people { invited }
 import ./publishing
 import ./worksheet { Entry, Worksheet }
+import ./practice
 
 // The sales average $310,000. The low ends add up to −$2,000 and the high ends to $6,000, so a
 // value from $309,000 to $313,000 is believable.
@@ -63,3 +64,17 @@ pub fn filled_in(amounts: [Amount]) -> Worksheet {
 }
 
 pub fn blank() -> Worksheet { filled_in([]) }
+
+// These give $310,750, with no errors.
+pub const faultless: List<Amount> = [9_000, -5_000, 11_500, -14_000]
+
+// These give $311,000, from errors of +$10,000, −$3,000, none and −$6,000.
+pub const canceling: List<Amount> = [20_000, -9_000, 12_000, -21_000]
+
+// These give $315,750, since the second has the wrong sign, which is an error of +$9,000.
+pub const backward: List<Amount> = [9_000, 5_000, 11_500, -14_000]
+
+pub fn handing_in(id: Str, amounts: [Amount], reasoning: Str = "") -> ExportCall<()> {
+  seen = Seen.of(case_form.sheet_of(elm_street()))
+  Server.practice.hand_in(id, seen, Worksheet { ..filled_in(amounts), reasoning })
+}

@@ -18,7 +18,12 @@ import ./routes
 import ./state { database }
 
 // Nothing else can look inside a private row. Those in access.stet claim whom they do it for.
-claim never uses private_rows.read_as except [access.answer_key, access.own_work, state.State.rules]
+claim never uses private_rows.read_as except [
+  access.answer_key,
+  access.attempt,
+  access.own_work,
+  state.State.rules,
+]
 
 fn main() {
   system.private_file_modes()  // so that this machine's other users can't read what it saves

@@ -1,10 +1,11 @@
 // A trainee's work on a case.
-import calls { Edit }
+import calls { Edit, Seen }
 import server/backend { Now, User }
 import server/private_rows { Private }
 import ../share/sheet { Sheet }
 import ./access
-import ./state { State, Status }
+import ./attempts { Report }
+import ./state { Attempt, State, Status }
 import ./worksheet { Worksheet }
 
 pub data Assignment {
@@ -15,15 +16,19 @@ pub data Assignment {
   worksheet: Worksheet,
 }
 
-export query open(user: User, now: Now, db: State, id: Text) -> Assignment {
+pub type Practice = working(Assignment) | marked(Report)
+
+export query open(user: User, now: Now, db: State, id: Text) -> Practice {
   saved = access.case_to_practice(db, user, id)
-  Assignment {
+  if access.has_handed_in(db, user, id) { return :marked(attempts.report(user, db, id, user.id)) }
+
+  :working(Assignment {
     id,
     sheet: saved.sheet,
     status: saved.status(now),
     deadline: saved.deadline,
     worksheet: worksheet.from_work(access.own_work(db, user, id), saved.sheet),
-  }
+  })
 }
 
 // Keeps unfinished work for later.
@@ -39,4 +44,24 @@ export mutation save(
   work = worksheet.to_work(changed, case_sheet)
   db.worksheets.put((id, user.id), Private(user.id, work))
   worksheet.from_work(work, case_sheet)
+}
+
+// Hands in what's on the trainee's screen, whatever they've saved before.
+export mutation hand_in(
+  user: User,
+  now: Now,
+  edit db: State,
+  id: Text,
+  seen: Seen<Sheet>,
+  finished: Worksheet,
+) {
+  case_sheet = access.case_to_work_on(db, user, now, id).sheet
+  seen.check_unchanged(case_sheet, "This case has been corrected. Check your adjustments again.")
+  work = worksheet.to_work(finished, case_sheet)
+  if not work.covers(case_sheet) {
+    fail calls.invalid("Enter every adjustment first. If a difference is worth nothing, enter 0.")
+  }
+
+  db.attempts.insert((id, user.id), Private(user.id, Attempt { work, handed_in: now }))
+  db.worksheets.remove((id, user.id))
 }

@@ -1,4 +1,4 @@
-import server/scenarios { kill, start }
+import server/scenarios { TestClient, kill, start }
 import ./account { joined }
 import ./fixtures { blank, elm_street, filled_in, published, supervisor, version }
 import ./main { play }
@@ -7,14 +7,19 @@ import ./authoring
 
 with scenarios
 
+fn saved_worksheet(trainee: TestClient, id: Str) -> Worksheet {
+  :working(assignment) = trainee.send(Server.practice.open(id)) else panic("it's been handed in")
+  assignment.worksheet
+}
+
 test "each trainee's unfinished worksheet is their own, and lasts through a restart" {
   play(() => {
     (id, ann, bo) = (published(supervisor(), elm_street()), joined("ann"), joined("bo"))
     _ = ann.send(Server.practice.save(id, Edit.of(blank(), filled_in([9_000, 0]))))
     kill()
     start([])
-    expect ann.send(Server.practice.open(id)).worksheet == filled_in([9_000, 0])
-    expect bo.send(Server.practice.open(id)).worksheet == blank()
+    expect saved_worksheet(ann, id) == filled_in([9_000, 0])
+    expect saved_worksheet(bo, id) == blank()
   })
 }
 
@@ -30,7 +35,7 @@ test "a worksheet lasts while its case is withdrawn and corrected" {
     _ = corrected.differences.remove(0)
     _ = sue.send(Server.authoring.update(id, Edit.of(elm_street(), corrected)))
     sue.send(Server.publishing.publish(version(id, 4), none))
-    entries = ann.send(Server.practice.open(id)).worksheet.entries
+    entries = saved_worksheet(ann, id).entries
     expect entries.map(it => it.amount) == [some(-5_000), none, none]
 
     sue.send(Server.publishing.withdraw(version(id, 5)))

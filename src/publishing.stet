@@ -27,6 +27,10 @@ export mutation publish(
 export mutation withdraw(user: User, edit db: State, seen: Seen<Version>) {
   id = seen.value.id
   saved = case_as_seen(db, user, seen)
+  if db.attempts.count_under(id) > 0 {
+    fail calls.invalid("Someone has handed in, so this case can't change. Make a copy instead.")
+  }
+
   db.cases.put(id, Case { sheet: saved.sheet, revision: saved.revision + 1 })
 }
 

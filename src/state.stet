@@ -23,6 +23,8 @@ pub data Case {
 pub type Status = draft | open | closed
 
 pub fn Case.status(self, now: Moment) -> Status {
+  claim (result == :open) == (@is_published and (if @deadline is some(time) { now < time }))
+
   if not @is_published { return :draft }
   if @deadline is some(deadline) and deadline <= now { :closed } else { :open }
 }
@@ -39,6 +41,14 @@ pub fn AnswerKey.covers(self, sheet: Sheet) -> Bool {
 // What a trainee has entered. `amounts` is by the id of each difference.
 pub data Work { amounts: Map<Int, Amount> = Map(), reasoning: Prose = "" }
 
+pub fn Work.covers(self, sheet: Sheet) -> Bool {
+  claim result == every difference in sheet.differences { @amounts.has(difference.id) }
+
+  sheet.differences.all(difference => @amounts.has(difference.id))
+}
+
+pub data Attempt { work: Work, handed_in: Moment }
+
 // A case's id, and then a trainee's.
 pub type WorkKey = (Text, Text)
 
@@ -52,6 +62,7 @@ pub type State {
 
   // Each of these rows is owned by its trainee.
   pub worksheets: store.Table<WorkKey, Private<Work>> = store.Table(),
+  pub attempts: store.Table<WorkKey, Private<Attempt>> = store.Table(),
 }
 
 pub State is store.Tables
@@ -77,7 +88,7 @@ pub State is saved_state.Stored {
   // This runs after every change, whichever mutation, job or sign-up made it. If a rule is broken,
   // nothing is saved. state.tests breaks each one on purpose.
   fn rules(before: State, after: State, edit tx: saved_state.Tx) {
-    State { names, cases, answer_keys, worksheets } = after
+    State { names, cases, answer_keys, worksheets, attempts } = after
     is_supervisor = roles.supervises(tx.role)
 
     only_own_name = names.all_changes(before.names, (member_id, _, _) => member_id == tx.user_id)
@@ -119,6 +130,24 @@ pub State is saved_state.Stored {
     kept_worksheets =
       tx.keeps_rule("only its trainee can write in a worksheet", only_own_worksheets)
     proved require kept_worksheets
+
+    attempts_stay = attempts.all_old_rows(before.attempts, _ => false)
+    kept_attempts = tx.keeps_rule("nobody can change or remove an attempt", attempts_stay)
+    proved require kept_attempts
+
+    are_fair = attempts.all_changes(before.attempts, (key, _, _) => {
+      key.1 == tx.user_id and not is_supervisor and after.is_whole_and_in_time(key, tx.now)
+    })
+
+    kept_fair = tx.keeps_rule("a trainee hands in their own whole attempt, in time", are_fair)
+    proved require kept_fair
+
+    markings_stay = cases.all_changes(before.cases, (id, _, _) => {
+      not before.is_published(id) or after.is_published(id) or attempts.count_under(id) == 0
+    })
+
+    kept_markings = tx.keeps_rule("a case that has an attempt stays published", markings_stay)
+    proved require kept_markings
   }
 }
 
@@ -129,4 +158,13 @@ fn State.has_every_range(self, case_id: Str) -> Bool {
     and @answer_keys.get(case_id) is some(stored)
     and stored.read(private_rows.read_as(case_id)) is some(answers)
     and answers.covers(saved.sheet)
+}
+
+fn State.is_whole_and_in_time(self, key: WorkKey, now: Moment) -> Bool {
+  (case_id, trainee_id) = key
+  @cases.get(case_id) is some(saved)
+    and saved.status(now) == :open
+    and @attempts.get(key) is some(stored)
+    and stored.read(private_rows.read_as(trainee_id)) is some(attempt)
+    and attempt.work.covers(saved.sheet)
 }

@@ -1,7 +1,8 @@
 // These tests break each rule in `State.rules` on purpose. The mutations never do, so nothing else
 // would notice if a rule were weakened or removed.
 import ./case_form
-import ./fixtures { elm_street }
+import ./fixtures { canceling, elm_street, faultless, filled_in }
+import ./worksheet
 
 fn sample_case() -> Case {
   Case { sheet: case_form.sheet_of(elm_street()) catch _ { never } }
@@ -13,6 +14,12 @@ fn sample_key(id: Str) -> Private<AnswerKey> {
   Private(id, case_form.answers_of(elm_street()) catch _ { never })
 }
 
+fn attempt_by(trainee_id: Str, amounts: [Amount]) -> Private<Attempt> {
+  work = worksheet.to_work(filled_in(amounts), sample_case().sheet)
+  Private(trainee_id, Attempt { work, handed_in: Moment.epoch() })
+}
+
+// Ann has begun the open case. She has handed in the closed one, and another that's still open.
 fn sample_state() -> State {
   var sample = State {}
   sample.cases.insert("draft", sample_case())
@@ -20,6 +27,10 @@ fn sample_state() -> State {
   sample.cases.insert("open", open_case())
   sample.answer_keys.insert("open", sample_key("open"))
   sample.worksheets.insert(("open", "ann"), Private("ann", Work {}))
+  sample.cases.insert("closed", Case { ..open_case(), deadline: Moment.epoch() })
+  sample.attempts.insert(("closed", "ann"), attempt_by("ann", canceling))
+  sample.cases.insert("tried", open_case())
+  sample.attempts.insert(("tried", "ann"), attempt_by("ann", canceling))
   sample
 }
 
@@ -76,4 +87,27 @@ test "only its trainee can write in a worksheet" {
   expect is_allowed(who, db => db.worksheets.put(("open", "ann"), changed))
     == (who == "ann" and owner == "ann")
   expect is_allowed(who, db => db.worksheets.remove(("open", "ann"))) == (who == "ann")
+}
+
+test "nobody can change or remove an attempt" {
+  who = each("ann", "sue")
+  expect not is_allowed(who, db => db.attempts.put(("tried", "ann"), attempt_by("ann", faultless)))
+  expect not is_allowed(who, db => db.attempts.remove(("tried", "ann")))
+}
+
+fn may_hand_in(who: Str, case_id: Str, trainee_id: Str, amounts: [Amount]) -> Bool {
+  is_allowed(who, db => db.attempts.put((case_id, trainee_id), attempt_by(trainee_id, amounts)))
+}
+
+test "a trainee hands in their own whole attempt, in time" {
+  expect may_hand_in("bo", "open", "bo", faultless)
+  expect not may_hand_in("ann", "open", "bo", faultless)
+  expect not may_hand_in("sue", "open", "sue", faultless)
+  expect not may_hand_in("bo", "open", "bo", [0, 0, 0])
+  expect not may_hand_in("bo", each("draft", "closed", "missing"), "bo", faultless)
+}
+
+test "a case that has an attempt stays published" {
+  expect is_allowed("sue", db => db.cases.put("open", sample_case()))
+  expect not is_allowed("sue", db => db.cases.put("tried", sample_case()))
 }

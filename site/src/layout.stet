@@ -1,8 +1,10 @@
 // What the screens share.
 import avatar { Avatar }
+import drafts
 import icons { Icon }
 import router
 import widgets/menus
+import widgets/tooltips
 import ../../src/account
 import ./sign_in { SignInAgain }
 
@@ -43,8 +45,9 @@ pub view Shell(children: view()) in Layout {
       </nav>
       <div class="row"><AccountMenu name={@name}/></div>
     </header>
-    <main class="flow">children()</main>
+    <main class="flow"><drafts.UnsavedDrafts/> children()</main>
   </div>
+  <tooltips.Tooltips/>
 }
 
 view AccountMenu(name: Str) {

@@ -1,0 +1,75 @@
+// The screens where a supervisor writes a new case, or edits a draft.
+import drafts
+import editing { Draft }
+import router
+import ../../src/authoring
+import ../../src/case_form { CaseForm }
+import ./case_fields { CaseFields }
+import ./layout { Shell }
+import ../../src/account
+
+view NewCaseScreen() at "/new-case" in Shell {
+  live is_supervisor = await Server.account.is_supervisor()
+  var draft = Draft<CaseForm>.blank()
+
+  <title>"New case"</title>
+  if not @is_supervisor {
+    <h1>"That's only for supervisors."</h1>
+    return
+  }
+  <h1>"New case"</h1>
+  <form
+    edits={edit @draft}
+    key={1}
+    on.submit={
+      _ = await Server.authoring.add(form)
+      router.push("/")
+    }
+  >
+    <drafts.Autosave name="new case"/>
+    <CaseFields draft={edit @draft}/>
+    <footer class="action-bar">
+      <button class="primary">"Save draft"</button>
+      <button
+        type="button"
+        on.click={
+          form.reset()
+          router.push("/")
+        }
+      >
+        "Cancel"
+      </button>
+    </footer>
+  </form>
+}
+
+view EditCaseScreen(id: Text) at "/cases/{id}/edit" in Shell {
+  live saved = await Server.authoring.draft(id)
+  var draft = Draft.of(@saved)
+
+  <title>"Edit {@saved.title}"</title>
+  <h1>"Edit {@saved.title}"</h1>
+  <form
+    edits={edit @draft}
+    key={id}
+    on.submit={
+      await Server.authoring.update(id, form)
+      router.push("/")
+    }
+  >
+    <drafts.Autosave name="case"/>
+    <CaseFields draft={edit @draft}/>
+    <footer class="action-bar">
+      <button class="primary">"Save draft"</button>
+      <button
+        type="button"
+        on.click={
+          form.reset()
+          router.push("/")
+        }
+      >
+        "Cancel"
+      </button>
+    </footer>
+  </form>
+}

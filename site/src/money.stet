@@ -1,0 +1,69 @@
+// Writing and reading dollars.
+import editing { Draft }
+import ../../share/dollars { Amount, Price }
+
+pub fn dollars(amount: Int) -> Text {
+  if amount < 0 { "−${amount.abs().with_commas()}" } else { "${amount.with_commas()}" }
+}
+
+// For an adjustment or an error, whose direction matters.
+pub fn signed(amount: Int) -> Text {
+  if amount > 0 { "+{dollars(amount)}" } else { dollars(amount) }
+}
+
+// Reads whole dollars as people type them, such as 5000, +5,000, -$5,000 or (5,000).
+pub fn read_dollars(typed: Str) -> Int? {
+  text = typed.replace("$", "").replace("−", "-").replace(" ", "")
+  if text.strip_prefix("(") is some(rest) { return -(try read_digits(try rest.strip_suffix(")"))) }
+  if text.strip_prefix("-") is some(rest) { return -(try read_digits(rest)) }
+  read_digits(text.strip_prefix("+") else text)
+}
+
+// A comma that's out of place, as in 5,00, is likely to be a slip, and an attempt can't be mended.
+fn read_digits(text: Str) -> Int? {
+  number = try text.replace(",", "").parse_digits(10)
+  if text.has(',') and text != number.with_commas() { none } else { number }
+}
+
+// What was typed, as a draft reads numbers. Anything else is left for the form to refuse.
+fn as_number(typed: Str) -> Text {
+  if read_dollars(typed) is some(amount) { "{amount}" } else { typed }
+}
+
+pub view AmountInput(edit amount: Draft<Amount?>, ...input) {
+  var is_typing = false
+  live tidied = read_dollars(@amount.text()).map(signed)
+
+  <input
+    class="dollars"
+    autocomplete="off"
+    form-part={edit @amount}
+    value={if @is_typing { @amount.text() } else { @tidied else @amount.text() }}
+    on.input={
+      @is_typing = true
+      editing.enter(edit @amount, as_number(value), shown: value)
+    }
+    on.blur={@is_typing = false}
+    ...
+  />
+}
+
+// A view can't be generic in its draft, so this repeats AmountInput.
+pub view PriceInput(edit price: Draft<Price>, ...input) {
+  var is_typing = false
+  live tidied = read_dollars(@price.text()).map(dollars)
+
+  <input
+    class="dollars"
+    autocomplete="off"
+    inputmode="numeric"
+    form-part={edit @price}
+    value={if @is_typing { @price.text() } else { @tidied else @price.text() }}
+    on.input={
+      @is_typing = true
+      editing.enter(edit @price, as_number(value), shown: value)
+    }
+    on.blur={@is_typing = false}
+    ...
+  />
+}

@@ -1,0 +1,38 @@
+// Attempts that have been handed in, and their marking.
+import server/backend { User }
+import ../share/dollars { Price }
+import ../share/marking { Marking }
+import ../share/sheet { Sheet }
+import ./access
+import ./account
+import ./marked_sheet { MarkedSale }
+import ./state { State }
+
+pub data Report {
+  case_id: Text,
+  sheet: Sheet,
+  trainee_id: Text,
+  trainee: Text,
+  handed_in: Moment,
+  reasoning: Text,
+  large_error: Price,
+  marking: Marking,
+  sales: List<MarkedSale>,
+}
+
+export query report(user: User, db: State, id: Text, trainee_id: Text) -> Report {
+  attempt = access.attempt(db, user, id, trainee_id)
+  case_sheet = access.case(db, user, id).sheet
+  answers = access.answer_key(db, user, id)
+  Report {
+    case_id: id,
+    sheet: case_sheet,
+    trainee_id,
+    trainee: account.name_of(db, trainee_id),
+    handed_in: attempt.handed_in,
+    reasoning: attempt.work.reasoning,
+    large_error: answers.large_error,
+    marking: marked_sheet.overall(case_sheet, answers, attempt.work),
+    sales: marked_sheet.by_sale(case_sheet, answers, attempt.work),
+  }
+}

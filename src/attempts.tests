@@ -1,0 +1,98 @@
+import calls { Edit, Seen }
+import tasks
+import server/scenarios { anonymous, wait }
+import ./account { joined }
+import ./authoring
+import ./fixtures {
+  blank, canceling, elm_street, faultless, filled_in, handing_in, published, supervisor, version,
+}
+import ./main { play }
+import ./people { invited }
+import ./practice
+import ./publishing
+
+with scenarios
+
+test "a marking is shown after handing in, to that trainee and to supervisors" {
+  play(() => {
+    (sue, (ann, ann_id), bo) = (supervisor(), invited("ann"), joined("bo"))
+    id = published(sue, elm_street())
+    reading = Server.attempts.report(id, ann_id)
+    _ = ann.send(Server.practice.save(id, Edit.of(blank(), filled_in(faultless))))
+    expect ann.send(reading) fails e and e.kind is :not_found
+    expect sue.send(reading) fails e and e.kind is :not_found
+
+    ann.send(handing_in(id, canceling))
+    bo.send(handing_in(id, faultless))
+    expect ann.send(reading).marking.score == 19_000
+    expect sue.send(reading) == ann.send(reading)
+    expect bo.send(reading) fails e and e.kind is :not_found
+    expect anonymous().send(reading) fails e and e.kind is :signed_out
+  })
+}
+
+test "once an attempt is in, neither it nor its case can be changed" {
+  play(() => {
+    (sue, ann) = (supervisor(), joined("ann"))
+    id = published(sue, elm_street())
+    ann.send(handing_in(id, canceling))
+    saving = Server.practice.save(id, Edit.of(blank(), filled_in(faultless)))
+    expect ann.send(saving) fails e and e.message.contains("already handed")
+    expect ann.send(handing_in(id, faultless)) fails e and e.message.contains("already handed")
+    expect sue.send(Server.publishing.withdraw(version(id, 2))) fails e
+      and e.message.contains("has handed in")
+  })
+}
+
+test "an attempt is refused if it's unfinished, a supervisor's, or late" {
+  play(() => {
+    (sue, ann) = (supervisor(), joined("ann"))
+    id = published(sue, elm_street())
+    expect ann.send(handing_in(id, [0, 0, 0])) fails e and e.message.contains("every adjustment")
+    expect sue.send(handing_in(id, faultless)) fails e and e.kind is :forbidden
+    sue.send(Server.publishing.set_deadline(version(id, 2), Clock.now() + 1m))
+    wait(1m)
+    expect ann.send(handing_in(id, faultless)) fails e and e.message.contains("has closed")
+  })
+}
+
+test "an attempt isn't marked against a case that the trainee hasn't seen" {
+  play(() => {
+    (sue, ann) = (supervisor(), joined("ann"))
+    id = published(sue, elm_street())
+    sue.send(Server.publishing.withdraw(version(id, 2)))
+    expect ann.send(handing_in(id, faultless)) fails e and e.kind is :not_found
+
+    var corrected = elm_street()
+    corrected.differences[0].detail = "3-car"
+    _ = sue.send(Server.authoring.update(id, Edit.of(elm_street(), corrected)))
+    sue.send(Server.publishing.publish(version(id, 4), none))
+    expect ann.send(handing_in(id, faultless)) fails e and e.code == "changed_elsewhere"
+  })
+}
+
+test "of two hand-ins by one trainee and a withdrawal, all at once, exactly one works" {
+  play(() => {
+    (sue, ann) = (supervisor(), joined("ann"))
+    id = published(sue, elm_street())
+    simulate(only: [], () => {
+      replies = tasks.map_index(3, i => match i {
+        0 => ann.post_call(handing_in(id, canceling))
+        1 => ann.post_call(handing_in(id, faultless))
+        else => sue.post_call(Server.publishing.withdraw(version(id, 2)))
+      })
+
+      expect replies.count(reply => reply.status() == 200) == 1
+    })
+  })
+}
+
+test "an attempt is handed in once, even if the server crashes or its disk fails" {
+  play(() => {
+    (id, (ann, ann_id)) = (published(supervisor(), elm_street()), invited("ann"))
+    same_call = ann.with_header("idempotency-key", "first-attempt")
+    _ = simulate(() => same_call.post_call(handing_in(id, canceling)))
+    same_call.send(handing_in(id, canceling))
+    expect ann.send(Server.attempts.report(id, ann_id)).marking.score == 19_000
+  })
+}
