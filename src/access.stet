@@ -3,11 +3,17 @@
 import calls
 import server/backend { User }
 import server/private_rows
-import ./roles
+import ./roles { Role }
 import ./state { AnswerKey, Attempt, Case, State, Work }
 
+pub fn supervises(user: User) -> Bool {
+  claim result == (user.role > Role.trainee.rank())
+
+  roles.supervises(user.role)
+}
+
 pub fn check_supervises(user: User) {
-  if not roles.supervises(user.role) { fail calls.forbidden("That's only for supervisors.") }
+  if not supervises(user) { fail calls.forbidden("That's only for supervisors.") }
 }
 
 // ## Cases
@@ -20,7 +26,7 @@ pub fn cases(db: State, user: User) -> List<(Text, Case)> {
   everything.filter(((_, saved)) => may_see(user, saved)).reversed()
 }
 
-fn may_see(user: User, saved: Case) -> Bool { saved.is_published or roles.supervises(user.role) }
+fn may_see(user: User, saved: Case) -> Bool { saved.is_published or supervises(user) }
 
 // To a trainee, a draft is no different from a case that doesn't exist.
 pub fn case(db: State, user: User, id: Str) -> Case {
@@ -43,7 +49,7 @@ pub fn draft_to_edit(db: State, user: User, id: Str) -> Case {
 }
 
 pub fn case_to_practice(db: State, user: User, id: Str) -> Case {
-  if roles.supervises(user.role) {
+  if supervises(user) {
     fail calls.forbidden("Supervisors can see the ranges, so only trainees work on cases.")
   }
 
@@ -72,7 +78,7 @@ pub fn has_handed_in(db: State, user: User, case_id: Str) -> Bool {
 // This is the only way to a case's ranges.
 pub fn answer_key(db: State, user: User, case_id: Str) -> AnswerKey {
   claim if succeeds {
-    roles.supervises(user.role) or db.attempts.row((case_id, user.id)) is not none
+    supervises(user) or db.attempts.row((case_id, user.id)) is not none
   }
 
   if not has_handed_in(db, user, case_id) { check_supervises(user) }
@@ -90,9 +96,9 @@ pub fn own_work(db: State, user: User, case_id: Str) -> Work {
 
 // A trainee can't tell whether another has handed in.
 pub fn attempt(db: State, user: User, case_id: Str, trainee_id: Str) -> Attempt {
-  claim if succeeds { trainee_id == user.id or roles.supervises(user.role) }
+  claim if succeeds { trainee_id == user.id or supervises(user) }
 
-  may_read = trainee_id == user.id or roles.supervises(user.role)
+  may_read = trainee_id == user.id or supervises(user)
   if may_read and db.attempts.get((case_id, trainee_id)) is some(stored) {
     return stored.read(private_rows.read_as(trainee_id)) else panic("its owner is its trainee")
   }

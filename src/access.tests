@@ -1,10 +1,14 @@
+import calls { Edit }
 import server/access_test { Customer }
 import server/scenarios { anonymous }
 import server/two_worlds
 import ./account { joined, signed_in }
-import ./fixtures { canceling, elm_street, handing_in, published }
+import ./fixtures { blank, canceling, elm_street, handing_in, published }
 import ./main { play }
 import ./people { invited }
+import ./worksheet { Worksheet }
+import ./practice
+import ./authoring
 
 // This fails if a user can see or change what's another's, or use what's only for staff. It finds
 // each export by itself.
@@ -47,7 +51,10 @@ fn set_up_users(name: Str) -> Customer {
   expect signed_out.post("/_calls/sign_out", "").status() == 204
   ((clerk, _), (leaver, leaver_id)) =
     (invited("clerk-{name}", :supervisor), invited("left-{name}", :supervisor))
-  _ = published(clerk, elm_street())
+  unfinished = Worksheet { ..blank(), reasoning: "{name}'s first thoughts" }
+  _ = user.send(Server.practice.save(published(clerk, elm_street()), Edit.of(blank(), unfinished)))
+  draft_id = clerk.send(Server.authoring.add(elm_street()))
+  _ = clerk.send(Server.authoring.update(draft_id, Edit.of(elm_street(), elm_street())))
   user.send(handing_in(published(clerk, elm_street()), canceling, reasoning: "{name}'s reasons"))
   Customer {
     people: [user],

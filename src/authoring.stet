@@ -5,6 +5,7 @@ import server/private_rows { Private }
 import ../share/sheet { Label }
 import ./access
 import ./case_form { CaseForm }
+import ./sample_case
 import ./state { Case, State }
 
 // A case as a supervisor saw it when they decided on something. Their screen may be out of date,
@@ -19,6 +20,11 @@ export query draft(user: User, db: State, id: Text) -> CaseForm {
 export mutation add(user: User, edit db: State, edit tx: Tx, form: CaseForm) -> Text {
   access.check_supervises(user)
   add_draft(edit db, edit tx, form)
+}
+
+export mutation add_sample(user: User, edit db: State, edit tx: Tx) -> Text {
+  access.check_supervises(user)
+  add_draft(edit db, edit tx, sample_case.alder_court())
 }
 
 export mutation update(user: User, edit db: State, id: Text, change: Edit<CaseForm>) -> CaseForm {

@@ -3,7 +3,7 @@ import server/scenarios
 import ./account { joined }
 import ./fixtures { elm_street, supervisor, version }
 import ./main { play }
-import ./home
+import ./home { supervised_cases }
 
 with scenarios
 
@@ -71,7 +71,7 @@ test "a supervisor writes a case, and mends a range that's backward" with test_t
 
     tab.type("Lowest for Deck, sale 1", "-6000")
     tab.click("Save draft")
-    saved = sue.send(Server.authoring.draft(sue.send(Server.home.cases())[0].id))
+    saved = sue.send(Server.authoring.draft(supervised_cases(sue)[0].id))
     expect saved.title == "Cottage"
       and saved.large_error == 5_000
       and saved.sales[0].price == 250_000

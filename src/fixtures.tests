@@ -74,7 +74,12 @@ pub const canceling: List<Amount> = [20_000, -9_000, 12_000, -21_000]
 // These give $315,750, since the second has the wrong sign, which is an error of +$9,000.
 pub const backward: List<Amount> = [9_000, 5_000, 11_500, -14_000]
 
-pub fn handing_in(id: Str, amounts: [Amount], reasoning: Str = "") -> ExportCall<()> {
-  seen = Seen.of(case_form.sheet_of(elm_street()))
+pub fn handing_in(
+  id: Str,
+  amounts: [Amount],
+  reasoning: Str = "",
+  title: Str = "Elm Street",
+) -> ExportCall<()> {
+  seen = Seen.of(case_form.sheet_of(CaseForm { ..elm_street(), title }))
   Server.practice.hand_in(id, seen, Worksheet { ..filled_in(amounts), reasoning })
 }

@@ -1,15 +1,70 @@
 // What the first screen lists.
+import fields
 import server/backend { Now, User }
+import ../share/marking { Marking }
 import ./access
-import ./state { State, Status }
+import ./attempts
+import ./state { Case, State, Status }
 
-pub data ListedCase { key id: Text, title: Text, address: Text, status: Status }
+pub type Home = training(List<TraineeCase>) | supervising(List<SupervisedCase>)
 
-export query cases(user: User, now: Now, db: State) -> List<ListedCase> {
-  access.cases(db, user).map(((id, saved)) => ListedCase {
+pub data TraineeCase {
+  key id: Text,
+  title: Text,
+  address: Text,
+  status: Status,
+  deadline: Moment?,
+  adjustments: Int,
+  entered: Int,
+  marking: Marking?,
+}
+
+pub data SupervisedCase {
+  id: Text,
+  title: Text,
+  address: Text,
+  status: Status,
+  deadline: Moment?,
+  adjustments: Int,
+  handed_in: Int,
+}
+
+pub SupervisedCase is fields.Fields
+
+export query cases(user: User, now: Now, db: State) -> Home {
+  visible = access.cases(db, user)
+  if access.supervises(user) {
+    :supervising(visible.map(((id, saved)) => for_supervisor(db, now, id, saved)))
+  } else {
+    :training(visible.map(((id, saved)) => for_trainee(db, user, now, id, saved)))
+  }
+}
+
+fn for_trainee(db: State, user: User, now: Moment, id: Str, saved: Case) -> TraineeCase {
+  TraineeCase {
     id,
     title: saved.sheet.title,
     address: saved.sheet.address,
     status: saved.status(now),
-  })
+    deadline: saved.deadline,
+    adjustments: saved.sheet.differences.size,
+    entered: access.own_work(db, user, id).count_entered(saved.sheet),
+    marking: if access.has_handed_in(db, user, id) {
+      attempts.report(user, db, id, user.id).marking
+    } else {
+      none
+    },
+  }
+}
+
+fn for_supervisor(db: State, now: Moment, id: Str, saved: Case) -> SupervisedCase {
+  SupervisedCase {
+    id,
+    title: saved.sheet.title,
+    address: saved.sheet.address,
+    status: saved.status(now),
+    deadline: saved.deadline,
+    adjustments: saved.sheet.differences.size,
+    handed_in: db.attempts.count_under(id),
+  }
 }

@@ -1,14 +1,69 @@
-import test_tabs { open_tab }
-import server/scenarios
+import calls { Edit }
+import test_tabs { css, open_tab }
+import server/scenarios { TestClient }
 import ./account { joined }
+import ./case_form { CaseForm }
+import ./fixtures {
+  blank, canceling, elm_street, faultless, filled_in, handing_in, published, supervisor, version,
+}
 import ./main { play }
+import ./practice
+import ./publishing
 
 with scenarios, test_tabs
+
+pub fn supervised_cases(viewer: TestClient) -> List<SupervisedCase> {
+  :supervising(listed) = viewer.send(Server.home.cases()) else panic("that's a trainee")
+  listed
+}
+
+pub fn trainee_cases(viewer: TestClient) -> List<TraineeCase> {
+  :training(listed) = viewer.send(Server.home.cases()) else panic("that's a supervisor")
+  listed
+}
 
 test "a visitor is asked to sign in, and a new trainee finds no cases" {
   play(() => {
     visitor = open_tab("/")
     expect visitor.is_visible("Sign in") and not visitor.is_visible("Create an account")
-    expect joined("ann").open_tab("/").is_visible("There are no cases yet.")
+    expect joined("ann").open_tab("/").has_text(css(".empty"), "There's nothing to do")
+  })
+}
+
+test "the sample is ready to publish" {
+  play(() => {
+    sue = supervisor()
+    tab = sue.open_tab("/")
+    expect tab.has_text(css(".empty"), "There are no cases yet.")
+    tab.click("Start from the sample")
+    sue.send(Server.publishing.publish(version(supervised_cases(sue)[0].id, 1), none))
+  })
+}
+
+test "a trainee's cases are grouped by how far they've got, and a supervisor's are counted" {
+  play(() => {
+    (sue, ann) = (supervisor(), joined("ann"))
+    [due, begun, done, missed] = ["Due", "Begun", "Done", "Missed"].map(
+      title => published(sue, CaseForm { ..elm_street(), title })
+    ) else never
+    sue.send(Server.publishing.set_deadline(version(due, 2), Clock.now() + 1h))
+    _ = ann.send(Server.practice.save(begun, Edit.of(blank(), filled_in([0, 1, 2]))))
+    ann.send(handing_in(done, canceling, title: "Done"))
+    bo = joined("bo")
+    bo.send(handing_in(done, faultless, title: "Done"))
+    bo.send(handing_in(missed, faultless, title: "Missed"))
+    sue.send(Server.publishing.close(version(missed, 2)))
+
+    tab = ann.open_tab("/")
+    expect tab.texts(css("h2, h3"))
+      == ["To do", "Due", "Begun", "Handed in", "Done", "Closed before you handed in", "Missed"]
+    expect tab.is_visible("3 of 4 adjustments saved")
+    expect tab.is_visible("Valued at $311,000, with a score of $19,000")
+    expect tab.texts(css(".badge")) == ["Right for the wrong reasons"]
+
+    office = sue.open_tab("/")
+    expect office.texts(css("td:nth-child(1)")) == ["Missed", "Done", "Begun", "Due"]
+    expect office.texts(css("td .status")) == ["Closed", "Open", "Open", "Open"]
+    expect office.texts(css("td:nth-child(6)")) == ["1", "2", "0", "0"]
   })
 }

@@ -4,13 +4,11 @@ import ./account { joined }
 import ./fixtures { elm_street, published, supervisor, version }
 import ./main { play }
 import ./state { Status }
-import ./home
+import ./home { trainee_cases }
 
 with scenarios
 
-fn statuses(viewer: TestClient) -> List<Status> {
-  viewer.send(Server.home.cases()).map(it => it.status)
-}
+fn statuses(viewer: TestClient) -> List<Status> { trainee_cases(viewer).map(it => it.status) }
 
 test "trainees see a case only while it's published, and then it can't be changed" {
   play(() => {

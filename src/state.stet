@@ -47,6 +47,11 @@ pub fn Work.covers(self, sheet: Sheet) -> Bool {
   sheet.differences.all(difference => @amounts.has(difference.id))
 }
 
+// A case may have lost some of its differences since the work was saved.
+pub fn Work.count_entered(self, sheet: Sheet) -> Int {
+  sheet.differences.count(difference => @amounts.has(difference.id))
+}
+
 pub data Attempt { work: Work, handed_in: Moment }
 
 // A case's id, and then a trainee's.

@@ -1,0 +1,31 @@
+// Small labels that several screens use.
+import locale
+import ../../share/marking { Verdict }
+import ../../src/state { Status }
+
+pub table tone(verdict: Verdict) -> Literal {
+  :right_reasons        => "success"
+  :believable           => "primary"
+  :wrong_reasons        => "danger"
+  :too_high or :too_low => "warning"
+}
+
+pub view VerdictBadge(verdict: Verdict) {
+  <span class="badge {tone(verdict)}">{verdict.label}</span>
+}
+
+pub view StatusBadge(status: Status) {
+  match status {
+    :draft => <span class="status warning">"Draft"</span>
+    :open => <span class="status success">"Open"</span>
+    :closed => <span class="status">"Closed"</span>
+  }
+}
+
+pub view Deadline(status: Status, deadline: Moment?) {
+  match deadline {
+    some(time) if status == :closed => "Closed {locale.date_time(time)}"
+    some(time) => "Due {locale.date_time(time)}"
+    none => "No deadline"
+  }
+}
