@@ -2,9 +2,16 @@
 
 @palette { color: #24476b; gray: warm }
 
-:root { --font-heading: Charter, "Iowan Old Style", Georgia, "Liberation Serif", serif }
+:root {
+  --font-heading: Charter, "Iowan Old Style", Georgia, "Liberation Serif", serif;
+  --paper: light-dark(#faf3df, #2a2619);
+}
 
 .short-form { max-width: 28rem }
+.full-width { max-width: none }
+.prose { white-space: pre-wrap; overflow-wrap: anywhere }
+h1 { overflow-wrap: anywhere }
+.toasts { --toasts-inset: 4rem 1rem auto auto }
 
 .sign-in { width: 100%; max-width: 24rem; margin-inline: auto }
 .signed-out { visibility: hidden }
@@ -14,7 +21,7 @@
 .sign-in-again::backdrop { background: var(--background) }
 fieldset[name=code] { display: contents }
 
-input.dollars { text-align: end; font-variant-numeric: tabular-nums }
+input.dollars { width: 100%; min-width: 0; text-align: end; font-variant-numeric: tabular-nums }
 
 /* Two cards side by side, or one above the other if there isn't room. */
 .halves { display: grid; grid-template-columns: repeat(auto-fit, minmax(min(24rem, 100%), 1fr)); gap: 1rem }

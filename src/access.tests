@@ -3,7 +3,7 @@ import server/access_test { Customer }
 import server/scenarios { anonymous }
 import server/two_worlds
 import ./account { joined, signed_in }
-import ./fixtures { blank, canceling, elm_street, handing_in, published }
+import ./fixtures { blank, canceling, elm_street, filled_in, handing_in, published }
 import ./main { play }
 import ./people { invited }
 import ./worksheet { Worksheet }
@@ -51,11 +51,13 @@ fn set_up_users(name: Str) -> Customer {
   expect signed_out.post("/_calls/sign_out", "").status() == 204
   ((clerk, _), (leaver, leaver_id)) =
     (invited("clerk-{name}", :supervisor), invited("left-{name}", :supervisor))
-  unfinished = Worksheet { ..blank(), reasoning: "{name}'s first thoughts" }
+  unfinished = Worksheet { ..filled_in([1]), reasoning: "{name}'s first thoughts" }
   _ = user.send(Server.practice.save(published(clerk, elm_street()), Edit.of(blank(), unfinished)))
   draft_id = clerk.send(Server.authoring.add(elm_street()))
   _ = clerk.send(Server.authoring.update(draft_id, Edit.of(elm_street(), elm_street())))
-  user.send(handing_in(published(clerk, elm_street()), canceling, reasoning: "{name}'s reasons"))
+  _ = user.send(
+    handing_in(published(clerk, elm_street()), canceling, reasoning: "{name}'s reasons")
+  )
   Customer {
     people: [user],
     staff: [copy admin, copy clerk],  // They may see every user's data.

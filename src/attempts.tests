@@ -22,8 +22,10 @@ test "a marking is shown after handing in, to that trainee and to supervisors" {
     expect ann.send(reading) fails e and e.kind is :not_found
     expect sue.send(reading) fails e and e.kind is :not_found
 
-    ann.send(handing_in(id, canceling))
-    bo.send(handing_in(id, faultless))
+    expect ann.send(handing_in(id, canceling)) fails e and e.code == "changed_elsewhere"
+    _ = ann.send(Server.practice.save(id, Edit.of(filled_in(faultless), blank())))
+    _ = ann.send(handing_in(id, canceling))
+    _ = bo.send(handing_in(id, faultless))
     expect ann.send(reading).marking.score == 19_000
     expect sue.send(reading) == ann.send(reading)
     expect bo.send(reading) fails e and e.kind is :not_found
@@ -35,7 +37,7 @@ test "once an attempt is in, neither it nor its case can be changed" {
   play(() => {
     (sue, ann) = (supervisor(), joined("ann"))
     id = published(sue, elm_street())
-    ann.send(handing_in(id, canceling))
+    _ = ann.send(handing_in(id, canceling))
     saving = Server.practice.save(id, Edit.of(blank(), filled_in(faultless)))
     expect ann.send(saving) fails e and e.message.contains("already handed")
     expect ann.send(handing_in(id, faultless)) fails e and e.message.contains("already handed")
@@ -92,7 +94,7 @@ test "an attempt is handed in once, even if the server crashes or its disk fails
     (id, (ann, ann_id)) = (published(supervisor(), elm_street()), invited("ann"))
     same_call = ann.with_header("idempotency-key", "first-attempt")
     _ = simulate(() => same_call.post_call(handing_in(id, canceling)))
-    same_call.send(handing_in(id, canceling))
+    _ = same_call.send(handing_in(id, canceling))
     expect ann.send(Server.attempts.report(id, ann_id)).marking.score == 19_000
   })
 }

@@ -1,5 +1,5 @@
 // A small case that the scenes share.
-import calls { ExportCall, Seen }
+import calls { Edit, ExportCall, Seen }
 import server/scenarios { TestClient }
 import ../share/dollars { Amount }
 import ../share/sheet { Feature, Sale }
@@ -79,7 +79,7 @@ pub fn handing_in(
   amounts: [Amount],
   reasoning: Str = "",
   title: Str = "Elm Street",
-) -> ExportCall<()> {
+) -> ExportCall<Worksheet> {
   seen = Seen.of(case_form.sheet_of(CaseForm { ..elm_street(), title }))
-  Server.practice.hand_in(id, seen, Worksheet { ..filled_in(amounts), reasoning })
+  Server.practice.hand_in(id, seen, Edit.of(blank(), Worksheet { ..filled_in(amounts), reasoning }))
 }

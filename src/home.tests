@@ -48,10 +48,10 @@ test "a trainee's cases are grouped by how far they've got, and a supervisor's a
     ) else never
     sue.send(Server.publishing.set_deadline(version(due, 2), Clock.now() + 1h))
     _ = ann.send(Server.practice.save(begun, Edit.of(blank(), filled_in([0, 1, 2]))))
-    ann.send(handing_in(done, canceling, title: "Done"))
+    _ = ann.send(handing_in(done, canceling, title: "Done"))
     bo = joined("bo")
-    bo.send(handing_in(done, faultless, title: "Done"))
-    bo.send(handing_in(missed, faultless, title: "Missed"))
+    _ = bo.send(handing_in(done, faultless, title: "Done"))
+    _ = bo.send(handing_in(missed, faultless, title: "Missed"))
     sue.send(Server.publishing.close(version(missed, 2)))
 
     tab = ann.open_tab("/")

@@ -5,7 +5,7 @@ import server/private_rows { Private }
 import ../share/sheet { Sheet }
 import ./access
 import ./attempts { Report }
-import ./state { Attempt, State, Status }
+import ./state { Attempt, State, Status, Work }
 import ./worksheet { Worksheet }
 
 pub data Assignment {
@@ -40,28 +40,40 @@ export mutation save(
   change: Edit<Worksheet>,
 ) -> Worksheet {
   case_sheet = access.case_to_work_on(db, user, now, id).sheet
-  changed = change.over(worksheet.from_work(access.own_work(db, user, id), case_sheet))
-  work = worksheet.to_work(changed, case_sheet)
+  work = changed_work(db, user, id, case_sheet, change)
   db.worksheets.put((id, user.id), Private(user.id, work))
   worksheet.from_work(work, case_sheet)
 }
 
-// Hands in what's on the trainee's screen, whatever they've saved before.
+// `seen` is the sheet that the trainee worked from, which may have been corrected since.
 export mutation hand_in(
   user: User,
   now: Now,
   edit db: State,
   id: Text,
   seen: Seen<Sheet>,
-  finished: Worksheet,
-) {
+  change: Edit<Worksheet>,
+) -> Worksheet {
   case_sheet = access.case_to_work_on(db, user, now, id).sheet
   seen.check_unchanged(case_sheet, "This case has been corrected. Check your adjustments again.")
-  work = worksheet.to_work(finished, case_sheet)
+  work = changed_work(db, user, id, case_sheet, change)
   if not work.covers(case_sheet) {
     fail calls.invalid("Enter every adjustment first. If a difference is worth nothing, enter 0.")
   }
 
   db.attempts.insert((id, user.id), Private(user.id, Attempt { work, handed_in: now }))
   db.worksheets.remove((id, user.id))
+  worksheet.from_work(work, case_sheet)
+}
+
+// This refuses a change that would overwrite what the trainee has saved from another device.
+fn changed_work(
+  db: State,
+  user: User,
+  id: Str,
+  case_sheet: Sheet,
+  change: Edit<Worksheet>,
+) -> Work {
+  saved = worksheet.from_work(access.own_work(db, user, id), case_sheet)
+  worksheet.to_work(change.over(saved), case_sheet)
 }

@@ -1,4 +1,5 @@
-import server/scenarios { TestClient, kill, start }
+import test_tabs { BrowserTab, css }
+import server/scenarios { TestClient, becomes_true, kill, start, wait }
 import ./account { joined }
 import ./fixtures { blank, elm_street, filled_in, published, supervisor, version }
 import ./main { play }
@@ -40,5 +41,89 @@ test "a worksheet lasts while its case is withdrawn and corrected" {
 
     sue.send(Server.publishing.withdraw(version(id, 5)))
     sue.send(Server.authoring.delete(version(id, 6)))
+  })
+}
+
+// ## Through the page
+
+// These are the amounts in `canceling`.
+fn type_adjustments(tab: BrowserTab) {
+  tab.type("Garage at 2 Oak Ave", "20,000")
+  tab.type("Baths at 2 Oak Ave", "-9000")
+  tab.type("Garage at 3 Pine Rd", "+$12,000")
+  tab.type("Pool at 3 Pine Rd", "(21,000)")
+}
+
+const verdict = "Right for the wrong reasons"
+
+test "the worksheet adds up what's typed, and is saved for another device" with test_tabs {
+  play(() => {
+    (id, ann) = (published(supervisor(), elm_street()), joined("ann"))
+    tab = ann.open_tab("/")
+    tab.click("Elm Street")
+    expect tab.is_visible("Final value $310,000") and tab.count(css(".cell.same")) == 2
+    type_adjustments(tab)
+    expect tab.texts(css(".totals dd"))
+      == ["$29,000", "+$11,000", "$311,000", "$33,000", "−$9,000", "$311,000"]
+    expect tab.is_visible("Final value $311,000")
+
+    tab.type("Pool at 3 Pine Rd", "")
+    expect tab.is_visible("Final value $321,500") and tab.has_text(css("footer"), "3 of 4 entered")
+    tab.click("Save for later")
+    expect saved_worksheet(ann, id) == filled_in([20_000, -9_000, 12_000])
+    expect ann.open_tab("/practice/{id}", browser: "phone").value("Baths at 2 Oak Ave") == "−$9,000"
+  })
+}
+
+test "a blank or a slip stops a hand-in, and typing lasts through a reload" with test_tabs {
+  play(() => {
+    id = published(supervisor(), elm_street())
+    tab = joined("ann").open_tab("/practice/{id}")
+    type_adjustments(tab)
+    tab.type("Baths at 2 Oak Ave", "")
+    tab.click("Hand in")
+    expect tab.texts(css(".cell .field-error")) == ["Enter an amount, or 0 if it's worth nothing."]
+    tab.type("Baths at 2 Oak Ave", "-9,00")
+    tab.click("Hand in")
+    expect tab.count(css(".cell .field-error")) == 1 and not tab.is_visible("Hand in for marking")
+
+    tab.type("Baths at 2 Oak Ave", "-9,000")
+    wait(2s)
+    tab.reload()
+    tab.click("Hand in")
+    expect tab.is_visible("Hand in a value of $311,000?")
+    tab.click("Keep working")
+    expect tab.is_enabled("Hand in")
+  })
+}
+
+test "handing in works whatever the network does, and ends the worksheet everywhere"
+    with test_tabs {
+  play(() => {
+    (id, ann) = (published(supervisor(), elm_street()), joined("ann"))
+    (tab, phone) =
+      (ann.open_tab("/practice/{id}"), ann.open_tab("/practice/{id}", browser: "phone"))
+    type_adjustments(tab)
+    tab.click("Hand in")
+    tab.set_network(each(:ok, :lost_request(1), :lost_reply(1)))
+    tab.click("Hand in for marking")
+    expect becomes_true(1m, () => tab.is_visible(verdict) and phone.is_visible(verdict))
+    wait(1m)
+    expect tab.screen() == phone.screen()
+  })
+}
+
+test "a deadline that passes while the worksheet is open is explained" with test_tabs {
+  play(() => {
+    sue = supervisor()
+    id = published(sue, elm_street())
+    sue.send(Server.publishing.set_deadline(version(id, 2), Clock.now() + 2m))
+    tab = joined("ann").open_tab("/practice/{id}")
+    type_adjustments(tab)
+    tab.click("Hand in")
+    wait(2m)
+    tab.click("Hand in for marking")
+    expect tab.has_text(css("main"), "This case has closed.") and tab.is_disabled("Hand in")
+    expect tab.is_visible("Final value $311,000")
   })
 }

@@ -1,4 +1,5 @@
 hgroup { margin-top: 1rem }
+input { width: 100%; min-width: 0 }
 textarea { min-height: 8rem }
 .add { justify-self: start; align-self: start }
 

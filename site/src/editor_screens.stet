@@ -19,6 +19,7 @@ view NewCaseScreen() at "/new-case" in Shell {
   }
   <h1>"New case"</h1>
   <form
+    class="full-width"
     edits={edit @draft}
     key={1}
     on.submit={
@@ -50,6 +51,7 @@ view EditCaseScreen(id: Text) at "/cases/{id}/edit" in Shell {
   <title>"Edit {@saved.title}"</title>
   <h1>"Edit {@saved.title}"</h1>
   <form
+    class="full-width"
     edits={edit @draft}
     key={id}
     on.submit={

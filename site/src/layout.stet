@@ -3,7 +3,9 @@ import avatar { Avatar }
 import drafts
 import icons { Icon }
 import router
+import widgets/dialog
 import widgets/menus
+import widgets/toasts
 import widgets/tooltips
 import ../../src/account
 import ./sign_in { SignInAgain }
@@ -47,6 +49,8 @@ pub view Shell(children: view()) in Layout {
     </header>
     <main class="flow"><drafts.UnsavedDrafts/> children()</main>
   </div>
+  <dialog.ConfirmDialog/>
+  <toasts.ToastList/>
   <tooltips.Tooltips/>
 }
 

@@ -1,0 +1,129 @@
+// Where a trainee enters their adjustments, and hands them in.
+import calls { Edit }
+import drafts
+import editing { Draft }
+import form_state
+import widgets/dialog
+import widgets/toasts
+import ../../share/marking { indicated_value }
+import ../../share/sheet { Sale, Sheet }
+import ../../src/practice { Assignment }
+import ../../src/worksheet { Worksheet }
+import ./badges { Deadline }
+import ./comparison_grid { ComparisonGrid }
+import ./money { AmountInput, dollars, signed }
+
+pub view WorksheetForm(assignment: Assignment) {
+  var draft = Draft.of(assignment.worksheet)
+  live sheet = assignment.sheet
+  live decision = calls.deciding_on(@sheet)
+  live is_closed = assignment.status == :closed
+  live amounts = entered_amounts(@draft)
+  live final_value = indicated_value(@sheet.sales.map(sale => sale.price), @amounts.values().sum())
+
+  fn is_confirmed(finished: Edit<Worksheet>) -> Bool {
+    check_filled_in(form_state.typed(finished))
+    await dialog.confirm(
+      "Hand in a value of {dollars(@final_value)}?",
+      detail: "You'll see the ranges and your marking. You can't change your attempt, or try this case again.",
+      accept: "Hand in for marking",
+      decline: "Keep working",
+    )
+  }
+
+  <title>{@sheet.title}</title>
+  <hgroup>
+    <h1>{@sheet.title}</h1>
+    <p>
+      "Adjust each sale toward the practice house: add where the sale is worse, and subtract where it's better. "
+      <Deadline status={assignment.status} deadline={assignment.deadline}/>"."
+    </p>
+  </hgroup>
+  if @is_closed {
+    <p class="alert warning">"This case has closed. Ask your supervisor to reopen it."</p>
+  }
+  <form
+    class="full-width"
+    edits={edit @draft}
+    key={assignment.id}
+    on.submit={
+      await Server.practice.save(assignment.id, form)
+      toasts.show("Saved. Only you can see it until you hand in.", kind: :success)
+    }
+  >
+    <drafts.Autosave name="worksheet"/>
+    <ComparisonGrid sheet={@sheet}>
+      view adjustment(difference, place) {
+        i = @draft.entries.find_where(entry => entry.id.value() == difference.id) else return
+        <AmountInput
+          aria-label={place}
+          placeholder="+ or −"
+          amount={edit @draft.entries[i].amount}
+        />
+      }
+      view totals(sale) {
+        <SaleTotals sheet={@sheet} sale={sale} amounts={@amounts}/>
+      }
+    </ComparisonGrid>
+    <label>
+      "Your reasoning"
+      <textarea
+        value={edit @draft.reasoning}
+        placeholder="How did you reach these figures? Your supervisor will read this."
+      ></textarea>
+    </label>
+    <footer class="action-bar">
+      <p class="running-value">
+        <strong>"Final value {dollars(@final_value)}"</strong>
+        <small>
+          "The average of the adjusted prices, with {@amounts.size} of {@sheet.differences.size} entered"
+        </small>
+      </p>
+      <button disabled={@is_closed}>"Save for later"</button>
+      <button
+        type="button"
+        class="primary"
+        disabled={@is_closed}
+        on.click={
+          if await is_confirmed(form) {
+            await Server.practice.hand_in(assignment.id, @decision.seen, form)
+          }
+        }
+      >
+        "Hand in"
+      </button>
+    </footer>
+  </form>
+}
+
+// What has been entered so far, by the id of each difference.
+fn entered_amounts(draft: Draft<Worksheet>) -> Map<Int, Int> {
+  var amounts = Map<Int, Int>()
+  for entry in draft.entries {
+    if entry.id.value() is some(id) and entry.amount.value() is some(amount) {
+      amounts[id] = amount
+    }
+  }
+
+  amounts
+}
+
+fn check_filled_in(finished: Worksheet) {
+  blank = finished.entries.find_where(entry => entry.amount is none) else return
+  fail calls.invalid(
+    "Enter an amount, or 0 if it's worth nothing.",
+    field: "entries[{blank}].amount",
+  )
+}
+
+view SaleTotals(sheet: Sheet, sale: Sale, amounts: Map<Int, Int>) {
+  live own =
+    sheet.differences.filter(it => it.sale_id == sale.id).map(it => amounts.get(it.id) else 0)
+
+  <dt>"Gross"</dt>
+  <dd>{dollars(@own.sum(amount => amount.abs()))}</dd>
+  <dt>"Net"</dt>
+  <dd>{signed(@own.sum())}</dd>
+  <dt>"Adjusted price"</dt>
+  <dd><strong>{dollars(sale.price + @own.sum())}</strong></dd>
+}
