@@ -5,6 +5,13 @@
 :root {
   --font-heading: Charter, "Iowan Old Style", Georgia, "Liberation Serif", serif;
   --paper: light-dark(#faf3df, #2a2619);
+
+  /* The charts' colors, which a printout keeps. */
+  --low: light-dark(#2f6fb3, #6aa7e8);
+  --high: light-dark(#d9661f, #f0924f);
+  --inside: light-dark(#1f7a4d, #5cc790);
+  --inside-wash: color-mix(in srgb, var(--inside) 18%, transparent);
+  print-color-adjust: exact;
 }
 
 .short-form { max-width: 28rem }
@@ -35,4 +42,35 @@ input.dollars { width: 100%; min-width: 0; text-align: end; font-variant-numeric
   padding-block: .75rem;
   border-top: 1px solid var(--border);
   background: var(--background);
+}
+
+.verdict-success { --verdict: var(--inside) }
+.verdict-primary { --verdict: var(--primary-text) }
+.verdict-danger { --verdict: light-dark(#b3261e, #f2867e) }
+.verdict-warning { --verdict: light-dark(#8f6100, #e3b04b) }
+
+/* A chart that has a row for each adjustment, with the words first and then the drawing. */
+.chart-row {
+  display: grid;
+  grid-template-columns: minmax(0, 2fr) minmax(0, 3fr);
+  column-gap: 2rem;
+  align-items: center;
+}
+.chart-group {
+  display: flex;
+  flex-wrap: wrap;
+  align-items: baseline;
+  gap: .25rem .75rem;
+  margin-block: .75rem .25rem;
+  padding-top: .75rem;
+  border-top: 1px solid var(--border);
+}
+.chart-group > *, .chart-row, .chart-row > *, .facts p { margin: 0; overflow-wrap: anywhere }
+.facts { display: flex; justify-content: space-between; gap: 1rem; padding-block: .3rem }
+.facts small { display: block; color: var(--muted-foreground) }
+.facts .badge { margin-inline-end: .5rem }
+.entered { flex: none; text-align: end; font-variant-numeric: tabular-nums }
+
+@media (max-width: 50rem) {
+  .chart-row { grid-template-columns: minmax(0, 1fr) }
 }

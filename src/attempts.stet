@@ -1,6 +1,5 @@
 // Attempts that have been handed in, and their marking.
 import server/backend { User }
-import ../share/dollars { Price }
 import ../share/marking { Marking }
 import ../share/sheet { Sheet }
 import ./access
@@ -15,7 +14,6 @@ pub data Report {
   trainee: Text,
   handed_in: Moment,
   reasoning: Text,
-  large_error: Price,
   marking: Marking,
   sales: List<MarkedSale>,
 }
@@ -31,7 +29,6 @@ export query report(user: User, db: State, id: Text, trainee_id: Text) -> Report
     trainee: account.name_of(db, trainee_id),
     handed_in: attempt.handed_in,
     reasoning: attempt.work.reasoning,
-    large_error: answers.large_error,
     marking: marked_sheet.overall(case_sheet, answers, attempt.work),
     sales: marked_sheet.by_sale(case_sheet, answers, attempt.work),
   }

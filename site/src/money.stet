@@ -1,6 +1,6 @@
 // Writing and reading dollars.
 import editing { Draft }
-import ../../share/dollars { Amount, Price }
+import ../../share/dollars { Amount, Price, Range }
 
 pub fn dollars(amount: Int) -> Text {
   if amount < 0 { "−${amount.abs().with_commas()}" } else { "${amount.with_commas()}" }
@@ -10,6 +10,8 @@ pub fn dollars(amount: Int) -> Text {
 pub fn signed(amount: Int) -> Text {
   if amount > 0 { "+{dollars(amount)}" } else { dollars(amount) }
 }
+
+pub fn range_text(range: Range) -> Text { "{signed(range.low)} to {signed(range.high)}" }
 
 // Reads whole dollars as people type them, such as 5000, +5,000, -$5,000 or (5,000).
 pub fn read_dollars(typed: Str) -> Int? {

@@ -1,0 +1,97 @@
+// An attempt's marking, as its trainee and the supervisors both see it.
+import icons { Icon }
+import locale
+import ../../share/marking { Marking }
+import ../../src/attempts { Report }
+import ./badges { tone }
+import ./charts { AxisLabels, ErrorBars, ValueGauge }
+import ./error_chart { ErrorChart }
+import ./money { dollars, signed }
+
+pub view ReportView(report: Report) {
+  <title>"{report.sheet.title}: {report.trainee}"</title>
+  <hgroup>
+    <h1>{report.sheet.title}</h1>
+    <p>"Handed in by {report.trainee}, {locale.date_time(report.handed_in)}"</p>
+  </hgroup>
+  <VerdictBanner report={report}/>
+  <div class="halves">
+    <div class="card stack"><h2>"The final value"</h2><ValueGauge marking={report.marking}/></div>
+    <Balance marking={report.marking}/>
+  </div>
+  <ErrorChart sales={report.sales}/>
+  <div class="halves">
+    <Writing heading="{report.trainee}'s reasoning" text={report.reasoning}/>
+    <Writing heading="Market notes" text={report.sheet.notes}/>
+  </div>
+}
+
+view VerdictBanner(report: Report) {
+  live verdict = report.marking.verdict
+
+  <div class="verdict verdict-{tone(@verdict)}">
+    <Icon name={if @verdict == :right_reasons { icons.badge_check } else { icons.scale }}/>
+    <div>
+      <h2>{@verdict.label}</h2>
+      <p>{explanation(report)}</p>
+    </div>
+    <p class="score">
+      <small>"Score"</small> <strong>{dollars(report.marking.score)}</strong> <small>
+        "$0 is perfect"
+      </small>
+    </p>
+  </div>
+}
+
+fn explanation(report: Report) -> Text {
+  Marking { value, lowest, highest, highs, lows, verdict, .. } = report.marking
+  opening: Text = "The final value of {dollars(value)}"
+  match verdict {
+    :right_reasons => "{opening} is believable, and every adjustment behind it is inside its range."
+    :believable =>
+      "{opening} is believable, but not every adjustment behind it is inside its range."
+    :wrong_reasons => "{opening} is believable, but it hides {dollars(highs)} of highs and {dollars(lows)} of lows. {worst_errors(report)}"
+    :too_high => "{opening} is {dollars(value - highest)} above the most that the ranges allow."
+    :too_low => "{opening} is {dollars(lowest - value)} below the least that the ranges allow."
+  }
+}
+
+// Names the adjustment that's furthest above its range, and the one that's furthest below.
+fn worst_errors(report: Report) -> Text {
+  var errors = List<(Int, Text)>()
+  for marked in report.sales {
+    for line in marked.lines {
+      errors.push((line.adjustment.error(), "{line.feature.name} at {marked.sale.address}"))
+    }
+  }
+
+  (_, highest) = errors.max_by(it => it.0) else return ""
+  (_, lowest) = errors.min_by(it => it.0) else return ""
+  "The worst high is {highest}, and the worst low is {lowest}."
+}
+
+view Balance(marking: Marking) {
+  <div class="card stack balance">
+    <h2>"The errors behind it"</h2>
+    <div>
+      <AxisLabels/>
+      <ErrorBars
+        low={marking.lows}
+        high={marking.highs}
+        longest={max(marking.lows, marking.highs)}
+      />
+    </div>
+    <p class="muted">
+      if marking.highs > 0 and marking.lows > 0 {
+        "Set against each other, these come to {signed(marking.highs - marking.lows)}. The score adds them up instead, to {dollars(marking.score)}."
+      } else {
+        "The score adds up how far each adjustment is outside its range."
+      }
+    </p>
+  </div>
+}
+
+view Writing(heading: Str, text: Str) {
+  if text.is_blank() { return }
+  <div class="card stack"><h2>{heading}</h2><p class="prose">{text}</p></div>
+}

@@ -1,0 +1,98 @@
+// These read a marking back from the page. fixtures.tests has the figures, worked out by hand.
+import test_tabs { BrowserTab, css }
+import server/scenarios
+import ../share/dollars { Amount }
+import ./account { joined }
+import ./fixtures { backward, canceling, elm_street, faultless, handing_in, published, supervisor }
+import ./main { play }
+
+with scenarios, test_tabs
+
+fn marking_of(amounts: [Amount]) -> BrowserTab {
+  (id, ann) = (published(supervisor(), elm_street()), joined("ann"))
+  _ = ann.send(handing_in(id, amounts, reasoning: "I went by cost."))
+  ann.open_tab("/practice/{id}")
+}
+
+pub fn has_style(tab: BrowserTab, selector: Str, style: Str) -> Bool {
+  tab.attribute(css(selector), "style") is some(all) and all.contains(style)
+}
+
+test "a believable value that hides large errors is pointed out" {
+  play(() => {
+    tab = marking_of(canceling)
+    expect tab.texts(css(".verdict h2, .verdict div p, .score strong")) == [
+      "Right for the wrong reasons",
+      "The final value of $311,000 is believable, but it hides $10,000 of highs and $9,000 of lows. The worst high is Garage at 2 Oak Ave, and the worst low is Pool at 3 Pine Rd.",
+      "$19,000",
+    ]
+    expect tab.texts(css(".balance b")) == ["$9,000 low", "$10,000 high"]
+    expect has_style(tab, ".balance .low i", "width: 90")
+    expect tab.has_text(
+      css(".balance"),
+      "these come to +$1,000. The score adds them up instead, to $19,000.",
+    )
+    expect tab.is_visible("I went by cost.") and tab.count(css("input")) == 0
+  })
+}
+
+test "each adjustment is charted by its distance from its range, on one scale" {
+  play(() => {
+    tab = marking_of(canceling)
+    expect tab.texts(css(".entered strong")) == ["+$20,000", "−$9,000", "+$12,000", "−$21,000"]
+    expect tab.texts(css(".entered small")) == [
+      "Range +$8,000 to +$10,000",
+      "Range −$6,000 to −$4,000",
+      "Range +$11,000 to +$12,000",
+      "Range −$15,000 to −$12,000",
+    ]
+    expect tab.texts(css(".error-chart b"))
+      == ["$10,000 high", "$3,000 low", "In range", "$6,000 low"]
+    expect has_style(tab, ".error-chart .high i", "width: 100")
+    expect has_style(tab, ".error-chart > :nth-child(4) .low i", "width: 30")
+    expect has_style(tab, ".error-chart > :last-child .low i", "width: 60")
+    expect tab.texts(css(".chart-group p"))
+      == ["Sold for $300,000, adjusted to $311,000", "Sold for $320,000, adjusted to $311,000"]
+    expect tab.count(css(".error-chart .badge")) == 0
+  })
+}
+
+test "errors that cancel within one sale are pointed out, even if the final value is off" {
+  play(() => {
+    tab = marking_of([16_000, -12_000, 0, -14_000])
+    expect tab.is_visible(
+      "The final value of $305,000 is $4,000 below the least that the ranges allow."
+    )
+    expect tab.texts(css(".chart-group h3, .chart-group .badge"))
+      == ["2 Oak Ave", "Large errors cancel in this sale", "3 Pine Rd"]
+  })
+}
+
+test "a wrong sign is named, and the value is drawn outside the believable band" {
+  play(() => {
+    tab = marking_of(backward)
+    expect tab.is_visible(
+      "The final value of $315,750 is $2,750 above the most that the ranges allow."
+    )
+    expect tab.texts(css(".entered .badge + strong")) == ["+$5,000"]
+
+    // The gauge runs from $307,313 to $317,437.
+    expect tab.has_text(css(".band"), "$309,000 to $313,000")
+    expect has_style(tab, ".band", "left: 16.7%") and has_style(tab, ".band", "width: 39.5%")
+    expect has_style(tab, ".needle", "left: 83.3%")
+  })
+}
+
+test "a faultless attempt scores nothing" {
+  play(() => {
+    tab = marking_of(faultless)
+    expect tab.texts(css(".verdict h2, .score strong")) == ["Right for the right reasons", "$0"]
+  })
+}
+
+test "an attempt that's a dollar out isn't faultless" {
+  play(() => {
+    tab = marking_of([10_001, -5_000, 11_500, -14_000])
+    expect tab.texts(css(".verdict h2, .score strong")) == ["Believable, with errors", "$1"]
+  })
+}
