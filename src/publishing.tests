@@ -1,10 +1,11 @@
 import calls { Edit }
+import test_tabs { css }
 import server/scenarios { TestClient, wait }
 import ./account { joined }
 import ./fixtures { elm_street, published, supervisor, version }
 import ./main { play }
 import ./state { Status }
-import ./home { trainee_cases }
+import ./home { supervised_cases, trainee_cases }
 
 with scenarios
 
@@ -59,5 +60,53 @@ test "a case closes at its deadline or by hand, and can be reopened" {
       and e.code == "changed_elsewhere"
     sue.send(Server.publishing.close(version(id, 3)))
     expect statuses(ann) == [:closed]
+  })
+}
+
+// ## Through the page
+
+test "a supervisor checks the ranges, publishes, closes and reopens" with test_tabs {
+  play(() => {
+    (sue, ann) = (supervisor(), joined("ann"))
+    tab = sue.open_tab("/cases/{sue.send(Server.authoring.add(elm_street()))}")
+    expect tab.is_visible("$309,000 to $313,000")
+    expect tab.texts(css(".totals dd")) == ["$302,000 to $306,000", "$316,000 to $320,000"]
+    expect tab.texts(css(".cell .badge")) == [
+      "+$8,000 to +$10,000",
+      "−$6,000 to −$4,000",
+      "+$11,000 to +$12,000",
+      "−$15,000 to −$12,000",
+    ]
+
+    tab.click("Publish")
+    tab.type("Deadline", "2027-02-01T17:00")
+    tab.click("Confirm")
+    expect tab.has_text(css("dialog"), "That time has already passed.")
+    tab.type("Deadline", "2027-03-05T17:00")
+    tab.click("Confirm")
+    expect tab.has_text(css("hgroup"), "Due Mar 5, 2027") and statuses(ann) == [:open]
+    tab.click("Change the deadline")
+    expect tab.value("Deadline") == "2027-03-05T17:00"
+    tab.click("Cancel")
+
+    tab.click("More")
+    tab.click("Close now")
+    expect statuses(ann) == [:closed]
+    tab.click("Reopen")
+    tab.click("Confirm")
+    expect tab.is_visible("No deadline") and statuses(ann) == [:open]
+  })
+}
+
+test "a supervisor withdraws a case, copies it and deletes it" with test_tabs {
+  play(() => {
+    sue = supervisor()
+    tab = sue.open_tab("/cases/{published(sue, elm_street())}")
+    for step in ["More", "Withdraw to edit", "More", "Make a copy"] { tab.click(step) }
+    expect tab.value("Title") == "Elm Street (copy)"
+    tab.back()
+    for step in ["More", "Delete the draft", "Delete"] { tab.click(step) }
+    expect tab.address() == "/"
+      and supervised_cases(sue).map(it => it.title) == ["Elm Street (copy)"]
   })
 }

@@ -5,6 +5,7 @@ import site
 import ./layout { Layout }
 import ./account_screen
 import ./attempt_screens
+import ./case_screen
 import ./editor_screens
 import ./home_screen
 import ./people_screen

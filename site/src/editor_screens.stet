@@ -23,8 +23,8 @@ view NewCaseScreen() at "/new-case" in Shell {
     edits={edit @draft}
     key={1}
     on.submit={
-      _ = await Server.authoring.add(form)
-      router.push("/")
+      id = await Server.authoring.add(form)
+      router.push("/cases/{id}")
     }
   >
     <drafts.Autosave name="new case"/>
@@ -56,7 +56,7 @@ view EditCaseScreen(id: Text) at "/cases/{id}/edit" in Shell {
     key={id}
     on.submit={
       await Server.authoring.update(id, form)
-      router.push("/")
+      router.push("/cases/{id}")
     }
   >
     <drafts.Autosave name="case"/>
@@ -67,7 +67,7 @@ view EditCaseScreen(id: Text) at "/cases/{id}/edit" in Shell {
         type="button"
         on.click={
           form.reset()
-          router.push("/")
+          router.push("/cases/{id}")
         }
       >
         "Cancel"

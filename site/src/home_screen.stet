@@ -76,7 +76,7 @@ view SupervisorHome(cases: List<SupervisedCase>) {
     <button
       on.click={
         id = await Server.authoring.add_sample()
-        router.push("/cases/{id}/edit")
+        router.push("/cases/{id}")
       }
     >
       "Start from the sample"
@@ -106,7 +106,7 @@ view CaseTable(cases: List<SupervisedCase>) {
   <DataTable table={@table} label="Cases">
     view cell(listed, field) {
       match field {
-        "title" => <a class="row-link" href="/cases/{listed.id}/edit">{listed.title}</a>
+        "title" => <a class="row-link" href="/cases/{listed.id}">{listed.title}</a>
         "status" => <StatusBadge status={listed.status}/>
         else => "{@table.cell_text(listed, field)}"
       }

@@ -1,0 +1,68 @@
+// A supervisor's screen for one case.
+import ../../share/marking { indicated_value }
+import ../../share/sheet { Sale }
+import ../../src/review { Overview }
+import ./badges { Deadline, StatusBadge }
+import ./case_actions { CaseActions }
+import ./comparison_grid { ComparisonGrid }
+import ./layout { Shell }
+import ./money { dollars, range_text }
+
+view CaseScreen(id: Text) at "/cases/{id}" in Shell {
+  live overview = await Server.review.overview(id)
+
+  <title>{@overview.sheet.title}</title>
+  <header>
+    <hgroup>
+      <h1>{@overview.sheet.title}</h1>
+      <p class="row">
+        <StatusBadge status={@overview.status}/>
+        if @overview.status == :draft {
+          <span>"Trainees can't see it yet"</span>
+        } else {
+          <span><Deadline status={@overview.status} deadline={@overview.deadline}/></span>
+        }
+      </p>
+    </hgroup>
+    <CaseActions overview={@overview}/>
+  </header>
+  <Ranges overview={@overview}/>
+}
+
+view Ranges(overview: Overview) {
+  if overview.obstacle is some(reason) {
+    <p class="alert warning">{reason}</p>
+  } else {
+    <p>
+      "A final value of "
+      <strong>{believable(overview, overview.sheet.sales)}</strong>
+      " is believable. One is pointed out if its highs and its lows each add up to {dollars(overview.large_error)} or more."
+    </p>
+  }
+  <ComparisonGrid sheet={overview.sheet}>
+    view adjustment(difference, _place) {
+      if overview.ranges.get(difference.id) is some(range) {
+        <span class="badge success">{range_text(range)}</span>
+      } else {
+        <span class="badge warning">"No range yet"</span>
+      }
+    }
+    view totals(sale) {
+      if overview.obstacle is none {
+        <dt>"Adjusted"</dt>
+        <dd>{believable(overview, [sale])}</dd>
+      }
+    }
+  </ComparisonGrid>
+}
+
+// The values that these sales can point to, with every adjustment in its range.
+fn believable(overview: Overview, sales: [Sale]) -> Text {
+  prices = sales.map(sale => sale.price)
+  ranges = overview.sheet.differences
+    .filter(difference => sales.any(sale => sale.id == difference.sale_id))
+    .filter_map(difference => copy overview.ranges.get(difference.id))
+  lowest = indicated_value(prices, ranges.sum(range => Int(range.low)))
+  highest = indicated_value(prices, ranges.sum(range => Int(range.high)))
+  "{dollars(lowest)} to {dollars(highest)}"
+}
