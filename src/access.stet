@@ -105,3 +105,9 @@ pub fn attempt(db: State, user: User, case_id: Str, trainee_id: Str) -> Attempt 
 
   fail calls.not_found("There's no such attempt.")
 }
+
+// The ids of the trainees who have handed in a case.
+pub fn who_handed_in(db: State, user: User, case_id: Str) -> List<Text> {
+  check_supervises(user)
+  db.attempts.all().under(case_id).keys().map(key => key.1)
+}

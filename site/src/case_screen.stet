@@ -1,15 +1,25 @@
 // A supervisor's screen for one case.
+import widgets/tabs
 import ../../share/marking { indicated_value }
 import ../../share/sheet { Sale }
+import ../../src/people
 import ../../src/review { Overview }
 import ./badges { Deadline, StatusBadge }
 import ./case_actions { CaseActions }
+import ./class_results { ClassResults }
 import ./comparison_grid { ComparisonGrid }
 import ./layout { Shell }
 import ./money { dollars, range_text }
 
-view CaseScreen(id: Text) at "/cases/{id}" in Shell {
+table Part | label: Str {
+  results  | "Results"
+  ranges   | "Case and ranges"
+}
+
+view CaseScreen(id: Text, edit part: Part = :results) at "/cases/{id}" in Shell {
   live overview = await Server.review.overview(id)
+  live results = await Server.review.results(id)
+  live everyone = await Server.people.list()
 
   <title>{@overview.sheet.title}</title>
   <header>
@@ -26,7 +36,30 @@ view CaseScreen(id: Text) at "/cases/{id}" in Shell {
     </hgroup>
     <CaseActions overview={@overview}/>
   </header>
-  <Ranges overview={@overview}/>
+  if @overview.status == :draft {
+    <Ranges overview={@overview}/>
+  } else {
+    <tabs.Tabs
+      id="parts"
+      aria-label="Parts of the case"
+      items={Part.all}
+      selected={@part}
+      on.select={@part = value}
+    >
+      view label(item) { {item.label} }
+    </tabs.Tabs>
+    <tabs.Panel id="parts" class="stack">
+      match @part {
+        :results => <ClassResults
+          case_id={id}
+          sheet={@overview.sheet}
+          results={@results}
+          everyone={@everyone}
+        />
+        :ranges => <Ranges overview={@overview}/>
+      }
+    </tabs.Panel>
+  }
 }
 
 view Ranges(overview: Overview) {

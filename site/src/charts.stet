@@ -1,6 +1,7 @@
 // The pieces that the charts are made of. Lows are blue and to the left, and highs are orange and
 // to the right.
 import ../../share/marking { Marking }
+import ../../src/tally { Tally }
 import ./money { dollars }
 
 // What percentage `part` is of `whole`, to one decimal place.
@@ -60,5 +61,19 @@ pub view ValueGauge(marking: Marking) {
     <div class="needle" style.left="{@axis.position(marking.value)}%">
       <b>{dollars(marking.value)}</b>
     </div>
+  </div>
+}
+
+// One row of a chart, for a group of adjustments.
+pub view TallyRow(name: Str, detail: Str, tally: Tally, longest: Int) {
+  <div class="chart-row">
+    <div class="facts">
+      <p>{name} <small>{detail}</small></p>
+      <p class="entered">
+        <strong>"{tally.inside} of {tally.below + tally.inside + tally.above} in range"</strong>
+        <small>"{tally.below} low, {tally.above} high"</small>
+      </p>
+    </div>
+    <ErrorBars low={tally.lows} high={tally.highs} longest={longest}/>
   </div>
 }

@@ -1,0 +1,106 @@
+// How everyone did on one case.
+import locale
+import extra/data_table { DataTable, FilterOption, column }
+import ../../share/marking { Verdict }
+import ../../share/sheet { Sheet }
+import ../../src/people { Person }
+import ../../src/review { Result, Results }
+import ../../src/tally { Tally }
+import ./badges { VerdictBadge }
+import ./charts { AxisLabels, TallyRow }
+import ./class_plot { ClassPlot }
+import ./money { dollars }
+
+pub view ClassResults(case_id: Str, sheet: Sheet, results: Results, everyone: List<Person>) {
+  live attempts = results.attempts
+  live waiting = everyone
+    .filter(person => person.role == :trainee and not person.is_disabled)
+    .filter(person => not @attempts.any(attempt => attempt.trainee_id == person.id))
+
+  if @attempts.is_empty() {
+    <p class="empty">"Nobody has handed in yet."</p>
+  } else {
+    <Summary attempts={@attempts} expected={@attempts.size + @waiting.size}/>
+    <div class="card">
+      <hgroup>
+        <h2>"Score against final value"</h2>
+        <p>
+          "A trainee who is high up inside the band has a believable value, and a lot of error behind it."
+        </p>
+      </hgroup>
+      <ClassPlot case_id={case_id} attempts={@attempts}/>
+    </div>
+    <ResultTable case_id={case_id} attempts={@attempts}/>
+  }
+  if not @waiting.is_empty() {
+    <p class="muted">"Not handed in: {locale.list(@waiting.map(person => person.name))}"</p>
+  }
+  if not @attempts.is_empty() { <TroubleSpots sheet={sheet} tallies={results.tallies}/> }
+}
+
+view Summary(attempts: List<Result>, expected: Int) {
+  live total = attempts.sum(attempt => attempt.marking.score)
+  live count = max(1, attempts.size)
+
+  <dl class="stats">
+    <div><dt>"Handed in"</dt><dd>"{attempts.size} of {expected}"</dd></div>
+    for verdict in [Verdict.right_reasons, Verdict.wrong_reasons] {
+      <div>
+        <dt>{verdict.label}</dt><dd>{attempts.count(it => it.marking.verdict == verdict)}</dd>
+      </div>
+    }
+    <div><dt>"Average score"</dt><dd>{dollars((@total + @count / 2) / @count)}</dd></div>
+  </dl>
+}
+
+view ResultTable(case_id: Str, attempts: List<Result>) {
+  live verdicts = Verdict.all.map(it => FilterOption { value: it.name, label: it.label })
+  live columns = [
+    column("trainee", "Trainee"),
+    column("marking.verdict", "Verdict", options: @verdicts),
+    column("handed_in", "Handed in"),
+    column("marking.value", "Final value"),
+    column("marking.lows", "Lows"),
+    column("marking.highs", "Highs"),
+    column("marking.score", "Score"),
+  ]
+  live table =
+    data_table.table(attempts, it => it.trainee_id, @columns, default_sort: "-marking.score")
+
+  <DataTable table={@table} label="Attempts">
+    view cell(attempt, field) {
+      match field {
+        "trainee" => <a class="row-link" href="/cases/{case_id}/attempts/{attempt.trainee_id}">
+          {attempt.trainee}
+        </a>
+        "marking.verdict" => <VerdictBadge verdict={attempt.marking.verdict}/>
+        "marking.value" => "{dollars(attempt.marking.value)}"
+        "marking.lows" => "{dollars(attempt.marking.lows)}"
+        "marking.highs" => "{dollars(attempt.marking.highs)}"
+        "marking.score" => <strong>{dollars(attempt.marking.score)}</strong>
+        else => "{@table.cell_text(attempt, field)}"
+      }
+    }
+  </DataTable>
+}
+
+view TroubleSpots(sheet: Sheet, tallies: Map<Int, Tally>) {
+  live longest = tallies.values().map(tally => max(tally.lows, tally.highs)).max() else 0
+
+  <div class="card">
+    <div class="chart-row"><h2>"Everyone's errors, added up"</h2><AxisLabels/></div>
+    for sale in sheet.sales {
+      <div class="chart-group"><h3>{sale.address}</h3></div>
+      for feature in sheet.features {
+        difference = sheet.difference(sale.id, feature.id) else continue
+        tally = tallies.get(difference.id) else continue
+        <TallyRow
+          name={feature.name}
+          detail="{difference.detail} → {feature.detail}"
+          tally={tally}
+          longest={@longest}
+        />
+      }
+    }
+  </div>
+}

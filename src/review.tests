@@ -1,0 +1,73 @@
+import test_tabs { BrowserTab, css }
+import server/scenarios { becomes_true }
+import ./account { joined }
+import ./fixtures { backward, canceling, elm_street, faultless, handing_in, published, supervisor }
+import ./main { play }
+import ./marked_sheet { has_style }
+import ./people { invited }
+
+with scenarios, test_tabs
+
+// Three trainees have handed in. Di has only handed in another case, and Ed has left.
+fn open_results() -> BrowserTab {
+  sue = supervisor()
+  (id, other_id) = (published(sue, elm_street()), published(sue, elm_street()))
+  _ = joined("ann").send(handing_in(id, faultless))
+  _ = joined("bo").send(handing_in(id, canceling))
+  _ = joined("cy").send(handing_in(id, backward))
+  _ = joined("di").send(handing_in(other_id, backward))
+  sue.send(Server.people.set_disabled(invited("ed").1, true))
+  sue.open_tab("/cases/{id}")
+}
+
+test "the results list the worst score first, and say who is missing" {
+  play(() => {
+    tab = open_results()
+    expect tab.texts(css(".stats dd")) == ["3 of 4", "1", "1", "$9,333"]
+    expect tab.is_visible("Not handed in: di")
+    expect tab.texts(css("td:first-child")) == ["bo", "cy", "ann"]
+    expect tab.texts(css("td .badge"))
+      == ["Right for the wrong reasons", "Too high", "Right for the right reasons"]
+    expect tab.texts(css("td:nth-child(4)")) == ["$311,000", "$315,750", "$310,750"]
+    expect tab.texts(css("td:nth-child(5)")) == ["$9,000", "$0", "$0"]
+    expect tab.texts(css("td:nth-child(6)")) == ["$10,000", "$9,000", "$0"]
+    expect tab.texts(css("td:nth-child(7)")) == ["$19,000", "$9,000", "$0"]
+
+    tab.click("cy")
+    expect tab.texts(css(".score strong")) == ["$9,000"]
+  })
+}
+
+test "the charts place each trainee, and add up each adjustment's errors" {
+  play(() => {
+    tab = open_results()
+
+    // The plot runs from $307,313 to $317,437, and up to $20,000.
+    expect tab.texts(css(".level")) == ["$0", "$10,000", "$20,000"]
+    expect has_style(tab, ".band", "left: 16.7%") and has_style(tab, ".band", "width: 39.5%")
+    bo = ".dot.verdict-danger"
+    expect has_style(tab, bo, "left: 36.4%") and has_style(tab, bo, "bottom: 95")
+    expect tab.name_of(css(bo)) == "bo: $311,000, with a score of $19,000"
+
+    expect tab.texts(css(".entered strong"))
+      == ["2 of 3 in range", "1 of 3 in range", "3 of 3 in range", "2 of 3 in range"]
+    expect tab.texts(css(".entered small"))
+      == ["0 low, 1 high", "1 low, 1 high", "0 low, 0 high", "1 low, 0 high"]
+    expect tab.texts(css(".sides b"))
+      == ["$10,000 high", "$3,000 low", "$9,000 high", "In range", "$6,000 low"]
+  })
+}
+
+test "an attempt appears as it's handed in, and the case can then no longer be withdrawn" {
+  play(() => {
+    (sue, ann) = (supervisor(), joined("ann"))
+    id = published(sue, elm_street())
+    tab = sue.open_tab("/cases/{id}")
+    expect tab.is_visible("Nobody has handed in yet.")
+    _ = ann.send(handing_in(id, faultless))
+    expect becomes_true(15s, () => tab.texts(css(".stats dd")) == ["1 of 1", "1", "0", "$0"])
+    tab.click("More")
+    expect not tab.is_visible("Withdraw to edit")
+    expect ann.open_tab("/cases/{id}").is_visible("That's only for supervisors.")
+  })
+}
