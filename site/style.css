@@ -16,6 +16,7 @@
 
 .short-form { max-width: 28rem }
 .full-width { max-width: none }
+.note { --gap: .5rem; padding: 1rem 1.25rem; border-radius: var(--radius); background: var(--paper) }
 .prose { white-space: pre-wrap; overflow-wrap: anywhere }
 h1 { overflow-wrap: anywhere }
 .toasts { --toasts-inset: 4rem 1rem auto auto }

@@ -4,7 +4,7 @@ import calls
 import server/backend { User }
 import server/private_rows
 import ./roles { Role }
-import ./state { AnswerKey, Attempt, Case, State, Work }
+import ./state { AnswerKey, Attempt, Case, Feedback, State, Work }
 
 pub fn supervises(user: User) -> Bool {
   claim result == (user.role > Role.trainee.rank())
@@ -94,16 +94,26 @@ pub fn own_work(db: State, user: User, case_id: Str) -> Work {
   stored.read(private_rows.read_as(user.id)) else panic("a worksheet's owner is its trainee")
 }
 
+// Whether the user may see what this trainee has handed in.
+fn may_follow(user: User, trainee_id: Str) -> Bool { trainee_id == user.id or supervises(user) }
+
 // A trainee can't tell whether another has handed in.
 pub fn attempt(db: State, user: User, case_id: Str, trainee_id: Str) -> Attempt {
   claim if succeeds { trainee_id == user.id or supervises(user) }
 
-  may_read = trainee_id == user.id or supervises(user)
-  if may_read and db.attempts.get((case_id, trainee_id)) is some(stored) {
+  if may_follow(user, trainee_id) and db.attempts.get((case_id, trainee_id)) is some(stored) {
     return stored.read(private_rows.read_as(trainee_id)) else panic("its owner is its trainee")
   }
 
   fail calls.not_found("There's no such attempt.")
+}
+
+pub fn feedback(db: State, user: User, case_id: Str, trainee_id: Str) -> Feedback? {
+  claim if result is not none { trainee_id == user.id or supervises(user) }
+
+  if not may_follow(user, trainee_id) { return none }
+  stored = try db.feedback.get((case_id, trainee_id))
+  stored.read(private_rows.read_as(trainee_id))
 }
 
 // The ids of the trainees who have handed in a case.

@@ -1,11 +1,13 @@
 // Attempts that have been handed in, and their marking.
 import server/backend { User }
 import ../share/marking { Marking }
-import ../share/sheet { Sheet }
+import ../share/sheet { Prose, Sheet }
 import ./access
 import ./account
 import ./marked_sheet { MarkedSale }
 import ./state { State }
+
+pub data Comment { text: Prose, author: Text, written: Moment }
 
 pub data Report {
   case_id: Text,
@@ -16,6 +18,8 @@ pub data Report {
   reasoning: Text,
   marking: Marking,
   sales: List<MarkedSale>,
+  feedback: Comment?,
+  may_give_feedback: Bool,
 }
 
 export query report(user: User, db: State, id: Text, trainee_id: Text) -> Report {
@@ -31,5 +35,12 @@ export query report(user: User, db: State, id: Text, trainee_id: Text) -> Report
     reasoning: attempt.work.reasoning,
     marking: marked_sheet.overall(case_sheet, answers, attempt.work),
     sales: marked_sheet.by_sale(case_sheet, answers, attempt.work),
+    feedback: comment_on(db, user, id, trainee_id),
+    may_give_feedback: access.supervises(user),
   }
+}
+
+fn comment_on(db: State, user: User, id: Str, trainee_id: Str) -> Comment? {
+  saved = try access.feedback(db, user, id, trainee_id)
+  Comment { text: saved.text, author: account.name_of(db, saved.author_id), written: saved.written }
 }

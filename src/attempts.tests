@@ -27,7 +27,7 @@ test "a marking is shown after handing in, to that trainee and to supervisors" {
     _ = ann.send(handing_in(id, canceling))
     _ = bo.send(handing_in(id, faultless))
     expect ann.send(reading).marking.score == 19_000
-    expect sue.send(reading) == ann.send(reading)
+    expect sue.send(reading) == Report { ..ann.send(reading), may_give_feedback: true }
     expect bo.send(reading) fails e and e.kind is :not_found
     expect anonymous().send(reading) fails e and e.kind is :signed_out
   })

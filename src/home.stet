@@ -17,6 +17,7 @@ pub data TraineeCase {
   adjustments: Int,
   entered: Int,
   marking: Marking?,
+  has_feedback: Bool,
 }
 
 pub data SupervisedCase {
@@ -49,6 +50,7 @@ fn for_trainee(db: State, user: User, now: Moment, id: Str, saved: Case) -> Trai
     deadline: saved.deadline,
     adjustments: saved.sheet.differences.size,
     entered: access.own_work(db, user, id).count_entered(saved.sheet),
+    has_feedback: access.feedback(db, user, id, user.id) is not none,
     marking: if access.has_handed_in(db, user, id) {
       attempts.report(user, db, id, user.id).marking
     } else {

@@ -21,6 +21,7 @@ import ./state { database }
 claim never uses private_rows.read_as except [
   access.answer_key,
   access.attempt,
+  access.feedback,
   access.own_work,
   state.State.rules,
 ]

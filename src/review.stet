@@ -1,14 +1,16 @@
 // What a supervisor sees of one case.
+import calls { Edit }
 import fields
 import server/backend { Now, User }
+import server/private_rows { Private }
 import ../share/dollars { Range }
 import ../share/marking { Marking }
-import ../share/sheet { Sheet }
+import ../share/sheet { Prose, Sheet }
 import ./access
 import ./attempts { Report }
 import ./authoring { Version }
 import ./publishing
-import ./state { State, Status }
+import ./state { Feedback, State, Status }
 import ./tally { Tally }
 
 pub data Overview {
@@ -39,7 +41,13 @@ export query overview(user: User, now: Now, db: State, id: Text) -> Overview {
   }
 }
 
-pub data Result { key trainee_id: Text, trainee: Text, handed_in: Moment, marking: Marking }
+pub data Result {
+  key trainee_id: Text,
+  trainee: Text,
+  handed_in: Moment,
+  marking: Marking,
+  has_feedback: Bool,
+}
 
 pub Result is fields.Fields
 
@@ -49,8 +57,16 @@ pub data Results { attempts: List<Result> = [], tallies: Map<Int, Tally> = Map()
 export query results(user: User, db: State, id: Text) -> Results {
   var found = Results {}
   for trainee_id in access.who_handed_in(db, user, id) {
-    Report { trainee, handed_in, marking, sales, .. } = attempts.report(user, db, id, trainee_id)
-    found.attempts.push(Result { trainee_id, trainee, handed_in, marking })
+    Report { trainee, handed_in, marking, sales, feedback, .. } =
+      attempts.report(user, db, id, trainee_id)
+    found.attempts.push(Result {
+      trainee_id,
+      trainee,
+      handed_in,
+      marking,
+      has_feedback: feedback is not none,
+    })
+
     for sale in sales {
       for line in sale.lines {
         found.tallies.get_or_insert(line.id, Tally {}).add(line.adjustment)
@@ -59,4 +75,33 @@ export query results(user: User, db: State, id: Text) -> Results {
   }
 
   found
+}
+
+// An attempt has one piece of feedback, and saving a blank one removes it.
+export mutation give_feedback(
+  user: User,
+  now: Now,
+  edit db: State,
+  id: Text,
+  trainee_id: Text,
+  change: Edit<Prose>,
+) -> Prose {
+  access.check_supervises(user)
+  _ = access.attempt(db, user, id, trainee_id)
+  saved: Prose = access.feedback(db, user, id, trainee_id)?.text else ""
+  text = change.over(saved)
+  if text.is_blank() {
+    db.feedback.remove((id, trainee_id))
+    return ""
+  }
+
+  if text != saved {
+    db.feedback.put((id, trainee_id), Private(trainee_id, Feedback {
+      text,
+      author_id: user.id,
+      written: now,
+    }))
+  }
+
+  text
 }

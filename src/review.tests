@@ -28,10 +28,10 @@ test "the results list the worst score first, and say who is missing" {
     expect tab.texts(css("td:first-child")) == ["bo", "cy", "ann"]
     expect tab.texts(css("td .badge"))
       == ["Right for the wrong reasons", "Too high", "Right for the right reasons"]
-    expect tab.texts(css("td:nth-child(4)")) == ["$311,000", "$315,750", "$310,750"]
-    expect tab.texts(css("td:nth-child(5)")) == ["$9,000", "$0", "$0"]
-    expect tab.texts(css("td:nth-child(6)")) == ["$10,000", "$9,000", "$0"]
-    expect tab.texts(css("td:nth-child(7)")) == ["$19,000", "$9,000", "$0"]
+    expect tab.texts(css("td:nth-child(5)")) == ["$311,000", "$315,750", "$310,750"]
+    expect tab.texts(css("td:nth-child(6)")) == ["$9,000", "$0", "$0"]
+    expect tab.texts(css("td:nth-child(7)")) == ["$10,000", "$9,000", "$0"]
+    expect tab.texts(css("td:nth-child(8)")) == ["$19,000", "$9,000", "$0"]
 
     tab.click("cy")
     expect tab.texts(css(".score strong")) == ["$9,000"]
@@ -69,5 +69,34 @@ test "an attempt appears as it's handed in, and the case can then no longer be w
     tab.click("More")
     expect not tab.is_visible("Withdraw to edit")
     expect ann.open_tab("/cases/{id}").is_visible("That's only for supervisors.")
+  })
+}
+
+test "feedback reaches its trainee, who can't change it" {
+  play(() => {
+    (sue, (ann, ann_id)) = (supervisor(), invited("ann"))
+    id = published(sue, elm_street())
+    praise = Server.review.give_feedback(id, ann_id, Edit.of("", "Perfect."))
+    expect sue.send(praise) fails e and e.kind is :not_found
+    _ = ann.send(handing_in(id, canceling))
+    expect ann.send(praise) fails e and e.kind is :forbidden
+
+    office = sue.open_tab("/cases/{id}/attempts/{ann_id}")
+    office.click("Give feedback")
+    office.type("Feedback for ann", "Cost isn't value.")
+    office.click("Save feedback")
+    expect supervisor("sam").send(praise) fails e and e.code == "changed_elsewhere"
+    expect sue.open_tab("/cases/{id}").is_visible("Given")
+
+    tab = ann.open_tab("/")
+    expect tab.is_visible("Has feedback")
+    tab.click("Elm Street")
+    expect tab.texts(css(".note h2, .note p, .note button"))
+      == ["Feedback from sue", "Cost isn't value."]
+
+    office.click("Edit feedback")
+    office.type("Feedback for ann", " ")
+    office.click("Save feedback")
+    expect becomes_true(15s, () => not tab.is_visible("Feedback from sue"))
   })
 }

@@ -54,6 +54,8 @@ pub fn Work.count_entered(self, sheet: Sheet) -> Int {
 
 pub data Attempt { work: Work, handed_in: Moment }
 
+pub data Feedback { text: Prose, author_id: Text, written: Moment }
+
 // A case's id, and then a trainee's.
 pub type WorkKey = (Text, Text)
 
@@ -68,6 +70,7 @@ pub type State {
   // Each of these rows is owned by its trainee.
   pub worksheets: store.Table<WorkKey, Private<Work>> = store.Table(),
   pub attempts: store.Table<WorkKey, Private<Attempt>> = store.Table(),
+  pub feedback: store.Table<WorkKey, Private<Feedback>> = store.Table(),
 }
 
 pub State is store.Tables
@@ -93,7 +96,7 @@ pub State is saved_state.Stored {
   // This runs after every change, whichever mutation, job or sign-up made it. If a rule is broken,
   // nothing is saved. state.tests breaks each one on purpose.
   fn rules(before: State, after: State, edit tx: saved_state.Tx) {
-    State { names, cases, answer_keys, worksheets, attempts } = after
+    State { names, cases, answer_keys, worksheets, attempts, feedback } = after
     is_supervisor = roles.supervises(tx.role)
 
     only_own_name = names.all_changes(before.names, (member_id, _, _) => member_id == tx.user_id)
@@ -153,6 +156,11 @@ pub State is saved_state.Stored {
 
     kept_markings = tx.keeps_rule("a case that has an attempt stays published", markings_stay)
     proved require kept_markings
+
+    is_on_attempt =
+      feedback.all_changes(before.feedback, (key, _, _) => is_supervisor and attempts.has(key))
+    kept_feedback = tx.keeps_rule("only a supervisor gives feedback, on an attempt", is_on_attempt)
+    proved require kept_feedback
   }
 }
 

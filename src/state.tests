@@ -111,3 +111,10 @@ test "a case that has an attempt stays published" {
   expect is_allowed("sue", db => db.cases.put("open", sample_case()))
   expect not is_allowed("sue", db => db.cases.put("tried", sample_case()))
 }
+
+test "only a supervisor gives feedback, on an attempt" {
+  row = Private("ann", Feedback { text: "Good.", author_id: "sue", written: Moment.epoch() })
+  expect is_allowed("sue", db => db.feedback.put(("tried", "ann"), row))
+  expect not is_allowed("ann", db => db.feedback.put(("tried", "ann"), row))
+  expect not is_allowed("sue", db => db.feedback.put(("open", "ann"), row))
+}

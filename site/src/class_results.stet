@@ -59,6 +59,7 @@ view ResultTable(case_id: Str, attempts: List<Result>) {
     column("trainee", "Trainee"),
     column("marking.verdict", "Verdict", options: @verdicts),
     column("handed_in", "Handed in"),
+    column("has_feedback", "Feedback"),
     column("marking.value", "Final value"),
     column("marking.lows", "Lows"),
     column("marking.highs", "Highs"),
@@ -74,6 +75,11 @@ view ResultTable(case_id: Str, attempts: List<Result>) {
           {attempt.trainee}
         </a>
         "marking.verdict" => <VerdictBadge verdict={attempt.marking.verdict}/>
+        "has_feedback" => if attempt.has_feedback {
+          "Given"
+        } else {
+          <span class="muted">"Not yet"</span>
+        }
         "marking.value" => "{dollars(attempt.marking.value)}"
         "marking.lows" => "{dollars(attempt.marking.lows)}"
         "marking.highs" => "{dollars(attempt.marking.highs)}"

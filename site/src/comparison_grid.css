@@ -1,5 +1,4 @@
 .desk { display: grid; grid-template-columns: minmax(0, 1fr); gap: 1.25rem; align-items: start }
-aside { padding: 1rem; border-radius: var(--radius); background: var(--paper) }
 aside h2 { margin-bottom: .5rem }
 
 .grid {

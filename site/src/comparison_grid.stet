@@ -8,7 +8,7 @@ import ./money { dollars }
 pub view ComparisonGrid(sheet: Sheet, adjustment: view(Difference, Text), totals: view(Sale)) {
   <div class="desk" class.roomy={sheet.sales.size <= 3 and not sheet.notes.is_blank()}>
     if not sheet.notes.is_blank() {
-      <aside><h2>"Market notes"</h2><p class="prose">{sheet.notes}</p></aside>
+      <aside class="note"><h2>"Market notes"</h2><p class="prose">{sheet.notes}</p></aside>
     }
     <div class="grid" style.grid-template-rows="repeat({sheet.features.size + 2}, auto)">
       <div class="column house" role="group" aria-label="Practice house">

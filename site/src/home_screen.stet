@@ -52,7 +52,10 @@ view CaseCard(listed: TraineeCase) {
     </hgroup>
     if listed.marking is some(marking) {
       <p>"Valued at {dollars(marking.value)}, with a score of {dollars(marking.score)}"</p>
-      <div class="row"><VerdictBadge verdict={marking.verdict}/></div>
+      <div class="row">
+        <VerdictBadge verdict={marking.verdict}/>
+        if listed.has_feedback { <span class="badge">"Has feedback"</span> }
+      </div>
     } else {
       <progress
         aria-label="Adjustments entered"

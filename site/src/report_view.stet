@@ -6,6 +6,7 @@ import ../../src/attempts { Report }
 import ./badges { tone }
 import ./charts { AxisLabels, ErrorBars, ValueGauge }
 import ./error_chart { ErrorChart }
+import ./feedback { FeedbackNote }
 import ./money { dollars, signed }
 
 pub view ReportView(report: Report) {
@@ -15,6 +16,7 @@ pub view ReportView(report: Report) {
     <p>"Handed in by {report.trainee}, {locale.date_time(report.handed_in)}"</p>
   </hgroup>
   <VerdictBanner report={report}/>
+  <FeedbackNote report={report}/>
   <div class="halves">
     <div class="card stack"><h2>"The final value"</h2><ValueGauge marking={report.marking}/></div>
     <Balance marking={report.marking}/>
