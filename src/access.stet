@@ -121,3 +121,14 @@ pub fn who_handed_in(db: State, user: User, case_id: Str) -> List<Text> {
   check_supervises(user)
   db.attempts.all().under(case_id).keys().map(key => key.1)
 }
+
+// The ids of the cases that a trainee has handed in.
+pub fn cases_handed_in(db: State, user: User, trainee_id: Str) -> List<Text> {
+  if not may_follow(user, trainee_id) { return [] }
+  db.cases.all().keys().filter(case_id => db.attempts.has((case_id, trainee_id)))
+}
+
+pub fn trainee_name(db: State, user: User, trainee_id: Str) -> Text {
+  if may_follow(user, trainee_id) and db.names.get(trainee_id) is some(name) { return name }
+  fail calls.not_found("There's no such trainee.")
+}

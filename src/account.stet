@@ -10,6 +10,7 @@ pub type UserName = state.UserName
 
 pub fn name_of(db: State, user_id: Str) -> Text { db.names.get(user_id) else "" }
 
+export query my_id(user: User) -> Text { user.id }
 export query my_name(user: User, db: State) -> Text { name_of(db, user.id) }
 
 export query is_supervisor(user: User) -> Bool { roles.supervises(user.role) }

@@ -8,6 +8,7 @@ import ./authoring
 import ./home
 import ./people
 import ./practice
+import ./progress
 import ./publishing
 import ./reset
 import ./review
@@ -28,6 +29,7 @@ pub fn add(edit router: backend.Router) {
   home.add_routes(edit router)
   people.add_routes(edit router)
   practice.add_routes(edit router)
+  progress.add_routes(edit router)
   publishing.add_routes(edit router)
   reset.add_routes(edit router)
   review.add_routes(edit router)

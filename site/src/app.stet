@@ -9,6 +9,7 @@ import ./case_screen
 import ./editor_screens
 import ./home_screen
 import ./people_screen
+import ./progress_screen
 import ./reset_screens
 import ./sign_in { SignInForm }
 

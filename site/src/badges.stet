@@ -14,6 +14,13 @@ pub view VerdictBadge(verdict: Verdict) {
   <span class="badge {tone(verdict)}">{verdict.label}</span>
 }
 
+// Two of the figures in a row of stats.
+pub view VerdictCounts(verdicts: List<Verdict>) {
+  for verdict in [Verdict.right_reasons, Verdict.wrong_reasons] {
+    <div><dt>{verdict.label}</dt><dd>{verdicts.count(it => it == verdict)}</dd></div>
+  }
+}
+
 pub view StatusBadge(status: Status) {
   match status {
     :draft => <span class="status warning">"Draft"</span>

@@ -65,7 +65,7 @@ pub view ValueGauge(marking: Marking) {
 }
 
 // One row of a chart, for a group of adjustments.
-pub view TallyRow(name: Str, detail: Str, tally: Tally, longest: Int) {
+pub view TallyRow(name: Str, tally: Tally, longest: Int, detail: Str = "") {
   <div class="chart-row">
     <div class="facts">
       <p>{name} <small>{detail}</small></p>

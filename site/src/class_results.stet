@@ -6,7 +6,7 @@ import ../../share/sheet { Sheet }
 import ../../src/people { Person }
 import ../../src/review { Result, Results }
 import ../../src/tally { Tally }
-import ./badges { VerdictBadge }
+import ./badges { VerdictBadge, VerdictCounts }
 import ./charts { AxisLabels, TallyRow }
 import ./class_plot { ClassPlot }
 import ./money { dollars }
@@ -44,11 +44,7 @@ view Summary(attempts: List<Result>, expected: Int) {
 
   <dl class="stats">
     <div><dt>"Handed in"</dt><dd>"{attempts.size} of {expected}"</dd></div>
-    for verdict in [Verdict.right_reasons, Verdict.wrong_reasons] {
-      <div>
-        <dt>{verdict.label}</dt><dd>{attempts.count(it => it.marking.verdict == verdict)}</dd>
-      </div>
-    }
+    <VerdictCounts verdicts={attempts.map(it => it.marking.verdict)}/>
     <div><dt>"Average score"</dt><dd>{dollars((@total + @count / 2) / @count)}</dd></div>
   </dl>
 }

@@ -26,6 +26,7 @@ pub view Layout(children: view()) {
 
 // Goes around the screens that need an account.
 pub view Shell(children: view()) in Layout {
+  live my_id = await Server.account.my_id()
   live name = await Server.account.my_name()
   live is_supervisor = await Server.account.is_supervisor()
   live section: Text = router.segments().first() else ""
@@ -36,13 +37,17 @@ pub view Shell(children: view()) in Layout {
     <header>
       <a class="brand" href="/"><Icon name={icons.scale}/>{app_name}</a>
       <nav>
-        <a href="/" aria-current={if @section == "" { "page" }}>
+        <NavLink href="/" is_current={@section is "" | "cases" | "new-case" | "practice"}>
           <Icon name={icons.house}/>"Cases"
-        </a>
+        </NavLink>
         if @is_supervisor {
-          <a href="/people" aria-current={if @section == "people" { "page" }}>
+          <NavLink href="/people" is_current={@section is "people" | "trainees"}>
             <Icon name={icons.users}/>"People"
-          </a>
+          </NavLink>
+        } else {
+          <NavLink href="/trainees/{@my_id}" is_current={@section == "trainees"}>
+            <Icon name={icons.chart_bar}/>"Progress"
+          </NavLink>
         }
       </nav>
       <div class="row"><AccountMenu name={@name}/></div>
@@ -52,6 +57,12 @@ pub view Shell(children: view()) in Layout {
   <dialog.ConfirmDialog/>
   <toasts.ToastList/>
   <tooltips.Tooltips/>
+}
+
+view NavLink(is_current: Bool, children: view(), ...a) {
+  <a aria-current={if is_current { "page" }} ...>
+    children()
+  </a>
 }
 
 view AccountMenu(name: Str) {

@@ -13,7 +13,10 @@ pub view ReportView(report: Report) {
   <title>"{report.sheet.title}: {report.trainee}"</title>
   <hgroup>
     <h1>{report.sheet.title}</h1>
-    <p>"Handed in by {report.trainee}, {locale.date_time(report.handed_in)}"</p>
+    <p>
+      "Handed in by " <a href="/trainees/{report.trainee_id}">{report.trainee}</a>
+      ", {locale.date_time(report.handed_in)}"
+    </p>
   </hgroup>
   <VerdictBanner report={report}/>
   <FeedbackNote report={report}/>

@@ -1,0 +1,34 @@
+import test_tabs { css }
+import server/scenarios { wait }
+import ./account { joined }
+import ./fixtures { backward, canceling, elm_street, faultless, handing_in, published, supervisor }
+import ./main { play }
+import ./people { invited }
+
+with scenarios, test_tabs
+
+test "a trainee's progress adds up their own attempts, feature by feature" {
+  play(() => {
+    (sue, (ann, ann_id), bo) = (supervisor(), invited("ann"), joined("bo"))
+    [first, second, third] = List.filled_by(3, _ => published(sue, elm_street())) else never
+    tab = ann.open_tab("/")
+    tab.click("Progress")
+    expect tab.count(css(".empty")) == 1
+
+    _ = ann.send(handing_in(second, canceling))
+    wait(1m)
+    _ = ann.send(handing_in(first, backward))
+    _ = bo.send(handing_in(third, faultless))
+    tab.reload()
+    expect tab.texts(css(".stats dd")) == ["2", "0", "1", "4 of 8"]
+    expect tab.texts(css("td strong")) == ["$9,000", "$19,000"]
+    expect tab.texts(css(".facts p:first-child")) == ["Baths", "Garage", "Pool"]
+    expect tab.texts(css(".entered strong"))
+      == ["0 of 2 in range", "3 of 4 in range", "1 of 2 in range"]
+    expect tab.texts(css(".sides b")) == ["$3,000 low", "$9,000 high", "$10,000 high", "$6,000 low"]
+
+    reading = Server.progress.of_trainee(ann_id)
+    expect sue.send(reading) == ann.send(reading)
+    expect bo.send(reading) fails e and e.kind is :not_found
+  })
+}
