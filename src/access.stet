@@ -29,14 +29,13 @@ pub fn cases(db: State, user: User) -> List<(Text, Case)> {
 fn may_see(user: User, saved: Case) -> Bool { saved.is_published or supervises(user) }
 
 // To a trainee, a draft is no different from a case that doesn't exist.
-pub fn case(db: State, user: User, id: Str) -> Case {
-  if db.cases.get(id) is some(saved) and may_see(user, saved) { return saved }
-  fail calls.not_found(no_such_case)
+pub fn case(db: State, user: User, id: Str) -> Case? {
+  if db.cases.get(id) is some(saved) and may_see(user, saved) { saved } else { none }
 }
 
 pub fn case_to_supervise(db: State, user: User, id: Str) -> Case {
   check_supervises(user)
-  case(db, user, id)
+  case(db, user, id) else fail calls.not_found(no_such_case)
 }
 
 pub fn draft_to_edit(db: State, user: User, id: Str) -> Case {
@@ -53,7 +52,7 @@ pub fn case_to_practice(db: State, user: User, id: Str) -> Case {
     fail calls.forbidden("Supervisors can see the ranges, so only trainees work on cases.")
   }
 
-  case(db, user, id)
+  case(db, user, id) else fail calls.not_found(no_such_case)
 }
 
 pub fn case_to_work_on(db: State, user: User, now: Moment, id: Str) -> Case {
@@ -71,19 +70,24 @@ pub fn case_to_work_on(db: State, user: User, now: Moment, id: Str) -> Case {
 
 // ## Private rows
 
-pub fn has_handed_in(db: State, user: User, case_id: Str) -> Bool {
+fn has_handed_in(db: State, user: User, case_id: Str) -> Bool {
   db.attempts.has((case_id, user.id))
 }
 
 // This is the only way to a case's ranges.
-pub fn answer_key(db: State, user: User, case_id: Str) -> AnswerKey {
-  claim if succeeds {
+pub fn answer_key(db: State, user: User, case_id: Str) -> AnswerKey? {
+  claim if result is not none {
     supervises(user) or db.attempts.row((case_id, user.id)) is not none
   }
 
-  if not has_handed_in(db, user, case_id) { check_supervises(user) }
-  stored = db.answer_keys.get(case_id) else fail calls.not_found(no_such_case)
-  stored.read(private_rows.read_as(case_id)) else panic("an answer key's owner is its case")
+  if not supervises(user) and not has_handed_in(db, user, case_id) { return none }
+  stored = try db.answer_keys.get(case_id)
+  stored.read(private_rows.read_as(case_id))
+}
+
+pub fn answers_to_supervise(db: State, user: User, case_id: Str) -> AnswerKey {
+  check_supervises(user)
+  answer_key(db, user, case_id) else fail calls.not_found(no_such_case)
 }
 
 // What the user has saved in their own worksheet, which may be nothing yet.
@@ -98,14 +102,12 @@ pub fn own_work(db: State, user: User, case_id: Str) -> Work {
 fn may_follow(user: User, trainee_id: Str) -> Bool { trainee_id == user.id or supervises(user) }
 
 // A trainee can't tell whether another has handed in.
-pub fn attempt(db: State, user: User, case_id: Str, trainee_id: Str) -> Attempt {
-  claim if succeeds { trainee_id == user.id or supervises(user) }
+pub fn attempt(db: State, user: User, case_id: Str, trainee_id: Str) -> Attempt? {
+  claim if result is not none { trainee_id == user.id or supervises(user) }
 
-  if may_follow(user, trainee_id) and db.attempts.get((case_id, trainee_id)) is some(stored) {
-    return stored.read(private_rows.read_as(trainee_id)) else panic("its owner is its trainee")
-  }
-
-  fail calls.not_found("There's no such attempt.")
+  if not may_follow(user, trainee_id) { return none }
+  stored = try db.attempts.get((case_id, trainee_id))
+  stored.read(private_rows.read_as(trainee_id))
 }
 
 pub fn feedback(db: State, user: User, case_id: Str, trainee_id: Str) -> Feedback? {
@@ -120,12 +122,6 @@ pub fn feedback(db: State, user: User, case_id: Str, trainee_id: Str) -> Feedbac
 pub fn who_handed_in(db: State, user: User, case_id: Str) -> List<Text> {
   check_supervises(user)
   db.attempts.all().under(case_id).keys().map(key => key.1)
-}
-
-// The ids of the cases that a trainee has handed in.
-pub fn cases_handed_in(db: State, user: User, trainee_id: Str) -> List<Text> {
-  if not may_follow(user, trainee_id) { return [] }
-  db.cases.all().keys().filter(case_id => db.attempts.has((case_id, trainee_id)))
 }
 
 pub fn trainee_name(db: State, user: User, trainee_id: Str) -> Text {

@@ -1,4 +1,5 @@
 // Attempts that have been handed in, and their marking.
+import calls
 import server/backend { User }
 import ../share/marking { Marking }
 import ../share/sheet { Prose, Sheet }
@@ -23,9 +24,14 @@ pub data Report {
 }
 
 export query report(user: User, db: State, id: Text, trainee_id: Text) -> Report {
-  attempt = access.attempt(db, user, id, trainee_id)
-  case_sheet = access.case(db, user, id).sheet
-  answers = access.answer_key(db, user, id)
+  find_report(db, user, id, trainee_id) else fail calls.not_found("There's no such attempt.")
+}
+
+// Returns none if there's no such attempt, or if the user may not see it.
+pub fn find_report(db: State, user: User, id: Str, trainee_id: Str) -> Report? {
+  attempt = try access.attempt(db, user, id, trainee_id)
+  case_sheet = (try access.case(db, user, id)).sheet
+  answers = try access.answer_key(db, user, id)
   Report {
     case_id: id,
     sheet: case_sheet,

@@ -13,7 +13,10 @@ import ./state { Case, State }
 pub data Version { id: Text, revision: Int }
 
 export query draft(user: User, db: State, id: Text) -> CaseForm {
-  case_form.join(access.draft_to_edit(db, user, id).sheet, access.answer_key(db, user, id))
+  case_form.join(
+    access.draft_to_edit(db, user, id).sheet,
+    access.answers_to_supervise(db, user, id),
+  )
 }
 
 // Returns the new draft's id.
@@ -38,7 +41,7 @@ export mutation update(user: User, edit db: State, id: Text, change: Edit<CaseFo
 // Copies a case into a new draft, and returns that draft's id.
 export mutation duplicate(user: User, edit db: State, edit tx: Tx, id: Text) -> Text {
   original = access.case_to_supervise(db, user, id)
-  var form = case_form.join(original.sheet, access.answer_key(db, user, id))
+  var form = case_form.join(original.sheet, access.answers_to_supervise(db, user, id))
   form.title = Label.of("{form.title} (copy)") else form.title
   add_draft(edit db, edit tx, form)
 }

@@ -42,6 +42,7 @@ export query cases(user: User, now: Now, db: State) -> Home {
 }
 
 fn for_trainee(db: State, user: User, now: Moment, id: Str, saved: Case) -> TraineeCase {
+  report = attempts.find_report(db, user, id, user.id)
   TraineeCase {
     id,
     title: saved.sheet.title,
@@ -50,12 +51,8 @@ fn for_trainee(db: State, user: User, now: Moment, id: Str, saved: Case) -> Trai
     deadline: saved.deadline,
     adjustments: saved.sheet.differences.size,
     entered: access.own_work(db, user, id).count_entered(saved.sheet),
-    has_feedback: access.feedback(db, user, id, user.id) is not none,
-    marking: if access.has_handed_in(db, user, id) {
-      attempts.report(user, db, id, user.id).marking
-    } else {
-      none
-    },
+    marking: report?.marking,
+    has_feedback: report?.feedback is not none,
   }
 }
 

@@ -20,7 +20,7 @@ pub type Practice = working(Assignment) | marked(Report)
 
 export query open(user: User, now: Now, db: State, id: Text) -> Practice {
   saved = access.case_to_practice(db, user, id)
-  if access.has_handed_in(db, user, id) { return :marked(attempts.report(user, db, id, user.id)) }
+  if attempts.find_report(db, user, id, user.id) is some(report) { return :marked(report) }
 
   :working(Assignment {
     id,

@@ -19,8 +19,8 @@ pub data Progress { trainee: Text, history: List<PastAttempt>, topics: List<Topi
 
 export query of_trainee(user: User, db: State, trainee_id: Text) -> Progress {
   trainee = access.trainee_name(db, user, trainee_id)
-  case_ids = access.cases_handed_in(db, user, trainee_id)
-  summarize(trainee, case_ids.map(id => attempts.report(user, db, id, trainee_id)))
+  found = access.cases(db, user).map(((id, _)) => attempts.find_report(db, user, id, trainee_id))
+  summarize(trainee, found.filter_map(report => report))
 }
 
 fn summarize(trainee: Str, reports: [Report]) -> Progress {

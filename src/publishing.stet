@@ -15,7 +15,7 @@ export mutation publish(
 ) {
   id = seen.value.id
   saved = case_as_seen(db, user, seen)
-  if obstacle(saved.sheet, access.answer_key(db, user, id)) is some(reason) {
+  if obstacle(saved.sheet, access.answers_to_supervise(db, user, id)) is some(reason) {
     fail calls.invalid(reason)
   }
 

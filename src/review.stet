@@ -28,7 +28,7 @@ pub data Overview {
 
 export query overview(user: User, now: Now, db: State, id: Text) -> Overview {
   saved = access.case_to_supervise(db, user, id)
-  answers = access.answer_key(db, user, id)
+  answers = access.answers_to_supervise(db, user, id)
   Overview {
     version: Version { id, revision: saved.revision },
     sheet: saved.sheet,
@@ -87,8 +87,7 @@ export mutation give_feedback(
   change: Edit<Prose>,
 ) -> Prose {
   access.check_supervises(user)
-  _ = access.attempt(db, user, id, trainee_id)
-  saved: Prose = access.feedback(db, user, id, trainee_id)?.text else ""
+  saved: Prose = attempts.report(user, db, id, trainee_id).feedback?.text else ""
   text = change.over(saved)
   if text.is_blank() {
     db.feedback.remove((id, trainee_id))

@@ -84,6 +84,7 @@ view DeadlineDialog(heading: Str, current: Moment?, on.choose: Moment?, on.close
   fn choose(deadline: Moment?) { await on.choose(deadline) }
 
   <dialog.Dialog aria-label={heading} on.close={on.close()}>
+    // allow(unchecked-edit): the call takes the Seen of the case, so it undoes no change.
     <form on.submit={await choose(form)}>
       <h2>{heading}</h2>
       <label>"Deadline" <input name="deadline" type="datetime-local" value={current}/></label>

@@ -1,0 +1,84 @@
+// Proves that until a trainee hands a case in, each query gives them the same answer or the same
+// refusal whatever its ranges are. Nothing calls this code. Add a function for each new query.
+import server/backend { Now, User }
+import server/private_rows { Private }
+import ./attempts
+import ./home
+import ./practice
+import ./progress
+import ./roles { Role }
+import ./state { AnswerKey, State }
+
+// Other ranges, to put in place of a case's own.
+pub data Swap { case_id: Text, answers: AnswerKey }
+
+// This doesn't ask access.stet, or a mistake there would change the rule along with the code.
+fn Swap.is_secret_from(self, user: User, db: State) -> Bool {
+  user.role == Role.trainee.rank() and not db.attempts.has((@case_id, user.id))
+}
+
+fn Swap.apply(self, edit db: State) { db.answer_keys.put(@case_id, Private(@case_id, @answers)) }
+
+type Outcome<T, E> = answered(T) | refused(E)
+
+fn outcome<T, E>(ask: fn() -> T fails E) -> Outcome<T, E> {
+  :answered(ask() catch refusal { return :refused(refusal) })
+}
+
+pub fn home_hides_ranges(edit db: State, swap: Swap, user: User, now: Now) -> ProofOnly<Bool>
+    fails nothing {
+  claim result
+
+  if not swap.is_secret_from(user, db) { return proof_only(true) }
+  before = outcome(() => home.cases(user, now, db))
+  swap.apply(edit db)
+  after = outcome(() => home.cases(user, now, db))
+  proof_only(identical(before, after))
+}
+
+pub fn practice_hides_ranges(
+  edit db: State,
+  swap: Swap,
+  user: User,
+  now: Now,
+  id: Text,
+) -> ProofOnly<Bool> fails nothing {
+  claim result
+
+  if not swap.is_secret_from(user, db) { return proof_only(true) }
+  before = outcome(() => practice.open(user, now, db, id))
+  swap.apply(edit db)
+  after = outcome(() => practice.open(user, now, db, id))
+  proof_only(identical(before, after))
+}
+
+pub fn report_hides_ranges(
+  edit db: State,
+  swap: Swap,
+  user: User,
+  id: Text,
+  trainee_id: Text,
+) -> ProofOnly<Bool> fails nothing {
+  claim result
+
+  if not swap.is_secret_from(user, db) { return proof_only(true) }
+  before = outcome(() => attempts.report(user, db, id, trainee_id))
+  swap.apply(edit db)
+  after = outcome(() => attempts.report(user, db, id, trainee_id))
+  proof_only(identical(before, after))
+}
+
+pub fn progress_hides_ranges(
+  edit db: State,
+  swap: Swap,
+  user: User,
+  trainee_id: Text,
+) -> ProofOnly<Bool> fails nothing {
+  claim result
+
+  if not swap.is_secret_from(user, db) { return proof_only(true) }
+  before = outcome(() => progress.of_trainee(user, db, trainee_id))
+  swap.apply(edit db)
+  after = outcome(() => progress.of_trainee(user, db, trainee_id))
+  proof_only(identical(before, after))
+}
