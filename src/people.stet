@@ -1,9 +1,11 @@
-// What staff and admins do to other people's accounts. Each can change those of a lower rank, and
-// admins can also demote or disable each other. Nobody can change their own, so an admin is always
-// left.
+// What supervisors and admins do to other people's accounts. Each can change those of a lower rank,
+// and admins can also demote or disable each other. Nobody can do that to their own, so an admin is
+// always left.
 //
 // Nothing here sets a password or an address, since whoever can do that can sign in as anyone, and
 // read what's private to them. People choose their own passwords, by a link that's mailed to them.
+import calls { Edit }
+import fields
 import server/backend { After, Staff, Tx }
 import server/members
 import server/password_reset
@@ -35,6 +37,8 @@ pub data Person {
   is_disabled: Bool,
   may_change: Bool,
 }
+
+pub Person is fields.Fields
 
 export query list(staff: Staff) -> List<Person> {
   database.members().list().items.map(member => Person {
@@ -92,4 +96,12 @@ export mutation set_disabled(
   } else {
     members.enable(edit tx, id, members.as_staff(staff), database)
   }
+}
+
+// The first admin starts out as "Admin", which is no name to sign feedback with. A trainee keeps
+// the name that they were invited by, so that they can't pass for another.
+export mutation rename_self(staff: Staff, edit db: State, change: Edit<UserName>) -> UserName {
+  name = change.over(db.names.get(staff.id) else panic("every account has a name"))
+  db.names.put(staff.id, name)
+  name
 }

@@ -1,3 +1,4 @@
+import calls { Edit }
 import test_tabs { open_tab }
 import server/scenarios { TestClient, anonymous, checkpoint }
 import ./account { mailed_code, signed_in }
@@ -24,6 +25,7 @@ test "an admin invites someone as a supervisor, demotes them, and disables them"
   play(() => {
     (office, since) = (signed_in("admin").open_tab("/account"), checkpoint())
     office.click("People")
+    office.click("Invite someone")
     office.type("Their name", "ann")
     office.type("Their email", "ann@example.com")
     office.type("Their role", "supervisor")
@@ -32,9 +34,11 @@ test "an admin invites someone as a supervisor, demotes them, and disables them"
 
     ann = signed_in("ann")
     expect ann.send(Server.people.list()).size == 2
-    office.click("Make ann@example.com trainee")
+    office.click("Change ann@example.com")
+    office.click("Make trainee")
     expect ann.send(Server.people.list()) fails e and e.kind is :forbidden
-    office.click("Disable ann@example.com")
+    office.click("Change ann@example.com")
+    office.click("Disable")
     expect ann.send(Server.people.list()) fails e and e.kind is :signed_out
   })
 }
@@ -56,5 +60,18 @@ test "an admin can disable another, even the first, but not themselves" with sce
     ann.send(Server.people.set_disabled(id_of(ann, "admin"), true))
     expect first.send(Server.people.list()) fails e and e.kind is :signed_out
     expect ann.send(Server.people.set_disabled(ann_id, true)) fails e and e.kind is :forbidden
+  })
+}
+
+test "the first admin can take their own name, but a trainee can't change theirs"
+    with scenarios, test_tabs {
+  play(() => {
+    admin = signed_in("admin")
+    tab = admin.open_tab("/account")
+    tab.type("Your name", "Margaret")
+    tab.click("Change name")
+    expect admin.send(Server.account.my_name()) == "Margaret"
+    expect invited("ann").0.send(Server.people.rename_self(Edit.of("ann", "bo"))) fails e
+      and e.kind is :forbidden
   })
 }
