@@ -17,7 +17,10 @@
 .short-form { max-width: 28rem }
 .full-width { max-width: none }
 .note { --gap: .5rem; padding: 1rem 1.25rem; border-radius: var(--radius); background: var(--paper) }
-.prose { white-space: pre-wrap; overflow-wrap: anywhere }
+.unsaved:not(:has(button, a)) { display: none }
+.unsaved:not(:has(button, a)) + * { margin-top: 0 }
+.prose { display: grid; gap: .5rem; overflow-wrap: anywhere }
+.prose p { margin: 0 }
 h1 { overflow-wrap: anywhere }
 .toasts { --toasts-inset: 4rem 1rem auto auto }
 
@@ -35,14 +38,12 @@ input.dollars { width: 100%; min-width: 0; text-align: end; font-variant-numeric
 .halves { display: grid; grid-template-columns: repeat(auto-fit, minmax(min(24rem, 100%), 1fr)); gap: 1rem }
 .halves > * { align-content: start }
 
-/* A long form's buttons, which stay in view. */
-.action-bar {
-  position: sticky;
-  bottom: 0;
-  z-index: 2;
-  padding-block: .75rem;
-  border-top: 1px solid var(--border);
-  background: var(--background);
+/* A long form's buttons. They stay in view, except on a phone, whose nav is in that place. */
+.action-bar { padding-block: .75rem; border-top: 1px solid var(--border) }
+
+@media (min-width: 50rem) {
+  .action-bar { position: sticky; bottom: 0; z-index: 2; background: var(--background) }
+  :root:has(.action-bar) { scroll-padding-bottom: 6rem }
 }
 
 .verdict-success { --verdict: var(--inside) }

@@ -127,3 +127,19 @@ test "a deadline that passes while the worksheet is open is explained" with test
     expect tab.is_visible("Final value $311,000")
   })
 }
+
+test "on a phone, nothing overflows, and the marking opens at its verdict" with test_tabs {
+  play(() => {
+    id = published(supervisor(), elm_street())
+    tab = joined("ann").open_tab("/practice/{id}")
+    tab.resize(390, 700)
+    expect not tab.overflows_horizontally(css("html"))
+    type_adjustments(tab)
+    tab.type("Your reasoning", "I went by cost.")
+    tab.click("Hand in")
+    tab.click("Hand in for marking")
+    wait(1s)
+    expect 0.0 < tab.bounding_box(css(".verdict")).y < 300.0
+    expect not tab.overflows_horizontally(css("html"))
+  })
+}

@@ -5,15 +5,14 @@ import ./case_form { CaseForm, RangedDifference }
 
 const notes = """
   Value 418 Alder Court as of today. Paired sales in the neighborhood show that:
-
-  • Prices have been rising by 0.4% to 0.5% a month.
-  • Living area is worth $55 to $65 a square foot.
-  • A full bath adds about $8,000, and a half bath a little under half of that.
-  • Each garage bay adds $8,000 to $11,000.
-  • Finishing a basement costs $32,000, and about half comes back in the price.
-  • Buyers pay about $12,000 more for an updated kitchen.
-  • Houses on Harbor Road sell for 3% to 4% less, because of its traffic.
-  • An above-ground pool costs $9,000, but has made no difference to prices.
+  Prices have been rising by 0.4% to 0.5% a month.
+  Living area is worth $55 to $65 a square foot.
+  A full bath adds about $8,000, and a half bath a little under half of that.
+  Each garage bay adds $8,000 to $11,000.
+  Finishing a basement costs $32,000, and about half comes back in the price.
+  Buyers pay about $12,000 more for an updated kitchen.
+  Houses on Harbor Road sell for 3% to 4% less, because of its traffic.
+  An above-ground pool costs $9,000, but has made no difference to prices.
   """
 
 table Topic | label: Str     | detail: Str {

@@ -27,6 +27,7 @@ view CaseScreen(id: Text, edit part: Part = :results) at "/cases/{id}" in Shell 
       <h1>{@overview.sheet.title}</h1>
       <p class="row">
         <StatusBadge status={@overview.status}/>
+        "·"
         if @overview.status == :draft {
           <span>"Trainees can't see it yet"</span>
         } else {

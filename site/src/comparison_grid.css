@@ -23,11 +23,12 @@ small { display: block; color: var(--muted-foreground) }
 .heading { display: grid; align-content: start; padding-block: .75rem }
 .cell { display: flex; flex-wrap: wrap; align-items: center; gap: .25rem .5rem }
 .cell > span { flex: 1 1 4.5rem }
+.cell:not(:has(:global(input))) > span { flex-basis: 100% }
 .cell :global(input) { width: 6.25rem }
 .same { color: var(--muted-foreground) }
 .phone-label { display: none }
 
-.foot { display: grid; grid-template-columns: auto auto; gap: .15rem .5rem; padding-block: .75rem }
+.foot { display: grid; grid-template-columns: auto auto; align-items: baseline; gap: .15rem .5rem; padding-block: .75rem }
 .foot :global(dd) { margin: 0; text-align: end; font-variant-numeric: tabular-nums }
 
 @media (min-width: 75rem) {

@@ -1,6 +1,7 @@
 // The appraiser's grid, with the market notes beside it. It has a column for the practice house and
 // one for each sale, so the Tab key works down one sale at a time. On a phone the sales stack up.
 import ../../share/sheet { Difference, Feature, Sale, Sheet }
+import ./layout { Paragraphs }
 import ./money { dollars }
 
 // `adjustment` is drawn at each difference, and is given words for where that is. `totals` is drawn
@@ -8,7 +9,7 @@ import ./money { dollars }
 pub view ComparisonGrid(sheet: Sheet, adjustment: view(Difference, Text), totals: view(Sale)) {
   <div class="desk" class.roomy={sheet.sales.size <= 3 and not sheet.notes.is_blank()}>
     if not sheet.notes.is_blank() {
-      <aside class="note"><h2>"Market notes"</h2><p class="prose">{sheet.notes}</p></aside>
+      <aside class="note"><h2>"Market notes"</h2><Paragraphs text={sheet.notes}/></aside>
     }
     <div class="grid" style.grid-template-rows="repeat({sheet.features.size + 2}, auto)">
       <div class="column house" role="group" aria-label="Practice house">

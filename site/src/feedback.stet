@@ -4,6 +4,7 @@ import widgets/relative_time { RelativeTime }
 import ../../share/sheet { Prose }
 import ../../src/attempts { Report }
 import ../../src/review
+import ./layout { Paragraphs }
 
 pub view FeedbackNote(report: Report) {
   var is_editing = false
@@ -19,7 +20,7 @@ pub view FeedbackNote(report: Report) {
           <button class="small end" on.click={@is_editing = true}>"Edit feedback"</button>
         }
       </div>
-      <p class="prose">{feedback.text}</p>
+      <Paragraphs text={feedback.text}/>
     </div>
   } else if report.may_give_feedback {
     <div class="row">

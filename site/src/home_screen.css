@@ -12,4 +12,5 @@
 .card a { color: inherit; text-decoration: none }
 .card a::after { content: ""; position: absolute; inset: 0 }
 
-h3 { font-size: 1.2rem }
+h3 { font: 700 1.3rem var(--font-heading) }
+.next { color: var(--primary-text) }

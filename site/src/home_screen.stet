@@ -63,7 +63,14 @@ view CaseCard(listed: TraineeCase) {
         max={listed.adjustments}
       ></progress>
       <p>"{listed.entered} of {listed.adjustments.with_noun("adjustment", "adjustments")} saved"</p>
-      <p class="muted"><Deadline status={listed.status} deadline={listed.deadline}/></p>
+      <div class="row">
+        <span class="muted"><Deadline status={listed.status} deadline={listed.deadline}/></span>
+        if listed.status == :open {
+          <strong class="next end">
+            if listed.entered == 0 { "Start →" } else { "Continue →" }
+          </strong>
+        }
+      </div>
     }
   </li>
 }

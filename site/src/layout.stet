@@ -52,7 +52,10 @@ pub view Shell(children: view()) in Layout {
       </nav>
       <div class="row"><AccountMenu name={@name}/></div>
     </header>
-    <main class="flow"><drafts.UnsavedDrafts/> children()</main>
+    <main class="flow">
+      <div class="unsaved note"><drafts.UnsavedDrafts/></div>
+      children()
+    </main>
   </div>
   <dialog.ConfirmDialog/>
   <toasts.ToastList/>
@@ -84,3 +87,10 @@ pub view Doorway(children: view()) in Layout {
 // An input and its label. If what's typed is refused, Stet puts the reason after the label, inside
 // the div.
 pub view Field(label: Str, ...input) {<div><label>{label} <input .../></label></div>}
+
+// Text that someone typed, with a paragraph for each of its lines.
+pub view Paragraphs(text: Str) {
+  <div class="prose">
+    for i, line in text.lines().filter(it => not it.is_blank()) key i { <p>{line}</p> }
+  </div>
+}

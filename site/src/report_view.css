@@ -17,3 +17,4 @@
 .score strong { font: 700 2rem var(--font-heading) }
 
 .balance { --bar-height: 2.25rem }
+#report { scroll-margin-top: 10rem }

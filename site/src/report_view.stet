@@ -7,11 +7,15 @@ import ./badges { tone }
 import ./charts { AxisLabels, ErrorBars, ValueGauge }
 import ./error_chart { ErrorChart }
 import ./feedback { FeedbackNote }
+import ./layout { Paragraphs }
 import ./money { dollars, signed }
 
 pub view ReportView(report: Report) {
+  // This takes the worksheet's place, and the trainee may have scrolled to the end of that.
+  task start_at_the_top { Window.scroll_to("report") }
+
   <title>"{report.sheet.title}: {report.trainee}"</title>
-  <hgroup>
+  <hgroup id="report">
     <h1>{report.sheet.title}</h1>
     <p>
       "Handed in by " <a href="/trainees/{report.trainee_id}">{report.trainee}</a>
@@ -98,5 +102,5 @@ view Balance(marking: Marking) {
 
 view Writing(heading: Str, text: Str) {
   if text.is_blank() { return }
-  <div class="card stack"><h2>{heading}</h2><p class="prose">{text}</p></div>
+  <div class="card stack"><h2>{heading}</h2><Paragraphs text={text}/></div>
 }
