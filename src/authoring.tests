@@ -1,6 +1,6 @@
 import test_tabs { css }
-import server/scenarios
-import ./account { joined }
+import server/scenarios { wait }
+import ./account { joined, sign_in_by_form }
 import ./fixtures { elm_street, supervisor, version }
 import ./main { play }
 import ./home { supervised_cases }
@@ -57,12 +57,14 @@ test "a supervisor writes a case, and mends a range that's backward" with test_t
     tab.type("Title", "Cottage")
     tab.type("Address", "9 Mill Ln")
     tab.click("Add a feature")
+    expect tab.is_focused("Feature 1")
     tab.type("Feature 1", "Deck")
     tab.type("What the house has for feature 1", "None")
     tab.click("Add a sale")
     tab.type("Address of sale 1", "7 Mill Ln")
     tab.type("Price of sale 1", "$250,000")
     tab.click("Add a difference in Deck, sale 1")
+    expect tab.is_focused("Deck, sale 1")
     tab.type("Deck, sale 1", "Cedar")
     tab.type("Lowest for Deck, sale 1", "-2,000")
     tab.type("Highest for Deck, sale 1", "(4,000)")
@@ -95,5 +97,41 @@ test "a supervisor reorders features, and removes a sale and a feature" with tes
     saved = sue.send(Server.authoring.draft(id))
     expect saved.features.map(it => it.id) == [12, 11] and saved.sales.map(it => it.id) == [21]
     expect saved.differences == [elm_street().differences[3]]
+  })
+}
+
+test "two supervisors edit one draft, and both changes are kept" with test_tabs {
+  play(() => {
+    (sue, sam) = (supervisor(), supervisor("sam"))
+    id = sue.send(Server.authoring.add(elm_street()))
+    (first, second) = (sue.open_tab("/cases/{id}/edit"), sam.open_tab("/cases/{id}/edit"))
+    second.type("Highest for Garage, sale 1", "10,500")
+    first.click("Remove sale 2")
+    first.click("Save draft")
+    wait(15s)
+    second.click("Save draft")
+    expect second.address() == "/cases/{id}/edit"  // The first press only shows what has changed.
+    second.click("Save draft")
+    saved = sue.send(Server.authoring.draft(id))
+    expect saved.differences.map(it => it.high) == [some(10_500), some(-4_000)]
+  })
+}
+
+test "unsaved ranges last through a reload, but not a sign-out" with test_tabs {
+  play(() => {
+    sue = supervisor()
+    editor: Text = "/cases/{sue.send(Server.authoring.add(elm_street()))}/edit"
+    tab = sue.open_tab(editor)
+    tab.type("Highest for Garage, sale 1", "10500")
+    wait(2s)
+    tab.reload()
+    expect tab.value("Highest for Garage, sale 1") == "+$10,500"
+
+    tab.set_allowed(:dialogs, true)
+    tab.click("Account menu")
+    tab.click("Sign out")
+    sign_in_by_form(tab, "sue", "a-password")
+    tab.visit(editor)
+    expect tab.value("Highest for Garage, sale 1") == "+$10,000"
   })
 }

@@ -143,3 +143,35 @@ test "on a phone, nothing overflows, and the marking opens at its verdict" with 
     expect not tab.overflows_horizontally(css("html"))
   })
 }
+
+test "typing lasts while a case is withdrawn and corrected" with test_tabs {
+  play(() => {
+    sue = supervisor()
+    id = published(sue, elm_street())
+    tab = joined("ann").open_tab("/practice/{id}")
+    type_adjustments(tab)
+    sue.send(Server.publishing.withdraw(version(id, 2)))
+    expect becomes_true(15s, () => tab.has_text(css("h1"), "It may have been withdrawn."))
+
+    var corrected = elm_street()
+    corrected.sales[0].price = 302_000
+    _ = sue.send(Server.authoring.update(id, Edit.of(elm_street(), corrected)))
+    sue.send(Server.publishing.publish(version(id, 4), none))
+    expect becomes_true(15s, () => tab.is_visible("Final value $312,000"))
+  })
+}
+
+test "figures that change while the trainee is confirming aren't handed in" with test_tabs {
+  play(() => {
+    (id, ann) = (published(supervisor(), elm_street()), joined("ann"))
+    _ = ann.send(Server.practice.save(id, Edit.of(blank(), filled_in([1, 2, 3, 4]))))
+    tab = ann.open_tab("/practice/{id}")
+    tab.click("Hand in")
+    _ = ann.send(
+      Server.practice.save(id, Edit.of(filled_in([1, 2, 3, 4]), filled_in([4, 3, 2, 1])))
+    )
+    wait(15s)
+    tab.click("Hand in for marking")
+    expect tab.has_text(css("main"), "changed since you saw it") and tab.is_enabled("Hand in")
+  })
+}

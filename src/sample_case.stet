@@ -33,23 +33,23 @@ pub fn alder_court() -> CaseForm {
     notes,
     features: Topic.all.map(it => Feature { id: Int(it), name: it.label, detail: it.detail }),
     sales: [
-      Sale { id: 1, address: "27 Birch Lane", price: 398_000 },
-      Sale { id: 2, address: "903 Harbor Road", price: 412_000 },
-      Sale { id: 3, address: "66 Juniper Way", price: 399_000 },
+      Sale { id: 11, address: "27 Birch Lane", price: 398_000 },
+      Sale { id: 12, address: "903 Harbor Road", price: 412_000 },
+      Sale { id: 13, address: "66 Juniper Way", price: 399_000 },
     ],
     differences: [
-      differs(1, :date, "2 months ago", 3_000, 4_000),
-      differs(1, :area, "1,650 sq ft", 8_250, 9_750),
-      differs(1, :garage, "1-car", 8_000, 11_000),
-      differs(1, :basement, "Finished", -18_000, -14_000),
-      differs(2, :location, "Busy road", 12_000, 17_500),
-      differs(2, :area, "2,000 sq ft", -13_000, -11_000),
-      differs(2, :baths, "3 full", -9_000, -7_000),
-      differs(3, :date, "5 months ago", 7_900, 10_100),
-      differs(3, :baths, "2 full, 1 half", -4_000, -3_000),
-      differs(3, :garage, "3-car", -11_000, -8_000),
-      differs(3, :kitchen, "Original, 1988", 10_000, 14_000),
-      differs(3, :pool, "Above ground", -500, 0),
+      differs(11, :date, "2 months ago", 3_000, 4_000),
+      differs(11, :area, "1,650 sq ft", 8_250, 9_750),
+      differs(11, :garage, "1-car", 8_000, 11_000),
+      differs(11, :basement, "Finished", -18_000, -14_000),
+      differs(12, :location, "Busy road", 12_000, 17_500),
+      differs(12, :area, "2,000 sq ft", -13_000, -11_000),
+      differs(12, :baths, "3 full", -9_000, -7_000),
+      differs(13, :date, "5 months ago", 7_900, 10_100),
+      differs(13, :baths, "2 full, 1 half", -4_000, -3_000),
+      differs(13, :garage, "3-car", -11_000, -8_000),
+      differs(13, :kitchen, "Original, 1988", 10_000, 14_000),
+      differs(13, :pool, "Above ground", -500, 0),
     ],
   }
 }

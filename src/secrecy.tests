@@ -30,6 +30,8 @@ test "a trainee can't tell what the ranges are, even after handing in another ca
     sue.send(Server.publishing.publish(version(id, 2), none))
     _ = ann.send(handing_in(published(sue, elm_street()), faultless))
     _ = joined("bo").send(handing_in(id, faultless))
+    expect ann.send(Server.publishing.withdraw(version(id, 3))) fails e and e.kind is :forbidden
+    expect ann.send(Server.authoring.delete(version(id, 3))) fails e and e.kind is :forbidden
     expect ann.send(handing_in(id, [9_000])) fails e and e.kind is :invalid
     _ = ann.send(Server.practice.save(id, Edit.of(blank(), filled_in(faultless))))
   })
@@ -39,8 +41,10 @@ test "nobody else can tell what's in a worksheet, or that it's been begun" {
   set_time_limit(5m)
   two_worlds.run(play, worlds => {
     (sue, ann, bo) = (supervisor(), joined("ann"), joined("bo"))
-    saving = Server.practice.save(published(sue, elm_street()), Edit.of(blank(), filled_in([1])))
-    _ = worlds.secretly(owner: ann, outsiders: [sue, bo], () => ann.post_call(saving))
+    id = published(sue, elm_street())
+    saving = Server.practice.save(id, Edit.of(blank(), filled_in([1])))
+    _ = worlds.secretly(owner: ann, outsiders: [sue, copy bo], () => ann.post_call(saving))
+    _ = bo.send(handing_in(id, faultless))
   })
 }
 
@@ -48,7 +52,12 @@ test "a trainee can't tell that another has handed in" {
   set_time_limit(5m)
   two_worlds.run(play, worlds => {
     (id, ann, bo) = (published(supervisor(), elm_street()), joined("ann"), joined("bo"))
+    _ = worlds.secretly(
+      owner: ann,
+      outsiders: [copy bo],
+      () => ann.post_call(handing_in(id, canceling)),
+    )
+    _ = bo.send(Server.practice.save(id, Edit.of(blank(), blank())))
     _ = bo.send(handing_in(id, faultless))
-    _ = worlds.secretly(owner: ann, outsiders: [bo], () => ann.post_call(handing_in(id, canceling)))
   })
 }

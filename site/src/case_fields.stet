@@ -7,7 +7,12 @@ import ../../src/case_form { CaseForm, RangedDifference }
 import ./layout { Field }
 import ./money { AmountInput, PriceInput }
 
-fn new_id() -> Int { Random.below(1 << 50) }
+// Returns an id for a new row, whose first field gets the focus once it's drawn.
+fn begin_row() -> Int {
+  id = Random.below(1 << 50)
+  Window.focus("row-{id}")
+  id
+}
 
 pub view CaseFields(edit draft: Draft<CaseForm>) {
   <div class="halves">
@@ -25,7 +30,7 @@ pub view CaseFields(edit draft: Draft<CaseForm>) {
     type="button"
     class="add"
     disabled={@draft.sales.size >= max_sales}
-    on.click={@draft.sales.add().id.set(new_id())}
+    on.click={@draft.sales.add().id.set(begin_row())}
   >
     <Icon name={icons.plus}/>"Add a sale"
   </button>
@@ -83,6 +88,7 @@ view HouseFields(edit draft: Draft<CaseForm>) {
         <div class="feature">
           <div>
             <input
+              id="row-{row.0}"
               aria-label="Feature {i + 1}"
               placeholder="Feature, such as Garage"
               value={edit @draft.features[i].name}
@@ -105,7 +111,7 @@ view HouseFields(edit draft: Draft<CaseForm>) {
       type="button"
       class="add"
       disabled={@draft.features.size >= max_features}
-      on.click={@draft.features.add().id.set(new_id())}
+      on.click={@draft.features.add().id.set(begin_row())}
     >
       <Icon name={icons.plus}/>"Add a feature"
     </button>
@@ -125,7 +131,7 @@ view SaleFields(edit draft: Draft<CaseForm>, position: Int) {
   fn add_difference(feature_id: Int) {
     sale_id = @id
     edit added = @draft.differences.add()
-    added.id.set(new_id())
+    added.id.set(begin_row())
     added.sale_id.set(sale_id)
     added.feature_id.set(feature_id)
   }
@@ -133,6 +139,7 @@ view SaleFields(edit draft: Draft<CaseForm>, position: Int) {
   <div class="card stack">
     <div class="sale-heading">
       <Field
+        id="row-{@id}"
         label="Address of sale {@number}"
         value={edit @draft.sales[position].address}
         required
@@ -186,6 +193,7 @@ view DifferenceFields(edit difference: Draft<RangedDifference>, place: Str, on.r
   <div class="difference">
     <div>
       <input
+        id="row-{@difference.id.value() else 0}"
         aria-label={place}
         placeholder="What this sale has"
         value={edit @difference.detail}
