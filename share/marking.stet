@@ -17,11 +17,16 @@ pub fn Adjustment.error(self) -> Int {
 // added, to the nearest dollar.
 pub fn indicated_value(prices: [Price], net_adjustment: Int) -> Int {
   require prices.size > 0
-  spec total = prices.sum(price => Int(price)) + net_adjustment
-  claim -prices.size < 2 * (result * prices.size - total) <= prices.size
+  claim is_nearest_average(result, prices, net_adjustment)
 
   adjusted_total = prices.sum(price => Int(price)) + net_adjustment
   (2 * adjusted_total + prices.size).floor_div(2 * prices.size)
+}
+
+spec fn is_nearest_average(value: Int, prices: [Price], net_adjustment: Int) -> Bool {
+  total = prices.sum(price => Int(price)) + net_adjustment
+  gap = value * prices.size - total
+  2 * gap <= prices.size and 2 * gap > -prices.size
 }
 
 pub table Verdict | label: Str {
@@ -49,9 +54,14 @@ pub data Marking {
 // Marks the adjustments to these sales, which may be all of a case's or just one.
 pub fn mark(prices: [Price], adjustments: [Adjustment], large_error: Price) -> Marking {
   require prices.size > 0
+  claim is_nearest_average(result.value, prices, adjustments.sum(it => Int(it.amount)))
+  claim is_nearest_average(result.lowest, prices, adjustments.sum(it => Int(it.range.low)))
+  claim is_nearest_average(result.highest, prices, adjustments.sum(it => Int(it.range.high)))
   claim result.highs == adjustments.sum(it => max(0, it.amount - it.range.high))
   claim result.lows == adjustments.sum(it => max(0, it.range.low - it.amount))
   claim result.score == adjustments.sum(it => it.error().abs())
+  claim (result.verdict == :too_high) == (result.value > result.highest)
+  claim (result.verdict == :too_low) == (result.value < result.lowest)
   claim (result.verdict == :wrong_reasons)
     == (result.lowest <= result.value <= result.highest
       and result.highs >= large_error
