@@ -96,3 +96,11 @@ test "an attempt that's a dollar out isn't faultless" {
     expect tab.texts(css(".verdict h2, .score strong")) == ["Believable, with errors", "$1"]
   })
 }
+
+test "the longest bar sets the scale, even if it's a low" {
+  play(() => {
+    tab = marking_of([12_000, -5_000, 11_500, -23_000])
+    expect has_style(tab, ".error-chart .high i", "width: 25")
+    expect has_style(tab, ".error-chart .low i", "width: 100")
+  })
+}

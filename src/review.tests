@@ -55,6 +55,7 @@ test "the charts place each trainee, and add up each adjustment's errors" {
       == ["0 low, 1 high", "1 low, 1 high", "0 low, 0 high", "1 low, 0 high"]
     expect tab.texts(css(".sides b"))
       == ["$10,000 high", "$3,000 low", "$9,000 high", "In range", "$6,000 low"]
+    expect has_style(tab, ".chart-row:last-child .low i", "width: 60")
   })
 }
 

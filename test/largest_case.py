@@ -1,0 +1,89 @@
+#!/usr/bin/env python3
+"""Takes the largest case that's allowed through the built server, from draft to marking."""
+import http.cookiejar
+import json
+import os
+import re
+import subprocess
+import time
+import urllib.request
+import uuid
+
+URL = os.environ["URL"]
+PASSWORD = "a-long-password"
+MOST = 999_999_999
+LABEL, PROSE = "🏠" * 80, "🏠" * 5_000
+
+
+def new_client():
+    cookies = urllib.request.HTTPCookieProcessor(http.cookiejar.CookieJar())
+    opener = urllib.request.build_opener(urllib.request.ProxyHandler({}), cookies)
+
+    def call(export, **arguments):
+        headers = {"Content-Type": "application/json", "Origin": URL}
+        headers["Idempotency-Key"] = uuid.uuid4().hex
+        body = json.dumps(arguments, ensure_ascii=False).encode()
+        request = urllib.request.Request(f"{URL}/_calls/{export}", body, headers)
+        return json.load(opener.open(request, timeout=30))
+
+    return call
+
+
+def wait_for_log(pattern):
+    for _ in range(300):
+        with open("server.log") as log:
+            if found := re.search(pattern, log.read()):
+                return found
+        time.sleep(0.1)
+    raise TimeoutError(f"the server never logged {pattern}")
+
+
+def largest_case():
+    differences = [
+        {"id": i, "sale_id": i // 25, "feature_id": i % 25, "detail": LABEL, "low": 0, "high": 0}
+        for i in range(150)
+    ]
+    return {
+        "title": LABEL,
+        "address": LABEL,
+        "notes": PROSE,
+        "large_error": MOST,
+        "features": [{"id": i, "name": LABEL, "detail": LABEL} for i in range(25)],
+        "sales": [{"id": i, "address": LABEL, "price": MOST} for i in range(6)],
+        "differences": differences,
+    }
+
+
+def check():
+    admin, trainee = new_client(), new_client()
+    wait_for_log("listening")
+    admin("account/sign_in", email="admin@example.com", password=PASSWORD)
+    admin("people/invite", name="Ann", email="ann@example.com", role="trainee")
+    trainee("reset/set_password", code=wait_for_log(r"/reset#(\w+)")[1], password=PASSWORD)
+    trainee("account/sign_in", email="ann@example.com", password=PASSWORD)
+
+    form = largest_case()
+    case_id = admin("authoring/add", form=form)
+    admin("authoring/update", id=case_id, change={"was": form, "now": form})
+    admin("publishing/publish", seen={"id": case_id, "revision": 2}, deadline=None)
+
+    assignment = trainee("practice/open", id=case_id)["working"]
+    entries = [{"id": i, "amount": MOST if i % 2 else -MOST} for i in range(150)]
+    change = {"was": assignment["worksheet"], "now": {"entries": entries, "reasoning": PROSE}}
+    trainee("practice/hand_in", id=case_id, seen=assignment["sheet"], change=change)
+
+    marking = admin("review/results", id=case_id)["attempts"][0]["marking"]
+    assert marking["value"] == MOST and marking["score"] == 150 * MOST, marking
+    assert marking["verdict"] == "wrong_reasons", marking
+
+
+settings = {"ADMIN_EMAIL": "admin@example.com", "ADMIN_PASSWORD": PASSWORD, "SMTP": "log"}
+with open("server.log", "w") as output:
+    server = subprocess.Popen(
+        [os.environ["PROGRAM"]], env=os.environ | settings, stdout=output, stderr=output
+    )
+try:
+    check()
+finally:
+    server.terminate()
+    server.wait()
