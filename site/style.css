@@ -16,7 +16,12 @@
 
 .short-form { max-width: 28rem }
 .full-width { max-width: none }
-.note { --gap: .5rem; padding: 1rem 1.25rem; border-radius: var(--radius); background: var(--paper) }
+.note {
+  --gap: .5rem;
+  padding: 1rem 1.25rem;
+  border-radius: var(--radius);
+  background: var(--paper);
+}
 .unsaved:not(:has(button, a)) { display: none }
 .unsaved:not(:has(button, a)) + * { margin-top: 0 }
 .prose { display: grid; gap: .5rem; overflow-wrap: anywhere }
@@ -35,11 +40,15 @@ fieldset[name=code] { display: contents }
 input.dollars { width: 100%; min-width: 0; text-align: end; font-variant-numeric: tabular-nums }
 
 /* Two cards side by side, or one above the other if there isn't room. */
-.halves { display: grid; grid-template-columns: repeat(auto-fit, minmax(min(24rem, 100%), 1fr)); gap: 1rem }
+.halves {
+  display: grid;
+  grid-template-columns: repeat(auto-fit, minmax(min(24rem, 100%), 1fr));
+  gap: 1rem;
+}
 .halves > * { align-content: start }
 
 /* A long form's buttons. They stay in view, except on a phone, whose nav is in that place. */
-.action-bar { padding-block: .75rem; border-top: 1px solid var(--border) }
+.action-bar { align-items: center; padding-block: .75rem; border-top: 1px solid var(--border) }
 
 @media (min-width: 50rem) {
   .action-bar { position: sticky; bottom: 0; z-index: 2; background: var(--background) }

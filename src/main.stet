@@ -15,7 +15,7 @@ import server/saved_state
 import ./access
 import ./people
 import ./routes
-import ./secrecy
+import ./secrecy  // so that its claims are proved
 import ./state { database }
 
 // Nothing else can look inside a private row. Those in access.stet claim whom they do it for.

@@ -3,7 +3,13 @@ input { width: 100%; min-width: 0 }
 textarea { min-height: 8rem }
 .add { justify-self: start; align-self: start }
 
-.feature { display: grid; grid-template-columns: 1fr 1fr auto; gap: .5rem; align-items: start; flex: 1 }
+.feature {
+  display: grid;
+  grid-template-columns: 1fr 1fr auto;
+  gap: .5rem;
+  align-items: start;
+  flex: 1;
+}
 
 .sale-heading { display: grid; grid-template-columns: 1fr minmax(7rem, 20%) auto; gap: .5rem }
 .sale-heading > button { margin-top: 1.6rem }
@@ -19,7 +25,12 @@ textarea { min-height: 8rem }
 .comparison p { margin: 0; overflow-wrap: anywhere }
 .comparison p small { display: block; color: var(--muted-foreground) }
 
-.difference { display: grid; grid-template-columns: 1fr 9rem auto 9rem auto; gap: .5rem; align-items: baseline }
+.difference {
+  display: grid;
+  grid-template-columns: 1fr 9rem auto 9rem auto;
+  gap: .5rem;
+  align-items: baseline;
+}
 .difference > button { align-self: start }
 
 @media (max-width: 50rem) {

@@ -75,6 +75,7 @@ view HouseFields(edit draft: Draft<CaseForm>) {
   <div class="card stack">
     <h2>"The practice house"</h2>
     <Field label="Address" value={edit @draft.address} required/>
+    <p class="muted">"List what the sales will be compared on, and what this house has."</p>
     <Sortable
       items={@rows}
       id={row => row.0}
@@ -152,6 +153,11 @@ view SaleFields(edit draft: Draft<CaseForm>, position: Int) {
       <RemoveButton aria-label="Remove sale {@number}" on.click={remove()}/>
     </div>
     <div>
+      if @draft.features.is_empty() {
+        <p class="muted">
+          "Once the practice house has features, you can say how this sale differs."
+        </p>
+      }
       for feature in @draft.features {
         feature_id = feature.id.value() else continue
         place: Text = "{feature.name.text()}, sale {@number}"

@@ -2,7 +2,13 @@
 .plot > *, .plot small { position: absolute; white-space: nowrap }
 
 .band { inset-block: 0; border-inline: 2px solid var(--inside); background: var(--inside-wash) }
-.band small { top: 100%; left: 50%; translate: -50% 1.1rem; color: var(--inside); text-align: center }
+.band small {
+  top: 100%;
+  left: 50%;
+  translate: -50% 1.1rem;
+  color: var(--inside);
+  text-align: center;
+}
 
 .level { inset-inline: 0; border-top: 1px solid var(--border) }
 .level small { right: 100%; translate: -.5rem -50%; color: var(--muted-foreground) }

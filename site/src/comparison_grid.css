@@ -28,7 +28,13 @@ small { display: block; color: var(--muted-foreground) }
 .same { color: var(--muted-foreground) }
 .phone-label { display: none }
 
-.foot { display: grid; grid-template-columns: auto auto; align-items: baseline; gap: .15rem .5rem; padding-block: .75rem }
+.foot {
+  display: grid;
+  grid-template-columns: auto auto;
+  align-items: baseline;
+  gap: .15rem .5rem;
+  padding-block: .75rem;
+}
 .foot :global(dd) { margin: 0; text-align: end; font-variant-numeric: tabular-nums }
 
 @media (min-width: 75rem) {
@@ -37,7 +43,12 @@ small { display: block; color: var(--muted-foreground) }
 
 @media (max-width: 40rem) {
   .grid { display: flex; flex-direction: column; gap: 1rem; border: 0 }
-  .column { display: block; position: static; border: 1px solid var(--border); border-radius: var(--radius) }
+  .column {
+    display: block;
+    position: static;
+    border: 1px solid var(--border);
+    border-radius: var(--radius);
+  }
   .same, .house .foot { display: none }
   .house { display: grid; grid-template: none / 1fr 1fr }
   .house .heading { grid-column: 1 / -1 }
