@@ -43,3 +43,21 @@ The brief is silent on these. Each has the answer that the app gives today.
 - A published case has a range for every adjustment, and no range's low end is above its high end.
 - A case and its ranges can be edited or deleted only while it's a draft.
 - Once someone has handed in, a case can't go back to being a draft. So a marking never changes.
+
+## Other rules that a user would notice
+
+- A case has up to 6 sales and 25 features, and needs at least one difference to be published.
+- Money is in whole dollars, up to $999,999,999. It can be typed as 5000, +5,000, -$5,000 or (5,000). A misplaced comma is refused.
+- Titles, addresses and details take up to 80 characters. Notes, reasoning and feedback take up to 5,000.
+- A large error is $5,000 unless the supervisor changes it.
+- Each sale is also marked by itself, and is pointed out if large errors cancel within it.
+- An adjustment is labeled "Wrong direction" if it adds where its whole range subtracts, or the other way round.
+- A case closes at its deadline, if it has one, or when a supervisor closes it. It can be reopened.
+- Closing a case doesn't show its ranges to those who haven't handed in, and they can't save their worksheets while it's closed.
+- Until someone hands in, a supervisor can withdraw a case to correct it. Saved worksheets are kept, unless the case is then deleted.
+- A copy of a case starts with the same ranges, which those who handed in the original have seen.
+- An attempt has one piece of feedback. Any supervisor can rewrite it, and saving it blank removes it.
+- A trainee's progress counts features of different cases as one if they have the same name, in capitals or not.
+- A case's "Not handed in" list has every trainee who isn't disabled, even one who hasn't accepted their invitation.
+- A supervisor can change their own name, but a trainee can't.
+- Unsaved typing in a worksheet or a case is kept on the device through a reload, and erased at a sign-out.
