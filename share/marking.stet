@@ -60,6 +60,7 @@ pub fn mark(prices: [Price], adjustments: [Adjustment], large_error: Price) -> M
   claim result.highs == adjustments.sum(it => max(0, it.amount - it.range.high))
   claim result.lows == adjustments.sum(it => max(0, it.range.low - it.amount))
   claim result.score == adjustments.sum(it => it.error().abs())
+  claim result.score == result.highs + result.lows
   claim (result.verdict == :too_high) == (result.value > result.highest)
   claim (result.verdict == :too_low) == (result.value < result.lowest)
   claim (result.verdict == :wrong_reasons)

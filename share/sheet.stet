@@ -39,6 +39,16 @@ pub fn Sheet.difference(self, sale_id: Int, feature_id: Int) -> Difference? {
 
 // Whether each difference is in a sale and a feature that exist, and nothing is there twice.
 pub fn fit_together(features: [Feature], sales: [Sale], differences: [Difference]) -> Bool {
+  claim result
+    == (features.all_distinct(it => it.id)
+      and sales.all_distinct(it => it.id)
+      and differences.all_distinct(it => it.id)
+      and differences.all_distinct(it => (it.sale_id, it.feature_id))
+      and every it in differences {
+        (any sale in sales { sale.id == it.sale_id })
+          and (any feature in features { feature.id == it.feature_id })
+      })
+
   feature_ids = Set.of(features.map(it => it.id))
   sale_ids = Set.of(sales.map(it => it.id))
   feature_ids.size == features.size

@@ -23,12 +23,51 @@ pub data Report {
   may_give_feedback: Bool,
 }
 
+// Whether this marks what that trainee handed in for that case, against that case's ranges.
+pub spec fn Report.is_of(self, db: State, id: Str, trainee_id: Str) -> Bool {
+  db.cases.row(id) is some(saved)
+    and db.saved_answers(id) is some(answers)
+    and db.saved_attempt(id, trainee_id) is some(attempt)
+    and @case_id == id
+    and @trainee_id == trainee_id
+    and @sheet == saved.sheet
+    and @handed_in == attempt.handed_in
+    and @reasoning == attempt.work.reasoning
+    and marked_sheet.marks_the_whole(@marking, saved.sheet, answers, attempt.work)
+    and marked_sheet.marks_each_sale(@sales, saved.sheet, answers, attempt.work)
+}
+
+// Whether there's an attempt, at a published case that has ranges.
+pub spec fn is_ready_to_mark(db: State, id: Str, trainee_id: Str) -> Bool {
+  db.saved_attempt(id, trainee_id) is not none
+    and db.cases.row(id)?.is_published == true
+    and db.saved_answers(id) is not none
+}
+
 export query report(user: User, db: State, id: Text, trainee_id: Text) -> Report {
+  claim if succeeds { result.is_of(db, id, trainee_id) }
+  claim if succeeds {
+    result.sales.sum(it => it.marking.score) == result.marking.score
+  }
+
+  claim if is_ready_to_mark(db, id, trainee_id) {
+    succeeds == (trainee_id == user.id or access.supervises(user))
+  }
+
   find_report(db, user, id, trainee_id) else fail calls.not_found("There's no such attempt.")
 }
 
 // Returns none if there's no such attempt, or if the user may not see it.
 pub fn find_report(db: State, user: User, id: Str, trainee_id: Str) -> Report? {
+  claim if result is some(found) { found.is_of(db, id, trainee_id) }
+  claim if result is some(found) {
+    found.sales.sum(it => it.marking.score) == found.marking.score
+  }
+
+  claim if is_ready_to_mark(db, id, trainee_id) {
+    (result is not none) == (trainee_id == user.id or access.supervises(user))
+  }
+
   attempt = try access.attempt(db, user, id, trainee_id)
   case_sheet = (try access.case(db, user, id)).sheet
   answers = try access.answer_key(db, user, id)

@@ -3,6 +3,7 @@ import tasks
 import server/scenarios { anonymous, wait }
 import ./account { joined }
 import ./authoring
+import ./case_form
 import ./fixtures {
   blank, canceling, elm_street, faultless, filled_in, handing_in, published, supervisor, version,
 }
@@ -10,6 +11,7 @@ import ./main { play }
 import ./people { invited }
 import ./practice
 import ./publishing
+import ./worksheet { Worksheet }
 
 with scenarios
 
@@ -30,6 +32,24 @@ test "a marking is shown after handing in, to that trainee and to supervisors" {
     expect sue.send(reading) == Report { ..ann.send(reading), may_give_feedback: true }
     expect bo.send(reading) fails e and e.kind is :not_found
     expect anonymous().send(reading) fails e and e.kind is :signed_out
+  })
+}
+
+test "each amount meets its own range, whatever order the differences and the entries are in" {
+  play(() => {
+    (ann, ann_id) = invited("ann")
+    var form = elm_street(), entered = filled_in(canceling)
+    form.differences.reverse()
+    form.features.reverse()
+    entered.entries.swap(0, 2)
+    id = published(supervisor(), form)
+    change = Edit.of(Worksheet { entries: blank().entries.reversed() }, entered)
+    _ = ann.send(Server.practice.hand_in(id, Seen.of(case_form.sheet_of(form)), change))
+
+    Report { sales, marking, .. } = ann.send(Server.attempts.report(id, ann_id))
+    errors = sales.flat_map(sale => sale.lines.map(line => (line.id, line.adjustment.error())))
+    expect errors == [(2, -3_000), (1, 10_000), (4, -6_000), (3, 0)]
+    expect sales.map(sale => sale.marking.score) == [13_000, 6_000] and marking.score == 19_000
   })
 }
 

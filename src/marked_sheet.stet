@@ -1,4 +1,7 @@
 // Lays an attempt's amounts and a case's ranges over its sheet, and marks them.
+part marked_sheet_lemmas
+
+import ../share/dollars { Range }
 import ../share/marking { Adjustment, Marking, mark }
 import ../share/sheet { Difference, Feature, Sale, Sheet }
 import ./state { AnswerKey, Work }
@@ -9,27 +12,147 @@ pub data Line { key id: Int, feature: Feature, detail: Text, adjustment: Adjustm
 pub data MarkedSale { sale: Sale, lines: List<Line>, marking: Marking }
 
 pub fn overall(sheet: Sheet, answers: AnswerKey, work: Work) -> Marking {
+  claim marks_the_whole(result, sheet, answers, work)
+  claim result.score == sheet.differences.sum(it => distance(it.id, answers, work))
+
   adjustments = sheet.differences.map(difference => adjustment_for(difference, answers, work))
   mark(sheet.sales.map(sale => sale.price), adjustments, answers.large_error)
 }
 
 pub fn by_sale(sheet: Sheet, answers: AnswerKey, work: Work) -> List<MarkedSale> {
-  sheet.sales.map(sale => {
-    lines = sheet.features.filter_map(feature => {
-      difference = try sheet.difference(sale.id, feature.id)
-      adjustment = adjustment_for(difference, answers, work)
-      some(Line { id: difference.id, feature, detail: difference.detail, adjustment })
-    })
+  claim marks_each_sale(result, sheet, answers, work)
+  claim result.sum(it => it.marking.score)
+    == sheet.differences.sum(it => distance(it.id, answers, work))
 
-    marking = mark([sale.price], lines.map(line => line.adjustment), answers.large_error)
-    MarkedSale { sale, lines, marking }
-  })
+  proof adds_up_by_sale(sheet, it => distance(it.id, answers, work))
+  sheet.sales.map(sale => marked_sale(sale, sheet, answers, work))
+}
+
+fn marked_sale(sale: Sale, sheet: Sheet, answers: AnswerKey, work: Work) -> MarkedSale {
+  spec own = differences_in(sale, sheet)
+  claim result.sale == sale and marks_one_sale(result, sheet, answers, work)
+  claim result.marking.score == own.sum(it => distance(it.id, answers, work))
+
+  lines = lines_for(sale, sheet, answers, work)
+  adjustments = lines.map(line => line.adjustment)
+  marking = mark([sale.price], adjustments, answers.large_error)
+  prove every line in lines {
+    line.adjustment.error().abs() == distance(line.id, answers, work)
+  }
+
+  prove marking.score == lines.sum(it => it.adjustment.error().abs())
+  proof permutation_sum(
+    lines.map(it => it.id),
+    own.map(it => it.id),
+    id => distance(id, answers, work),
+  )
+  prove marking.score == lines.sum(it => distance(it.id, answers, work))
+  MarkedSale { sale, lines, marking }
+}
+
+fn lines_for(sale: Sale, sheet: Sheet, answers: AnswerKey, work: Work) -> List<Line> {
+  spec own = differences_in(sale, sheet)
+  claim is_permutation(result.map(it => it.id), own.map(it => it.id))
+  claim every line in result { is_true_line(line, sheet, answers, work) }
+
+  lines = sheet.features.filter_map(feature => line_for(sale, feature, sheet, answers, work))
+  prove lines.map(it => it.feature)
+    == sheet.features.filter(feature => own.any(it => it.feature_id == feature.id))
+  prove every line in lines {
+    any it in own { it.id == line.id and it.feature_id == line.feature.id }
+  }
+
+  prove every it in own {
+    any line in lines { line.id == it.id }
+  }
+
+  prove lines.all_distinct(it => it.feature.id)
+  prove lines.all_distinct(it => it.id)
+  proof same_ids_once_each(lines.map(it => it.id), own.map(it => it.id))
+  lines
+}
+
+// Returns none if the sale is like the practice house in that feature.
+fn line_for(sale: Sale, feature: Feature, sheet: Sheet, answers: AnswerKey, work: Work) -> Line? {
+  spec own = differences_in(sale, sheet)
+  claim (result is not none) == own.any(it => it.feature_id == feature.id)
+  claim if result is some(line) {
+    line.feature == feature
+      and line.adjustment == saved_adjustment(line.id, answers, work)
+      and every it in own {
+        if it.feature_id == feature.id { it.id == line.id and it.detail == line.detail }
+      }
+  }
+
+  difference = try sheet.difference(sale.id, feature.id)
+  adjustment = adjustment_for(difference, answers, work)
+  Line { id: difference.id, feature, detail: difference.detail, adjustment }
 }
 
 // `State.rules` sees to it that neither part is missing.
 fn adjustment_for(difference: Difference, answers: AnswerKey, work: Work) -> Adjustment {
+  claim work.amounts.has(difference.id) and answers.ranges.has(difference.id)
+  claim result == saved_adjustment(difference.id, answers, work)
+
   Adjustment {
     amount: work.amounts.get(difference.id) else panic("an attempt has every amount"),
     range: answers.ranges.get(difference.id) else panic("a published case has every range"),
   }
+}
+
+// ## What a right marking is. This shares only `mark` with the code, and that has its own claims.
+
+// The amount and the range that are saved for a difference. `marks_the_whole` says that both exist.
+pub spec fn saved_adjustment(id: Int, answers: AnswerKey, work: Work) -> Adjustment {
+  Adjustment {
+    amount: work.amounts.get(id) else 0,
+    range: answers.ranges.get(id) else Range { low: 0, high: 0 },
+  }
+}
+
+spec fn distance(id: Int, answers: AnswerKey, work: Work) -> Int {
+  Adjustment { amount, range } = saved_adjustment(id, answers, work)
+  max(0, amount - range.high) + max(0, range.low - amount)
+}
+
+pub spec fn marks_the_whole(
+  marking: Marking,
+  sheet: Sheet,
+  answers: AnswerKey,
+  work: Work,
+) -> Bool {
+  adjustments = sheet.differences.map(it => saved_adjustment(it.id, answers, work))
+  (every it in sheet.differences { work.amounts.has(it.id) and answers.ranges.has(it.id) })
+    and sheet.sales.size > 0
+    and marking == mark(sheet.sales.map(sale => sale.price), adjustments, answers.large_error)
+}
+
+pub spec fn marks_each_sale(
+  sales: [MarkedSale],
+  sheet: Sheet,
+  answers: AnswerKey,
+  work: Work,
+) -> Bool {
+  sales.map(it => it.sale) == sheet.sales
+    and every marked in sales { marks_one_sale(marked, sheet, answers, work) }
+}
+
+// The sale has one line for each of its differences and no other, and is marked on those lines.
+spec fn marks_one_sale(marked: MarkedSale, sheet: Sheet, answers: AnswerKey, work: Work) -> Bool {
+  MarkedSale { sale, lines, marking } = marked
+  is_permutation(lines.map(it => it.id), differences_in(sale, sheet).map(it => it.id))
+    and (every line in lines { is_true_line(line, sheet, answers, work) })
+    and marking == mark([sale.price], lines.map(line => line.adjustment), answers.large_error)
+}
+
+spec fn differences_in(sale: Sale, sheet: Sheet) -> [Difference] {
+  sheet.differences.filter(it => it.sale_id == sale.id)
+}
+
+spec fn is_true_line(line: Line, sheet: Sheet, answers: AnswerKey, work: Work) -> Bool {
+  line.adjustment == saved_adjustment(line.id, answers, work)
+    and sheet.features.has(line.feature)
+    and any it in sheet.differences {
+      it.id == line.id and it.feature_id == line.feature.id and it.detail == line.detail
+    }
 }

@@ -19,6 +19,11 @@ pub data Assignment {
 pub type Practice = working(Assignment) | marked(Report)
 
 export query open(user: User, now: Now, db: State, id: Text) -> Practice {
+  claim if succeeds and result is :marked(report) { report.is_of(db, id, user.id) }
+  claim if attempts.is_ready_to_mark(db, id, user.id) and not access.supervises(user) {
+    succeeds and result is :marked(_)
+  }
+
   saved = access.case_to_practice(db, user, id)
   if attempts.find_report(db, user, id, user.id) is some(report) { return :marked(report) }
 

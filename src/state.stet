@@ -164,6 +164,15 @@ pub State is saved_state.Stored {
   }
 }
 
+// What's inside the private rows, for claims to speak of. Code can't call these.
+pub spec fn State.saved_answers(self, case_id: Str) -> AnswerKey? {
+  (try @answer_keys.row(case_id)).read(private_rows.read_as(case_id))
+}
+
+pub spec fn State.saved_attempt(self, case_id: Str, trainee_id: Str) -> Attempt? {
+  (try @attempts.row((case_id, trainee_id))).read(private_rows.read_as(trainee_id))
+}
+
 fn State.is_published(self, case_id: Str) -> Bool { @cases.get(case_id)?.is_published == true }
 
 fn State.has_every_range(self, case_id: Str) -> Bool {
