@@ -20,6 +20,11 @@ pub type Practice = working(Assignment) | marked(Report)
 
 export query open(user: User, now: Now, db: State, id: Text) -> Practice {
   claim if succeeds and result is :marked(report) { report.is_of(db, id, user.id) }
+  claim if succeeds and result is :working(shown) {
+    db.cases.row(id)?.sheet == shown.sheet
+      and shown.worksheet == worksheet.showing(db.saved_work(id, user.id), shown.sheet)
+  }
+
   claim if attempts.is_ready_to_mark(db, id, user.id) and not access.supervises(user) {
     succeeds and result is :marked(_)
   }
@@ -44,6 +49,20 @@ export mutation save(
   id: Text,
   change: Edit<Worksheet>,
 ) -> Worksheet {
+  claim if (old db).cases.row(id) is some(saved) {
+    shown = worksheet.showing((old db).saved_work(id, user.id), saved.sheet)
+    succeeds == (may_work_on(old db, user, now, id) and change.over(shown) succeeds)
+      and (if succeeds {
+        db.saved_work(id, user.id) is some(work)
+          and change.over(shown).is_saved_as(work, saved.sheet)
+          and result == worksheet.showing(work, saved.sheet)
+      })
+  }
+
+  // Saving never uses up the trainee's one attempt, or touches their other worksheets.
+  claim identical(db.attempts, old db.attempts)
+  claim db.worksheets.differs_only_at(old db.worksheets, (id, user.id))
+
   case_sheet = access.case_to_work_on(db, user, now, id).sheet
   work = changed_work(db, user, id, case_sheet, change)
   db.worksheets.put((id, user.id), Private(user.id, work))
@@ -59,6 +78,27 @@ export mutation hand_in(
   seen: Seen<Sheet>,
   change: Edit<Worksheet>,
 ) -> Worksheet {
+  // `change.over(shown)` is what the trainee entered. It fails if their form began from anything
+  // but the worksheet that's saved.
+  spec shown = worksheet.showing((old db).saved_work(id, user.id), seen.value)
+  spec is_allowed =
+    may_work_on(old db, user, now, id) and (old db).cases.row(id)?.sheet == seen.value
+  claim if is_allowed and change.over(shown) returns entered and entered.is_filled_in(seen.value) {
+    succeeds
+  }
+
+  claim if succeeds {
+    is_allowed
+      and db.saved_attempt(id, user.id) is some(attempt)
+      and attempt.handed_in == now
+      and change.over(shown).is_saved_as(attempt.work, seen.value)
+      and result == worksheet.showing(attempt.work, seen.value)
+      and db.worksheets.row((id, user.id)) is none
+  }
+
+  claim db.attempts.differs_only_at(old db.attempts, (id, user.id))
+  claim db.worksheets.differs_only_at(old db.worksheets, (id, user.id))
+
   case_sheet = access.case_to_work_on(db, user, now, id).sheet
   seen.check_unchanged(case_sheet, "This case has been corrected. Check your adjustments again.")
   work = changed_work(db, user, id, case_sheet, change)
@@ -81,4 +121,11 @@ fn changed_work(
 ) -> Work {
   saved = worksheet.from_work(access.own_work(db, user, id), case_sheet)
   worksheet.to_work(change.over(saved), case_sheet)
+}
+
+// The user is a trainee, the case is open, and they haven't handed it in.
+spec fn may_work_on(db: State, user: User, now: Moment, id: Str) -> Bool {
+  not access.supervises(user)
+    and db.cases.row(id)?.status(now) == Status.open
+    and db.attempts.row((id, user.id)) is none
 }

@@ -169,6 +169,10 @@ pub spec fn State.saved_answers(self, case_id: Str) -> AnswerKey? {
   (try @answer_keys.row(case_id)).read(private_rows.read_as(case_id))
 }
 
+pub spec fn State.saved_work(self, case_id: Str, trainee_id: Str) -> Work? {
+  (try @worksheets.row((case_id, trainee_id))).read(private_rows.read_as(trainee_id))
+}
+
 pub spec fn State.saved_attempt(self, case_id: Str, trainee_id: Str) -> Attempt? {
   (try @attempts.row((case_id, trainee_id))).read(private_rows.read_as(trainee_id))
 }
