@@ -1,13 +1,16 @@
-// Proves that until a trainee hands a case in, each query gives them the same answer or the same
-// refusal whatever its ranges are. Nothing calls this code. Add a function for each new query.
+// Proves that until a trainee hands a case in, each call gives them the same answer or the same
+// refusal whatever its ranges are. Nothing calls this code. Add a function for each new export.
+import calls { Edit, Seen }
 import server/backend { Now, User }
 import server/private_rows { Private }
+import ../share/sheet { Sheet }
 import ./attempts
 import ./home
 import ./practice
 import ./progress
 import ./roles { Role }
 import ./state { AnswerKey, State }
+import ./worksheet { Worksheet }
 
 // Other ranges, to put in place of a case's own.
 pub data Swap { case_id: Text, answers: AnswerKey }
@@ -81,4 +84,49 @@ pub fn progress_hides_ranges(
   swap.apply(edit db)
   after = outcome(() => progress.of_trainee(user, db, trainee_id))
   proof_only(identical(before, after))
+}
+
+// A mutation gives the same answer or refusal in both worlds, and they still differ only by the
+// swap afterward. So it doesn't copy the ranges to where a query would find them.
+pub fn saving_hides_ranges(
+  edit db: State,
+  swap: Swap,
+  user: User,
+  now: Now,
+  id: Text,
+  change: Edit<Worksheet>,
+) -> ProofOnly<Bool> fails nothing {
+  claim result
+
+  if not swap.is_secret_from(user, db) { return proof_only(true) }
+  var other = copy db
+
+  // allow(lost-edit): the other world is only compared.
+  swap.apply(edit other)
+  here = outcome(() => practice.save(user, now, edit db, id, change))
+  there = outcome(() => practice.save(user, now, edit other, id, change))
+  swap.apply(edit db)
+  proof_only(identical(here, there) and identical(db, other))
+}
+
+pub fn handing_in_hides_ranges(
+  edit db: State,
+  swap: Swap,
+  user: User,
+  now: Now,
+  id: Text,
+  seen: Seen<Sheet>,
+  change: Edit<Worksheet>,
+) -> ProofOnly<Bool> fails nothing {
+  claim result
+
+  if not swap.is_secret_from(user, db) { return proof_only(true) }
+  var other = copy db
+
+  // allow(lost-edit): the other world is only compared.
+  swap.apply(edit other)
+  here = outcome(() => practice.hand_in(user, now, edit db, id, seen, change))
+  there = outcome(() => practice.hand_in(user, now, edit other, id, seen, change))
+  swap.apply(edit db)
+  proof_only(identical(here, there) and identical(db, other))
 }

@@ -1,10 +1,12 @@
 // Each of these plays a scene twice, changing only a secret, and fails if any query or mutation
 // then sends an outsider something different.
 import calls { Edit }
-import server/scenarios { anonymous }
+import server/scenarios { TestClient, anonymous }
 import server/two_worlds
+import ../share/dollars { Amount }
 import ./account { joined }
 import ./authoring
+import ./case_form { CaseForm }
 import ./fixtures {
   blank, canceling, elm_street, faultless, filled_in, handing_in, published, supervisor, version,
 }
@@ -13,16 +15,34 @@ import ./publishing
 
 with scenarios
 
+// two_worlds can't make up these calls, since an id and its revision have to agree.
+fn try_to_supervise(trainee: TestClient, id: Str, revision: Int) {
+  seen = version(id, revision)
+  expect trainee.send(Server.publishing.withdraw(seen)) fails e and e.kind is :forbidden
+  expect trainee.send(Server.authoring.delete(seen)) fails e and e.kind is :forbidden
+}
+
+// Every end and every width differs from Elm Street's, and the last range has the other sign. The
+// amounts in `faultless` are below, above, above and below these.
+fn with_other_ranges() -> CaseForm {
+  ends: List<(Amount, Amount)> = [(9_500, 15_000), (-9_000, -8_000), (0, 0), (1_000, 7_000)]
+  var form = CaseForm { ..elm_street(), large_error: 1_000 }
+  for i, (low, high) in ends {
+    (form.differences[i].low, form.differences[i].high) = (low, high)
+  }
+
+  form
+}
+
 test "a trainee can't tell what the ranges are, even after handing in another case" {
   set_time_limit(5m)
   two_worlds.run(play, worlds => {
-    (sue, ann) = (supervisor(), joined("ann"))
+    (sue, ann, cy) = (supervisor(), joined("ann"), joined("cy"))
     id = sue.send(Server.authoring.add(elm_street()))
-    var other = elm_street()
-    (other.differences[0].low, other.large_error) = (9_500, 1_000)
+    other = with_other_ranges()
     _ = worlds.secretly_either(
       owner: sue,
-      outsiders: [copy ann, anonymous()],
+      outsiders: [copy ann, copy cy, anonymous()],
       () => sue.post_call(Server.authoring.update(id, Edit.of(elm_street(), elm_street()))),
       () => sue.post_call(Server.authoring.update(id, Edit.of(elm_street(), other))),
     )
@@ -30,10 +50,15 @@ test "a trainee can't tell what the ranges are, even after handing in another ca
     sue.send(Server.publishing.publish(version(id, 2), none))
     _ = ann.send(handing_in(published(sue, elm_street()), faultless))
     _ = joined("bo").send(handing_in(id, faultless))
-    expect ann.send(Server.publishing.withdraw(version(id, 3))) fails e and e.kind is :forbidden
-    expect ann.send(Server.authoring.delete(version(id, 3))) fails e and e.kind is :forbidden
+    try_to_supervise(ann, id, 3)
+    try_to_supervise(cy, id, 3)
     expect ann.send(handing_in(id, [9_000])) fails e and e.kind is :invalid
+    expect ann.send(handing_in(id, faultless[..3])) fails e and e.kind is :invalid
     _ = ann.send(Server.practice.save(id, Edit.of(blank(), filled_in(faultless))))
+
+    // The reply to Cy's hand-in is compared too. She signs out, since she may now see the ranges.
+    _ = cy.send(handing_in(id, faultless))
+    expect cy.post("/_calls/sign_out", "").status() == 204
   })
 }
 
