@@ -22,6 +22,8 @@ const no_such_case = "That case isn't here. It may have been withdrawn."
 
 // The cases that this user may see, with their ids, newest first.
 pub fn cases(db: State, user: User) -> List<(Text, Case)> {
+  claim if not supervises(user) { identical(result, db.published_cases().reversed()) }
+
   everything = db.cases.all().to_list()
   everything.filter(((_, saved)) => may_see(user, saved)).reversed()
 }

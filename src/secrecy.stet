@@ -1,5 +1,5 @@
-// Proves that until a trainee hands a case in, each call gives them the same answer or the same
-// refusal whatever its ranges are. Nothing calls this code. Add a function for each new export.
+// Proves that each call gives the same answer or the same refusal, whatever is done to the rows
+// that its caller may not see. Nothing calls this code. Add a function for each new export.
 import calls { Edit, Seen }
 import server/backend { Now, User }
 import server/private_rows { Private }
@@ -9,18 +9,32 @@ import ./home
 import ./practice
 import ./progress
 import ./roles { Role }
-import ./state { AnswerKey, State }
+import ./state { AnswerKey, Case, State }
 import ./worksheet { Worksheet }
 
-// Other ranges, to put in place of a case's own.
-pub data Swap { case_id: Text, answers: AnswerKey }
+// Another row, to put in place of the one that's saved. With none, that one is removed.
+pub type Swap = ranges(case_id: Text, row: Private<AnswerKey>?) | case(case_id: Text, row: Case?)
 
 // This doesn't ask access.stet, or a mistake there would change the rule along with the code.
 fn Swap.is_secret_from(self, user: User, db: State) -> Bool {
-  user.role == Role.trainee.rank() and not db.attempts.has((@case_id, user.id))
+  is_trainee = user.role == Role.trainee.rank()
+  match self {
+    :ranges(case_id, _) => is_trainee and not db.attempts.has((case_id, user.id))
+
+    // A draft is added, rewritten or deleted.
+    :case(case_id, row) =>
+      is_trainee and db.cases.get(case_id)?.is_published != true and row?.is_published != true
+  }
 }
 
-fn Swap.apply(self, edit db: State) { db.answer_keys.put(@case_id, Private(@case_id, @answers)) }
+fn Swap.apply(self, edit db: State) {
+  match self {
+    :ranges(case_id, some(row)) => db.answer_keys.put(case_id, row)
+    :ranges(case_id, none) => db.answer_keys.remove(case_id)
+    :case(case_id, some(row)) => db.cases.put(case_id, row)
+    :case(case_id, none) => db.cases.remove(case_id)
+  }
+}
 
 type Outcome<T, E> = answered(T) | refused(E)
 
@@ -28,18 +42,19 @@ fn outcome<T, E>(ask: fn() -> T fails E) -> Outcome<T, E> {
   :answered(ask() catch refusal { return :refused(refusal) })
 }
 
-pub fn home_hides_ranges(edit db: State, swap: Swap, user: User, now: Now) -> ProofOnly<Bool>
+pub fn home_keeps_secrets(edit db: State, swap: Swap, user: User, now: Now) -> ProofOnly<Bool>
     fails nothing {
   claim result
 
   if not swap.is_secret_from(user, db) { return proof_only(true) }
   before = outcome(() => home.cases(user, now, db))
   swap.apply(edit db)
+  prove identical(db.published_cases(), (old db).published_cases())
   after = outcome(() => home.cases(user, now, db))
   proof_only(identical(before, after))
 }
 
-pub fn practice_hides_ranges(
+pub fn practice_keeps_secrets(
   edit db: State,
   swap: Swap,
   user: User,
@@ -55,7 +70,7 @@ pub fn practice_hides_ranges(
   proof_only(identical(before, after))
 }
 
-pub fn report_hides_ranges(
+pub fn report_keeps_secrets(
   edit db: State,
   swap: Swap,
   user: User,
@@ -71,7 +86,7 @@ pub fn report_hides_ranges(
   proof_only(identical(before, after))
 }
 
-pub fn progress_hides_ranges(
+pub fn progress_keeps_secrets(
   edit db: State,
   swap: Swap,
   user: User,
@@ -82,13 +97,21 @@ pub fn progress_hides_ranges(
   if not swap.is_secret_from(user, db) { return proof_only(true) }
   before = outcome(() => progress.of_trainee(user, db, trainee_id))
   swap.apply(edit db)
+  prove identical(db.published_cases(), (old db).published_cases())
+  prove every id: Text {
+    if attempts.find_report(db, user, id, trainee_id) returns found
+        and attempts.find_report(old db, user, id, trainee_id) returns found_before {
+      identical(found, found_before)
+    }
+  }
+
   after = outcome(() => progress.of_trainee(user, db, trainee_id))
   proof_only(identical(before, after))
 }
 
 // A mutation gives the same answer or refusal in both worlds, and they still differ only by the
 // swap afterward. So it doesn't copy the ranges to where a query would find them.
-pub fn saving_hides_ranges(
+pub fn saving_keeps_secrets(
   edit db: State,
   swap: Swap,
   user: User,
@@ -109,7 +132,7 @@ pub fn saving_hides_ranges(
   proof_only(identical(here, there) and identical(db, other))
 }
 
-pub fn handing_in_hides_ranges(
+pub fn handing_in_keeps_secrets(
   edit db: State,
   swap: Swap,
   user: User,

@@ -62,6 +62,23 @@ test "a trainee can't tell what the ranges are, even after handing in another ca
   })
 }
 
+test "a trainee can't tell a draft from a deleted case, even if they had begun it" {
+  set_time_limit(5m)
+  two_worlds.run(play, worlds => {
+    (sue, ann) = (supervisor(), joined("ann"))
+    id = published(sue, elm_street())
+    _ = ann.send(Server.practice.save(id, Edit.of(blank(), filled_in([1]))))
+    sue.send(Server.publishing.withdraw(version(id, 2)))
+    deleting = Server.authoring.delete(version(id, 3))
+    _ = worlds.secretly(owner: sue, outsiders: [copy ann], () => sue.post_call(deleting))
+
+    try_to_supervise(ann, id, 3)
+    saving = Server.practice.save(id, Edit.of(filled_in([1]), blank()))
+    expect ann.send(saving) fails e and e.kind is :not_found
+    expect ann.send(handing_in(id, faultless)) fails e and e.kind is :not_found
+  })
+}
+
 test "nobody else can tell what's in a worksheet, or that it's been begun" {
   set_time_limit(5m)
   two_worlds.run(play, worlds => {

@@ -164,6 +164,10 @@ pub State is saved_state.Stored {
   }
 }
 
+pub spec fn State.published_cases(self) -> [(Text, Case)] {
+  @cases.entries().filter(entry => entry.1.is_published)
+}
+
 // What's inside the private rows, for claims to speak of. Code can't call these.
 pub spec fn State.saved_answers(self, case_id: Str) -> AnswerKey? {
   (try @answer_keys.row(case_id)).read(private_rows.read_as(case_id))
