@@ -60,7 +60,7 @@ export mutation save(
   }
 
   // Saving never uses up the trainee's one attempt, or touches their other worksheets.
-  claim identical(db.attempts, old db.attempts)
+  claim identical(db, State { ..old db, worksheets: db.worksheets })
   claim db.worksheets.differs_only_at(old db.worksheets, (id, user.id))
 
   case_sheet = access.case_to_work_on(db, user, now, id).sheet
@@ -96,6 +96,7 @@ export mutation hand_in(
       and db.worksheets.row((id, user.id)) is none
   }
 
+  claim identical(db, State { ..old db, attempts: db.attempts, worksheets: db.worksheets })
   claim db.attempts.differs_only_at(old db.attempts, (id, user.id))
   claim db.worksheets.differs_only_at(old db.worksheets, (id, user.id))
 

@@ -9,11 +9,16 @@ import ./home
 import ./practice
 import ./progress
 import ./roles { Role }
-import ./state { AnswerKey, Case, State }
+import ./state { AnswerKey, Attempt, Case, Feedback, State, Work, WorkKey }
 import ./worksheet { Worksheet }
 
 // Another row, to put in place of the one that's saved. With none, that one is removed.
-pub type Swap = ranges(case_id: Text, row: Private<AnswerKey>?) | case(case_id: Text, row: Case?)
+pub type Swap =
+  | ranges(case_id: Text, row: Private<AnswerKey>?)
+  | case(case_id: Text, row: Case?)
+  | worksheet(key: WorkKey, row: Private<Work>?)
+  | attempt(key: WorkKey, row: Private<Attempt>?)
+  | feedback(key: WorkKey, row: Private<Feedback>?)
 
 // This doesn't ask access.stet, or a mistake there would change the rule along with the code.
 fn Swap.is_secret_from(self, user: User, db: State) -> Bool {
@@ -24,6 +29,10 @@ fn Swap.is_secret_from(self, user: User, db: State) -> Bool {
     // A draft is added, rewritten or deleted.
     :case(case_id, row) =>
       is_trainee and db.cases.get(case_id)?.is_published != true and row?.is_published != true
+
+    :worksheet((_, trainee_id), _) => trainee_id != user.id
+    :attempt((_, trainee_id), _) | :feedback((_, trainee_id), _) =>
+      is_trainee and trainee_id != user.id
   }
 }
 
@@ -33,6 +42,12 @@ fn Swap.apply(self, edit db: State) {
     :ranges(case_id, none) => db.answer_keys.remove(case_id)
     :case(case_id, some(row)) => db.cases.put(case_id, row)
     :case(case_id, none) => db.cases.remove(case_id)
+    :worksheet(key, some(row)) => db.worksheets.put(key, row)
+    :worksheet(key, none) => db.worksheets.remove(key)
+    :attempt(key, some(row)) => db.attempts.put(key, row)
+    :attempt(key, none) => db.attempts.remove(key)
+    :feedback(key, some(row)) => db.feedback.put(key, row)
+    :feedback(key, none) => db.feedback.remove(key)
   }
 }
 
@@ -109,8 +124,13 @@ pub fn progress_keeps_secrets(
   proof_only(identical(before, after))
 }
 
-// A mutation gives the same answer or refusal in both worlds, and they still differ only by the
-// swap afterward. So it doesn't copy the ranges to where a query would find them.
+// A mutation also has to save the same rows in both worlds, or it could copy a secret to where a
+// query would find it. practice.stet claims that these are the only rows that it changes.
+spec fn has_same_work(db: State, other: State, key: WorkKey) -> Bool {
+  identical(db.worksheets.row(key), other.worksheets.row(key))
+    and identical(db.attempts.row(key), other.attempts.row(key))
+}
+
 pub fn saving_keeps_secrets(
   edit db: State,
   swap: Swap,
@@ -128,8 +148,7 @@ pub fn saving_keeps_secrets(
   swap.apply(edit other)
   here = outcome(() => practice.save(user, now, edit db, id, change))
   there = outcome(() => practice.save(user, now, edit other, id, change))
-  swap.apply(edit db)
-  proof_only(identical(here, there) and identical(db, other))
+  proof_only(identical(here, there) and has_same_work(db, other, (id, user.id)))
 }
 
 pub fn handing_in_keeps_secrets(
@@ -150,6 +169,5 @@ pub fn handing_in_keeps_secrets(
   swap.apply(edit other)
   here = outcome(() => practice.hand_in(user, now, edit db, id, seen, change))
   there = outcome(() => practice.hand_in(user, now, edit other, id, seen, change))
-  swap.apply(edit db)
-  proof_only(identical(here, there) and identical(db, other))
+  proof_only(identical(here, there) and has_same_work(db, other, (id, user.id)))
 }
