@@ -17,6 +17,7 @@ import ./people
 import ./routes
 import ./secrecy  // so that its claims are proved
 import ./state { database }
+import ./supervisors_only  // so that its claims are proved
 
 // Nothing else can look inside a private row. Those in access.stet claim whom they do it for.
 claim never uses private_rows.read_as except [
