@@ -122,6 +122,13 @@ pub fn feedback(db: State, user: User, case_id: Str, trainee_id: Str) -> Feedbac
 
 // The ids of the trainees who have handed in a case.
 pub fn who_handed_in(db: State, user: User, case_id: Str) -> List<Text> {
+  claim if succeeds { result.all_distinct(id => id) }
+  claim if succeeds {
+    every id: Text {
+      result.has(id) == (db.attempts.row((case_id, id)) is not none)
+    }
+  }
+
   check_supervises(user)
   db.attempts.all().under(case_id).keys().map(key => key.1)
 }

@@ -37,6 +37,20 @@ pub spec fn Report.is_of(self, db: State, id: Str, trainee_id: Str) -> Bool {
     and marked_sheet.marks_each_sale(@sales, saved.sheet, answers, attempt.work)
 }
 
+// The same, for a screen that shows only the marking of the whole.
+pub spec fn is_marking_of(marking: Marking, db: State, id: Str, trainee_id: Str) -> Bool {
+  db.cases.row(id) is some(saved)
+    and db.saved_answers(id) is some(answers)
+    and db.saved_attempt(id, trainee_id) is some(attempt)
+    and marked_sheet.marks_the_whole(marking, saved.sheet, answers, attempt.work)
+}
+
+// The errors of a sale's lines come to its score, and the sales' scores to the whole score.
+pub spec fn Report.adds_up(self) -> Bool {
+  (every sale in @sales { sale.adds_up() })
+    and @sales.sum(sale => sale.marking.score) == @marking.score
+}
+
 // Whether there's an attempt, at a published case that has ranges.
 pub spec fn is_ready_to_mark(db: State, id: Str, trainee_id: Str) -> Bool {
   db.saved_attempt(id, trainee_id) is not none
@@ -46,9 +60,7 @@ pub spec fn is_ready_to_mark(db: State, id: Str, trainee_id: Str) -> Bool {
 
 export query report(user: User, db: State, id: Text, trainee_id: Text) -> Report {
   claim if succeeds { result.is_of(db, id, trainee_id) }
-  claim if succeeds {
-    result.sales.sum(it => it.marking.score) == result.marking.score
-  }
+  claim if succeeds { result.adds_up() }
 
   claim if is_ready_to_mark(db, id, trainee_id) {
     succeeds == (trainee_id == user.id or access.supervises(user))
@@ -60,9 +72,7 @@ export query report(user: User, db: State, id: Text, trainee_id: Text) -> Report
 // Returns none if there's no such attempt, or if the user may not see it.
 pub fn find_report(db: State, user: User, id: Str, trainee_id: Str) -> Report? {
   claim if result is some(found) { found.is_of(db, id, trainee_id) }
-  claim if result is some(found) {
-    found.sales.sum(it => it.marking.score) == found.marking.score
-  }
+  claim if result is some(found) { found.adds_up() }
 
   claim if is_ready_to_mark(db, id, trainee_id) {
     (result is not none) == (trainee_id == user.id or access.supervises(user))

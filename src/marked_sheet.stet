@@ -21,6 +21,7 @@ pub fn overall(sheet: Sheet, answers: AnswerKey, work: Work) -> Marking {
 
 pub fn by_sale(sheet: Sheet, answers: AnswerKey, work: Work) -> List<MarkedSale> {
   claim marks_each_sale(result, sheet, answers, work)
+  claim every marked in result { marked.adds_up() }
   claim result.sum(it => it.marking.score)
     == sheet.differences.sum(it => distance(it.id, answers, work))
 
@@ -30,7 +31,7 @@ pub fn by_sale(sheet: Sheet, answers: AnswerKey, work: Work) -> List<MarkedSale>
 
 fn marked_sale(sale: Sale, sheet: Sheet, answers: AnswerKey, work: Work) -> MarkedSale {
   spec own = differences_in(sale, sheet)
-  claim result.sale == sale and marks_one_sale(result, sheet, answers, work)
+  claim result.sale == sale and marks_one_sale(result, sheet, answers, work) and result.adds_up()
   claim result.marking.score == own.sum(it => distance(it.id, answers, work))
 
   lines = lines_for(sale, sheet, answers, work)
@@ -143,6 +144,10 @@ spec fn marks_one_sale(marked: MarkedSale, sheet: Sheet, answers: AnswerKey, wor
   is_permutation(lines.map(it => it.id), differences_in(sale, sheet).map(it => it.id))
     and (every line in lines { is_true_line(line, sheet, answers, work) })
     and marking == mark([sale.price], lines.map(line => line.adjustment), answers.large_error)
+}
+
+pub spec fn MarkedSale.adds_up(self) -> Bool {
+  @marking.score == @lines.sum(line => line.adjustment.error().abs())
 }
 
 spec fn differences_in(sale: Sale, sheet: Sheet) -> [Difference] {

@@ -4,7 +4,7 @@ import fields
 import server/backend { Now, User }
 import server/private_rows { Private }
 import ../share/dollars { Range }
-import ../share/marking { Marking }
+import ../share/marking { Adjustment, Marking }
 import ../share/sheet { Prose, Sheet }
 import ./access
 import ./attempts { Report }
@@ -55,26 +55,85 @@ pub Result is fields.Fields
 pub data Results { attempts: List<Result> = [], tallies: Map<Int, Tally> = Map() }
 
 export query results(user: User, db: State, id: Text) -> Results {
-  var found = Results {}
-  for trainee_id in access.who_handed_in(db, user, id) {
-    Report { trainee, handed_in, marking, sales, feedback, .. } =
-      attempts.report(user, db, id, trainee_id)
-    found.attempts.push(Result {
-      trainee_id,
-      trainee,
-      handed_in,
-      marking,
-      has_feedback: feedback is not none,
-    })
-
-    for sale in sales {
-      for line in sale.lines {
-        found.tallies.get_or_insert(line.id, Tally {}).add(line.adjustment)
-      }
+  claim if succeeds {
+    result.attempts.all_distinct(it => it.trainee_id) and every trainee_id: Text {
+      result.attempts.any(it => it.trainee_id == trainee_id)
+        == (db.attempts.row((id, trainee_id)) is not none)
     }
   }
 
-  found
+  claim if succeeds {
+    every it in result.attempts { attempts.is_marking_of(it.marking, db, id, it.trainee_id) }
+  }
+
+  // One trainee's mistakes never hide another's: every dollar of every score is in a tally.
+  claim if succeeds {
+    result.tallies.values().sum(it => it.lows + it.highs)
+      == result.attempts.sum(it => it.marking.score)
+  }
+
+  found = access.who_handed_in(db, user, id).map(trainee_id => result_of(db, user, id, trainee_id))
+  proof tally.adds_up_in_parts(
+    found,
+    it => it.1,
+    it => it.adjustment.error().abs(),
+    it => it.0.marking.score,
+  )
+  Results { attempts: found.map(it => it.0), tallies: tallies_of(found.flat_map(it => it.1)) }
+}
+
+// An adjustment, with the id of its difference.
+data Placed { id: Int, adjustment: Adjustment }
+
+fn result_of(db: State, user: User, id: Str, trainee_id: Str) -> (Result, List<Placed>) {
+  claim if succeeds {
+    result.0.trainee_id == trainee_id
+      and attempts.is_marking_of(result.0.marking, db, id, trainee_id)
+      and result.1.sum(it => it.adjustment.error().abs()) == result.0.marking.score
+  }
+
+  Report { trainee, handed_in, marking, sales, feedback, .. } =
+    attempts.report(user, db, id, trainee_id)
+  placed =
+    sales.flat_map(sale => sale.lines.map(it => Placed { id: it.id, adjustment: it.adjustment }))
+  proof tally.adds_up_in_parts(
+    sales,
+    sale => sale.lines.map(it => Placed { id: it.id, adjustment: it.adjustment }),
+    it => it.adjustment.error().abs(),
+    sale => sale.marking.score,
+  )
+  (Result { trainee_id, trainee, handed_in, marking, has_feedback: feedback is not none }, placed)
+}
+
+fn tallies_of(placed: [Placed]) -> Map<Int, Tally> {
+  claim every id: Int { (result.get(id) else Tally {}).is_of(placed_at(id, placed)) }
+  claim result.values().sum(it => it.lows + it.highs)
+    == placed.sum(it => it.adjustment.error().abs())
+
+  var tallies = Map<Int, Tally>()
+  for done, next in placed {
+    invariant every id: Int {
+      (tallies.get(id) else Tally {}).is_of(placed_at(id, placed[..done]))
+    }
+
+    tallies.get_or_insert(next.id, Tally {}).add(next.adjustment)
+    prove every id: Int {
+      identical(
+        placed_at(id, placed[..done + 1]),
+        placed_at(id, placed[..done]) + (if id == next.id { [next.adjustment] } else { [] }),
+      )
+    }
+
+    prove (tallies.get(next.id) else Tally {}).is_of(
+      placed_at(next.id, placed[..done]) + [next.adjustment]
+    )
+  }
+
+  tallies
+}
+
+spec fn placed_at(id: Int, placed: [Placed]) -> [Adjustment] {
+  placed.filter(it => it.id == id).map(it => it.adjustment)
 }
 
 // An attempt has one piece of feedback, and saving a blank one removes it.

@@ -8,6 +8,7 @@ import ./attempts
 import ./home
 import ./practice
 import ./progress
+import ./review
 import ./roles { Role }
 import ./state { AnswerKey, Attempt, Case, Feedback, State, Work, WorkKey }
 import ./worksheet { Worksheet }
@@ -121,6 +122,41 @@ pub fn progress_keeps_secrets(
   }
 
   after = outcome(() => progress.of_trainee(user, db, trainee_id))
+  proof_only(identical(before, after))
+}
+
+pub fn overview_keeps_secrets(
+  edit db: State,
+  swap: Swap,
+  user: User,
+  now: Now,
+  id: Text,
+) -> ProofOnly<Bool> fails nothing {
+  claim result
+
+  if not swap.is_secret_from(user, db) { return proof_only(true) }
+  before = outcome(() => review.overview(user, now, db, id))
+  swap.apply(edit db)
+  after = outcome(() => review.overview(user, now, db, id))
+  proof_only(identical(before, after))
+}
+
+pub fn results_keep_secrets(edit db: State, swap: Swap, user: User, id: Text) -> ProofOnly<Bool>
+    fails nothing {
+  claim result
+
+  if not swap.is_secret_from(user, db) { return proof_only(true) }
+  if user.role == Role.trainee.rank() { return proof_only(true) }  // See supervisors_only.stet.
+  before = outcome(() => review.results(user, db, id))
+  swap.apply(edit db)
+  prove every trainee_id: Text {
+    if attempts.find_report(db, user, id, trainee_id) returns found
+        and attempts.find_report(old db, user, id, trainee_id) returns found_before {
+      identical(found, found_before)
+    }
+  }
+
+  after = outcome(() => review.results(user, db, id))
   proof_only(identical(before, after))
 }
 

@@ -4,6 +4,15 @@ import ../share/marking { Adjustment }
 // `lows` and `highs` are dollars, and the rest are counts.
 pub data Tally { below: Int = 0, inside: Int = 0, above: Int = 0, lows: Int = 0, highs: Int = 0 }
 
+// Whether this is the tally of just these adjustments. The highs and the lows are added up apart.
+pub spec fn Tally.is_of(self, adjustments: [Adjustment]) -> Bool {
+  @below == adjustments.count(it => it.amount < it.range.low)
+    and @inside == adjustments.count(it => it.range.low <= it.amount <= it.range.high)
+    and @above == adjustments.count(it => it.amount > it.range.high)
+    and @lows == adjustments.sum(it => max(0, it.range.low - it.amount))
+    and @highs == adjustments.sum(it => max(0, it.amount - it.range.high))
+}
+
 pub fn Tally.add(edit self, adjustment: Adjustment) {
   spec amount = adjustment.amount
   spec range = adjustment.range
@@ -27,4 +36,15 @@ pub fn Tally.add(edit self, adjustment: Adjustment) {
   } else {
     @inside += 1
   }
+}
+
+// The subtotals of some parts come to the total of all their items.
+pub proof fn adds_up_in_parts<P: Exact, T: Exact>(
+  parts: [P],
+  items: fn(P) -> List<T>,
+  amount: fn(T) -> Int,
+  subtotal: fn(P) -> Int,
+) {
+  require every part in parts { subtotal(part) == items(part).sum(amount) }
+  claim parts.flat_map(items).sum(amount) == parts.sum(subtotal)
 }
