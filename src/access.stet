@@ -23,6 +23,10 @@ const no_such_case = "That case isn't here. It may have been withdrawn."
 // The cases that this user may see, with their ids, newest first.
 pub fn cases(db: State, user: User) -> List<(Text, Case)> {
   claim if not supervises(user) { identical(result, db.published_cases().reversed()) }
+  claim result.all_distinct(entry => entry.0)
+  claim every id: Text {
+    if db.cases.row(id)?.is_published == true { result.any(entry => entry.0 == id) }
+  }
 
   everything = db.cases.all().to_list()
   everything.filter(((_, saved)) => may_see(user, saved)).reversed()

@@ -20,6 +20,13 @@ pub data TraineeCase {
   has_feedback: Bool,
 }
 
+spec fn TraineeCase.shows_own_marking(self, db: State, user: User) -> Bool {
+  match @marking {
+    some(marking) => attempts.is_marking_of(marking, db, @id, user.id)
+    none => not attempts.is_ready_to_mark(db, @id, user.id)
+  }
+}
+
 pub data SupervisedCase {
   id: Text,
   title: Text,
@@ -33,6 +40,13 @@ pub data SupervisedCase {
 pub SupervisedCase is fields.Fields
 
 export query cases(user: User, now: Now, db: State) -> Home {
+  // A trainee is offered every published case, and each shows their own marking once they have one.
+  claim if succeeds { (result is :training(_)) == not access.supervises(user) }
+  claim if succeeds and result is :training(listed) {
+    listed.map(it => it.id) == db.published_cases().reversed().map(entry => entry.0)
+      and every it in listed { it.shows_own_marking(db, user) }
+  }
+
   visible = access.cases(db, user)
   if access.supervises(user) {
     :supervising(visible.map(((id, saved)) => for_supervisor(db, now, id, saved)))
@@ -42,6 +56,8 @@ export query cases(user: User, now: Now, db: State) -> Home {
 }
 
 fn for_trainee(db: State, user: User, now: Moment, id: Str, saved: Case) -> TraineeCase {
+  claim result.id == id and result.shows_own_marking(db, user)
+
   report = attempts.find_report(db, user, id, user.id)
   TraineeCase {
     id,

@@ -5,6 +5,7 @@ import server/backend { User }
 import ../share/marking { Marking }
 import ./access
 import ./attempts { Report }
+import ./marked_sheet { Line }
 import ./state { State }
 import ./tally { Tally }
 
@@ -18,9 +19,49 @@ pub data Topic { name: Text, tally: Tally = Tally {} }
 pub data Progress { trainee: Text, history: List<PastAttempt>, topics: List<Topic> }
 
 export query of_trainee(user: User, db: State, trainee_id: Text) -> Progress {
+  // The history has each of their attempts once, with its own marking.
+  claim if succeeds { result.history.all_distinct(it => it.case_id) }
+  claim if succeeds {
+    every it in result.history {
+      attempts.is_marking_of(it.marking, db, it.case_id, trainee_id)
+    }
+  }
+
+  claim every id: Text {
+    if succeeds and attempts.is_ready_to_mark(db, id, trainee_id) {
+      result.history.any(it => it.case_id == id)
+    }
+  }
+
+  // A high in one case never hides a low in another: every dollar of every score is in a tally.
+  claim if succeeds {
+    total_error(result.topics) == result.history.sum(it => it.marking.score)
+  }
+
   trainee = access.trainee_name(db, user, trainee_id)
-  found = access.cases(db, user).map(((id, _)) => attempts.find_report(db, user, id, trainee_id))
-  summarize(trainee, found.filter_map(report => report))
+  summarize(trainee, reports_of(db, user, trainee_id))
+}
+
+fn reports_of(db: State, user: User, trainee_id: Str) -> List<Report> {
+  claim result.all_distinct(it => it.case_id)
+  claim every it in result {
+    attempts.is_marking_of(it.marking, db, it.case_id, trainee_id) and it.adds_up()
+  }
+
+  claim every id: Text {
+    if attempts.is_ready_to_mark(db, id, trainee_id)
+        and (trainee_id == user.id or access.supervises(user)) {
+      result.any(it => it.case_id == id)
+    }
+  }
+
+  visible = access.cases(db, user)
+  found = visible.map(((id, _)) => attempts.find_report(db, user, id, trainee_id))
+  prove every i in 0..found.size {
+    if found[i] is some(report) { report.case_id == visible[i].0 }
+  }
+
+  found.filter_map(report => report)
 }
 
 fn summarize(trainee: Str, reports: [Report]) -> Progress {
@@ -36,13 +77,36 @@ fn summarize(trainee: Str, reports: [Report]) -> Progress {
 
 // Features of different cases are one topic if they have the same name.
 fn topics_in(reports: [Report]) -> List<Topic> {
+  claim if every report in reports { report.adds_up() } {
+    total_error(result) == reports.sum(it => it.marking.score)
+  }
+
   var topics = Map<Text, Topic>()
-  for report in reports {
-    for line in report.sales.flat_map(sale => sale.lines) {
-      name = line.feature.name
-      topics.get_or_insert(unicode.name_key(name), Topic { name }).tally.add(line.adjustment)
+  for done, report in reports {
+    invariant if every it in reports { it.adds_up() } {
+      total_error(topics.values()) == reports[..done].sum(it => it.marking.score)
     }
+
+    proof tally.adds_up_in_parts(
+      report.sales,
+      sale => sale.lines,
+      line => line.adjustment.error().abs(),
+      sale => sale.lines.sum(line => line.adjustment.error().abs()),
+    )
+    add_lines(edit topics, report.sales.flat_map(sale => sale.lines))
   }
 
   topics.values().sorted_by(topic => -(topic.tally.lows + topic.tally.highs))
 }
+
+fn add_lines(edit topics: Map<Text, Topic>, lines: [Line]) {
+  claim total_error(topics.values())
+    == total_error((old topics).values()) + lines.sum(line => line.adjustment.error().abs())
+
+  for line in lines {
+    name = line.feature.name
+    topics.get_or_insert(unicode.name_key(name), Topic { name }).tally.add(line.adjustment)
+  }
+}
+
+spec fn total_error(topics: [Topic]) -> Int { topics.sum(it => it.tally.lows + it.tally.highs) }
