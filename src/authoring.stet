@@ -21,6 +21,8 @@ export query draft(user: User, db: State, id: Text) -> CaseForm {
 
 // Returns the new draft's id.
 export mutation add(user: User, edit db: State, edit tx: Tx, form: CaseForm) -> Text {
+  claim if succeeds { is_saved_as_draft(form, db, result) }
+
   access.check_supervises(user)
   add_draft(edit db, edit tx, form)
 }
@@ -31,6 +33,12 @@ export mutation add_sample(user: User, edit db: State, edit tx: Tx) -> Text {
 }
 
 export mutation update(user: User, edit db: State, id: Text, change: Edit<CaseForm>) -> CaseForm {
+  claim if succeeds {
+    (old db).cases.row(id) is some(was)
+      and (old db).saved_answers(id) is some(answers)
+      and is_saved_as_draft(change.over(case_form.join(was.sheet, answers)), db, id)
+  }
+
   saved = access.draft_to_edit(db, user, id)
   form = change.over(draft(user, db, id))
   db.cases.put(id, Case { sheet: case_form.sheet_of(form), revision: saved.revision + 1 })
@@ -60,4 +68,12 @@ fn add_draft(edit db: State, edit tx: Tx, form: CaseForm) -> Text {
   db.cases.insert(id, Case { sheet: case_form.sheet_of(form) })
   db.answer_keys.insert(id, Private(id, case_form.answers_of(form)))
   id
+}
+
+spec fn is_saved_as_draft(form: CaseForm, db: State, id: Str) -> Bool {
+  db.cases.row(id) is some(saved)
+    and db.saved_answers(id) is some(answers)
+    and not saved.is_published
+    and form.has_sheet(saved.sheet)
+    and form.has_answers(answers)
 }

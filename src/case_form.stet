@@ -27,6 +27,29 @@ pub data CaseForm {
   differences: List<RangedDifference> = [],
 }
 
+// The differences that the form shows, which are those whose sale and feature are still there.
+spec fn CaseForm.shown_differences(self) -> [RangedDifference] {
+  @differences.filter(
+    it => @sales.any(sale => sale.id == it.sale_id)
+      and @features.any(feature => feature.id == it.feature_id)
+  )
+}
+
+pub spec fn CaseForm.has_sheet(self, sheet: Sheet) -> Bool {
+  (sheet.title, sheet.address, sheet.notes) == (@title, @address, @notes)
+    and sheet.features == @features
+    and sheet.sales == @sales
+    and sheet.differences.map(it => (it.id, it.sale_id, it.feature_id, it.detail))
+      == @shown_differences().map(it => (it.id, it.sale_id, it.feature_id, it.detail))
+}
+
+// Whether each difference has the ends that were typed beside it, or no range if they're blank.
+pub spec fn CaseForm.has_answers(self, answers: AnswerKey) -> Bool {
+  answers.large_error == @large_error and every it in @shown_differences() {
+    answers.ranges.get(it.id)?.low == it.low and answers.ranges.get(it.id)?.high == it.high
+  }
+}
+
 pub fn join(sheet: Sheet, answers: AnswerKey) -> CaseForm {
   Sheet { title, address, notes, features, sales, .. } = sheet
   differences = sheet.differences.map(difference => {
@@ -39,6 +62,10 @@ pub fn join(sheet: Sheet, answers: AnswerKey) -> CaseForm {
 }
 
 pub fn sheet_of(form: CaseForm) -> Sheet {
+  claim if succeeds {
+    form.has_sheet(result) and form.shown_differences().all_distinct(it => it.id)
+  }
+
   CaseForm { title, address, notes, features, sales, .. } = form
   if sales.size > max_sales or features.size > max_features {
     fail calls.invalid("A case can have up to {max_sales} sales and {max_features} features.")
@@ -59,8 +86,23 @@ pub fn sheet_of(form: CaseForm) -> Sheet {
 }
 
 pub fn answers_of(form: CaseForm) -> AnswerKey {
+  claim if succeeds and form.shown_differences().all_distinct(it => it.id) {
+    form.has_answers(result)
+  }
+
   var ranges = Map<Int, Range>()
   for position, difference in form.differences {
+    // Each range so far was typed beside its difference, and none that was typed has been missed.
+    invariant every id, range in ranges {
+      any it in form.shown_differences() {
+        it.id == id and it.low == range.low and it.high == range.high
+      }
+    }
+
+    invariant every it in form.differences[..position] {
+      if is_attached(form, it) { ranges.has(it.id) or (it.low is none and it.high is none) }
+    }
+
     if is_attached(form, difference) and range_of(difference, position) is some(range) {
       ranges[difference.id] = range
     }
