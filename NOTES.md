@@ -40,13 +40,13 @@ The brief is silent on these. Each has the answer that the app gives today.
 ### Cases
 
 - Only a supervisor can change a case or its ranges.
-- A published case has a range for every adjustment, and no range's low end is above its high end.
+- A published case has at least one adjustment to make and a range for each, and no range's low end is above its high end.
 - A case and its ranges can be edited or deleted only while it's a draft.
 - Once someone has handed in, a case can't go back to being a draft. So a marking never changes.
 
 ## Other rules that a user would notice
 
-- A case has up to 6 sales and 25 features, and needs at least one difference to be published.
+- A case has up to 6 sales and 25 features.
 - Money is in whole dollars, up to $999,999,999. It can be typed as 5000, +5,000, -$5,000 or (5,000). A misplaced comma is refused.
 - Titles, addresses and details take up to 80 characters. Notes, reasoning and feedback take up to 5,000.
 - A large error is $5,000 unless the supervisor changes it.

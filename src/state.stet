@@ -127,6 +127,16 @@ pub State is saved_state.Stored {
     kept_ranges = tx.keeps_rule("a published case has a range for every adjustment", has_ranges)
     proved require kept_ranges
 
+    // An attempt at a case with no sales could neither be marked nor removed.
+    has_work = cases.all_changes(before.cases, (id, _, new_case) => {
+      before.is_published(id)
+        or not after.is_published(id)
+        or new_case?.sheet.differences.is_empty() == false
+    })
+
+    kept_work = tx.keeps_rule("a published case has something to adjust", has_work)
+    proved require kept_work
+
     // A worksheet also goes when its case is deleted.
     only_own_worksheets = worksheets.all_changes(
       before.worksheets,

@@ -81,6 +81,12 @@ test "a published case has a range for every adjustment" {
   })
 }
 
+test "a published case has something to adjust" {
+  is_published = each(false, true)
+  empty = Case { sheet: Sheet { title: "Empty", address: "1 Elm St" }, is_published }
+  expect is_allowed("sue", db => db.cases.put("draft", empty)) == not is_published
+}
+
 test "only its trainee can write in a worksheet" {
   (who, owner) = (each("ann", "bo", "sue"), each("ann", "bo"))
   changed = Private(owner, Work { reasoning: "A guess" })
