@@ -1,7 +1,8 @@
 import calls { Edit, Seen }
 import tasks
 import server/scenarios { anonymous, wait }
-import ./account { joined }
+import ../share/sheet { Sale }
+import ./account { joined, signed_in }
 import ./authoring
 import ./case_form
 import ./fixtures {
@@ -12,6 +13,7 @@ import ./people { invited }
 import ./practice
 import ./publishing
 import ./worksheet { Worksheet }
+import ./review
 
 with scenarios
 
@@ -50,6 +52,40 @@ test "each amount meets its own range, whatever order the differences and the en
     errors = sales.flat_map(sale => sale.lines.map(line => (line.id, line.adjustment.error())))
     expect errors == [(2, -3_000), (1, 10_000), (4, -6_000), (3, 0)]
     expect sales.map(sale => sale.marking.score) == [13_000, 6_000] and marking.score == 19_000
+  })
+}
+
+test "a sale with no differences still counts toward the final value" {
+  play(() => {
+    (ann, ann_id) = invited("ann")
+    var form = elm_street()
+    form.sales.push(Sale { id: 22, address: "4 Ash Ln", price: 341_000 })
+    (id, seen) = (published(supervisor(), form), Seen.of(case_form.sheet_of(form)))
+    _ = ann.send(Server.practice.hand_in(id, seen, Edit.of(blank(), filled_in(canceling))))
+
+    Report { sales, marking, .. } = ann.send(Server.attempts.report(id, ann_id))
+    expect sales.map(sale => sale.marking.value) == [311_000, 311_000, 341_000]
+    expect marking.value == 321_000 and marking.verdict == :wrong_reasons
+  })
+}
+
+test "a spell as a supervisor leaves a trainee their attempt, and no other case's ranges" {
+  play(() => {
+    (admin, (ann, ann_id)) = (signed_in("admin"), invited("ann"))
+    (tried, untried) = (published(admin, elm_street()), published(admin, elm_street()))
+    _ = ann.send(handing_in(tried, canceling))
+    admin.send(Server.people.set_role(ann_id, :supervisor))
+    promoted = signed_in("ann")
+    expect promoted.send(Server.review.overview(untried)).ranges.size == 4
+    expect promoted.send(Server.publishing.withdraw(version(tried, 2))) fails e
+      and e.message.contains("has handed in")
+
+    admin.send(Server.people.set_role(ann_id, :trainee))
+    expect promoted.send(Server.review.overview(untried)) fails e and e.kind is :forbidden
+    expect promoted.send(Server.practice.open(untried)) is :working(_)
+    expect promoted.send(handing_in(tried, faultless)) fails e
+      and e.message.contains("already handed")
+    expect promoted.send(Server.attempts.report(tried, ann_id)).marking.score == 19_000
   })
 }
 
@@ -95,7 +131,7 @@ test "an attempt isn't marked against a case that the trainee hasn't seen" {
 
 test "of two hand-ins by one trainee and a withdrawal, all at once, exactly one works" {
   play(() => {
-    (sue, ann) = (supervisor(), joined("ann"))
+    (sue, (ann, ann_id)) = (supervisor(), invited("ann"))
     id = published(sue, elm_street())
     simulate(only: [], () => {
       replies = tasks.map_index(3, i => match i {
@@ -105,6 +141,13 @@ test "of two hand-ins by one trainee and a withdrawal, all at once, exactly one 
       })
 
       expect replies.count(reply => reply.status() == 200) == 1
+      reading = Server.attempts.report(id, ann_id)
+      if replies[2].status() == 200 {
+        expect sue.send(reading) fails e and e.kind is :not_found
+      } else {
+        score = if replies[0].status() == 200 { 19_000 } else { 0 }
+        expect sue.send(reading).marking.score == score
+      }
     })
   })
 }

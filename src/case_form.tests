@@ -39,3 +39,14 @@ test "a seventh sale is refused" {
   form.sales.push(Sale { id: 4, address: "Elsewhere", price: 1 })
   expect sheet_of(form) fails e and e.message.contains("up to 6 sales")
 }
+
+test "a twenty-sixth feature is refused" {
+  var form = elm_street()
+  for id in 100..122 {
+    form.features.push(Feature { id, name: "View", detail: "None" })
+  }
+
+  expect sheet_of(form).features.size == 25
+  form.features.push(Feature { id: 122, name: "View", detail: "None" })
+  expect sheet_of(form) fails e and e.message.contains("25 features")
+}

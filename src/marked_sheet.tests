@@ -83,6 +83,16 @@ test "a wrong sign is named, and the value is drawn outside the believable band"
   })
 }
 
+test "a direction is wrong either way round, but not for a zero or a range that reaches zero" {
+  play(() => {
+    var form = elm_street()
+    (form.differences[1].high, form.differences[2].low) = (0, 0)
+    (id, ann) = (published(supervisor(), form), joined("ann"))
+    _ = ann.send(handing_in(id, [-9_000, 5_000, -11_500, 0]))
+    expect ann.open_tab("/practice/{id}").texts(css(".entered .badge + strong")) == ["−$9,000"]
+  })
+}
+
 test "a faultless attempt scores nothing" {
   play(() => {
     tab = marking_of(faultless)

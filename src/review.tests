@@ -59,6 +59,14 @@ test "the charts place each trainee, and add up each adjustment's errors" {
   })
 }
 
+test "someone who hasn't accepted their invitation is listed as not having handed in" {
+  play(() => {
+    sue = supervisor()
+    sue.send(Server.people.invite("Flo", "flo@example.com", :trainee))
+    expect sue.open_tab("/cases/{published(sue, elm_street())}").is_visible("Not handed in: Flo")
+  })
+}
+
 test "an attempt appears as it's handed in, and the case can then no longer be withdrawn" {
   play(() => {
     (sue, ann) = (supervisor(), joined("ann"))
