@@ -16,6 +16,11 @@ pub fn check_supervises(user: User) {
   if not supervises(user) { fail calls.forbidden("That's only for supervisors.") }
 }
 
+// Whether a refusal says that, and nothing more.
+pub spec fn is_for_supervisors(refusal: calls.CallError) -> Bool {
+  identical(refusal, calls.forbidden("That's only for supervisors."))
+}
+
 // ## Cases
 
 const no_such_case = "That case isn't here. It may have been withdrawn."
@@ -126,6 +131,7 @@ pub fn feedback(db: State, user: User, case_id: Str, trainee_id: Str) -> Feedbac
 
 // The ids of the trainees who have handed in a case.
 pub fn who_handed_in(db: State, user: User, case_id: Str) -> List<Text> {
+  claim if not supervises(user) { fails refusal and is_for_supervisors(refusal) }
   claim if succeeds { result.all_distinct(id => id) }
   claim if succeeds {
     every id: Text {

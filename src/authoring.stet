@@ -55,6 +55,10 @@ export mutation duplicate(user: User, edit db: State, edit tx: Tx, id: Text) -> 
 }
 
 export mutation delete(user: User, edit db: State, seen: Seen<Version>) {
+  claim if not access.supervises(user) {
+    fails calls.CallError(refusal) and access.is_for_supervisors(refusal)
+  }
+
   id = seen.value.id
   saved = access.draft_to_edit(db, user, id)
   seen.check_unchanged(Version { id, revision: saved.revision })

@@ -55,6 +55,10 @@ pub Result is fields.Fields
 pub data Results { attempts: List<Result> = [], tallies: Map<Int, Tally> = Map() }
 
 export query results(user: User, db: State, id: Text) -> Results {
+  claim if not access.supervises(user) {
+    fails calls.CallError(refusal) and access.is_for_supervisors(refusal)
+  }
+
   claim if succeeds {
     result.attempts.all_distinct(it => it.trainee_id) and every trainee_id: Text {
       result.attempts.any(it => it.trainee_id == trainee_id)

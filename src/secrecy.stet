@@ -66,6 +66,13 @@ pub fn home_keeps_secrets(edit db: State, swap: Swap, user: User, now: Now) -> P
   before = outcome(() => home.cases(user, now, db))
   swap.apply(edit db)
   prove identical(db.published_cases(), (old db).published_cases())
+  prove every id: Text {
+    if attempts.find_report(db, user, id, user.id) returns found
+        and attempts.find_report(old db, user, id, user.id) returns found_before {
+      identical(found, found_before)
+    }
+  }
+
   after = outcome(() => home.cases(user, now, db))
   proof_only(identical(before, after))
 }
@@ -149,13 +156,6 @@ pub fn results_keep_secrets(edit db: State, swap: Swap, user: User, id: Text) ->
   if user.role == Role.trainee.rank() { return proof_only(true) }  // See supervisors_only.stet.
   before = outcome(() => review.results(user, db, id))
   swap.apply(edit db)
-  prove every trainee_id: Text {
-    if attempts.find_report(db, user, id, trainee_id) returns found
-        and attempts.find_report(old db, user, id, trainee_id) returns found_before {
-      identical(found, found_before)
-    }
-  }
-
   after = outcome(() => review.results(user, db, id))
   proof_only(identical(before, after))
 }

@@ -3,6 +3,7 @@
 import calls { Edit, Seen }
 import server/backend { Now, Tx, User }
 import ../share/sheet { Prose }
+import ./access
 import ./authoring { Version }
 import ./case_form { CaseForm }
 import ./publishing
@@ -56,10 +57,7 @@ pub fn refuses_a_trainee(
 
   if user.role != Role.trainee.rank() { return proof_only(true) }
   call.make(user, now, edit db, edit tx) catch failure {
-    return proof_only(
-      failure is calls.CallError(refusal)
-        and identical(refusal, calls.forbidden("That's only for supervisors."))
-    )
+    return proof_only(failure is calls.CallError(refusal) and access.is_for_supervisors(refusal))
   }
 
   proof_only(false)
