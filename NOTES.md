@@ -17,7 +17,7 @@ The brief is silent on these. Each has the answer that the app gives today.
 ### Who may see and do what
 
 - A **visitor** sees only the sign-in form.
-- A **trainee** sees the published cases, and their own worksheets, attempts and feedback. They see nothing of another trainee's.
+- A **trainee** sees the published cases, and their own worksheets, attempts and feedback. They see nothing of another trainee's, and can't tell that a draft exists.
 - A **supervisor** writes, publishes and closes cases, sees every range and every attempt that's been handed in, gives feedback, and invites trainees. They can't hand in an attempt.
 - An **admin** is a supervisor who also gives out roles.
 - Nobody but its trainee sees a worksheet that hasn't been handed in.
@@ -27,6 +27,8 @@ The brief is silent on these. Each has the answer that the app gives today.
 - An adjustment inside its range has no error. Both ends are inside.
 - Any other adjustment's error is its distance from the nearer end of its range.
 - The score adds up those distances. A high never offsets a low, so only an attempt with every adjustment in range scores $0.
+- Each difference is marked once, by the trainee's amount for it and its own range. The sales' scores add up to the whole score.
+- Highs don't offset lows in a class's errors or a trainee's progress either.
 - A believable final value that hides large errors in opposite directions is always pointed out.
 
 ### Attempts
@@ -34,6 +36,7 @@ The brief is silent on these. Each has the answer that the app gives today.
 - A trainee sees a case's ranges only after handing in their attempt at it.
 - Nobody can change or remove an attempt that's been handed in.
 - A trainee hands in only in their own name, while the case is open, and with an amount for every adjustment.
+- A hand-in that meets those conditions, from a screen that's up to date, is accepted and saves just what was entered.
 - Only its trainee can write in a worksheet.
 - Only a supervisor gives feedback, and only on an attempt that's been handed in.
 

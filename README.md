@@ -19,20 +19,26 @@ To check a change, run `stet prove --thorough` and `stet test --thorough --scrip
 
 ## What's proved
 
-- **The marking** (share/marking.stet). An adjustment has no error just when it's inside its range. The score is the sum of the distances outside, so it's $0 only if there's no error. The final value is the average adjusted price, and it's pointed out just when it's believable and the highs and the lows each reach the case's figure for a large error. Pairing each saved amount with its range, to be marked, is only tested.
-- **Every change to the saved data** (src/state.stet). No attempt is changed or removed. A trainee hands in only their own, with every amount, while the case is open. Only its trainee writes in a worksheet. Only a supervisor changes a case or gives feedback. A published case has every range, and can't be edited or deleted, and one that has an attempt stays published. That an allowed change is accepted, and saves what was typed, is only tested.
-- **The ranges stay secret** (src/secrecy.stet). Until a trainee hands a case in, their four queries about cases give the same answers and refusals whatever its ranges are. That the other queries and the mutations give nothing away is only tested.
+- **The marking** (share/marking.stet). An adjustment has no error just when it's inside its range. The score is the sum of the distances outside, so it's $0 only if there's no error. The final value is the average adjusted price, and it's pointed out just when it's believable and the highs and the lows each reach the case's figure for a large error.
+- **The report** (src/attempts.stet, src/marked_sheet.stet). A trainee who has handed in a published case is sent its report. That marks each difference once, under its own sale, with their saved amount and that difference's own range. A sale's lines add up to its score, and the sales' scores to the whole score. The case list, the class's results and a trainee's progress have that same marking, and leave out no attempt. The names and the feedback beside it are only tested.
+- **The tallies** (src/tally.stet, src/review.stet, src/progress.stet). Highs and lows are added up apart, so neither offsets the other. A class's tallies come to the sum of its scores, and a trainee's to the sum of theirs. Which difference or feature an error is listed under, and their order, is only tested.
+- **Saving and handing in** (src/practice.stet). A trainee's first hand-in of an open case is accepted if it has every amount, and neither the case nor their saved worksheet differs from what their form began with. The attempt has just the amounts and the reasoning that they sent. The same goes for saving a worksheet, which may have blanks.
+- **Writing a case** (src/authoring.stet). When a draft is added or edited, it has the sheet that was sent, and each difference has the range that was sent with it. That a valid draft is accepted, read back and copied is only tested.
+- **Every change to the saved data** (src/state.stet). No attempt is changed or removed. A trainee hands in only their own, with every amount, while the case is open. Only its trainee writes in a worksheet. Only a supervisor changes a case or gives feedback. A published case has something to adjust and every range, and can't be edited or deleted, and one that has an attempt stays published. These rules are about changes, so they don't check rows that another release saved. That publishing, closing, withdrawing, deleting and feedback do what was asked is only tested.
+- **Secrets** (src/secrecy.stet). A trainee's four queries about cases, saving and handing in give the same answers and refusals whatever the ranges are of a case that they haven't handed in. Nor do those depend on any draft, or on another trainee's worksheet, attempt or feedback, or on whether there is one. Nothing that a supervisor is sent by those four queries, or by a case's overview or results, depends on someone else's worksheet. A trainee who calls any export for writing, publishing or reviewing a case always gets the same refusal (src/supervisors_only.stet). These proofs cover only the exports that they name. That the exports for accounts and people give nothing away, and that a supervisor's other calls tell nothing of a worksheet, is only tested.
 - **Who reads private rows** (src/access.stet). Apart from the rules, only four functions can open ranges, worksheets, attempts and feedback. They give ranges only to a supervisor or to someone who has handed in, a worksheet only to its trainee, and an attempt or its feedback only to its trainee or a supervisor.
 
-The proofs take Stet's store and sign-in on trust, and say nothing of panics or timing.
+The proofs run from an export's arguments to its result. They take Stet's store, its sign-in and its sending of calls on trust, and say nothing of panics or timing.
 
-## What's only tested
+## What's only checked or tested
 
-Everything on the page is only tested: its figures and charts are read back, and compared with answers that were worked out by hand. So are accounts, hiding drafts from trainees, hiding whether another trainee has handed in, screens that are out of date, people acting at once, lost replies and crashes. test/largest_case.py takes the largest case through the built server.
+That only a supervisor sets someone else's name is checked at run time, on every change.
+
+Everything on the page is only tested, including the reading of typed dollars. Its figures and charts are read back, and compared with answers that were worked out by hand. Accounts and roles, screens that are out of date, people acting at once, lost replies and crashes are only tested too. src/secrecy.tests also tries the secrets through the whole server, and test/largest_case.py takes the largest case through the built one.
 
 ## Finding your way
 
-Start with share/marking.stet, and then src/state.stet and src/access.stet. The other files in src/ export what the screens in site/src/ call. Anyone can read share/, since the page uses it too. Each .tests file sits beside what it tests, and src/fixtures.tests has the case that they share.
+Start with share/marking.stet, and then src/state.stet and src/access.stet. Most other files in src/ export what the screens in site/src/ call, but secrecy.stet, supervisors_only.stet and marked_sheet_lemmas.stet hold only proofs. Anyone can read share/, since the page uses it too. Each .tests file sits beside what it tests, and src/fixtures.tests has the case that they share.
 
 The page uses Stet's look, data tables, sortable list, dialogs, menus, tabs, toasts, tooltips and icons. Stet has no part for charts, so those are plain markup. Two parts that might have fitted were left:
 

@@ -101,10 +101,11 @@ fn adjustment_for(difference: Difference, answers: AnswerKey, work: Work) -> Adj
   }
 }
 
-// ## What a right marking is. This shares only `mark` with the code, and that has its own claims.
+// ## What a right marking is
+// Of the code, these call only `mark` and `error`, which have claims of their own.
 
 // The amount and the range that are saved for a difference. `marks_the_whole` says that both exist.
-pub spec fn saved_adjustment(id: Int, answers: AnswerKey, work: Work) -> Adjustment {
+spec fn saved_adjustment(id: Int, answers: AnswerKey, work: Work) -> Adjustment {
   Adjustment {
     amount: work.amounts.get(id) else 0,
     range: answers.ranges.get(id) else Range { low: 0, high: 0 },

@@ -34,6 +34,7 @@ pub spec fn Worksheet.is_saved_as(self, work: Work, sheet: Sheet) -> Bool {
     }
 }
 
+// Whether every difference has an entry, and none is blank.
 pub spec fn Worksheet.is_filled_in(self, sheet: Sheet) -> Bool {
   (every entry in @entries { entry.amount is not none }) and every it in sheet.differences {
     any entry in @entries { entry.id == it.id }
