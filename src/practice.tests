@@ -161,6 +161,25 @@ test "typing lasts while a case is withdrawn and corrected" with test_tabs {
   })
 }
 
+test "a trainee is told of a correction before they hand in" with test_tabs {
+  play(() => {
+    sue = supervisor()
+    id = published(sue, elm_street())
+    tab = joined("ann").open_tab("/practice/{id}")
+    type_adjustments(tab)
+    sue.send(Server.publishing.withdraw(version(id, 2)))
+    wait(15s)
+
+    var corrected = elm_street()
+    corrected.differences[0].detail = "3-car"
+    _ = sue.send(Server.authoring.update(id, Edit.of(elm_street(), corrected)))
+    sue.send(Server.publishing.publish(version(id, 4), none))
+    wait(15s)
+    tab.click("Hand in")
+    expect tab.has_text(css("dialog"), "check your adjustments again")
+  })
+}
+
 test "figures that change while the trainee is confirming aren't handed in" with test_tabs {
   play(() => {
     (id, ann) = (published(supervisor(), elm_street()), joined("ann"))
