@@ -161,22 +161,45 @@ test "typing lasts while a case is withdrawn and corrected" with test_tabs {
   })
 }
 
-test "a trainee is told of a correction before they hand in" with test_tabs {
+// Where a trainee's work is while their case is being corrected.
+type Whereabouts = open_tab | closed_tab | saved
+
+test "wherever their work was, a trainee is told of a correction before they hand in"
+    with test_tabs {
+  whereabouts = each(Whereabouts.open_tab, Whereabouts.closed_tab, Whereabouts.saved)
+  var corrected = elm_street()
+  if each(true, false) {
+    corrected.differences[0].detail = "3-car"
+  } else {
+    corrected.notes = "A garage bay is worth about $4,000."
+  }
+
   play(() => {
-    sue = supervisor()
+    (sue, ann) = (supervisor(), joined("ann"))
     id = published(sue, elm_street())
-    tab = joined("ann").open_tab("/practice/{id}")
+    var tab = ann.open_tab("/practice/{id}")
     type_adjustments(tab)
+    expect tab.count(css(".alert")) == 0
+    if whereabouts == :saved { tab.click("Save for later") }
+    wait(2s)
+    if whereabouts != :open_tab { tab.close() }
+
     sue.send(Server.publishing.withdraw(version(id, 2)))
     wait(15s)
-
-    var corrected = elm_street()
-    corrected.differences[0].detail = "3-car"
     _ = sue.send(Server.authoring.update(id, Edit.of(elm_street(), corrected)))
     sue.send(Server.publishing.publish(version(id, 4), none))
-    wait(15s)
+    match whereabouts {
+      :open_tab => wait(15s)
+      :closed_tab => tab = ann.open_tab("/practice/{id}")
+      :saved => tab = ann.open_tab("/practice/{id}", browser: "phone")
+    }
+
+    warning = "withdrawn for correction on Mar 1, 2027"
+    expect tab.has_text(css("main"), warning)
     tab.click("Hand in")
-    expect tab.has_text(css("dialog"), "check your adjustments again")
+    expect tab.has_text(css("dialog"), warning)
+    tab.click("Hand in for marking")
+    expect tab.is_visible(verdict)
   })
 }
 

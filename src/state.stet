@@ -12,12 +12,14 @@ import ./roles { Role }
 pub type UserName = Text
   where not it.is_blank() and it.char_count() <= 100, "Enter a name of up to 100 characters."
 
-// `revision` goes up with each change.
+// `revision` goes up with each change. `withdrawn` is when it was last taken back from trainees, so
+// any work from before then may be for another sheet.
 pub data Case {
   sheet: Sheet,
   is_published: Bool = false,
   deadline: Moment? = none,
   revision: Int = 1,
+  withdrawn: Moment? = none,
 }
 
 pub type Status = draft | open | closed
@@ -119,6 +121,16 @@ pub State is saved_state.Stored {
     kept_published =
       tx.keeps_rule("only a draft can be edited or deleted", sheets_stay and ranges_stay)
     proved require kept_published
+
+    // Only a draft can be edited, so every change to a sheet that trainees have seen is dated.
+    are_dated = cases.all_changes(before.cases, (_, old_case, new_case) => {
+      (some(was), some(saved)) = (old_case, new_case) else return true
+      is_withdrawal = was.is_published and not saved.is_published
+      saved.withdrawn == (if is_withdrawal { some(tx.now) } else { was.withdrawn })
+    })
+
+    kept_dates = tx.keeps_rule("a case says when it was last withdrawn", are_dated)
+    proved require kept_dates
 
     has_ranges = cases.all_changes(before.cases, (id, _, _) => {
       before.is_published(id) or not after.is_published(id) or after.has_every_range(id)

@@ -10,6 +10,8 @@ fn sample_case() -> Case {
 
 fn open_case() -> Case { Case { ..sample_case(), is_published: true } }
 
+fn withdrawn_case() -> Case { Case { ..sample_case(), withdrawn: Moment.epoch() } }
+
 fn sample_key(id: Str) -> Private<AnswerKey> {
   Private(id, case_form.answers_of(elm_street()) catch _ { never })
 }
@@ -24,6 +26,7 @@ fn sample_state() -> State {
   var sample = State {}
   sample.cases.insert("draft", sample_case())
   sample.answer_keys.insert("draft", sample_key("draft"))
+  sample.cases.insert("withdrawn", withdrawn_case())
   sample.cases.insert("open", open_case())
   sample.answer_keys.insert("open", sample_key("open"))
   sample.worksheets.insert(("open", "ann"), Private("ann", Work {}))
@@ -114,8 +117,15 @@ test "a trainee hands in their own whole attempt, in time" {
 }
 
 test "a case that has an attempt stays published" {
-  expect is_allowed("sue", db => db.cases.put("open", sample_case()))
-  expect not is_allowed("sue", db => db.cases.put("tried", sample_case()))
+  expect is_allowed("sue", db => db.cases.put("open", withdrawn_case()))
+  expect not is_allowed("sue", db => db.cases.put("tried", withdrawn_case()))
+}
+
+test "a case says when it was last withdrawn" {
+  id = each("open", "withdrawn")
+  expect is_allowed("sue", db => db.cases.put(id, Case { ..withdrawn_case(), revision: 9 }))
+  misdated = Case { ..sample_case(), withdrawn: each(none, some(Moment.epoch() - 1h)) }
+  expect not is_allowed("sue", db => db.cases.put(id, misdated))
 }
 
 test "only a supervisor gives feedback, on an attempt" {
