@@ -45,6 +45,7 @@ The brief is silent on these. Each has the answer that the app gives today.
 - Only a supervisor can change a case or its ranges.
 - A published case has at least one adjustment to make and a range for each, and no range's low end is above its high end.
 - A case and its ranges can be edited or deleted only while it's a draft.
+- A case says when it was last withdrawn, so any correction that a trainee could have missed has a date.
 - Once someone has handed in, a case can't go back to being a draft. So a marking never changes.
 
 ## Other rules that a user would notice
@@ -58,6 +59,7 @@ The brief is silent on these. Each has the answer that the app gives today.
 - A case closes at its deadline, if it has one, or when a supervisor closes it. It can be reopened.
 - Closing a case doesn't show its ranges to those who haven't handed in, and they can't save their worksheets while it's closed.
 - Until someone hands in, a supervisor can withdraw a case to correct it. Saved worksheets are kept, unless the case is then deleted.
+- Once a withdrawn case is published again, every trainee is told to check any earlier work, on the worksheet and as they hand in. That's so even if nothing was changed.
 - A copy of a case starts with the same ranges, which those who handed in the original have seen.
 - An attempt has one piece of feedback. Any supervisor can rewrite it, and saving it blank removes it.
 - A trainee's progress counts features of different cases as one if they have the same name, in capitals or not.

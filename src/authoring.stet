@@ -41,7 +41,7 @@ export mutation update(user: User, edit db: State, id: Text, change: Edit<CaseFo
 
   saved = access.draft_to_edit(db, user, id)
   form = change.over(draft(user, db, id))
-  db.cases.put(id, Case { sheet: case_form.sheet_of(form), revision: saved.revision + 1 })
+  db.cases.put(id, Case { ..saved, sheet: case_form.sheet_of(form), revision: saved.revision + 1 })
   db.answer_keys.put(id, Private(id, case_form.answers_of(form)))
   draft(user, db, id)
 }

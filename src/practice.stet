@@ -13,6 +13,7 @@ pub data Assignment {
   sheet: Sheet,
   status: Status,
   deadline: Moment?,
+  withdrawn: Moment?,
   worksheet: Worksheet,
 }
 
@@ -21,7 +22,9 @@ pub type Practice = working(Assignment) | marked(Report)
 export query open(user: User, now: Now, db: State, id: Text) -> Practice {
   claim if succeeds and result is :marked(report) { report.is_of(db, id, user.id) }
   claim if succeeds and result is :working(shown) {
-    db.cases.row(id)?.sheet == shown.sheet
+    db.cases.row(id) is some(saved)
+      and shown.sheet == saved.sheet
+      and shown.withdrawn == saved.withdrawn
       and shown.worksheet == worksheet.showing(db.saved_work(id, user.id), shown.sheet)
   }
 
@@ -37,6 +40,7 @@ export query open(user: User, now: Now, db: State, id: Text) -> Practice {
     sheet: saved.sheet,
     status: saved.status(now),
     deadline: saved.deadline,
+    withdrawn: saved.withdrawn,
     worksheet: worksheet.from_work(access.own_work(db, user, id), saved.sheet),
   })
 }
@@ -69,7 +73,7 @@ export mutation save(
   worksheet.from_work(work, case_sheet)
 }
 
-// `seen` is the sheet that the trainee worked from, which may have been corrected since.
+// `seen` is the sheet on the trainee's screen, which may have missed a correction.
 export mutation hand_in(
   user: User,
   now: Now,

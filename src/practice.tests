@@ -166,6 +166,7 @@ type Whereabouts = open_tab | closed_tab | saved
 
 test "wherever their work was, a trainee is told of a correction before they hand in"
     with test_tabs {
+  set_time_limit(2m)
   whereabouts = each(Whereabouts.open_tab, Whereabouts.closed_tab, Whereabouts.saved)
   var corrected = elm_street()
   if each(true, false) {

@@ -24,14 +24,14 @@ export mutation publish(
 }
 
 // Takes a case back to being a draft, so that it can be corrected.
-export mutation withdraw(user: User, edit db: State, seen: Seen<Version>) {
+export mutation withdraw(user: User, now: Now, edit db: State, seen: Seen<Version>) {
   id = seen.value.id
-  saved = case_as_seen(db, user, seen)
+  saved = published_case_as_seen(db, user, seen)
   if db.attempts.count_under(id) > 0 {
     fail calls.invalid("Someone has handed in, so this case can't change. Make a copy instead.")
   }
 
-  db.cases.put(id, Case { sheet: saved.sheet, revision: saved.revision + 1 })
+  db.cases.put(id, Case { sheet: saved.sheet, revision: saved.revision + 1, withdrawn: now })
 }
 
 // This also reopens a case that has closed.

@@ -26,6 +26,8 @@ test "trainees see a case only while it's published, and then it can't be change
 
     sue.send(Server.publishing.withdraw(version(id, 2)))
     expect statuses(ann).is_empty()
+    again = Server.publishing.withdraw(version(id, 3))
+    expect sue.send(again) fails e and e.message.contains("draft")
   })
 }
 

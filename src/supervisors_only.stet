@@ -36,7 +36,7 @@ fn Call.make(self, user: User, now: Now, edit db: State, edit tx: Tx) {
     :duplicate(id) => _ = authoring.duplicate(user, edit db, edit tx, id)
     :delete(seen) => authoring.delete(user, edit db, seen)
     :publish(seen, deadline) => publishing.publish(user, now, edit db, seen, deadline)
-    :withdraw(seen) => publishing.withdraw(user, edit db, seen)
+    :withdraw(seen) => publishing.withdraw(user, now, edit db, seen)
     :set_deadline(seen, deadline) => publishing.set_deadline(user, now, edit db, seen, deadline)
     :close(seen) => publishing.close(user, now, edit db, seen)
     :overview(id) => _ = review.overview(user, now, db, id)

@@ -3,6 +3,7 @@ import calls { Edit }
 import drafts
 import editing { Draft }
 import form_state
+import locale
 import widgets/dialog
 import widgets/toasts
 import ../../share/marking { indicated_value }
@@ -18,14 +19,16 @@ pub view WorksheetForm(assignment: Assignment) {
   live sheet = assignment.sheet
   live decision = calls.deciding_on(@sheet)
   live is_closed = assignment.status == :closed
+  live warning = assignment.withdrawn.map(correction_warning)
   live amounts = entered_amounts(@draft)
   live final_value = indicated_value(@sheet.sales.map(sale => sale.price), @amounts.values().sum())
 
   fn is_confirmed(finished: Edit<Worksheet>) -> Bool {
     check_filled_in(form_state.typed(finished))
+    outcome = "You'll see the ranges and your marking. You can't change your attempt, or try this case again."
     await dialog.confirm(
       "Hand in a value of {dollars(@final_value)}?",
-      detail: "You'll see the ranges and your marking. You can't change your attempt, or try this case again.",
+      detail: if @warning is some(warning) { "{warning} {outcome}" } else { outcome },
       accept: "Hand in for marking",
       decline: "Keep working",
     )
@@ -42,6 +45,7 @@ pub view WorksheetForm(assignment: Assignment) {
   if @is_closed {
     <p class="alert warning">"This case has closed. Ask your supervisor to reopen it."</p>
   }
+  if @warning is some(warning) { <p class="alert warning">{warning}</p> }
   <form
     class="full-width"
     edits={edit @draft}
@@ -94,6 +98,11 @@ pub view WorksheetForm(assignment: Assignment) {
       </button>
     </footer>
   </form>
+}
+
+// `deciding_on` can't say this, since a withdrawal takes the form away, and the work outlasts it.
+fn correction_warning(withdrawn: Moment) -> Text {
+  "This case was withdrawn for correction on {locale.date_time(withdrawn)}. If you began it before then, check your adjustments again."
 }
 
 // What has been entered so far, by the id of each difference.
