@@ -10,6 +10,7 @@ test "nothing is guessed from a slip" {
   expect read_dollars(
     each("", "-", "5,00", "50,00", "5.5", "5k", "--5", "(5", "(-5)", "99999999999999999999")
   ) is none
+  expect read_dollars(each("1$,000", "500$", "5 00", "9000 500")) is none
 }
 
 test "what's written is read back" (amount: i32) {
