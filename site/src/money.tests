@@ -13,6 +13,20 @@ test "nothing is guessed from a slip" {
   expect read_dollars(each("1$,000", "500$", "5 00", "9000 500")) is none
 }
 
+type FirstDigits = Int where 1 <= it <= 99_999
+
+test "only a comma or a space may come between digits, at the thousands" (first: FirstDigits) {
+  for code in 0..128 {
+    between = Char(u8(code))
+    if between.is_digit() { continue }
+    for rest in ["5", "50", "500", "5000"] {
+      is_grouped = between is ',' | ' ' and first < 1_000 and rest == "500"
+      meant = if is_grouped { some(first * 1_000 + 500) } else { none }
+      expect read_dollars("{first}{between}{rest}") == meant
+    }
+  }
+}
+
 test "what's written is read back" (amount: i32) {
   expect read_dollars(signed(amount)) == Int(amount)
 }
