@@ -51,7 +51,7 @@ The brief is silent on these. Each has the answer that the app gives today.
 ## Other rules that a user would notice
 
 - A case has up to 6 sales and 25 features.
-- Money is in whole dollars, up to $999,999,999. It can be typed as 5000, +5,000, -$5,000 or (5,000). A misplaced comma is refused.
+- Money is in whole dollars, up to $999,999,999. It can be typed as 5000, 5 000, +5,000, -$5,000 or (5,000). A misplaced comma, space or dollar sign is refused.
 - Titles, addresses and details take up to 80 characters. Notes, reasoning and feedback take up to 5,000.
 - A large error is $5,000 unless the supervisor changes it.
 - Each sale is also marked by itself, and is pointed out if large errors cancel within it.

@@ -83,7 +83,7 @@ test "a blank or a slip stops a hand-in, and typing lasts through a reload" with
     tab.type("Baths at 2 Oak Ave", "")
     tab.click("Hand in")
     expect tab.texts(css(".cell .field-error")) == ["Enter an amount, or 0 if it's worth nothing."]
-    tab.type("Baths at 2 Oak Ave", "-9,00")
+    tab.type("Baths at 2 Oak Ave", each("-9,00", "-9 00", "-9$00"))
     tab.click("Hand in")
     expect tab.count(css(".cell .field-error")) == 1 and not tab.is_visible("Hand in for marking")
 

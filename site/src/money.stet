@@ -15,14 +15,21 @@ pub fn range_text(range: Range) -> Text { "{signed(range.low)} to {signed(range.
 
 // Reads whole dollars as people type them, such as 5000, +5,000, -$5,000 or (5,000).
 pub fn read_dollars(typed: Str) -> Int? {
-  text = typed.replace("$", "").replace("−", "-").replace(" ", "")
-  if text.strip_prefix("(") is some(rest) { return -(try read_digits(try rest.strip_suffix(")"))) }
-  if text.strip_prefix("-") is some(rest) { return -(try read_digits(rest)) }
-  read_digits(text.strip_prefix("+") else text)
+  text = typed.trim()
+  start = try text.bytes.find_where(byte => byte.is_digit())
+  (sign, digits) = (text[..start].replace("$", "").replace(" ", ""), text[start..])
+  match sign {
+    "" | "+" => read_digits(digits)
+    "-" | "−" => -(try read_digits(digits))
+    "(" => -(try read_digits((try digits.strip_suffix(")")).trim()))
+    else => none
+  }
 }
 
-// A comma that's out of place, as in 5,00, is likely to be a slip, and an attempt can't be mended.
-fn read_digits(text: Str) -> Int? {
+// A comma or a space that's out of place, as in 5,00, is likely to be a slip, and an attempt can't
+// be mended.
+fn read_digits(digits: Str) -> Int? {
+  text = digits.replace(" ", ",")
   number = try text.replace(",", "").parse_digits(10)
   if text.has(',') and text != number.with_commas() { none } else { number }
 }

@@ -2,8 +2,9 @@ expect dollars(1_234) == "$1,234" and signed(1_234) == "+$1,234"
 expect signed(-50) == "−$50" and signed(0) == "$0"
 
 test "dollars are read as people type them" {
-  expect read_dollars(each("5000", "5,000", "+$5,000", " $ 5000 ")) == 5_000
-  expect read_dollars(each("-5000", "-$5,000", "$-5,000", "−5,000", "($5,000)")) == -5_000
+  expect read_dollars(each("5000", "5,000", "5 000", "+$5,000", " $ 5000 ")) == 5_000
+  expect read_dollars(each("-5000", "-$5,000", "$-5,000", "−5,000", "($5,000)", "( 5000 )"))
+    == -5_000
 }
 
 test "nothing is guessed from a slip" {
