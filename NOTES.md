@@ -60,7 +60,7 @@ The brief is silent on these. Each has the answer that the app gives today.
 - Closing a case doesn't show its ranges to those who haven't handed in, and they can't save their worksheets while it's closed.
 - Until someone hands in, a supervisor can withdraw a case to correct it. Saved worksheets are kept, unless the case is then deleted.
 - Once a withdrawn case is published again, every trainee is told to check any earlier work, on the worksheet and as they hand in. That's so even if nothing was changed.
-- A copy of a case starts with the same ranges, which those who handed in the original have seen.
+- A copy starts with its original's ranges, and each use of the sample with the sample's. A supervisor who publishes or reopens a case is warned if another published case still has one of those. A range that's been changed, however little, or typed into a new difference, doesn't count.
 - An attempt has one piece of feedback. Any supervisor can rewrite it, and saving it blank removes it.
 - A trainee's progress counts features of different cases as one if they have the same name, in capitals or not.
 - A case's "Not handed in" list has every trainee who isn't disabled, even one who hasn't accepted their invitation.

@@ -10,6 +10,7 @@ import ./access
 import ./attempts { Report }
 import ./authoring { Version }
 import ./publishing
+import ./reuse
 import ./state { Feedback, State, Status }
 import ./tally { Tally }
 
@@ -20,6 +21,7 @@ pub data Overview {
   deadline: Moment?,
   large_error: Int,
   ranges: Map<Int, Range>,
+  cases_with_same_ranges: List<Text>,
 
   // Why it can't be published yet.
   obstacle: Text?,
@@ -36,6 +38,7 @@ export query overview(user: User, now: Now, db: State, id: Text) -> Overview {
     deadline: saved.deadline,
     large_error: answers.large_error,
     ranges: answers.ranges,
+    cases_with_same_ranges: reuse.cases_with_same_ranges(db, user, id, answers),
     obstacle: publishing.obstacle(saved.sheet, answers),
     has_attempts: db.attempts.count_under(id) > 0,
   }

@@ -1,6 +1,7 @@
 // What a supervisor can do with a case.
 import calls
 import icons { Icon }
+import locale
 import router
 import widgets/dialog
 import widgets/menus { Menu, MenuItem }
@@ -74,19 +75,25 @@ pub view CaseActions(overview: Overview) {
     <DeadlineDialog
       heading={@verb}
       current={if overview.status == :open { overview.deadline } else { none }}
+      cases_with_same_ranges={overview.cases_with_same_ranges}
       on.choose={await open_until(value)}
       on.close={@is_asking_deadline = false}
     />
   }
 }
 
-view DeadlineDialog(heading: Str, current: Moment?, on.choose: Moment?, on.close) {
+view DeadlineDialog(heading: Str, current: Moment?, cases_with_same_ranges: List<Text>, on.choose: Moment?, on.close) {
   fn choose(deadline: Moment?) { await on.choose(deadline) }
 
   <dialog.Dialog aria-label={heading} on.close={on.close()}>
     // allow(unchecked-edit): the call takes the Seen of the case, so it undoes no change.
     <form on.submit={await choose(form)}>
       <h2>{heading}</h2>
+      if not cases_with_same_ranges.is_empty() {
+        <p class="alert warning">
+          "This case has ranges in common with {locale.list(cases_with_same_ranges)}. A trainee who hands in one can read them before trying another."
+        </p>
+      }
       <label>"Deadline" <input name="deadline" type="datetime-local" value={current}/></label>
       <p class="muted">
         "With no deadline, the case stays open until you close it. Once someone has handed in, neither it nor its ranges can be changed."
