@@ -4,7 +4,7 @@ import server/backend { Now, User }
 import ../share/sheet { Sheet }
 import ./access
 import ./authoring { Version }
-import ./state { AnswerKey, Case, State }
+import ./state { AnswerKey, Case, State, Status }
 
 export mutation publish(
   user: User,
@@ -13,6 +13,8 @@ export mutation publish(
   seen: Seen<Version>,
   deadline: Moment?,
 ) {
+  claim if succeeds { is_open_until(deadline, db, seen.value.id, now) }
+
   id = seen.value.id
   saved = case_as_seen(db, user, seen)
   if obstacle(saved.sheet, access.answers_to_supervise(db, user, id)) is some(reason) {
@@ -25,6 +27,8 @@ export mutation publish(
 
 // Takes a case back to being a draft, so that it can be corrected.
 export mutation withdraw(user: User, now: Now, edit db: State, seen: Seen<Version>) {
+  claim if succeeds { db.cases.row(seen.value.id)?.status(now) == Status.draft }
+
   id = seen.value.id
   saved = published_case_as_seen(db, user, seen)
   if db.attempts.count_under(id) > 0 {
@@ -42,15 +46,23 @@ export mutation set_deadline(
   seen: Seen<Version>,
   deadline: Moment?,
 ) {
+  claim if succeeds { is_open_until(deadline, db, seen.value.id, now) }
+
   saved = published_case_as_seen(db, user, seen)
   check_deadline(deadline, now)
   db.cases.put(seen.value.id, Case { ..saved, deadline, revision: saved.revision + 1 })
 }
 
 export mutation close(user: User, now: Now, edit db: State, seen: Seen<Version>) {
+  claim if succeeds { db.cases.row(seen.value.id)?.status(now) == Status.closed }
+
   saved = published_case_as_seen(db, user, seen)
   if saved.status(now) == :closed { return }
   db.cases.put(seen.value.id, Case { ..saved, deadline: now, revision: saved.revision + 1 })
+}
+
+spec fn is_open_until(deadline: Moment?, db: State, id: Str, now: Moment) -> Bool {
+  db.cases.row(id) is some(saved) and saved.status(now) == :open and saved.deadline == deadline
 }
 
 // Why a draft can't be published yet, or none if it can.

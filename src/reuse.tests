@@ -2,7 +2,6 @@ import calls { Edit }
 import test_tabs { css }
 import server/scenarios { TestClient }
 import ./authoring
-import ./case_form { CaseForm }
 import ./fixtures { elm_street, published, supervisor, version }
 import ./main { play }
 import ./publishing

@@ -29,6 +29,13 @@ pub data Overview {
 }
 
 export query overview(user: User, now: Now, db: State, id: Text) -> Overview {
+  // The ranges that a supervisor checks are the ones that mark the attempts.
+  claim if succeeds {
+    db.saved_answers(id) is some(kept)
+      and identical(result.ranges, kept.ranges)
+      and result.large_error == kept.large_error
+  }
+
   saved = access.case_to_supervise(db, user, id)
   answers = access.answers_to_supervise(db, user, id)
   Overview {
@@ -152,6 +159,12 @@ export mutation give_feedback(
   trainee_id: Text,
   change: Edit<Prose>,
 ) -> Prose {
+  claim if succeeds {
+    typed = change.over((old db).saved_feedback(id, trainee_id)?.text else "")
+    kept = db.saved_feedback(id, trainee_id)
+    if typed.is_blank() { kept is none } else { kept?.text == typed }
+  }
+
   access.check_supervises(user)
   saved: Prose = attempts.report(user, db, id, trainee_id).feedback?.text else ""
   text = change.over(saved)

@@ -25,6 +25,7 @@ pub data Case {
 pub type Status = draft | open | closed
 
 pub fn Case.status(self, now: Moment) -> Status {
+  claim (result == :draft) == not @is_published
   claim (result == :open) == (@is_published and (if @deadline is some(time) { now < time }))
 
   if not @is_published { return :draft }
@@ -201,6 +202,10 @@ pub spec fn State.saved_work(self, case_id: Str, trainee_id: Str) -> Work? {
 
 pub spec fn State.saved_attempt(self, case_id: Str, trainee_id: Str) -> Attempt? {
   (try @attempts.row((case_id, trainee_id))).read(private_rows.read_as(trainee_id))
+}
+
+pub spec fn State.saved_feedback(self, case_id: Str, trainee_id: Str) -> Feedback? {
+  (try @feedback.row((case_id, trainee_id))).read(private_rows.read_as(trainee_id))
 }
 
 fn State.is_published(self, case_id: Str) -> Bool { @cases.get(case_id)?.is_published == true }

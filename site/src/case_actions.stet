@@ -82,7 +82,13 @@ pub view CaseActions(overview: Overview) {
   }
 }
 
-view DeadlineDialog(heading: Str, current: Moment?, cases_with_same_ranges: List<Text>, on.choose: Moment?, on.close) {
+view DeadlineDialog(
+  heading: Str,
+  current: Moment?,
+  cases_with_same_ranges: List<Text>,
+  on.choose: Moment?,
+  on.close,
+) {
   fn choose(deadline: Moment?) { await on.choose(deadline) }
 
   <dialog.Dialog aria-label={heading} on.close={on.close()}>
