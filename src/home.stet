@@ -41,7 +41,7 @@ pub SupervisedCase is fields.Fields
 
 export query cases(user: User, now: Now, db: State) -> Home {
   // A trainee is offered every published case, and each shows their own marking once they have one.
-  claim if succeeds { (result is :training(_)) == not access.supervises(user) }
+  claim succeeds and (result is :training(_)) == not access.supervises(user)
   claim if succeeds and result is :training(listed) {
     listed.map(it => it.id) == db.published_cases().reversed().map(entry => entry.0)
       and every it in listed { it.shows_own_marking(db, user) }

@@ -20,11 +20,13 @@ pub data Assignment {
 pub type Practice = working(Assignment) | marked(Report)
 
 export query open(user: User, now: Now, db: State, id: Text) -> Practice {
+  claim succeeds == (not access.supervises(user) and db.cases.row(id)?.is_published == true)
   claim if succeeds and result is :marked(report) { report.is_of(db, id, user.id) }
   claim if succeeds and result is :working(shown) {
     db.cases.row(id) is some(saved)
       and shown.sheet == saved.sheet
-      and shown.withdrawn == saved.withdrawn
+      and shown.status == saved.status(now)
+      and (shown.deadline, shown.withdrawn) == (saved.deadline, saved.withdrawn)
       and shown.worksheet == worksheet.showing(db.saved_work(id, user.id), shown.sheet)
   }
 

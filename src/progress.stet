@@ -19,6 +19,9 @@ pub data Topic { name: Text, tally: Tally = Tally {} }
 pub data Progress { trainee: Text, history: List<PastAttempt>, topics: List<Topic> }
 
 export query of_trainee(user: User, db: State, trainee_id: Text) -> Progress {
+  claim succeeds
+    == ((trainee_id == user.id or access.supervises(user)) and db.names.row(trainee_id) is not none)
+
   // The history has each of their attempts once, with its own marking.
   claim if succeeds { result.history.all_distinct(it => it.case_id) }
   claim if succeeds {
