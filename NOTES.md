@@ -21,6 +21,7 @@ The brief is silent on these. Each has the answer that the app gives today.
 - A **supervisor** writes, publishes and closes cases, sees every range and every attempt that's been handed in, gives feedback, and invites trainees. They can't hand in an attempt.
 - An **admin** is a supervisor who also gives out roles.
 - Nobody but its trainee sees a worksheet that hasn't been handed in.
+- A supervisor can change their own name, but a trainee can't.
 
 ### Marking
 
@@ -64,5 +65,4 @@ The brief is silent on these. Each has the answer that the app gives today.
 - An attempt has one piece of feedback. Any supervisor can rewrite it, and saving it blank removes it.
 - A trainee's progress counts features of different cases as one if they have the same name, in capitals or not.
 - A case's "Not handed in" list has every trainee who isn't disabled, even one who hasn't accepted their invitation.
-- A supervisor can change their own name, but a trainee can't.
 - Unsaved typing in a worksheet or a case is kept on the device through a reload, and erased at a sign-out.

@@ -102,8 +102,14 @@ pub State is saved_state.Stored {
     State { names, cases, answer_keys, worksheets, attempts, feedback } = after
     is_supervisor = roles.supervises(tx.role)
 
-    only_own_name = names.all_changes(before.names, (member_id, _, _) => member_id == tx.user_id)
-    tx.guard_rule("only a supervisor can set someone else's name", only_own_name or is_supervisor)
+    is_joining = names.all_changes(before.names, (member_id, old_name, _) => {
+      member_id == tx.user_id and old_name is none
+    })
+
+    tx.guard_rule(
+      "only a supervisor can change a name, or set another's",
+      is_joining or is_supervisor,
+    )
 
     leaves_cases = cases.all_changes(before.cases, (_, _, _) => false)
       and answer_keys.all_changes(before.answer_keys, (_, _, _) => false)

@@ -24,6 +24,7 @@ fn attempt_by(trainee_id: Str, amounts: [Amount]) -> Private<Attempt> {
 // Ann has begun the open case. She has handed in the closed one, and another that's still open.
 fn sample_state() -> State {
   var sample = State {}
+  sample.names.insert("bo", "Bo")
   sample.cases.insert("draft", sample_case())
   sample.answer_keys.insert("draft", sample_key("draft"))
   sample.cases.insert("withdrawn", withdrawn_case())
@@ -48,7 +49,9 @@ fn is_allowed(user_id: Str, make_edit: fn(edit State)) -> Bool {
   tx.broken_rule is none
 }
 
-test "only a supervisor can set someone else's name" {
+test "only a supervisor can change a name, or set another's" {
+  expect is_allowed("sue", db => db.names.put("bo", "Ann"))
+  expect not is_allowed("bo", db => db.names.put("bo", "Ann"))
   expect is_allowed(each("ann", "sue"), db => db.names.put("ann", "Ann"))
   expect not is_allowed("bo", db => db.names.put("ann", "Ann"))
 }
