@@ -4,13 +4,17 @@
 
 The brief is silent on these. Each has the answer that the app gives today.
 
+- **May two published cases have the same ranges?** Yes, after a warning. So a trainee can hand in nonsense at an original, and read its copy's ranges. Refusing would stop that, but a typing mistake in a case that has an attempt could then only be mended with new ranges.
 - **May a trainee try a case twice?** No. Handing in shows them the ranges, so a second attempt would only be copying. A supervisor can copy a case and change it instead.
 - **How do the adjusted sales become one final value?** It's their average, to the nearest dollar. Trainees don't weight the sales, since a weight has no range to be marked against.
 - **When is a final value believable?** When it's between the value that all the ranges' low ends give and the one that all their high ends give.
 - **When are errors large?** The supervisor sets a dollar figure for each case. A believable value is pointed out when the highs add up to at least that figure, and so do the lows. So several small lows that hide one big high count too.
+- **When do errors cancel within one sale?** By the same test, so only if that sale's adjusted price is believable. A high of $30,000 and a low of $27,000 that leave it $1,000 out are charted, but the sale isn't pointed out. It could be whenever both are large.
 - **May anyone sign up?** No, people are invited. Otherwise a trainee could hand in nonsense from a second account, and read the ranges there.
 - **Does each supervisor have trainees of their own?** No. One server is one office, whose supervisors share its cases and trainees.
-- **What if a supervisor is made a trainee?** They lose sight of the ranges, but may remember them. The app doesn't stop them from trying those cases.
+- **What if a supervisor is made a trainee?** They lose sight of the ranges, but may remember them. The app doesn't stop them from trying those cases. It could bar them from every case that was written before their demotion.
+- **Should a correction clear the amounts that it affects?** No. They're kept, and the trainee is warned that the case was withdrawn, but isn't told what changed.
+- **May deleting a withdrawn case erase trainees' saved worksheets?** Yes, and the supervisor isn't told. The app could refuse to delete a case that was ever published.
 
 ## Rules that always hold
 
@@ -55,7 +59,7 @@ The brief is silent on these. Each has the answer that the app gives today.
 - Money is in whole dollars, up to $999,999,999. It can be typed as 5000, 5 000, +5,000, -$5,000 or (5,000). A misplaced comma, space or dollar sign is refused.
 - Titles, addresses and details take up to 80 characters. Notes, reasoning and feedback take up to 5,000.
 - A large error is $5,000 unless the supervisor changes it.
-- Each sale is also marked by itself, and is pointed out if large errors cancel within it.
+- Each sale is also marked by itself, and is pointed out if its adjusted price is believable and hides large highs and lows.
 - An adjustment is labeled "Wrong direction" if it adds where its whole range subtracts, or the other way round.
 - A case closes at its deadline, if it has one, or when a supervisor closes it. It can be reopened.
 - Closing a case doesn't show its ranges to those who haven't handed in, and they can't save their worksheets while it's closed.
@@ -65,4 +69,4 @@ The brief is silent on these. Each has the answer that the app gives today.
 - An attempt has one piece of feedback. Any supervisor can rewrite it, and saving it blank removes it.
 - A trainee's progress counts features of different cases as one if they have the same name, in capitals or not.
 - A case's "Not handed in" list has every trainee who isn't disabled, even one who hasn't accepted their invitation.
-- Unsaved typing in a worksheet or a case is kept on the device through a reload, and erased at a sign-out.
+- Unsaved typing in a worksheet or a case is kept on the device through a reload, and erased at a sign-out. If a correction removes a difference that had an unsaved amount, the worksheet's typing is only listed, to copy.
