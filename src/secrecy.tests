@@ -85,7 +85,10 @@ test "nobody else can tell what's in a worksheet, or that it's been begun" {
     (sue, ann, bo) = (supervisor(), joined("ann"), joined("bo"))
     id = published(sue, elm_street())
     saving = Server.practice.save(id, Edit.of(blank(), filled_in([1])))
-    _ = worlds.secretly(owner: ann, outsiders: [sue, copy bo], () => ann.post_call(saving))
+    _ = worlds.secretly(owner: ann, outsiders: [copy sue, copy bo], () => ann.post_call(saving))
+    try_to_supervise(bo, id, 2)
+    sue.send(Server.publishing.withdraw(version(id, 2)))
+    sue.send(Server.publishing.publish(version(id, 3), none))
     _ = bo.send(handing_in(id, faultless))
   })
 }
