@@ -2,19 +2,7 @@
 
 ## Open questions
 
-The brief is silent on these. Each has the answer that the app gives today.
-
-- **May two published cases have the same ranges?** Yes, after a warning. So a trainee can hand in nonsense at an original, and read its copy's ranges. Refusing would stop that, but a typing mistake in a case that has an attempt could then only be mended with new ranges.
-- **May a trainee try a case twice?** No. Handing in shows them the ranges, so a second attempt would only be copying. A supervisor can copy a case and change it instead.
-- **How do the adjusted sales become one final value?** It's their average, to the nearest dollar. Trainees don't weight the sales, since a weight has no range to be marked against.
-- **When is a final value believable?** When it's between the value that all the ranges' low ends give and the one that all their high ends give.
-- **When are errors large?** The supervisor sets a dollar figure for each case. A believable value is pointed out when the highs add up to at least that figure, and so do the lows. So several small lows that hide one big high count too.
-- **When do errors cancel within one sale?** By the same test, so only if that sale's adjusted price is believable. A high of $30,000 and a low of $27,000 that leave it $1,000 out are charted, but the sale isn't pointed out. It could be whenever both are large.
-- **May anyone sign up?** No, people are invited. Otherwise a trainee could hand in nonsense from a second account, and read the ranges there.
-- **Does each supervisor have trainees of their own?** No. One server is one office, whose supervisors share its cases and trainees.
-- **What if a supervisor is made a trainee?** They lose sight of the ranges, but may remember them. The app doesn't stop them from trying those cases. It could bar them from every case that was written before their demotion.
-- **Should a correction clear the amounts that it affects?** No. They're kept, and the trainee is warned that the case was withdrawn, but isn't told what changed.
-- **May deleting a withdrawn case erase trainees' saved worksheets?** Yes, and the supervisor isn't told. The app could refuse to delete a case that was ever published.
+- **Should every old draft get the warning about saved worksheets?** The first release didn't record withdrawals, so a case that was last withdrawn under it looks like a draft that was never published, and is deleted without that warning. Looking for its worksheets would tell a supervisor that there are some. Warning of every old draft would cover it, but would also warn of drafts that were never published.
 
 ## Rules that always hold
 
@@ -24,7 +12,9 @@ The brief is silent on these. Each has the answer that the app gives today.
 - A **trainee** sees the published cases, and their own worksheets, attempts and feedback. They see nothing of another trainee's, and can't tell that a draft exists.
 - A **supervisor** writes, publishes and closes cases, sees every range and every attempt that's been handed in, gives feedback, and invites trainees. They can't hand in an attempt.
 - An **admin** is a supervisor who also gives out roles.
-- Nobody but its trainee sees a worksheet that hasn't been handed in.
+- People join only by invitation. Otherwise a trainee could hand in nonsense from a second account, and read the ranges there.
+- One server is one office, whose supervisors share its cases and trainees.
+- Nobody but its trainee learns anything of a worksheet that hasn't been handed in, not even that there is one.
 - A supervisor can change their own name, but a trainee can't.
 
 ### Marking
@@ -34,10 +24,14 @@ The brief is silent on these. Each has the answer that the app gives today.
 - The score adds up those distances. A high never offsets a low, so only an attempt with every adjustment in range scores $0.
 - Each difference is marked once, by the trainee's amount for it and its own range. The sales' scores add up to the whole score.
 - Highs don't offset lows in a class's errors or a trainee's progress either.
-- A believable final value that hides large errors in opposite directions is always pointed out.
+- The final value is the plain average of the adjusted sales, to the nearest dollar.
+- A value is believable when it's between the one that all the ranges' low ends give and the one that all their high ends give.
+- The supervisor sets each case's figure for a large error.
+- A sale or a whole attempt is pointed out for large errors that cancel just when its highs and its lows each add up to that figure, whether or not its value is believable. So several small lows that hide one big high count too.
 
 ### Attempts
 
+- A trainee has one attempt at each case.
 - A trainee sees a case's ranges only after handing in their attempt at it.
 - Nobody can change or remove an attempt that's been handed in.
 - A trainee hands in only in their own name, while the case is open, and with an amount for every adjustment.
@@ -59,12 +53,14 @@ The brief is silent on these. Each has the answer that the app gives today.
 - Money is in whole dollars, up to $999,999,999. It can be typed as 5000, 5 000, +5,000, -$5,000 or (5,000). A misplaced comma, space or dollar sign is refused.
 - Titles, addresses and details take up to 80 characters. Notes, reasoning and feedback take up to 5,000.
 - A large error is $5,000 unless the supervisor changes it.
-- Each sale is also marked by itself, and is pointed out if its adjusted price is believable and hides large highs and lows.
+- An attempt whose large errors cancel is "Right for the wrong reasons" if its value is believable, and otherwise "Too high" or "Too low". Either way, its explanation gives both totals, and names the worst high and the worst low.
 - An adjustment is labeled "Wrong direction" if it adds where its whole range subtracts, or the other way round.
 - A case closes at its deadline, if it has one, or when a supervisor closes it. It can be reopened.
 - Closing a case doesn't show its ranges to those who haven't handed in, and they can't save their worksheets while it's closed.
 - Until someone hands in, a supervisor can withdraw a case to correct it. Saved worksheets are kept, unless the case is then deleted.
-- Once a withdrawn case is published again, every trainee is told to check any earlier work, on the worksheet and as they hand in. That's so even if nothing was changed.
+- The question before deleting a case that was ever published says that any saved worksheets go with it, whether or not there are any. A draft that was never published gets no such warning, even if it's a copy of one that was.
+- A correction keeps the amounts that trainees have saved. Once the case is published again, every trainee is told to check any earlier work, on the worksheet and as they hand in. They aren't told what changed, or whether anything did.
+- A supervisor who is made a trainee may try any case, even one whose ranges they saw.
 - A copy starts with its original's ranges, and each use of the sample with the sample's. A supervisor who publishes or reopens a case is warned if another published case still has one of those. A range that's been changed, however little, or typed into a new difference, doesn't count.
 - An attempt has one piece of feedback. Any supervisor can rewrite it, and saving it blank removes it.
 - A trainee's progress counts features of different cases as one if they have the same name, in capitals or not.
