@@ -4,7 +4,8 @@ import server/scenarios { anonymous }
 import server/two_worlds
 import ./account { joined, signed_in }
 import ./authoring
-import ./fixtures { blank, canceling, elm_street, filled_in, handing_in, published }
+import ./fixtures { blank, canceling, elm_street, filled_in, handing_in, published, widened }
+import ./home { supervised_cases }
 import ./main { play }
 import ./people { invited }
 import ./practice
@@ -51,12 +52,12 @@ fn set_up_users(name: Str) -> Customer {
   ((clerk, _), (leaver, leaver_id)) =
     (invited("clerk-{name}", :supervisor), invited("left-{name}", :supervisor))
   unfinished = Worksheet { ..filled_in([1]), reasoning: "{name}'s first thoughts" }
-  _ = user.send(Server.practice.save(published(clerk, elm_street()), Edit.of(blank(), unfinished)))
-  draft_id = clerk.send(Server.authoring.add(elm_street()))
-  _ = clerk.send(Server.authoring.update(draft_id, Edit.of(elm_street(), elm_street())))
-  _ = user.send(
-    handing_in(published(clerk, elm_street()), canceling, reasoning: "{name}'s reasons")
-  )
+  earlier_cases = supervised_cases(clerk).size
+  [begun, draft, tried] = List.filled_by(3, i => widened(earlier_cases + i)) else never
+  _ = user.send(Server.practice.save(published(clerk, begun), Edit.of(blank(), unfinished)))
+  draft_id = clerk.send(Server.authoring.add(draft))
+  _ = clerk.send(Server.authoring.update(draft_id, Edit.of(draft, draft)))
+  _ = user.send(handing_in(published(clerk, tried), canceling, reasoning: "{name}'s reasons"))
   Customer {
     people: [user],
     staff: [copy admin, copy clerk],  // They may see every user's data.

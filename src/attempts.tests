@@ -7,6 +7,7 @@ import ./authoring
 import ./case_form
 import ./fixtures {
   blank, canceling, elm_street, faultless, filled_in, handing_in, published, supervisor, version,
+  widened,
 }
 import ./main { play }
 import ./people { invited }
@@ -72,7 +73,7 @@ test "a sale with no differences still counts toward the final value" {
 test "a spell as a supervisor leaves a trainee their attempt, and no other case's ranges" {
   play(() => {
     (admin, (ann, ann_id)) = (signed_in("admin"), invited("ann"))
-    (tried, untried) = (published(admin, elm_street()), published(admin, elm_street()))
+    (tried, untried) = (published(admin, elm_street()), published(admin, widened(1)))
     _ = ann.send(handing_in(tried, canceling))
     admin.send(Server.people.set_role(ann_id, :supervisor))
     promoted = signed_in("ann")

@@ -36,6 +36,14 @@ pub fn elm_street() -> CaseForm {
   }
 }
 
+// Elm Street with each low end a few dollars lower, for a scene that needs cases with no range in
+// common. `faultless` and `backward` have the same errors in all of them.
+pub fn widened(dollars: Int) -> CaseForm {
+  var form = elm_street()
+  for edit it in form.differences { it.low = it.low.map(low => low - dollars) }
+  form
+}
+
 fn difference(
   id: Int,
   sale_id: Int,

@@ -5,6 +5,7 @@ import ./account { joined }
 import ./case_form { CaseForm }
 import ./fixtures {
   blank, canceling, elm_street, faultless, filled_in, handing_in, published, supervisor, version,
+  widened,
 }
 import ./main { play }
 import ./practice
@@ -43,8 +44,8 @@ test "the sample is ready to publish" {
 test "a trainee's cases are grouped by how far they've got, and a supervisor's are counted" {
   play(() => {
     (sue, ann) = (supervisor(), joined("ann"))
-    [due, begun, done, missed] = ["Due", "Begun", "Done", "Missed"].map(
-      title => published(sue, CaseForm { ..elm_street(), title })
+    [due, begun, done, missed] = [("Due", 1), ("Begun", 2), ("Done", 0), ("Missed", 3)].map(
+      ((title, dollars)) => published(sue, CaseForm { ..widened(dollars), title })
     ) else never
     sue.send(Server.publishing.set_deadline(version(due, 2), Clock.now() + 1h))
     _ = ann.send(Server.practice.save(begun, Edit.of(blank(), filled_in([0, 1, 2]))))

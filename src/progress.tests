@@ -1,7 +1,9 @@
 import test_tabs { css }
 import server/scenarios { wait }
 import ./account { joined }
-import ./fixtures { backward, canceling, elm_street, faultless, handing_in, published, supervisor }
+import ./fixtures {
+  backward, canceling, elm_street, faultless, handing_in, published, supervisor, widened,
+}
 import ./main { play }
 import ./marked_sheet { has_style }
 import ./people { invited }
@@ -11,7 +13,8 @@ with scenarios, test_tabs
 test "a trainee's progress adds up their own attempts, feature by feature" {
   play(() => {
     (sue, (ann, ann_id), bo) = (supervisor(), invited("ann"), joined("bo"))
-    [first, second, third] = List.filled_by(3, _ => published(sue, elm_street())) else never
+    [first, second, third] =
+      [widened(1), elm_street(), widened(2)].map(form => published(sue, form)) else never
     tab = ann.open_tab("/")
     tab.click("Progress")
     expect tab.count(css(".empty")) == 1

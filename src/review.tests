@@ -1,7 +1,9 @@
 import test_tabs { BrowserTab, css }
 import server/scenarios { becomes_true }
 import ./account { joined }
-import ./fixtures { backward, canceling, elm_street, faultless, handing_in, published, supervisor }
+import ./fixtures {
+  backward, canceling, elm_street, faultless, handing_in, published, supervisor, widened,
+}
 import ./main { play }
 import ./marked_sheet { has_style }
 import ./people { invited }
@@ -11,7 +13,7 @@ with scenarios, test_tabs
 // Three trainees have handed in. Di has only handed in another case, and Ed has left.
 fn open_results() -> BrowserTab {
   sue = supervisor()
-  (id, other_id) = (published(sue, elm_street()), published(sue, elm_street()))
+  (id, other_id) = (published(sue, elm_street()), published(sue, widened(1)))
   _ = joined("ann").send(handing_in(id, faultless))
   _ = joined("bo").send(handing_in(id, canceling))
   _ = joined("cy").send(handing_in(id, backward))

@@ -9,6 +9,7 @@ import ./authoring
 import ./case_form { CaseForm }
 import ./fixtures {
   blank, canceling, elm_street, faultless, filled_in, handing_in, published, supervisor, version,
+  widened,
 }
 import ./main { play }
 import ./publishing
@@ -48,7 +49,7 @@ test "a trainee can't tell what the ranges are, even after handing in another ca
     )
 
     sue.send(Server.publishing.publish(version(id, 2), none))
-    _ = ann.send(handing_in(published(sue, elm_street()), faultless))
+    _ = ann.send(handing_in(published(sue, widened(1)), faultless))
     _ = joined("bo").send(handing_in(id, faultless))
     try_to_supervise(ann, id, 3)
     try_to_supervise(cy, id, 3)
