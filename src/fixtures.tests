@@ -66,6 +66,12 @@ pub fn published(author: TestClient, form: CaseForm) -> Text {
   id
 }
 
+pub fn published_sample(author: TestClient) -> Text {
+  id = author.send(Server.authoring.add_sample())
+  author.send(Server.publishing.publish(version(id, 1), none))
+  id
+}
+
 // A worksheet for Elm Street, with its first few adjustments entered.
 pub fn filled_in(amounts: [Amount]) -> Worksheet {
   Worksheet { entries: List.filled_by(4, i => Entry { id: i + 1, amount: amounts.get(i) }) }
@@ -90,4 +96,13 @@ pub fn handing_in(
 ) -> ExportCall<Worksheet> {
   seen = Seen.of(case_form.sheet_of(CaseForm { ..elm_street(), title }))
   Server.practice.hand_in(id, seen, Edit.of(blank(), Worksheet { ..filled_in(amounts), reasoning }))
+}
+
+// Hands in any case, with an amount for each of its differences, in their order.
+pub fn hand_in_amounts(trainee: TestClient, id: Str, amounts: [Amount]) {
+  :working(assignment) = trainee.send(Server.practice.open(id)) else panic("it's been handed in")
+  differences = assignment.sheet.differences
+  entries = List.filled_by(amounts.size, i => Entry { id: differences[i].id, amount: amounts[i] })
+  change = Edit.of(assignment.worksheet, Worksheet { entries })
+  _ = trainee.send(Server.practice.hand_in(id, Seen.of(assignment.sheet), change))
 }

@@ -1,9 +1,11 @@
 import calls { Edit }
 import test_tabs { css }
 import server/scenarios { TestClient }
+import ./attempts
 import ./authoring
-import ./fixtures { elm_street, published, supervisor, version }
+import ./fixtures { elm_street, hand_in_amounts, published, published_sample, supervisor, version }
 import ./main { play }
+import ./people { invited }
 import ./publishing
 
 with scenarios, test_tabs
@@ -17,6 +19,20 @@ fn warnings(author: TestClient, id: Str, button: Str = "Publish") -> List<Text> 
 
 fn warning_about(titles: Str) -> Text {
   "This case has ranges in common with {titles}. A trainee who hands in one can read them before trying another."
+}
+
+test "a trainee can't try a copy with the ranges that its original showed them" {
+  play(() => {
+    (sue, (ann, ann_id)) = (supervisor(), invited("ann"))
+    original = published_sample(sue)
+    id = sue.send(Server.authoring.duplicate(original))
+    _ = sue.post_call(Server.publishing.publish(version(id, 1), none))
+
+    hand_in_amounts(ann, original, [0; 12])
+    shown = ann.send(Server.attempts.report(original, ann_id)).sales.flat_map(sale => sale.lines)
+    expect hand_in_amounts(ann, id, shown.map(line => line.adjustment.range.low)) fails e
+      and e.kind is :not_found
+  })
 }
 
 test "a copy gets a warning for as long as any of its ranges is the original's" {
