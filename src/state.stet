@@ -146,6 +146,16 @@ pub State is saved_state.Stored {
     kept_ranges = tx.keeps_rule("a published case has a range for every adjustment", has_ranges)
     proved require kept_ranges
 
+    // Handing in either case would show a trainee that range of the other. Earlier releases let
+    // such cases be published, and those stay so.
+    has_own_ranges = cases.all_changes(before.cases, (id, _, _) => {
+      before.is_published(id) or not after.is_published(id) or not after.shares_a_range(id)
+    })
+
+    kept_own_ranges =
+      tx.keeps_rule("a newly published case has no other published case's range", has_own_ranges)
+    proved require kept_own_ranges
+
     // An attempt at a case with no sales could neither be marked nor removed.
     has_work = cases.all_changes(before.cases, (id, _, new_case) => {
       before.is_published(id)
@@ -216,11 +226,27 @@ pub spec fn State.saved_feedback(self, case_id: Str, trainee_id: Str) -> Feedbac
 
 fn State.is_published(self, case_id: Str) -> Bool { @cases.get(case_id)?.is_published == true }
 
+fn State.answers(self, case_id: Str) -> AnswerKey? {
+  stored = try @answer_keys.get(case_id)
+  stored.read(private_rows.read_as(case_id))
+}
+
 fn State.has_every_range(self, case_id: Str) -> Bool {
   @cases.get(case_id) is some(saved)
-    and @answer_keys.get(case_id) is some(stored)
-    and stored.read(private_rows.read_as(case_id)) is some(answers)
+    and @answers(case_id) is some(answers)
     and answers.covers(saved.sheet)
+}
+
+// Whether another published case has the same range for the same difference. This doesn't ask
+// reuse.stet, or a mistake there would change the rule along with the code.
+fn State.shares_a_range(self, case_id: Str) -> Bool {
+  ours = @answers(case_id) else return false
+  @cases.all().keys().any(other_id => {
+    other_id != case_id
+      and @is_published(other_id)
+      and @answers(other_id) is some(theirs)
+      and ours.ranges.any((id, range) => theirs.ranges.get(id) == range)
+  })
 }
 
 fn State.is_whole_and_in_time(self, key: WorkKey, now: Moment) -> Bool {

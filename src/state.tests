@@ -1,7 +1,7 @@
 // These tests break each rule in `State.rules` on purpose. The mutations never do, so nothing else
 // would notice if a rule were weakened or removed.
 import ./case_form
-import ./fixtures { canceling, elm_street, faultless, filled_in }
+import ./fixtures { canceling, elm_street, faultless, filled_in, widened }
 import ./worksheet
 
 fn sample_case() -> Case {
@@ -16,22 +16,29 @@ fn sample_key(id: Str) -> Private<AnswerKey> {
   Private(id, case_form.answers_of(elm_street()) catch _ { never })
 }
 
+// This has no range in common with `sample_key`.
+fn other_answers() -> AnswerKey {
+  case_form.answers_of(widened(1)) catch _ { never }
+}
+
 fn attempt_by(trainee_id: Str, amounts: [Amount]) -> Private<Attempt> {
   work = worksheet.to_work(filled_in(amounts), sample_case().sheet)
   Private(trainee_id, Attempt { work, handed_in: Moment.epoch() })
 }
 
 // Ann has begun the open case. She has handed in the closed one, and another that's still open.
+// The open case and the closed one have the same ranges, as an earlier release allowed.
 fn sample_state() -> State {
   var sample = State {}
   sample.names.insert("bo", "Bo")
   sample.cases.insert("draft", sample_case())
-  sample.answer_keys.insert("draft", sample_key("draft"))
+  sample.answer_keys.insert("draft", Private("draft", other_answers()))
   sample.cases.insert("withdrawn", withdrawn_case())
   sample.cases.insert("open", open_case())
   sample.answer_keys.insert("open", sample_key("open"))
   sample.worksheets.insert(("open", "ann"), Private("ann", Work {}))
   sample.cases.insert("closed", Case { ..open_case(), deadline: Moment.epoch() })
+  sample.answer_keys.insert("closed", sample_key("closed"))
   sample.attempts.insert(("closed", "ann"), attempt_by("ann", canceling))
   sample.cases.insert("tried", open_case())
   sample.attempts.insert(("tried", "ann"), attempt_by("ann", canceling))
@@ -85,6 +92,37 @@ test "a published case has a range for every adjustment" {
     db.answer_keys.put("draft", empty_key("draft"))
     db.cases.put("draft", open_case())
   })
+}
+
+test "a newly published case has no other published case's range" {
+  // The open case has $8,000 to $10,000 for its first difference.
+  (id, low, high) = (each(1, 2), each(8_000, 8_001), each(10_000, 10_001))
+  var answers = other_answers()
+  answers.ranges[id] = Range { low, high }
+  expect is_allowed("sue", db => db.answer_keys.put("draft", Private("draft", answers)))
+  may_publish = is_allowed("sue", db => {
+    db.answer_keys.put("draft", Private("draft", answers))
+    db.cases.put("draft", open_case())
+  })
+
+  expect may_publish == ((id, low, high) != (1, 8_000, 10_000))
+}
+
+test "a draft's twin stops it being published if that's open or closed, even in the same change" {
+  twin = each(sample_case(), open_case(), Case { ..open_case(), deadline: Moment.epoch() })
+  may_publish = is_allowed("sue", db => {
+    db.answer_keys.put("twin", Private("twin", other_answers()))
+    db.cases.put("twin", twin)
+    db.cases.put("draft", open_case())
+  })
+
+  expect may_publish == not twin.is_published
+}
+
+test "cases that were already published with the same ranges can be closed and reopened" {
+  deadline = each(none, some(Moment.epoch()))
+  id = each("open", "closed")
+  expect is_allowed("sue", db => db.cases.put(id, Case { ..open_case(), deadline }))
 }
 
 test "a published case has something to adjust" {
