@@ -43,6 +43,7 @@
 
 - Only a supervisor can change a case or its ranges.
 - A published case has at least one adjustment to make and a range for each, and no range's low end is above its high end.
+- No case is newly published while another published case, open or closed, has a range in common with it. A refusal changes nothing.
 - A case and its ranges can be edited or deleted only while it's a draft.
 - A case says when it was last withdrawn, so any correction that a trainee could have missed has a date.
 - Once someone has handed in, a case can't go back to being a draft. So a marking never changes.
@@ -61,7 +62,9 @@
 - The question before deleting a case that was ever published says that any saved worksheets go with it, whether or not there are any. A draft that was never published gets no such warning, even if it's a copy of one that was.
 - A correction keeps the amounts that trainees have saved. Once the case is published again, every trainee is told to check any earlier work, on the worksheet and as they hand in. They aren't told what changed, or whether anything did.
 - A supervisor who is made a trainee may try any case, even one whose ranges they saw.
-- A copy starts with its original's ranges, and each use of the sample with the sample's. A supervisor who publishes or reopens a case is warned if another published case still has one of those. A range that's been changed, however little, or typed into a new difference, doesn't count.
+- A copy starts with its original's ranges, and each use of the sample with the sample's. Two cases have a range in common if that difference still has the same two ends in both. Drafts don't count against each other.
+- A draft's screen names the published cases that are in its way, and each adjustment that needs a new range, by feature and sale. Any advice to make a copy says that it needs new ranges.
+- Cases that an earlier release published with ranges in common stay published. They can be closed and reopened, with a warning. One that's withdrawn is a draft like any other, and needs new ranges.
 - An attempt has one piece of feedback. Any supervisor can rewrite it, and saving it blank removes it.
 - A trainee's progress counts features of different cases as one if they have the same name, in capitals or not.
 - A case's "Not handed in" list has every trainee who isn't disabled, even one who hasn't accepted their invitation.

@@ -100,6 +100,7 @@ test "once an attempt is in, neither it nor its case can be changed" {
     expect ann.send(handing_in(id, faultless)) fails e and e.message.contains("already handed")
     expect sue.send(Server.publishing.withdraw(version(id, 2))) fails e
       and e.message.contains("has handed in")
+      and e.message.contains("The copy needs new ranges")
   })
 }
 

@@ -4,6 +4,7 @@ import server/backend { Now, User }
 import ../share/sheet { Sheet }
 import ./access
 import ./authoring { Version }
+import ./reuse
 import ./state { AnswerKey, Case, State, Status }
 
 export mutation publish(
@@ -17,8 +18,12 @@ export mutation publish(
 
   id = seen.value.id
   saved = case_as_seen(db, user, seen)
-  if obstacle(saved.sheet, access.answers_to_supervise(db, user, id)) is some(reason) {
-    fail calls.invalid(reason)
+  answers = access.answers_to_supervise(db, user, id)
+  if obstacle(saved.sheet, answers) is some(reason) { fail calls.invalid(reason) }
+  if not saved.is_published and not reuse.shared_ranges(db, user, id, answers).titles.is_empty() {
+    fail calls.invalid(
+      "This draft has ranges in common with a published case. Change those before you publish."
+    )
   }
 
   check_deadline(deadline, now)
@@ -32,7 +37,9 @@ export mutation withdraw(user: User, now: Now, edit db: State, seen: Seen<Versio
   id = seen.value.id
   saved = published_case_as_seen(db, user, seen)
   if db.attempts.count_under(id) > 0 {
-    fail calls.invalid("Someone has handed in, so this case can't change. Make a copy instead.")
+    fail calls.invalid(
+      "Someone has handed in, so this case can't change. Make a copy instead. The copy needs new ranges before it can be published."
+    )
   }
 
   db.cases.put(id, Case { sheet: saved.sheet, revision: saved.revision + 1, withdrawn: now })
@@ -65,7 +72,7 @@ spec fn is_open_until(deadline: Moment?, db: State, id: Str, now: Moment) -> Boo
   db.cases.row(id) is some(saved) and saved.status(now) == :open and saved.deadline == deadline
 }
 
-// Why a draft can't be published yet, or none if it can.
+// What a draft still lacks, or none if it's finished.
 pub fn obstacle(sheet: Sheet, answers: AnswerKey) -> Text? {
   if sheet.differences.is_empty() {
     return "Add a sale that differs from the practice house before you publish."

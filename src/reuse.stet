@@ -1,22 +1,102 @@
 // A copy keeps its original's ranges, and so does each use of the sample. Handing in one such case
-// shows a trainee ranges of the others, so a supervisor is told of them before opening it.
+// would show a trainee ranges of the others, so a draft needs new ones before it's published.
 import server/backend { User }
 import ./access
 import ./state { AnswerKey, State }
 
-// The titles of the other published cases that have one of this case's ranges, newest first.
-pub fn cases_with_same_ranges(db: State, user: User, id: Str, answers: AnswerKey) -> List<Text> {
-  others = access.cases(db, user).filter(((other_id, saved)) => {
-    other_id != id
-      and saved.is_published
-      and access.answer_key(db, user, other_id) is some(theirs)
-      and share_a_range(answers, theirs)
-  })
+// What one case has in common with the other cases that are published.
+pub data SharedRanges {
+  titles: List<Text>,  // of the others, newest first
+  difference_ids: List<Int>,
+}
 
-  others.map(((_, saved)) => Text(saved.sheet.title))
+pub fn shared_ranges(db: State, user: User, id: Str, answers: AnswerKey) -> SharedRanges {
+  claim if access.supervises(user) { result.is_of(db, id, answers) }
+  claim if access.supervises(user) { result.titles.is_empty() == has_own_ranges(db, id, answers) }
+
+  others = cases_in_the_way(db, user, id, answers)
+  difference_ids =
+    answers.ranges.keys().filter(it => others.any(other => is_shared(it, answers, other.answers)))
+  prove if others.size > 0 { is_in_the_way(db, others[0].id, id, answers) }
+  prove every difference_id: Int {
+    difference_ids.has(difference_id)
+      == any other in others { gives_away(db, other.id, id, answers, difference_id) }
+  }
+
+  prove every other_id: Text {
+    every difference_id: Int {
+      if gives_away(db, other_id, id, answers, difference_id) {
+        is_in_the_way(db, other_id, id, answers)
+      }
+    }
+  }
+
+  SharedRanges { titles: others.map(other => other.title), difference_ids }
+}
+
+data OtherCase { id: Text, title: Text, answers: AnswerKey }
+
+fn cases_in_the_way(db: State, user: User, id: Str, answers: AnswerKey) -> List<OtherCase> {
+  claim every other in result {
+    is_in_the_way(db, other.id, id, answers)
+      and db.cases.row(other.id)?.sheet.title == other.title
+      and identical(db.saved_answers(other.id), some(other.answers))
+  }
+
+  claim if access.supervises(user) {
+    every other_id: Text {
+      if is_in_the_way(db, other_id, id, answers) { result.any(other => other.id == other_id) }
+    }
+  }
+
+  access.cases(db, user).filter_map(((other_id, saved)) => {
+    if other_id == id or not saved.is_published { return none }
+    theirs = try access.answer_key(db, user, other_id)
+    if not answers.ranges.any((it, _) => is_shared(it, answers, theirs)) { return none }
+    some(OtherCase { id: other_id, title: saved.sheet.title, answers: theirs })
+  })
 }
 
 // A new difference gets a random id, so ranges that were typed apart don't count, even if equal.
-fn share_a_range(ours: AnswerKey, theirs: AnswerKey) -> Bool {
-  ours.ranges.any((id, range) => theirs.ranges.get(id) == range)
+fn is_shared(difference_id: Int, ours: AnswerKey, theirs: AnswerKey) -> Bool {
+  ours.ranges.get(difference_id) is some(range) and theirs.ranges.get(difference_id) == range
+}
+
+// ## What's in common
+// These call none of the code above.
+
+// Whether a trainee who handed in the other case would see this case's range for that difference.
+spec fn gives_away(
+  db: State,
+  other_id: Str,
+  id: Str,
+  answers: AnswerKey,
+  difference_id: Int,
+) -> Bool {
+  other_id != id
+    and db.cases.row(other_id)?.is_published == true
+    and db.saved_answers(other_id) is some(theirs)
+    and answers.ranges.has(difference_id)
+    and theirs.ranges.get(difference_id) == answers.ranges.get(difference_id)
+}
+
+spec fn is_in_the_way(db: State, other_id: Str, id: Str, answers: AnswerKey) -> Bool {
+  any difference_id, _ in answers.ranges { gives_away(db, other_id, id, answers, difference_id) }
+}
+
+pub spec fn has_own_ranges(db: State, id: Str, answers: AnswerKey) -> Bool {
+  every other_id: Text { not is_in_the_way(db, other_id, id, answers) }
+}
+
+// Whether this names just the cases that are in the way, and just the ranges that they give away.
+pub spec fn SharedRanges.is_of(self, db: State, id: Str, answers: AnswerKey) -> Bool {
+  (every title: Text {
+    @titles.has(title) == any other_id: Text {
+      db.cases.row(other_id)?.sheet.title == title and is_in_the_way(db, other_id, id, answers)
+    }
+  })
+    and every difference_id: Int {
+      @difference_ids.has(difference_id)
+        == any other_id: Text { gives_away(db, other_id, id, answers, difference_id) }
+    }
 }

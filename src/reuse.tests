@@ -1,24 +1,54 @@
 import calls { Edit }
+import tasks
 import test_tabs { css }
 import server/scenarios { TestClient }
+import ./account { joined }
 import ./attempts
 import ./authoring
-import ./fixtures { elm_street, hand_in_amounts, published, published_sample, supervisor, version }
+import ./case_form { CaseForm }
+import ./fixtures {
+  elm_street, hand_in_amounts, published, published_sample, supervisor, version, widened,
+}
+import ./home { trainee_cases }
 import ./main { play }
 import ./people { invited }
+import ./practice
 import ./publishing
+import ./review
 
 with scenarios, test_tabs
 
-// What the supervisor is warned of when they press this button to open a case.
-fn warnings(author: TestClient, id: Str, button: Str = "Publish") -> List<Text> {
+const sample_title = "A ranch on Alder Court"
+
+const refusal =
+  "This draft has ranges in common with a published case. Change those before you publish."
+
+// What a draft's screen says is in the way: the cases, and then each sale's adjustments.
+fn in_the_way(author: TestClient, id: Str) -> List<Text> {
   tab = author.open_tab("/cases/{id}")
-  tab.click(button)
-  tab.texts(css("dialog .alert"))
+  shown = tab.texts(css(".alert strong, .alert li"))
+  expect tab.is_disabled("Publish") == not shown.is_empty()
+  shown
 }
 
-fn warning_about(titles: Str) -> Text {
-  "This case has ranges in common with {titles}. A trainee who hands in one can read them before trying another."
+// Returns false if it's refused for its ranges, which mustn't change it.
+fn publishes(author: TestClient, id: Str) -> Bool {
+  before = author.send(Server.review.overview(id))
+  author.send(
+    Server.publishing.publish(version(id, before.version.revision), Clock.now() + 24h)
+  ) catch e {
+    expect e.message == refusal and author.send(Server.review.overview(id)) == before
+    return false
+  }
+
+  true
+}
+
+fn revise(author: TestClient, id: Str, make_edit: fn(edit CaseForm)) {
+  saved = author.send(Server.authoring.draft(id))
+  var form = copy saved
+  make_edit(edit form)
+  _ = author.send(Server.authoring.update(id, Edit.of(saved, form)))
 }
 
 test "a trainee can't try a copy with the ranges that its original showed them" {
@@ -35,41 +65,116 @@ test "a trainee can't try a copy with the ranges that its original showed them" 
   })
 }
 
-test "a copy gets a warning for as long as any of its ranges is the original's" {
+test "a copy or a second sample stays a draft, whether the original is open or closed" {
+  (is_copy, is_closed) = (each(true, false), each(false, true))
+  play(() => {
+    (sue, ann) = (supervisor(), joined("ann"))
+    original = published_sample(sue)
+    id = sue.send(
+      if is_copy { Server.authoring.duplicate(original) } else { Server.authoring.add_sample() }
+    )
+    if is_closed { sue.send(Server.publishing.close(version(original, 2))) }
+    expect in_the_way(sue, id) == [
+      sample_title,
+      "Date of sale, Living area, Garage, and Basement at 27 Birch Lane",
+      "Location, Living area, and Bathrooms at 903 Harbor Road",
+      "Date of sale, Bathrooms, Garage, Kitchen, and Pool at 66 Juniper Way",
+    ]
+    expect not publishes(sue, id)
+    expect trainee_cases(ann).map(it => it.id) == [original]
+    expect ann.send(Server.practice.open(id)) fails e and e.kind is :not_found
+  })
+}
+
+test "a copy is refused until its last range has been changed" {
+  play(() => {
+    (sue, ann) = (supervisor(), joined("ann"))
+    id = sue.send(Server.authoring.duplicate(published_sample(sue)))
+    revise(sue, id, form => {
+      for edit it in form.differences {
+        if it.detail != "1-car" { (it.low, it.high) = (1, 2) }
+      }
+    })
+
+    expect in_the_way(sue, id) == [sample_title, "Garage at 27 Birch Lane"]
+    expect not publishes(sue, id)
+
+    tab = sue.open_tab("/cases/{id}/edit")
+    tab.type("Lowest for Garage, sale 1", "+9,000")
+    tab.type("Highest for Garage, sale 1", "+12,000")
+    for step in ["Save draft", "Publish"] { tab.click(step) }
+    expect tab.count(css(".alert")) == 0
+    tab.click("Confirm")
+    expect ann.send(Server.practice.open(id)) is :working(_)
+  })
+}
+
+test "any one of the original's ranges stops a copy" {
   unchanged = each(0..=4)  // There's no fifth difference, so 4 changes them all.
+  places = ["Garage at 2 Oak Ave", "Baths at 2 Oak Ave", "Garage at 3 Pine Rd", "Pool at 3 Pine Rd"]
   play(() => {
     sue = supervisor()
     id = sue.send(Server.authoring.duplicate(published(sue, elm_street())))
-    copied = sue.send(Server.authoring.draft(id))
-    var form = copy copied
-    for i in 0..4 {
-      if i != unchanged { (form.differences[i].low, form.differences[i].high) = (1, 2) }
-    }
+    revise(sue, id, form => {
+      for i in 0..4 {
+        if i != unchanged { (form.differences[i].low, form.differences[i].high) = (1, 2) }
+      }
+    })
 
-    _ = sue.send(Server.authoring.update(id, Edit.of(copied, form)))
-    expect warnings(sue, id) == (if unchanged < 4 { [warning_about("Elm Street")] } else { [] })
+    expect in_the_way(sue, id)
+      == (if unchanged < 4 { ["Elm Street", places[unchanged]] } else { [] })
+    expect publishes(sue, id) == (unchanged == 4)
   })
 }
 
-test "a second sample gets a warning once the first is published, but no other case does" {
+test "each published case that's in the way is named, and no draft or other case is" {
+  play(() => {
+    sue = supervisor()
+    for i, title in ["First", "Unrelated", "Second"] {
+      _ = published(sue, CaseForm { ..widened(i), title })
+    }
+
+    var form = widened(3)
+    _ = sue.send(Server.authoring.add(form))
+    form.differences[1] = widened(0).differences[1]
+    form.differences[2] = widened(2).differences[2]
+    expect in_the_way(sue, sue.send(Server.authoring.add(form)))
+      == ["Second and First", "Baths at 2 Oak Ave", "Garage at 3 Pine Rd"]
+    expect in_the_way(sue, sue.send(Server.authoring.add_sample())).is_empty()
+  })
+}
+
+test "a supervisor who was about to publish is refused if another gets there first" {
   play(() => {
     sue = supervisor()
     [first, second] = List.filled_by(2, _ => sue.send(Server.authoring.add_sample())) else never
-    expect warnings(sue, second).is_empty()
-    sue.send(Server.publishing.publish(version(first, 1), none))
-    expect warnings(sue, second) == [warning_about("A ranch on Alder Court")]
-    expect warnings(sue, sue.send(Server.authoring.add(elm_street()))).is_empty()
+    tab = sue.open_tab("/cases/{second}")
+    tab.click("Publish")
+    expect tab.count(css(".alert")) == 0
+    expect publishes(supervisor("sam"), first)
+    tab.click("Confirm")
+    expect tab.has_text(css("dialog"), refusal)
+    expect sue.send(Server.review.overview(second)).status == :draft
   })
 }
 
-test "a closed case still counts, and reopening it warns of its copies" {
+test "of two samples that are published at once, just one is, until that's withdrawn" {
   play(() => {
-    sue = supervisor()
-    id = published(sue, elm_street())
-    sue.send(Server.publishing.close(version(id, 2)))
-    copy_id = sue.send(Server.authoring.duplicate(id))
-    expect warnings(sue, copy_id) == [warning_about("Elm Street")]
-    sue.send(Server.publishing.publish(version(copy_id, 1), none))
-    expect warnings(sue, id, button: "Reopen") == [warning_about("Elm Street (copy)")]
+    (authors, ann) = ([supervisor(), supervisor("sam")], joined("ann"))
+    ids = authors.map(author => author.send(Server.authoring.add_sample()))
+    replies = simulate(only: [], () => {
+      tasks.map_index(
+        2,
+        i => authors[i].post_call(Server.publishing.publish(version(ids[i], 1), none)),
+      )
+    })
+
+    (winner, loser) = if replies[0].status() == 200 { (0, 1) } else { (1, 0) }
+    expect replies[winner].status() == 200 and replies[loser].contains(refusal)
+    expect trainee_cases(ann).map(it => it.id) == [ids[winner]]
+
+    authors[winner].send(Server.publishing.withdraw(version(ids[winner], 2)))
+    expect publishes(authors[loser], ids[loser])
+    expect not publishes(authors[winner], ids[winner])
   })
 }

@@ -10,7 +10,7 @@ import ./access
 import ./attempts { Report }
 import ./authoring { Version }
 import ./publishing
-import ./reuse
+import ./reuse { SharedRanges }
 import ./state { Feedback, State, Status }
 import ./tally { Tally }
 
@@ -21,9 +21,9 @@ pub data Overview {
   deadline: Moment?,
   large_error: Int,
   ranges: Map<Int, Range>,
-  cases_with_same_ranges: List<Text>,
+  shared: SharedRanges,  // A draft can't be published while it has any.
 
-  // Why it can't be published yet.
+  // What it still lacks, if it's too unfinished to publish.
   obstacle: Text?,
   has_attempts: Bool,
 }
@@ -34,6 +34,7 @@ export query overview(user: User, now: Now, db: State, id: Text) -> Overview {
     db.saved_answers(id) is some(kept)
       and identical(result.ranges, kept.ranges)
       and result.large_error == kept.large_error
+      and result.shared.is_of(db, id, kept)
   }
 
   saved = access.case_to_supervise(db, user, id)
@@ -45,7 +46,7 @@ export query overview(user: User, now: Now, db: State, id: Text) -> Overview {
     deadline: saved.deadline,
     large_error: answers.large_error,
     ranges: answers.ranges,
-    cases_with_same_ranges: reuse.cases_with_same_ranges(db, user, id, answers),
+    shared: reuse.shared_ranges(db, user, id, answers),
     obstacle: publishing.obstacle(saved.sheet, answers),
     has_attempts: db.attempts.count_under(id) > 0,
   }

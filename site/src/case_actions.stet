@@ -54,7 +54,9 @@ pub view CaseActions(overview: Overview) {
   if @is_draft { <a class="button" href="/cases/{@id}/edit">"Edit"</a> }
   <button
     class.primary={@is_draft}
-    disabled={overview.obstacle is not none}
+    disabled={
+      overview.obstacle is not none or (@is_draft and not overview.shared.titles.is_empty())
+    }
     on.click={@is_asking_deadline = true}
   >
     {@verb}
@@ -75,7 +77,7 @@ pub view CaseActions(overview: Overview) {
     <DeadlineDialog
       heading={@verb}
       current={if overview.status == :open { overview.deadline } else { none }}
-      cases_with_same_ranges={overview.cases_with_same_ranges}
+      cases_with_same_ranges={overview.shared.titles}
       on.choose={await open_until(value)}
       on.close={@is_asking_deadline = false}
     />

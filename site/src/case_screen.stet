@@ -1,8 +1,10 @@
 // A supervisor's screen for one case.
+import locale
 import widgets/tabs
 import ../../share/marking { indicated_value }
-import ../../share/sheet { Sale }
+import ../../share/sheet { Sale, Sheet }
 import ../../src/people
+import ../../src/reuse { SharedRanges }
 import ../../src/review { Overview }
 import ./badges { Deadline, StatusBadge }
 import ./case_actions { CaseActions }
@@ -38,6 +40,7 @@ view CaseScreen(id: Text, edit part: Part = :results) at "/cases/{id}" in Shell 
     <CaseActions overview={@overview}/>
   </header>
   if @overview.status == :draft {
+    <NewRangesNeeded sheet={@overview.sheet} shared={@overview.shared}/>
     <Ranges overview={@overview}/>
   } else {
     <tabs.Tabs
@@ -61,6 +64,29 @@ view CaseScreen(id: Text, edit part: Part = :results) at "/cases/{id}" in Shell 
       }
     </tabs.Panel>
   }
+}
+
+view NewRangesNeeded(sheet: Sheet, shared: SharedRanges) {
+  if shared.titles.is_empty() { return }
+  <div class="alert warning">
+    <div class="stack">
+      <p>
+        "This draft can't be published, since it has ranges in common with {shared.titles.size.with_noun("published case", "published cases")}: "
+        <strong>{locale.list(shared.titles)}</strong>
+        ". A trainee could read them there. These adjustments still need a new range:"
+      </p>
+      <ul>
+        for sale in sheet.sales {
+          features = sheet.features.filter(feature => {
+            sheet.difference(sale.id, feature.id) is some(it) and shared.difference_ids.has(it.id)
+          })
+
+          if features.is_empty() { continue }
+          <li>"{locale.list(features.map(it => Text(it.name)))} at {sale.address}"</li>
+        }
+      </ul>
+    </div>
+  </div>
 }
 
 view Ranges(overview: Overview) {
