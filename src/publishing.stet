@@ -15,6 +15,17 @@ export mutation publish(
   deadline: Moment?,
 ) {
   claim if succeeds { is_open_until(deadline, db, seen.value.id, now) }
+  claim if fails { identical(db, old db) }
+
+  // A draft that's otherwise ready is refused just when a trainee could read one of its ranges.
+  claim if access.supervises(user)
+      and (old db).cases.row(seen.value.id) is some(draft)
+      and (old db).saved_answers(seen.value.id) is some(kept)
+      and is_finished_draft(draft, kept)
+      and draft.revision == seen.value.revision
+      and (if deadline is some(time) { now < time }) {
+    succeeds == reuse.has_own_ranges(old db, seen.value.id, kept)
+  }
 
   id = seen.value.id
   saved = case_as_seen(db, user, seen)
@@ -70,6 +81,10 @@ export mutation close(user: User, now: Now, edit db: State, seen: Seen<Version>)
 
 spec fn is_open_until(deadline: Moment?, db: State, id: Str, now: Moment) -> Bool {
   db.cases.row(id) is some(saved) and saved.status(now) == :open and saved.deadline == deadline
+}
+
+spec fn is_finished_draft(saved: Case, answers: AnswerKey) -> Bool {
+  not saved.is_published and saved.sheet.differences.size > 0 and answers.covers(saved.sheet)
 }
 
 // What a draft still lacks, or none if it's finished.
