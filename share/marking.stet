@@ -49,6 +49,9 @@ pub data Marking {
   lows: Int,
   score: Int,
   verdict: Verdict,
+
+  // Whether the highs and the lows each add up to a large error, whatever the value is.
+  cancels: Bool,
 }
 
 // Marks the adjustments to these sales, which may be all of a case's or just one.
@@ -61,6 +64,7 @@ pub fn mark(prices: [Price], adjustments: [Adjustment], large_error: Price) -> M
   claim result.lows == adjustments.sum(it => max(0, it.range.low - it.amount))
   claim result.score == adjustments.sum(it => it.error().abs())
   claim result.score == result.highs + result.lows
+  claim result.cancels == (result.highs >= large_error and result.lows >= large_error)
   claim (result.verdict == :too_high) == (result.value > result.highest)
   claim (result.verdict == :too_low) == (result.value < result.lowest)
   claim (result.verdict == :wrong_reasons)
@@ -74,6 +78,11 @@ pub fn mark(prices: [Price], adjustments: [Adjustment], large_error: Price) -> M
   claim (result.score == 0) == is_faultless
   claim (result.verdict == :right_reasons) == is_faultless
   claim if is_faultless { result.lowest <= result.value <= result.highest }
+  claim every over in adjustments {
+    every under in adjustments {
+      if over.error() >= large_error and -under.error() >= large_error { result.cancels }
+    }
+  }
 
   value = indicated_value(prices, adjustments.sum(it => Int(it.amount)))
   lowest = indicated_value(prices, adjustments.sum(it => Int(it.range.low)))
@@ -81,14 +90,15 @@ pub fn mark(prices: [Price], adjustments: [Adjustment], large_error: Price) -> M
   highs = adjustments.sum(it => max(0, it.error()))
   lows = adjustments.sum(it => max(0, -it.error()))
   score = highs + lows
+  cancels = min(highs, lows) >= large_error
   verdict = verdict_for(
     has_errors: score > 0,
     is_above: value > highest,
     is_below: value < lowest,
-    cancels: min(highs, lows) >= large_error,
+    cancels: cancels,
   )
 
-  Marking { value, lowest, highest, highs, lows, score, verdict }
+  Marking { value, lowest, highest, highs, lows, score, verdict, cancels }
 }
 
 table verdict_for(has_errors: Bool, is_above: Bool, is_below: Bool, cancels: Bool) -> Verdict {

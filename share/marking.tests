@@ -19,6 +19,7 @@ test "a high and a low that cancel out both count" {
     lows: 9_000,
     score: 19_000,
     verdict: :wrong_reasons,
+    cancels: true,
   }
 }
 
@@ -32,11 +33,17 @@ test "several small lows can hide one large high" {
   expect marked([12_000, 3_000, 3_000, 3_000]).verdict == :wrong_reasons
 }
 
-test "a value is believable up to each end, and beyond that it hides nothing" {
+test "a value is believable up to each end, and beyond that it's too high or too low" {
   expect marked([16_000, -4_000]).verdict == :wrong_reasons
   expect marked([16_001, -4_000]).verdict == :too_high
   expect marked([16_000, -8_000]).verdict == :wrong_reasons
   expect marked([16_000, -8_001]).verdict == :too_low
+}
+
+test "large errors cancel even if the value isn't believable" {
+  expect marked([90_000, 1_000]).cancels and not marked([90_000, 1_001]).cancels
+  expect marked([9_000, -90_000]).cancels and not marked([8_999, -90_000]).cancels
+  expect marked([90_000, 3_000, 3_000, 3_000]).cancels
 }
 
 test "adjustments at the ends of their ranges are faultless" {

@@ -44,6 +44,24 @@ pub fn widened(dollars: Int) -> CaseForm {
   form
 }
 
+// A value from $388,000 to $392,000 is believable.
+pub fn one_sale() -> CaseForm {
+  CaseForm {
+    title: "One sale",
+    address: "1 Elm St",
+    large_error: 5_000,
+    features: [
+      Feature { id: 10, name: "Garage", detail: "2-car" },
+      Feature { id: 11, name: "Basement", detail: "Unfinished" },
+    ],
+    sales: [Sale { id: 20, address: "2 Oak Ave", price: 400_000 }],
+    differences: [
+      difference(1, 20, 10, "1-car", 9_000, 11_000),
+      difference(2, 20, 11, "Finished", -21_000, -19_000),
+    ],
+  }
+}
+
 fn difference(
   id: Int,
   sale_id: Int,

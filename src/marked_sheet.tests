@@ -3,7 +3,10 @@ import test_tabs { BrowserTab, css }
 import server/scenarios
 import ../share/dollars { Amount }
 import ./account { joined }
-import ./fixtures { backward, canceling, elm_street, faultless, handing_in, published, supervisor }
+import ./fixtures {
+  backward, canceling, elm_street, faultless, hand_in_amounts, handing_in, one_sale, published,
+  published_sample, supervisor,
+}
 import ./main { play }
 
 with scenarios, test_tabs
@@ -61,10 +64,64 @@ test "errors that cancel within one sale are pointed out, even if the final valu
   play(() => {
     tab = marking_of([16_000, -12_000, 0, -14_000])
     expect tab.is_visible(
-      "The final value of $305,000 is $4,000 below the least that the ranges allow."
+      "The final value of $305,000 is $4,000 below the least that the ranges allow. It also hides $6,000 of highs and $17,000 of lows. The worst high is Garage at 2 Oak Ave, and the worst low is Garage at 3 Pine Rd."
     )
     expect tab.texts(css(".chart-group h3, .chart-group .badge"))
       == ["2 Oak Ave", "Large errors cancel in this sale", "3 Pine Rd"]
+  })
+}
+
+// The verdict, its explanation and the score, and then the badge of any sale that's pointed out.
+fn summary_of(id: Str, amounts: [Amount]) -> List<Text> {
+  ann = joined("ann")
+  hand_in_amounts(ann, id, amounts)
+  tab = ann.open_tab("/practice/{id}")
+  tab.texts(css(".verdict h2, .verdict div p, .score strong, .chart-group .badge"))
+}
+
+test "large errors are pointed out when the value just misses" {
+  play(() => {
+    expect summary_of(published(supervisor(), one_sale()), [41_000, -48_000]) == [
+      "Too high",
+      "The final value of $393,000 is $1,000 above the most that the ranges allow. It also hides $30,000 of highs and $27,000 of lows. The worst high is Garage at 2 Oak Ave, and the worst low is Basement at 2 Oak Ave.",
+      "$57,000",
+      "Large errors cancel in this sale",
+    ]
+  })
+}
+
+test "a value that's too low is pointed out if its highs are exactly a large error" {
+  play(() => {
+    expect summary_of(published(supervisor(), one_sale()), [16_000, -40_000]) == [
+      "Too low",
+      "The final value of $376,000 is $12,000 below the least that the ranges allow. It also hides $5,000 of highs and $19,000 of lows. The worst high is Garage at 2 Oak Ave, and the worst low is Basement at 2 Oak Ave.",
+      "$24,000",
+      "Large errors cancel in this sale",
+    ]
+  })
+}
+
+test "a value that's too low isn't pointed out if its highs are a dollar short" {
+  play(() => {
+    expect summary_of(published(supervisor(), one_sale()), [15_999, -40_000]) == [
+      "Too low",
+      "The final value of $375,999 is $12,001 below the least that the ranges allow.",
+      "$23,999",
+    ]
+  })
+}
+
+test "errors that cancel between two sales point out the attempt, but neither sale" {
+  // These are the low ends, but for the third and the eleventh.
+  amounts: List<Amount> = [
+    3_000, 8_250, 51_000, -18_000, 12_000, -13_000, -9_000, 7_900, -4_000, -11_000, 4_000, -500,
+  ]
+  play(() => {
+    expect summary_of(published_sample(supervisor()), amounts) == [
+      "Too high",
+      "The final value of $413,217 is $2,434 above the most that the ranges allow. It also hides $40,000 of highs and $6,000 of lows. The worst high is Garage at 27 Birch Lane, and the worst low is Kitchen at 66 Juniper Way.",
+      "$46,000",
+    ]
   })
 }
 

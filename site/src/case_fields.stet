@@ -52,7 +52,7 @@ view AssignmentFields(edit draft: Draft<CaseForm>) {
       "A large error is"
       <PriceInput price={edit @draft.large_error} aria-label="A large error is" required/>
       <small>
-        "A believable value is pointed out when its highs and its lows each add up to this much."
+        "A sale or a whole attempt is pointed out when its highs and its lows each add up to this much."
       </small>
     </label>
   </div>

@@ -96,7 +96,7 @@ view Ranges(overview: Overview) {
     <p>
       "A final value of "
       <strong>{believable(overview, overview.sheet.sales)}</strong>
-      " is believable. One is pointed out if its highs and its lows each add up to {dollars(overview.large_error)} or more."
+      " is believable. A sale or a whole attempt is pointed out if its highs and its lows each add up to {dollars(overview.large_error)} or more."
     </p>
   }
   <ComparisonGrid sheet={overview.sheet}>

@@ -17,7 +17,7 @@ pub view ErrorChart(sales: List<MarkedSale>) {
         <p class="muted">
           "Sold for {dollars(marked.sale.price)}, adjusted to {dollars(marked.marking.value)}"
         </p>
-        if marked.marking.verdict == :wrong_reasons {
+        if marked.marking.cancels {
           <span class="badge danger">"Large errors cancel in this sale"</span>
         }
       </div>

@@ -53,15 +53,19 @@ view VerdictBanner(report: Report) {
 }
 
 fn explanation(report: Report) -> Text {
-  Marking { value, lowest, highest, highs, lows, verdict, .. } = report.marking
+  Marking { value, lowest, highest, highs, lows, verdict, cancels, .. } = report.marking
   opening: Text = "The final value of {dollars(value)}"
+  hidden: Text = "{dollars(highs)} of highs and {dollars(lows)} of lows. {worst_errors(report)}"
+  ending: Text = if cancels { " It also hides {hidden}" } else { "" }
   match verdict {
     :right_reasons => "{opening} is believable, and every adjustment behind it is inside its range."
     :believable =>
       "{opening} is believable, but not every adjustment behind it is inside its range."
-    :wrong_reasons => "{opening} is believable, but it hides {dollars(highs)} of highs and {dollars(lows)} of lows. {worst_errors(report)}"
-    :too_high => "{opening} is {dollars(value - highest)} above the most that the ranges allow."
-    :too_low => "{opening} is {dollars(lowest - value)} below the least that the ranges allow."
+    :wrong_reasons => "{opening} is believable, but it hides {hidden}"
+    :too_high =>
+      "{opening} is {dollars(value - highest)} above the most that the ranges allow.{ending}"
+    :too_low =>
+      "{opening} is {dollars(lowest - value)} below the least that the ranges allow.{ending}"
   }
 }
 
