@@ -2,8 +2,9 @@ import calls { Edit }
 import test_tabs { css }
 import server/scenarios { TestClient, wait }
 import ./account { joined }
-import ./fixtures { elm_street, published, supervisor, version }
+import ./fixtures { blank, elm_street, filled_in, published, supervisor, version, widened }
 import ./main { play }
+import ./practice
 import ./state { Status }
 import ./home { supervised_cases, trainee_cases }
 
@@ -110,5 +111,74 @@ test "a supervisor withdraws a case, copies it and deletes it" with test_tabs {
     for step in ["More", "Delete the draft", "Delete"] { tab.click(step) }
     expect tab.address() == "/"
       and supervised_cases(sue).map(it => it.title) == ["Elm Street (copy)"]
+  })
+}
+
+// ## Deleting
+
+// Begins to delete a draft, and then cancels. Returns what the question warned of.
+fn deletion_warnings(author: TestClient, id: Str) -> List<Text> {
+  tab = author.open_tab("/cases/{id}")
+  for step in ["More", "Delete the draft"] { tab.click(step) }
+  warnings = tab.texts(css("dialog p"))
+  tab.click("Cancel")
+  warnings
+}
+
+// Saves a worksheet in a case that has just been published, which is then withdrawn.
+fn begin_and_withdraw(trainee: TestClient, author: TestClient, id: Str) {
+  _ = trainee.send(Server.practice.save(id, Edit.of(blank(), filled_in([9_000]))))
+  author.send(Server.publishing.withdraw(version(id, 2)))
+}
+
+test "deleting a withdrawn case warns of worksheets, whether or not it has any" with test_tabs {
+  play(() => {
+    (sue, ann) = (supervisor(), joined("ann"))
+    (begun, untouched) = (published(sue, elm_street()), published(sue, widened(1)))
+    begin_and_withdraw(ann, sue, begun)
+    sue.send(Server.publishing.withdraw(version(untouched, 2)))
+    _ = sue.send(Server.authoring.update(untouched, Edit.of(widened(1), widened(2))))
+    for id in [begun, untouched] {
+      expect deletion_warnings(sue, id) == [
+        "This case was once published. Any worksheets that trainees saved for it will be deleted with it.",
+      ]
+    }
+
+    sue.send(Server.publishing.publish(version(begun, 3), none))
+    expect ann.send(Server.practice.open(begun)) is :working(it)
+      and it.worksheet == filled_in([9_000])
+  })
+}
+
+test "deleting a draft that was never published gives no warning, even for a copy" with test_tabs {
+  play(() => {
+    sue = supervisor()
+    (original, edited) = (published(sue, elm_street()), sue.send(Server.authoring.add(widened(1))))
+    begin_and_withdraw(joined("ann"), sue, original)
+    for i in 1..=2 {
+      _ = sue.send(Server.authoring.update(edited, Edit.of(widened(i), widened(i + 1))))
+    }
+
+    expect deletion_warnings(sue, edited).is_empty()
+    expect deletion_warnings(sue, sue.send(Server.authoring.duplicate(original))).is_empty()
+  })
+}
+
+test "a question that gave no warning can't delete a case that's since been begun" with test_tabs {
+  delay = each(0s, 30s)  // The longer one lets the screen catch up, behind the question.
+  play(() => {
+    (sue, sam, ann) = (supervisor(), supervisor("sam"), joined("ann"))
+    id = sue.send(Server.authoring.add(elm_street()))
+    tab = sue.open_tab("/cases/{id}")
+    for step in ["More", "Delete the draft"] { tab.click(step) }
+    sam.send(Server.publishing.publish(version(id, 1), none))
+    begin_and_withdraw(ann, sam, id)
+    wait(delay)
+    tab.click("Delete")
+    expect supervised_cases(sue).size == 1
+    for step in ["More", "Delete the draft"] { tab.click(step) }
+    expect tab.has_text(css("dialog"), "Any worksheets")
+    tab.click("Delete")
+    expect supervised_cases(sue).is_empty()
   })
 }

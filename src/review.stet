@@ -26,6 +26,7 @@ pub data Overview {
   // What it still lacks, if it's too unfinished to publish.
   obstacle: Text?,
   has_attempts: Bool,
+  was_withdrawn: Bool,
 }
 
 export query overview(user: User, now: Now, db: State, id: Text) -> Overview {
@@ -49,6 +50,7 @@ export query overview(user: User, now: Now, db: State, id: Text) -> Overview {
     shared: reuse.shared_ranges(db, user, id, answers),
     obstacle: publishing.obstacle(saved.sheet, answers),
     has_attempts: db.attempts.count_under(id) > 0,
+    was_withdrawn: saved.withdrawn is not none,
   }
 }
 

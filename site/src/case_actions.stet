@@ -41,8 +41,11 @@ pub view CaseActions(overview: Overview) {
   action delete() {
     skip if running
 
+    // A supervisor mustn't learn whether there are any.
+    warning = "This case was once published. Any worksheets that trainees saved for it will be deleted with it."
     if await dialog.confirm(
       "Delete {overview.sheet.title}?",
+      detail: if overview.was_withdrawn { warning } else { "" },
       accept: "Delete",
       is_destructive: true,
     ) {
