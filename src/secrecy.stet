@@ -5,6 +5,7 @@ import server/backend { Now, User }
 import server/private_rows { Private }
 import ../share/sheet { Sheet }
 import ./attempts
+import ./authoring { Version }
 import ./home
 import ./practice
 import ./progress
@@ -206,4 +207,25 @@ pub fn handing_in_keeps_secrets(
   here = outcome(() => practice.hand_in(user, now, edit db, id, seen, change))
   there = outcome(() => practice.hand_in(user, now, edit other, id, seen, change))
   proof_only(identical(here, there) and has_same_work(db, other, (id, user.id)))
+}
+
+// Deleting a case removes its worksheets, but gives the same answer whether or not it has any.
+pub fn deleting_keeps_secrets(
+  edit db: State,
+  swap: Swap,
+  user: User,
+  seen: Seen<Version>,
+) -> ProofOnly<Bool> fails nothing {
+  claim result
+
+  if not swap.is_secret_from(user, db) { return proof_only(true) }
+  if user.role == Role.trainee.rank() { return proof_only(true) }  // See supervisors_only.stet.
+  var other = copy db
+
+  // allow(lost-edit): the other world is only compared.
+  swap.apply(edit other)
+  here = outcome(() => authoring.delete(user, edit db, seen))
+  there = outcome(() => authoring.delete(user, edit other, seen))
+  id = seen.value.id
+  proof_only(identical(here, there) and identical(db.cases.row(id), other.cases.row(id)))
 }

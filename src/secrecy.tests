@@ -13,6 +13,7 @@ import ./fixtures {
 }
 import ./main { play }
 import ./publishing
+import ./people
 
 with scenarios
 
@@ -84,13 +85,27 @@ test "nobody else can tell what's in a worksheet, or that it's been begun" {
   set_time_limit(5m)
   two_worlds.run(play, worlds => {
     (sue, ann, bo) = (supervisor(), joined("ann"), joined("bo"))
-    id = published(sue, elm_street())
-    saving = Server.practice.save(id, Edit.of(blank(), filled_in([1])))
-    _ = worlds.secretly(owner: ann, outsiders: [copy sue, copy bo], () => ann.post_call(saving))
+    (id, unwanted) = (published(sue, elm_street()), published(sue, widened(1)))
+    change = Edit.of(blank(), filled_in([1]))
+    _ = worlds.secretly(owner: ann, outsiders: [copy sue, copy bo], () => {
+      _ = ann.send(Server.practice.save(unwanted, change))
+      ann.post_call(Server.practice.save(id, change))
+    })
+
+    sue.send(Server.publishing.withdraw(version(unwanted, 2)))
+    _ = sue.send(Server.review.overview(unwanted))
+    sue.send(Server.authoring.delete(version(unwanted, 3)))
     try_to_supervise(bo, id, 2)
     sue.send(Server.publishing.withdraw(version(id, 2)))
     sue.send(Server.publishing.publish(version(id, 3), none))
+    sue.send(Server.publishing.close(version(id, 4)))
+    sue.send(Server.publishing.set_deadline(version(id, 5), none))
     _ = bo.send(handing_in(id, faultless))
+
+    // two_worlds can't make up this withdrawal either.
+    sue.send(Server.people.invite("Flo", "flo@example.com", :trainee))
+    flo = sue.send(Server.people.list()).first_where(person => person.is_invited) else never
+    sue.send(Server.people.withdraw(flo.id))
   })
 }
 
