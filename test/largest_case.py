@@ -1,11 +1,12 @@
 #!/usr/bin/env python3
-"""Takes the largest case that's allowed through the built server, from draft to marking."""
+"""Takes the largest case that's allowed through the built server, from draft to copy."""
 import http.cookiejar
 import json
 import os
 import re
 import subprocess
 import time
+import urllib.error
 import urllib.request
 import uuid
 
@@ -74,7 +75,26 @@ def check():
 
     marking = admin("review/results", id=case_id)["attempts"][0]["marking"]
     assert marking["value"] == MOST and marking["score"] == 150 * MOST, marking
-    assert marking["verdict"] == "wrong_reasons", marking
+    assert marking["verdict"] == "wrong_reasons" and marking["cancels"], marking
+    check_copy(admin, case_id)
+
+
+def check_copy(admin, original_id):
+    copy_id = admin("authoring/duplicate", id=original_id)
+    shared = admin("review/overview", id=copy_id)["shared"]
+    assert shared == {"titles": [LABEL], "difference_ids": list(range(150))}, shared
+    try:
+        admin("publishing/publish", seen={"id": copy_id, "revision": 1}, deadline=None)
+    except urllib.error.HTTPError as refusal:
+        assert b"ranges in common" in refusal.read()
+    else:
+        raise AssertionError("the copy was published with its original's ranges")
+
+    was, now = admin("authoring/draft", id=copy_id), largest_case()
+    for difference in now["differences"]:
+        difference["high"] = MOST
+    admin("authoring/update", id=copy_id, change={"was": was, "now": now})
+    admin("publishing/publish", seen={"id": copy_id, "revision": 2}, deadline=None)
 
 
 settings = {"ADMIN_EMAIL": "admin@example.com", "ADMIN_PASSWORD": PASSWORD, "SMTP": "log"}
