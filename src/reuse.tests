@@ -144,6 +144,16 @@ test "each published case that's in the way is named, and no draft or other case
   })
 }
 
+test "the longest title that's in the way fits on a phone" {
+  play(() => {
+    sue = supervisor()
+    _ = published(sue, CaseForm { ..elm_street(), title: "W".repeat(80) })
+    tab = sue.open_tab("/cases/{sue.send(Server.authoring.add(elm_street()))}")
+    tab.resize(390, 800)
+    expect tab.is_visible("W".repeat(80)) and not tab.overflows_horizontally(css(".alert"))
+  })
+}
+
 test "a supervisor who was about to publish is refused if another gets there first" {
   play(() => {
     sue = supervisor()

@@ -69,7 +69,7 @@ view CaseScreen(id: Text, edit part: Part = :results) at "/cases/{id}" in Shell 
 view NewRangesNeeded(sheet: Sheet, shared: SharedRanges) {
   if shared.titles.is_empty() { return }
   <div class="alert warning">
-    <div class="stack">
+    <div class="prose">
       <p>
         "This draft can't be published, since it has ranges in common with {shared.titles.size.with_noun("published case", "published cases")}: "
         <strong>{locale.list(shared.titles)}</strong>
