@@ -16,6 +16,8 @@ pub fn overall(sheet: Sheet, answers: AnswerKey, work: Work) -> Marking {
   claim result.score == sheet.differences.sum(it => distance(it.id, answers, work))
 
   adjustments = sheet.differences.map(difference => adjustment_for(difference, answers, work))
+  prove adjustments.sum(it => it.error().abs())
+    == sheet.differences.sum(it => distance(it.id, answers, work))
   mark(sheet.sales.map(sale => sale.price), adjustments, answers.large_error)
 }
 
