@@ -2,7 +2,7 @@
 
 ## Open questions
 
-- **Should every old draft get the warning about saved worksheets?** The first release didn't record withdrawals, so a case that was last withdrawn under it looks like a draft that was never published, and is deleted without that warning. Looking for its worksheets would tell a supervisor that there are some. Warning of every old draft would cover it, but would also warn of drafts that were never published.
+None.
 
 ## Rules that always hold
 
@@ -24,17 +24,21 @@
 - The score adds up those distances. A high never offsets a low, so only an attempt with every adjustment in range scores $0.
 - Each difference is marked once, by the trainee's amount for it and its own range. The sales' scores add up to the whole score.
 - Highs don't offset lows in a class's errors or a trainee's progress either.
-- The final value is the plain average of the adjusted sales, to the nearest dollar.
-- A value is believable when it's between the one that all the ranges' low ends give and the one that all their high ends give.
+- The final value is the average of the adjusted sales, to the nearest dollar, with halves up. It's weighted by the trainee's weights if the case asks for them, and otherwise plain. Values are compared after rounding.
+- Weights are *acceptable* when each is in its range and they total 100.
+- Believable values run from the least to the most that in-range adjustments can give, with acceptable weights if the case asks for them. Every screen uses these.
+- An attempt with every adjustment in range, and acceptable weights if it's asked for them, always has a believable value. No other attempt is "Right for the right reasons".
+- No choice of weights changes the dollar score, the highs, the lows or a sale's own marking.
+- The weighting score adds up the points by which weights fall outside their ranges, and highs don't offset lows. A case that doesn't ask for weights has none.
 - The supervisor sets each case's figure for a large error.
 - A sale or a whole attempt is pointed out for large errors that cancel just when its highs and its lows each add up to that figure, whether or not its value is believable. So several small lows that hide one big high count too.
 
 ### Attempts
 
 - A trainee has one attempt at each case.
-- A trainee sees a case's ranges only after handing in their attempt at it.
-- Nobody can change or remove an attempt that's been handed in.
-- A trainee hands in only in their own name, while the case is open, and with an amount for every adjustment.
+- A trainee learns nothing of a case's ranges, for dollars or for weights, before handing in their attempt at it.
+- Nobody can change or remove an attempt that's been handed in, or its weights.
+- A trainee hands in only in their own name, while the case is open, and with an amount for every adjustment. If the case asks for weights, every sale needs one, and they total exactly 100.
 - A hand-in that meets those conditions, from a screen that's up to date, is accepted and saves just what was entered.
 - Only its trainee can write in a worksheet.
 - Only a supervisor gives feedback, and only on an attempt that's been handed in.
@@ -43,7 +47,8 @@
 
 - Only a supervisor can change a case or its ranges.
 - A published case has at least one adjustment to make and a range for each, and no range's low end is above its high end.
-- No case is newly published while another published case, open or closed, has a range in common with it. A refusal changes nothing.
+- A published case that asks for weights has two sales or more, and a weight range for each. The low ends total at most 100, and the high ends at least 100.
+- No case is newly published while another published case, open or closed, has a range in common with it, for dollars or for a weight. A refusal changes nothing.
 - A case and its ranges can be edited or deleted only while it's a draft.
 - A case says when it was last withdrawn, so any correction that a trainee could have missed has a date.
 - Once someone has handed in, a case can't go back to being a draft. So a marking never changes.
@@ -52,20 +57,29 @@
 
 - A case has up to 6 sales and 25 features.
 - Money is in whole dollars, up to $999,999,999. It can be typed as 5000, 5 000, +5,000, -$5,000 or (5,000). A misplaced comma, space or dollar sign is refused.
+- A weight, and each end of a weight range, is a whole percent from 0 to 100. It can be typed as 60 or 60%.
+- A draft may leave both ends of a weight range blank, and its screen says what it lacks. A case that stops asking for weights keeps its finished weight ranges, unused and unseen by trainees, in case it or a copy asks again.
+- A worksheet can be saved with blank weights and any total. Until every sale has one and they total 100, it shows their total and no final value.
+- The worksheet and the report give each sale's gross and net adjustments in dollars, and as percentages of its price, to one decimal, with halves away from zero. One that rounds to 0.0% has no sign.
+- At 1,280 pixels wide, the worksheet shows six sales without scrolling sideways.
 - Titles, addresses and details take up to 80 characters. Notes, reasoning and feedback take up to 5,000.
 - A large error is $5,000 unless the supervisor changes it.
 - An attempt whose large errors cancel is "Right for the wrong reasons" if its value is believable, and otherwise "Too high" or "Too low". Either way, its explanation gives both totals, and names the worst high and the worst low.
+- A believable value is also "Right for the wrong reasons" when the weights rescued it: with the trainee's own adjusted prices, all acceptable weights give too high a value, or all give too low a one. Its explanation gives the nearest such value, and any large errors that cancel too.
+- In a case that asks for weights, "Believable, with errors" says whether adjustments, weights or both were outside their ranges.
+- The weighting score appears beside an attempt's score, wherever that does, and a class's average has one too, to the nearest point. The report charts how far each weight is outside its range, and the class's results count each sale's low, in-range and high weights.
+- A trainee's errors by feature, and the count of what they've saved on a case's card, are of adjustments alone.
 - An adjustment is labeled "Wrong direction" if it adds where its whole range subtracts, or the other way round.
 - A case closes at its deadline, if it has one, or when a supervisor closes it. It can be reopened.
 - Closing a case doesn't show its ranges to those who haven't handed in, and they can't save their worksheets while it's closed.
 - Until someone hands in, a supervisor can withdraw a case to correct it. Saved worksheets are kept, unless the case is then deleted.
-- The question before deleting a case that was ever published says that any saved worksheets go with it, whether or not there are any. A draft that was never published gets no such warning, even if it's a copy of one that was.
-- A correction keeps the amounts that trainees have saved. Once the case is published again, every trainee is told to check any earlier work, on the worksheet and as they hand in. They aren't told what changed, or whether anything did.
+- The question before deleting a case that was ever published says that any saved worksheets go with it, whether or not there are any. A draft that was never published gets no such warning, even if it's a copy of one that was. Nor does a case that was last withdrawn before withdrawals were recorded.
+- A correction keeps the amounts and weights that trainees have saved. Weights for a removed sale, or for a case that no longer asks, are ignored, and go at the next save. Once the case is published again, every trainee is told to check any earlier work, on the worksheet and as they hand in. They aren't told what changed, or whether anything did.
 - A supervisor who is made a trainee may try any case, even one whose ranges they saw.
-- A copy starts with its original's ranges, and each use of the sample with the sample's. Two cases have a range in common if that difference still has the same two ends in both. Drafts don't count against each other.
-- A draft's screen names the published cases that are in its way, and each adjustment that needs a new range, by feature and sale. Any advice to make a copy says that it needs new ranges.
+- A copy starts with its original's ranges, and each use of the sample with the sample's. Two cases have a range in common if that difference still has the same two ends in both, or if both ask for weights and that sale's weight range does. Drafts don't count against each other.
+- A draft's screen names the published cases that are in its way, and each adjustment that needs a new range, by feature and sale, and each sale whose weight does. Any advice to make a copy says that it needs new ranges.
 - Cases that an earlier release published with ranges in common stay published. They can be closed and reopened, with a warning. One that's withdrawn is a draft like any other, and needs new ranges.
 - An attempt has one piece of feedback. Any supervisor can rewrite it, and saving it blank removes it.
 - A trainee's progress counts features of different cases as one if they have the same name, in capitals or not.
 - A case's "Not handed in" list has every trainee who isn't disabled, even one who hasn't accepted their invitation.
-- Unsaved typing in a worksheet or a case is kept on the device through a reload, and erased at a sign-out. If a correction removes a difference that had an unsaved amount, the worksheet's typing is only listed, to copy.
+- Unsaved typing in a worksheet or a case is kept on the device through a reload, and erased at a sign-out. If a correction removes the field of an unsaved amount or weight, the worksheet's typing is only listed, to copy.

@@ -15,6 +15,10 @@ Handing in a case shows a trainee its ranges. So a copy, or a second use of the 
 - A typing mistake in a case that has an attempt stays, since a corrected copy would need new ranges too.
 - Cases that were published with ranges in common before this rule stay published, and a trainee can still read one's ranges in the other.
 
+## Deleting an old draft
+
+Deleting a case that was once published warns that its saved worksheets go with it. The first release didn't record withdrawals, so a case that was last withdrawn under it is deleted without that warning.
+
 ## Starting it
 
 It needs Node 22.15 or later.
