@@ -1,7 +1,9 @@
 import test_tabs { BrowserTab, css }
 import server/scenarios { TestClient, becomes_true, kill, start, wait }
 import ./account { joined }
-import ./fixtures { blank, elm_street, filled_in, published, supervisor, version }
+import ./fixtures {
+  blank, elm_street, filled_in, hand_in_amounts, published, published_sample, supervisor, version,
+}
 import ./main { play }
 import ./publishing
 import ./authoring
@@ -63,8 +65,10 @@ test "the worksheet adds up what's typed, and is saved for another device" with 
     tab.click("Elm Street")
     expect tab.is_visible("Final value $310,000") and tab.count(css(".cell.same")) == 2
     type_adjustments(tab)
-    expect tab.texts(css(".totals dd"))
-      == ["$29,000", "+$11,000", "$311,000", "$33,000", "−$9,000", "$311,000"]
+    expect tab.texts(css(".totals dd")) == [
+      "$29,000 (9.7%)", "+$11,000 (+3.7%)", "$311,000", "$33,000 (10.3%)", "−$9,000 (−2.8%)",
+      "$311,000",
+    ]
     expect tab.is_visible("Final value $311,000")
 
     tab.type("Pool at 3 Pine Rd", "")
@@ -72,6 +76,26 @@ test "the worksheet adds up what's typed, and is saved for another device" with 
     tab.click("Save for later")
     expect saved_worksheet(ann, id) == filled_in([20_000, -9_000, 12_000])
     expect ann.open_tab("/practice/{id}", browser: "phone").value("Baths at 2 Oak Ave") == "−$9,000"
+  })
+}
+
+test "the worksheet and the report give each sale's gross and net, as percentages too"
+    with test_tabs {
+  play(() => {
+    (id, ann) = (published_sample(supervisor()), joined("ann"))
+    tab = ann.open_tab("/practice/{id}")
+    tab.type("Date of sale at 27 Birch Lane", "+3,500")
+    tab.type("Living area at 27 Birch Lane", "+9,000")
+    tab.type("Garage at 27 Birch Lane", "+25,000")
+    tab.type("Basement at 27 Birch Lane", "-32,000")
+    birch: List<Text> = ["$69,500 (17.5%)", "+$5,500 (+1.4%)"]
+    expect tab.texts(css(".totals dd"))[..2] == birch
+
+    hand_in_amounts(ann, id, [3_500, 9_000, 25_000, -32_000, 0, -12_000, -8_000, 0, 0, 0, 0, 0])
+    report = ann.open_tab("/practice/{id}", browser: "phone")
+    expect report.texts(css(".gross-and-net dd"))
+      == birch + ["$20,000 (4.9%)", "−$20,000 (−4.9%)", "$0 (0.0%)", "$0 (0.0%)"]
+    expect report.has_text(css(".band"), "$400,883 to $410,783")
   })
 }
 

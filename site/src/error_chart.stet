@@ -2,6 +2,7 @@
 import ../../share/marking { Adjustment }
 import ../../src/marked_sheet { Line, MarkedSale }
 import ./charts { AxisLabels, ErrorBars }
+import ./gross_and_net { GrossAndNet }
 import ./money { dollars, range_text, signed }
 
 pub view ErrorChart(sales: List<MarkedSale>) {
@@ -17,6 +18,12 @@ pub view ErrorChart(sales: List<MarkedSale>) {
         <p class="muted">
           "Sold for {dollars(marked.sale.price)}, adjusted to {dollars(marked.marking.value)}"
         </p>
+        <dl class="gross-and-net">
+          <GrossAndNet
+            sale={marked.sale}
+            amounts={marked.lines.map(line => Int(line.adjustment.amount))}
+          />
+        </dl>
         if marked.marking.cancels {
           <span class="badge danger">"Large errors cancel in this sale"</span>
         }

@@ -13,6 +13,13 @@ pub fn signed(amount: Int) -> Text {
 
 pub fn range_text(range: Range) -> Text { "{signed(range.low)} to {signed(range.high)}" }
 
+// An amount as a percentage of a price, to one decimal, with halves away from zero.
+pub fn percent_of(amount: Int, price: Price, plus: Str = "") -> Text {
+  tenths = (2_000 * amount.abs() + price) / (2 * Int(price))
+  sign = if tenths == 0 { "" } else if amount < 0 { "−" } else { plus }
+  "{sign}{(tenths / 10).with_commas()}.{tenths % 10}%"
+}
+
 // Reads whole dollars as people type them, such as 5000, +5,000, -$5,000 or (5,000).
 pub fn read_dollars(typed: Str) -> Int? {
   text = typed.trim()

@@ -1,6 +1,14 @@
 expect dollars(1_234) == "$1,234" and signed(1_234) == "+$1,234"
 expect signed(-50) == "−$50" and signed(0) == "$0"
 
+test "a percentage has one decimal, with halves away from zero" {
+  expect percent_of(45_000, 400_000) == "11.3%" and percent_of(-45_000, 400_000) == "−11.3%"
+  expect percent_of(44_999, 400_000) == "11.2%" and percent_of(-44_999, 400_000) == "−11.2%"
+  expect percent_of(200, 400_000, plus: "+") == "+0.1%" and percent_of(-200, 400_000) == "−0.1%"
+  expect percent_of(each(-199, 0, 199), 400_000, plus: "+") == "0.0%"
+  expect percent_of(25 * 999_999_999, 1) == "2,499,999,997,500.0%"
+}
+
 test "dollars are read as people type them" {
   expect read_dollars(each("5000", "5,000", "5 000", "+$5,000", " $ 5000 ")) == 5_000
   expect read_dollars(each("-5000", "-$5,000", "$-5,000", "−5,000", "($5,000)", "( 5000 )"))

@@ -12,7 +12,8 @@ import ../../src/practice { Assignment }
 import ../../src/worksheet { Worksheet }
 import ./badges { Deadline }
 import ./comparison_grid { ComparisonGrid }
-import ./money { AmountInput, dollars, signed }
+import ./gross_and_net { GrossAndNet }
+import ./money { AmountInput, dollars }
 
 pub view WorksheetForm(assignment: Assignment) {
   var draft = Draft.of(assignment.worksheet)
@@ -129,10 +130,7 @@ view SaleTotals(sheet: Sheet, sale: Sale, amounts: Map<Int, Int>) {
   live own =
     sheet.differences.filter(it => it.sale_id == sale.id).map(it => amounts.get(it.id) else 0)
 
-  <dt>"Gross"</dt>
-  <dd>{dollars(@own.sum(amount => amount.abs()))}</dd>
-  <dt>"Net"</dt>
-  <dd>{signed(@own.sum())}</dd>
+  <GrossAndNet sale={sale} amounts={@own}/>
   <dt>"Adjusted price"</dt>
   <dd><strong>{dollars(sale.price + @own.sum())}</strong></dd>
 }
