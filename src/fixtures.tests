@@ -1,7 +1,7 @@
 // A small case that the scenes share.
 import calls { Edit, ExportCall, Seen }
 import server/scenarios { TestClient }
-import ../share/dollars { Amount }
+import ../share/dollars { Amount, Price }
 import ../share/sheet { Feature, Sale }
 import ./authoring { Version }
 import ./case_form { CaseForm, RangedDifference }
@@ -59,6 +59,15 @@ pub fn one_sale() -> CaseForm {
       difference(1, 20, 10, "1-car", 9_000, 11_000),
       difference(2, 20, 11, "Finished", -21_000, -19_000),
     ],
+  }
+}
+
+// Six sales at that price, each of which differs in every feature.
+pub fn six_sales(price: Price) -> CaseForm {
+  CaseForm {
+    ..elm_street(),
+    sales: List.filled_by(6, id => Sale { id, address: "{id + 1}07 Massachusetts Avenue", price }),
+    differences: List.filled_by(18, id => difference(id, id / 3, 10 + id % 3, "Original, 1988", -15_000, -12_000)),
   }
 }
 

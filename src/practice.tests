@@ -2,7 +2,8 @@ import test_tabs { BrowserTab, css }
 import server/scenarios { TestClient, becomes_true, kill, start, wait }
 import ./account { joined }
 import ./fixtures {
-  blank, elm_street, filled_in, hand_in_amounts, published, published_sample, supervisor, version,
+  blank, elm_street, filled_in, hand_in_amounts, published, published_sample, six_sales, supervisor,
+  version,
 }
 import ./main { play }
 import ./publishing
@@ -165,6 +166,20 @@ test "on a phone, nothing overflows, and the marking opens at its verdict" with 
     wait(1s)
     expect 0.0 < tab.bounding_box(css(".verdict")).y < 300.0
     expect not tab.overflows_horizontally(css("html"))
+  })
+}
+
+test "at 1,280 pixels, all six sales show without scrolling sideways" with test_tabs {
+  (price, amount) = each((1_250_000, "-125,000"), (999_999_999, "-999,999,999"))
+  play(() => {
+    tab = joined("ann").open_tab("/practice/{published(supervisor(), six_sales(price))}")
+    tab.resize(1_280, 800)
+    tab.type("Garage at 607 Massachusetts Avenue", amount)
+    columns = tab.bounding_boxes(css(".column"))
+    expect columns.size == 7 and columns.all(it => it.x >= 0.0 and it.x + it.width <= 1_280.0)
+    for box in ["html", ".grid", ".column:last-child"] {
+      expect not tab.overflows_horizontally(css(box))
+    }
   })
 }
 

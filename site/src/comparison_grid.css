@@ -31,11 +31,24 @@ small { display: block; color: var(--muted-foreground) }
 .foot {
   display: grid;
   grid-template-columns: auto auto;
+  align-content: start;
   align-items: baseline;
   gap: .15rem .5rem;
   padding-block: .75rem;
 }
 .foot :global(dd) { margin: 0; text-align: end; font-variant-numeric: tabular-nums }
+
+.foot :global(dt) { white-space: nowrap }
+
+/* Six sales fit in 1,280 pixels, with each total below its label. */
+@media (width > 40rem) {
+  .crowded .grid { grid-auto-columns: minmax(10rem, 1fr) }
+  .crowded .column > * { padding-inline: .5rem }
+  .crowded .cell > span { flex-basis: 100% }
+  .crowded .cell :global(input) { width: 100% }
+  .crowded .cell :global(.badge) { white-space: normal }
+  .crowded .foot { grid-template-columns: minmax(0, 1fr) }
+}
 
 @media (min-width: 75rem) {
   .roomy { grid-template-columns: 17rem minmax(0, 1fr) }
