@@ -40,7 +40,7 @@ pub table Verdict | label: Str {
 pub data Marking {
   value: Int,
 
-  // The least and the most that the value could be with every adjustment in its range.
+  // The least and the most that the value could be with everything in its range.
   lowest: Int,
   highest: Int,
 
@@ -52,6 +52,12 @@ pub data Marking {
 
   // Whether the highs and the lows each add up to a large error, whatever the value is.
   cancels: Bool,
+
+  // The points by which the weights are outside their ranges, if the case asks for weights.
+  weighting_score: Int? = none,
+
+  // If the weights rescued a believable value, the nearest that acceptable ones would have given.
+  rescued_from: Int? = none,
 }
 
 // Marks the adjustments to these sales, which may be all of a case's or just one.
@@ -64,6 +70,7 @@ pub fn mark(prices: [Price], adjustments: [Adjustment], large_error: Price) -> M
   claim result.lows == adjustments.sum(it => max(0, it.range.low - it.amount))
   claim result.score == adjustments.sum(it => it.error().abs())
   claim result.score == result.highs + result.lows
+  claim result.weighting_score is none and result.rescued_from is none
   claim result.cancels == (result.highs >= large_error and result.lows >= large_error)
   claim (result.verdict == :too_high) == (result.value > result.highest)
   claim (result.verdict == :too_low) == (result.value < result.lowest)
@@ -95,13 +102,13 @@ pub fn mark(prices: [Price], adjustments: [Adjustment], large_error: Price) -> M
     has_errors: score > 0,
     is_above: value > highest,
     is_below: value < lowest,
-    cancels: cancels,
+    is_lucky: cancels,
   )
 
   Marking { value, lowest, highest, highs, lows, score, verdict, cancels }
 }
 
-table verdict_for(has_errors: Bool, is_above: Bool, is_below: Bool, cancels: Bool) -> Verdict {
+pub table verdict_for(has_errors: Bool, is_above: Bool, is_below: Bool, is_lucky: Bool) -> Verdict {
   false | _    | _    | _     => :right_reasons
   _     | true | _    | _     => :too_high
   _     | _    | true | _     => :too_low
