@@ -27,6 +27,7 @@ pub data Sheet {
   features: List<Feature> = [],
   sales: List<Sale> = [],
   differences: List<Difference> = [],
+  asks_for_weights: Bool = false,
 }
   where sales.size <= max_sales
     and features.size <= max_features

@@ -1,10 +1,9 @@
 import calls { Edit, Seen }
 import tasks
 import server/scenarios { anonymous, wait }
-import ../share/sheet { Sale }
 import ./account { joined, signed_in }
 import ./authoring
-import ./case_form
+import ./case_form { RangedSale }
 import ./fixtures {
   blank, canceling, elm_street, faultless, filled_in, handing_in, published, supervisor, version,
   widened,
@@ -60,7 +59,7 @@ test "a sale with no differences still counts toward the final value" {
   play(() => {
     (ann, ann_id) = invited("ann")
     var form = elm_street()
-    form.sales.push(Sale { id: 22, address: "4 Ash Ln", price: 341_000 })
+    form.sales.push(RangedSale { id: 22, address: "4 Ash Ln", price: 341_000 })
     (id, seen) = (published(supervisor(), form), Seen.of(case_form.sheet_of(form)))
     _ = ann.send(Server.practice.hand_in(id, seen, Edit.of(blank(), filled_in(canceling))))
 

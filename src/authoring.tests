@@ -1,7 +1,7 @@
 import test_tabs { css }
 import server/scenarios { wait }
 import ./account { joined, sign_in_by_form }
-import ./fixtures { elm_street, supervisor, version }
+import ./fixtures { elm_street, maple_court, supervisor, version }
 import ./main { play }
 import ./home { supervised_cases }
 
@@ -18,6 +18,17 @@ test "a draft is read back as it was written, and can be copied and deleted" {
     expect sue.send(Server.authoring.draft(id)) fails e and e.kind is :not_found
     expect sue.send(Server.authoring.draft(copy_id))
       == CaseForm { ..elm_street(), title: "Elm Street (copy)" }
+  })
+}
+
+test "weight ranges are read back and copied, even while the draft doesn't ask for weights" {
+  form = CaseForm { ..maple_court(), asks_for_weights: each(true, false) }
+  play(() => {
+    sue = supervisor()
+    id = sue.send(Server.authoring.add(form))
+    expect sue.send(Server.authoring.draft(id)) == form
+    expect sue.send(Server.authoring.draft(sue.send(Server.authoring.duplicate(id))))
+      == CaseForm { ..form, title: "Maple Court (copy)" }
   })
 }
 
@@ -78,6 +89,45 @@ test "a supervisor writes a case, and mends a range that's backward" with test_t
       and saved.large_error == 5_000
       and saved.sales[0].price == 250_000
     expect saved.differences.map(it => (it.low, it.high)) == [(some(-6_000), some(-4_000))]
+  })
+}
+
+test "a supervisor asks for weights, and mends a weight range" with test_tabs {
+  play(() => {
+    sue = supervisor()
+    id = sue.send(Server.authoring.add(elm_street()))
+    tab = sue.open_tab("/cases/{id}/edit")
+    expect not tab.is_visible("Lowest weight for sale 1")
+    tab.click("Ask trainees to weight the sales")
+    tab.type("Lowest weight for sale 1", "50%")
+    for (typed, message) in [
+      ("101", "Enter a whole percent, from 0 to 100."),
+      ("49", "The highest can't be below the lowest."),
+      ("", "Give both ends of the range, or neither for now."),
+    ] {
+      tab.type("Highest weight for sale 1", typed)
+      tab.click("Save draft")
+      expect tab.texts(css(".weight-range .field-error")) == [message]
+    }
+
+    tab.type("Highest weight for sale 1", "70")
+    tab.click("Save draft")
+    saved = sue.send(Server.authoring.draft(id))
+    expect saved.asks_for_weights
+    expect saved.sales.map(it => (it.low, it.high)) == [(some(50), some(70)), (none, none)]
+  })
+}
+
+test "an unfinished weight range doesn't stop a draft that no longer asks" with test_tabs {
+  typed = each("", "10", "lots")
+  play(() => {
+    sue = supervisor()
+    id = sue.send(Server.authoring.add(maple_court()))
+    tab = sue.open_tab("/cases/{id}/edit")
+    tab.type("Highest weight for sale 2", typed)
+    for step in ["Ask trainees to weight the sales", "Save draft"] { tab.click(step) }
+    saved = sue.send(Server.authoring.draft(id))
+    expect not saved.asks_for_weights and saved.sales.map(it => it.low) == [some(50), none, some(0)]
   })
 }
 

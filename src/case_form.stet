@@ -1,10 +1,11 @@
-// A case as a supervisor edits it, with each range beside its difference. It's saved in two parts,
-// so that the sheet can be shown without the ranges.
+// A case as a supervisor edits it, with each range beside its difference or its sale. It's saved in
+// two parts, so that the sheet can be shown without the ranges.
 import calls
 import ../share/dollars { Amount, Price, Range }
 import ../share/sheet {
   Difference, Feature, Label, Prose, Sale, Sheet, fit_together, max_features, max_sales,
 }
+import ../share/weights { Weight, WeightRange }
 import ./state { AnswerKey }
 
 // A draft may leave both ends blank for now.
@@ -17,14 +18,24 @@ pub data RangedDifference {
   high: Amount? = none,
 }
 
+// The same goes for the ends of a sale's weight range.
+pub data RangedSale {
+  key id: Int,
+  address: Label,
+  price: Price,
+  low: Weight? = none,
+  high: Weight? = none,
+}
+
 pub data CaseForm {
   title: Label,
   address: Label,
   notes: Prose = "",
   large_error: Price = 5_000,
   features: List<Feature> = [],
-  sales: List<Sale> = [],
+  sales: List<RangedSale> = [],
   differences: List<RangedDifference> = [],
+  asks_for_weights: Bool = false,
 }
 
 // The differences that the form shows, which are those whose sale and feature are still there.
@@ -35,38 +46,72 @@ spec fn CaseForm.shown_differences(self) -> [RangedDifference] {
   )
 }
 
+spec fn CaseForm.has_distinct_ids(self) -> Bool {
+  @shown_differences().all_distinct(it => it.id) and @sales.all_distinct(it => it.id)
+}
+
 pub spec fn CaseForm.has_sheet(self, sheet: Sheet) -> Bool {
   (sheet.title, sheet.address, sheet.notes) == (@title, @address, @notes)
     and sheet.features == @features
-    and sheet.sales == @sales
+    and sheet.asks_for_weights == @asks_for_weights
+    and sheet.sales.map(it => (it.id, it.address, it.price))
+      == @sales.map(it => (it.id, it.address, it.price))
     and sheet.differences.map(it => (it.id, it.sale_id, it.feature_id, it.detail))
       == @shown_differences().map(it => (it.id, it.sale_id, it.feature_id, it.detail))
 }
 
-// Whether each difference has the ends that were typed beside it, or no range if they're blank.
+// Whether each difference and sale has the ends that were typed beside it, or none if they're
+// blank.
 pub spec fn CaseForm.has_answers(self, answers: AnswerKey) -> Bool {
-  answers.large_error == @large_error and every it in @shown_differences() {
-    answers.ranges.get(it.id)?.low == it.low and answers.ranges.get(it.id)?.high == it.high
+  answers.large_error == @large_error
+    and has_typed_ends(answers.weight_ranges, @sales)
+    and every it in @shown_differences() {
+      answers.ranges.get(it.id)?.low == it.low and answers.ranges.get(it.id)?.high == it.high
+    }
+}
+
+spec fn has_typed_ends(ranges: Map<Int, WeightRange>, sales: [RangedSale]) -> Bool {
+  every it in sales {
+    ranges.get(it.id)?.low == it.low and ranges.get(it.id)?.high == it.high
   }
 }
 
 pub fn join(sheet: Sheet, answers: AnswerKey) -> CaseForm {
-  Sheet { title, address, notes, features, sales, .. } = sheet
+  Sheet { title, address, notes, features, asks_for_weights, .. } = sheet
+  sales = sheet.sales.map(sale => {
+    range = answers.weight_ranges.get(sale.id)
+    RangedSale {
+      id: sale.id,
+      address: sale.address,
+      price: sale.price,
+      low: range?.low,
+      high: range?.high,
+    }
+  })
+
   differences = sheet.differences.map(difference => {
     Difference { id, sale_id, feature_id, detail } = difference
     range = answers.ranges.get(id)
     RangedDifference { id, sale_id, feature_id, detail, low: range?.low, high: range?.high }
   })
 
-  CaseForm { title, address, notes, large_error: answers.large_error, features, sales, differences }
+  CaseForm {
+    title,
+    address,
+    notes,
+    large_error: answers.large_error,
+    features,
+    sales,
+    differences,
+    asks_for_weights,
+  }
 }
 
 pub fn sheet_of(form: CaseForm) -> Sheet {
-  claim if succeeds {
-    form.has_sheet(result) and form.shown_differences().all_distinct(it => it.id)
-  }
+  claim if succeeds { form.has_sheet(result) and form.has_distinct_ids() }
 
-  CaseForm { title, address, notes, features, sales, .. } = form
+  CaseForm { title, address, notes, features, asks_for_weights, .. } = form
+  sales = form.sales.map(it => Sale { id: it.id, address: it.address, price: it.price })
   if sales.size > max_sales or features.size > max_features {
     fail calls.invalid("A case can have up to {max_sales} sales and {max_features} features.")
   }
@@ -82,13 +127,11 @@ pub fn sheet_of(form: CaseForm) -> Sheet {
     fail calls.invalid("A sale, a feature or a difference is in this case twice. Remove one.")
   }
 
-  Sheet { title, address, notes, features, sales, differences }
+  Sheet { title, address, notes, features, sales, differences, asks_for_weights }
 }
 
 pub fn answers_of(form: CaseForm) -> AnswerKey {
-  claim if succeeds and form.shown_differences().all_distinct(it => it.id) {
-    form.has_answers(result)
-  }
+  claim if succeeds and form.has_distinct_ids() { form.has_answers(result) }
 
   var ranges = Map<Int, Range>()
   for position, difference in form.differences {
@@ -108,7 +151,21 @@ pub fn answers_of(form: CaseForm) -> AnswerKey {
     }
   }
 
-  AnswerKey { large_error: form.large_error, ranges }
+  AnswerKey { large_error: form.large_error, ranges, weight_ranges: weight_ranges_of(form.sales) }
+}
+
+fn weight_ranges_of(sales: [RangedSale]) -> Map<Int, WeightRange> {
+  claim if succeeds and sales.all_distinct(it => it.id) { has_typed_ends(result, sales) }
+
+  var ranges = Map<Int, WeightRange>()
+  for position, sale in sales {
+    check_ends(sale.low, sale.high, "sales[{position}].high")
+    if sale.low is some(low) and sale.high is some(high) {
+      ranges[sale.id] = WeightRange { low, high }
+    }
+  }
+
+  ranges
 }
 
 // One supervisor may remove a sale or a feature while another adds a difference to it. The form no
@@ -119,10 +176,14 @@ fn is_attached(form: CaseForm, difference: RangedDifference) -> Bool {
 }
 
 fn range_of(difference: RangedDifference, position: Int) -> Range? {
-  field: Text = "differences[{position}].high"
-  match (difference.low, difference.high) {
-    (none, none) => none
-    (some(low), some(high)) if low <= high => Range { low, high }
+  check_ends(difference.low, difference.high, "differences[{position}].high")
+  Range { low: try difference.low, high: try difference.high }
+}
+
+fn check_ends(lowest: Int?, highest: Int?, field: Str) {
+  match (lowest, highest) {
+    (none, none) => return
+    (some(low), some(high)) if low <= high => return
     (some(_), some(_)) => fail calls.invalid("The highest can't be below the lowest.", field: field)
     else => fail calls.invalid("Give both ends of the range, or neither for now.", field: field)
   }

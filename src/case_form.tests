@@ -1,4 +1,4 @@
-import ./fixtures { elm_street }
+import ./fixtures { elm_street, maple_court }
 
 test "a range has both ends, in order, or neither" {
   var form = elm_street()
@@ -10,6 +10,18 @@ test "a range has both ends, in order, or neither" {
   expect answers_of(form) fails e and e.message.contains("both ends")
   form.differences[1].low = none
   expect answers_of(form).ranges.keys() == [1, 3, 4]
+}
+
+test "so does a weight range" {
+  var form = maple_court()
+  form.sales[1].high = 19
+  expect answers_of(form) fails e and e.field == "sales[1].high" and e.message.contains("below")
+  form.sales[1].high = 20
+  expect answers_of(form).weight_ranges.get(21) == WeightRange { low: 20, high: 20 }
+  form.sales[1].low = none
+  expect answers_of(form) fails e and e.message.contains("both ends")
+  form.sales[1].high = none
+  expect answers_of(form).weight_ranges.keys() == [20, 22]
 }
 
 test "a difference goes with its sale or its feature" {
@@ -34,9 +46,12 @@ test "nothing is in a case twice" {
 
 test "a seventh sale is refused" {
   var form = elm_street()
-  for id in 0..4 { form.sales.push(Sale { id, address: "Elsewhere", price: 1 }) }
+  for id in 0..4 {
+    form.sales.push(RangedSale { id, address: "Elsewhere", price: 1 })
+  }
+
   expect sheet_of(form).sales.size == 6
-  form.sales.push(Sale { id: 4, address: "Elsewhere", price: 1 })
+  form.sales.push(RangedSale { id: 4, address: "Elsewhere", price: 1 })
   expect sheet_of(form) fails e and e.message.contains("up to 6 sales")
 }
 

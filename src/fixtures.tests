@@ -2,9 +2,9 @@
 import calls { Edit, ExportCall, Seen }
 import server/scenarios { TestClient }
 import ../share/dollars { Amount, Price }
-import ../share/sheet { Feature, Sale }
+import ../share/sheet { Feature }
 import ./authoring { Version }
-import ./case_form { CaseForm, RangedDifference }
+import ./case_form { CaseForm, RangedDifference, RangedSale }
 import ./people { invited }
 import ./publishing
 import ./worksheet { Entry, Worksheet }
@@ -24,8 +24,8 @@ pub fn elm_street() -> CaseForm {
       Feature { id: 12, name: "Pool", detail: "None" },
     ],
     sales: [
-      Sale { id: 20, address: "2 Oak Ave", price: 300_000 },
-      Sale { id: 21, address: "3 Pine Rd", price: 320_000 },
+      RangedSale { id: 20, address: "2 Oak Ave", price: 300_000 },
+      RangedSale { id: 21, address: "3 Pine Rd", price: 320_000 },
     ],
     differences: [
       difference(1, 20, 10, "1-car", 8_000, 10_000),
@@ -54,10 +54,35 @@ pub fn one_sale() -> CaseForm {
       Feature { id: 10, name: "Garage", detail: "2-car" },
       Feature { id: 11, name: "Basement", detail: "Unfinished" },
     ],
-    sales: [Sale { id: 20, address: "2 Oak Ave", price: 400_000 }],
+    sales: [RangedSale { id: 20, address: "2 Oak Ave", price: 400_000 }],
     differences: [
       difference(1, 20, 10, "1-car", 9_000, 11_000),
       difference(2, 20, 11, "Finished", -21_000, -19_000),
+    ],
+  }
+}
+
+// This asks for weights. A value from $307,200 to $320,600 is believable.
+pub fn maple_court() -> CaseForm {
+  CaseForm {
+    title: "Maple Court",
+    address: "9 Maple Court",
+    large_error: 5_000,
+    asks_for_weights: true,
+    features: [
+      Feature { id: 10, name: "Garage", detail: "2-car" },
+      Feature { id: 11, name: "Basement", detail: "Unfinished" },
+      Feature { id: 12, name: "Living area", detail: "1,800 sq ft" },
+    ],
+    sales: [
+      RangedSale { id: 20, address: "1 Ash St", price: 300_000, low: 50, high: 70 },
+      RangedSale { id: 21, address: "2 Beech St", price: 320_000, low: 20, high: 40 },
+      RangedSale { id: 22, address: "3 Cedar St", price: 400_000, low: 0, high: 20 },
+    ],
+    differences: [
+      difference(1, 20, 10, "1-car", 8_000, 10_000),
+      difference(2, 21, 11, "Finished", -14_000, -8_000),
+      difference(3, 22, 12, "2,550 sq ft", -50_000, -40_000),
     ],
   }
 }
@@ -66,8 +91,15 @@ pub fn one_sale() -> CaseForm {
 pub fn six_sales(price: Price) -> CaseForm {
   CaseForm {
     ..elm_street(),
-    sales: List.filled_by(6, id => Sale { id, address: "{id + 1}07 Massachusetts Avenue", price }),
-    differences: List.filled_by(18, id => difference(id, id / 3, 10 + id % 3, "Original, 1988", -15_000, -12_000)),
+    sales: List.filled_by(6, id => RangedSale {
+      id,
+      address: "{id + 1}07 Massachusetts Avenue",
+      price,
+    }),
+    differences: List.filled_by(
+      18,
+      id => difference(id, id / 3, 10 + id % 3, "Original, 1988", -15_000, -12_000),
+    ),
   }
 }
 

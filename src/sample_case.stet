@@ -1,7 +1,7 @@
 // A finished case, for a supervisor to start from. It has ranges, so it mustn't go in share/.
 import ../share/dollars { Amount }
-import ../share/sheet { Feature, Label, Sale }
-import ./case_form { CaseForm, RangedDifference }
+import ../share/sheet { Feature, Label }
+import ./case_form { CaseForm, RangedDifference, RangedSale }
 
 const notes = """
   Value 418 Alder Court as of today. Paired sales in the neighborhood show that:
@@ -33,9 +33,9 @@ pub fn alder_court() -> CaseForm {
     notes,
     features: Topic.all.map(it => Feature { id: Int(it), name: it.label, detail: it.detail }),
     sales: [
-      Sale { id: 11, address: "27 Birch Lane", price: 398_000 },
-      Sale { id: 12, address: "903 Harbor Road", price: 412_000 },
-      Sale { id: 13, address: "66 Juniper Way", price: 399_000 },
+      RangedSale { id: 11, address: "27 Birch Lane", price: 398_000 },
+      RangedSale { id: 12, address: "903 Harbor Road", price: 412_000 },
+      RangedSale { id: 13, address: "66 Juniper Way", price: 399_000 },
     ],
     differences: [
       differs(11, :date, "2 months ago", 3_000, 4_000),

@@ -6,6 +6,7 @@ import server/saved_state
 import server/store
 import ../share/dollars { Amount, Price, Range }
 import ../share/sheet { Prose, Sheet }
+import ../share/weights { WeightRange }
 import ./roles { Role }
 
 // A form shows the message that follows each `where`.
@@ -32,8 +33,13 @@ pub fn Case.status(self, now: Moment) -> Status {
   if @deadline is some(deadline) and deadline <= now { :closed } else { :open }
 }
 
-// The secret part of a case. `ranges` is by the id of each difference.
-pub data AnswerKey { large_error: Price, ranges: Map<Int, Range> }
+// The secret part of a case. `ranges` is by the id of each difference, and `weight_ranges` by the
+// id of each sale. Those count only while the sheet asks for weights.
+pub data AnswerKey {
+  large_error: Price,
+  ranges: Map<Int, Range>,
+  weight_ranges: Map<Int, WeightRange> = Map(),
+}
 
 pub fn AnswerKey.covers(self, sheet: Sheet) -> Bool {
   claim result == every difference in sheet.differences { @ranges.has(difference.id) }

@@ -1,5 +1,5 @@
 hgroup { margin-top: 1rem }
-input { width: 100%; min-width: 0 }
+input:not([type=checkbox]) { width: 100%; min-width: 0 }
 textarea { min-height: 8rem }
 .add { justify-self: start; align-self: start }
 
@@ -32,6 +32,14 @@ textarea { min-height: 8rem }
   align-items: baseline;
 }
 .difference > button { align-self: start }
+
+.weight-range {
+  display: grid;
+  grid-template-columns: minmax(0, 9rem) auto minmax(0, 9rem);
+  justify-content: start;
+  gap: .5rem;
+  align-items: baseline;
+}
 
 @media (max-width: 50rem) {
   .comparison { grid-template-columns: 1fr }

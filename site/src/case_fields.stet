@@ -3,9 +3,10 @@ import editing { Draft }
 import icons { Icon }
 import extra/sortable { Sortable }
 import ../../share/sheet { max_features, max_sales }
-import ../../src/case_form { CaseForm, RangedDifference }
+import ../../src/case_form { CaseForm, RangedDifference, RangedSale }
 import ./layout { Field }
 import ./money { AmountInput, PriceInput }
+import ./weight_input { WeightInput }
 
 // Returns an id for a new row, whose first field gets the focus once it's drawn.
 fn begin_row() -> Int {
@@ -37,6 +38,18 @@ pub view CaseFields(edit draft: Draft<CaseForm>) {
 }
 
 view AssignmentFields(edit draft: Draft<CaseForm>) {
+  // Their fields are about to be hidden, and would then stop the form for no visible reason.
+  fn clear_unfinished_weight_ranges() {
+    for edit sale in @draft.sales {
+      if sale.low.value() is some(low) and sale.high.value() is some(high) and low <= high {
+        continue
+      }
+
+      sale.low.set(none)
+      sale.high.set(none)
+    }
+  }
+
   <div class="card stack">
     <h2>"The assignment"</h2>
     <Field label="Title" value={edit @draft.title} required/>
@@ -54,6 +67,14 @@ view AssignmentFields(edit draft: Draft<CaseForm>) {
       <small>
         "A sale or a whole attempt is pointed out when its highs and its lows each add up to this much."
       </small>
+    </label>
+    <label>
+      <input
+        type="checkbox"
+        checked={edit @draft.asks_for_weights}
+        on.change={if not checked { clear_unfinished_weight_ranges() }}
+      />
+      "Ask trainees to weight the sales"
     </label>
   </div>
 }
@@ -153,6 +174,9 @@ view SaleFields(edit draft: Draft<CaseForm>, position: Int) {
       <RemoveButton aria-label="Remove sale {@number}" on.click={remove()}/>
     </div>
     <div>
+      if @draft.asks_for_weights.value() == true {
+        <WeightRangeFields sale={edit @draft.sales[position]} number={@number}/>
+      }
       if @draft.features.is_empty() {
         <p class="muted">
           "Once the practice house has features, you can say how this sale differs."
@@ -187,6 +211,25 @@ view SaleFields(edit draft: Draft<CaseForm>, position: Int) {
           </div>
         </div>
       }
+    </div>
+  </div>
+}
+
+view WeightRangeFields(edit sale: Draft<RangedSale>, number: Int) {
+  <div class="comparison">
+    <p>"Weight" <small>"The share of the value that you'd accept"</small></p>
+    <div class="weight-range">
+      <WeightInput
+        aria-label="Lowest weight for sale {number}"
+        placeholder="Lowest"
+        weight={edit @sale.low}
+      />
+      <span class="muted">"to"</span>
+      <WeightInput
+        aria-label="Highest weight for sale {number}"
+        placeholder="Highest"
+        weight={edit @sale.high}
+      />
     </div>
   </div>
 }

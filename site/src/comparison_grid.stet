@@ -7,7 +7,11 @@ import ./money { dollars }
 // `adjustment` is drawn at each difference, and is given words for where that is. `totals` is drawn
 // at the foot of each sale.
 pub view ComparisonGrid(sheet: Sheet, adjustment: view(Difference, Text), totals: view(Sale)) {
-  <div class="desk" class.roomy={sheet.sales.size <= 3 and not sheet.notes.is_blank()} class.crowded={sheet.sales.size >= 5}>
+  <div
+    class="desk"
+    class.roomy={sheet.sales.size <= 3 and not sheet.notes.is_blank()}
+    class.crowded={sheet.sales.size >= 5}
+  >
     if not sheet.notes.is_blank() {
       <aside class="note"><h2>"Market notes"</h2><Paragraphs text={sheet.notes}/></aside>
     }

@@ -10,5 +10,7 @@ pub view GrossAndNet(sale: Sale, amounts: List<Int>) {
   <dt>"Gross"</dt>
   <dd>"{dollars(@gross)} " <span class="muted">"({percent_of(@gross, sale.price)})"</span></dd>
   <dt>"Net"</dt>
-  <dd>"{signed(@net)} " <span class="muted">"({percent_of(@net, sale.price, plus: "+")})"</span></dd>
+  <dd>
+    "{signed(@net)} " <span class="muted">"({percent_of(@net, sale.price, plus: "+")})"</span>
+  </dd>
 }
