@@ -1,7 +1,7 @@
 // Opening a case to trainees, and closing it again.
 import calls { Seen }
 import server/backend { Now, User }
-import ../share/sheet { Sheet }
+import ../share/sheet { Sale, Sheet }
 import ./access
 import ./authoring { Version }
 import ./reuse
@@ -21,7 +21,8 @@ export mutation publish(
   claim if access.supervises(user)
       and (old db).cases.row(seen.value.id) is some(draft)
       and (old db).saved_answers(seen.value.id) is some(kept)
-      and is_finished_draft(draft, kept)
+      and not draft.is_published
+      and is_finished(draft.sheet, kept)
       and draft.revision == seen.value.revision
       and (if deadline is some(time) { now < time }) {
     succeeds == reuse.has_own_ranges(old db, seen.value.id, kept)
@@ -83,18 +84,48 @@ spec fn is_open_until(deadline: Moment?, db: State, id: Str, now: Moment) -> Boo
   db.cases.row(id) is some(saved) and saved.status(now) == :open and saved.deadline == deadline
 }
 
-spec fn is_finished_draft(saved: Case, answers: AnswerKey) -> Bool {
-  not saved.is_published and saved.sheet.differences.size > 0 and answers.covers(saved.sheet)
+spec fn is_finished(sheet: Sheet, answers: AnswerKey) -> Bool {
+  sheet.differences.size > 0 and answers.covers(sheet) and answers.covers_weights(sheet)
 }
 
 // What a draft still lacks, or none if it's finished.
 pub fn obstacle(sheet: Sheet, answers: AnswerKey) -> Text? {
+  claim (result is none) == is_finished(sheet, answers)
+
+  var lacking = List<Text>()
   if sheet.differences.is_empty() {
-    return "Add a sale that differs from the practice house before you publish."
+    lacking.push("Add a sale that differs from the practice house before you publish.")
   }
 
-  if not answers.covers(sheet) { return "Give every difference a range before you publish." }
-  none
+  if not answers.covers(sheet) {
+    lacking.push("Give every difference a range before you publish.")
+  }
+
+  if sheet.asks_for_weights { lacking.append(lacking_for_weights(sheet.sales, answers)) }
+  if lacking.is_empty() { none } else { lacking.join(" ") }
+}
+
+fn lacking_for_weights(sales: [Sale], answers: AnswerKey) -> List<Text> {
+  var lacking = List<Text>()
+  if sales.size < 2 {
+    lacking.push("A case that asks for weights needs two sales or more.")
+  }
+
+  blank = sales.filter(sale => not answers.weight_ranges.has(sale.id))
+  lacking.append(blank.map(sale => "Give {sale.address} a weight range."))
+
+  // A range that's still blank could be anything from 0 to 100.
+  lows = sales.sum(sale => Int(answers.weight_ranges.get(sale.id)?.low else 0))
+  highs = sales.sum(sale => Int(answers.weight_ranges.get(sale.id)?.high else 100))
+  if lows > 100 {
+    lacking.push("The weight ranges' low ends total {lows}%, and can't be more than 100%.")
+  }
+
+  if sales.size >= 2 and highs < 100 {
+    lacking.push("The weight ranges' high ends total {highs}%, and have to reach 100%.")
+  }
+
+  lacking
 }
 
 fn case_as_seen(db: State, user: User, seen: Seen<Version>) -> Case {

@@ -1,8 +1,12 @@
 import calls { Edit }
 import test_tabs { css }
 import server/scenarios { TestClient, wait }
+import ../share/weights { Weight }
 import ./account { joined }
-import ./fixtures { blank, elm_street, filled_in, published, supervisor, version, widened }
+import ./case_form { CaseForm }
+import ./fixtures {
+  blank, elm_street, filled_in, maple_court, published, supervisor, version, widened,
+}
 import ./main { play }
 import ./practice
 import ./state { Status }
@@ -111,6 +115,74 @@ test "a supervisor withdraws a case, copies it and deletes it" with test_tabs {
     for step in ["More", "Delete the draft", "Delete"] { tab.click(step) }
     expect tab.address() == "/"
       and supervised_cases(sue).map(it => it.title) == ["Elm Street (copy)"]
+  })
+}
+
+// ## Weights
+
+// What a draft's screen says that it lacks. It can be published just when that's nothing.
+fn lacking(form: CaseForm) -> List<Text> {
+  sue = supervisor()
+  id = sue.send(Server.authoring.add(form))
+  tab = sue.open_tab("/cases/{id}")
+  shown = tab.texts(css(".alert"))
+  expect tab.is_disabled("Publish") == not shown.is_empty()
+  publishing = Server.publishing.publish(version(id, 1), none)
+  if shown is [reason] {
+    expect sue.send(publishing) fails e and e.message == reason
+  } else {
+    sue.send(publishing)
+  }
+
+  shown
+}
+
+test "the weight ranges' low ends total at most 100, and their high ends at least" with test_tabs {
+  rows: List<(Weight, Weight, List<Text>)> = [
+    (81, 90, ["The weight ranges' low ends total 101%, and can't be more than 100%."]),
+    (30, 39, ["The weight ranges' high ends total 99%, and have to reach 100%."]),
+    (80, 90, []),
+    (30, 40, []),
+  ]
+  (low, high, expected) = rows[each(0..4)]
+  var form = maple_court()
+  (form.sales[0].low, form.sales[0].high) = (low, high)
+  play(() => { expect lacking(form) == expected })
+}
+
+test "every sale needs a weight range, but only if the case asks for weights" with test_tabs {
+  var form = CaseForm { ..maple_court(), asks_for_weights: each(true, false) }
+  (form.sales[2].low, form.sales[2].high) = (none, none)
+  play(() => {
+    expect lacking(form)
+      == (if form.asks_for_weights { ["Give 3 Cedar St a weight range."] } else { [] })
+  })
+}
+
+test "weights need two sales, and a draft's screen says all that it lacks" with test_tabs {
+  var form = maple_court()
+  form.sales.truncate(1)
+  form.sales[0].high = 100
+  (form.differences[0].low, form.differences[0].high) = (none, none)
+  play(() => {
+    expect lacking(form) == [
+      "Give every difference a range before you publish. A case that asks for weights needs two sales or more.",
+    ]
+  })
+}
+
+test "a supervisor sees the weight ranges, and the values that they make believable"
+    with test_tabs {
+  asks_for_weights = each(true, false)
+  play(() => {
+    sue = supervisor()
+    id = sue.send(Server.authoring.add(CaseForm { ..maple_court(), asks_for_weights }))
+    tab = sue.open_tab("/cases/{id}")
+    expect tab.is_visible(
+      if asks_for_weights { "$307,200 to $320,600" } else { "$321,333 to $327,333" }
+    )
+    expect tab.texts(css(".totals .badge"))
+      == (if asks_for_weights { ["50% to 70%", "20% to 40%", "0% to 20%"] } else { [] })
   })
 }
 

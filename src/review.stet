@@ -6,6 +6,7 @@ import server/private_rows { Private }
 import ../share/dollars { Range }
 import ../share/marking { Adjustment, Marking }
 import ../share/sheet { Prose, Sheet }
+import ../share/weights { WeightRange }
 import ./access
 import ./attempts { Report }
 import ./authoring { Version }
@@ -21,6 +22,7 @@ pub data Overview {
   deadline: Moment?,
   large_error: Int,
   ranges: Map<Int, Range>,
+  weight_ranges: Map<Int, WeightRange>,
   shared: SharedRanges,  // A draft can't be published while it has any.
 
   // What it still lacks, if it's too unfinished to publish.
@@ -34,6 +36,7 @@ export query overview(user: User, now: Now, db: State, id: Text) -> Overview {
   claim if succeeds {
     db.saved_answers(id) is some(kept)
       and identical(result.ranges, kept.ranges)
+      and identical(result.weight_ranges, kept.weight_ranges)
       and result.large_error == kept.large_error
       and result.shared.is_of(db, id, kept)
   }
@@ -47,6 +50,7 @@ export query overview(user: User, now: Now, db: State, id: Text) -> Overview {
     deadline: saved.deadline,
     large_error: answers.large_error,
     ranges: answers.ranges,
+    weight_ranges: answers.weight_ranges,
     shared: reuse.shared_ranges(db, user, id, answers),
     obstacle: publishing.obstacle(saved.sheet, answers),
     has_attempts: db.attempts.count_under(id) > 0,

@@ -47,6 +47,15 @@ pub fn AnswerKey.covers(self, sheet: Sheet) -> Bool {
   sheet.differences.all(difference => @ranges.has(difference.id))
 }
 
+// Whether the sheet asks for no weights, or has sales to choose among and ranges that can be met.
+pub fn AnswerKey.covers_weights(self, sheet: Sheet) -> Bool {
+  not sheet.asks_for_weights
+    or (sheet.sales.size >= 2
+      and sheet.sales.all(sale => @weight_ranges.has(sale.id))
+      and sheet.sales.sum(sale => Int(@weight_ranges.get(sale.id)?.low else 0)) <= 100
+      and sheet.sales.sum(sale => Int(@weight_ranges.get(sale.id)?.high else 0)) >= 100)
+}
+
 // What a trainee has entered. `amounts` is by the id of each difference.
 pub data Work { amounts: Map<Int, Amount> = Map(), reasoning: Prose = "" }
 
@@ -152,6 +161,14 @@ pub State is saved_state.Stored {
     kept_ranges = tx.keeps_rule("a published case has a range for every adjustment", has_ranges)
     proved require kept_ranges
 
+    can_be_weighted = cases.all_changes(before.cases, (id, _, _) => {
+      before.is_published(id) or not after.is_published(id) or after.has_weight_ranges(id)
+    })
+
+    kept_weight_ranges =
+      tx.keeps_rule("a published case's weight ranges can be met", can_be_weighted)
+    proved require kept_weight_ranges
+
     // Handing in either case would show a trainee that range of the other. Earlier releases let
     // such cases be published, and those stay so.
     has_own_ranges = cases.all_changes(before.cases, (id, _, _) => {
@@ -241,6 +258,12 @@ fn State.has_every_range(self, case_id: Str) -> Bool {
   @cases.get(case_id) is some(saved)
     and @answers(case_id) is some(answers)
     and answers.covers(saved.sheet)
+}
+
+fn State.has_weight_ranges(self, case_id: Str) -> Bool {
+  @cases.get(case_id) is some(saved)
+    and @answers(case_id) is some(answers)
+    and answers.covers_weights(saved.sheet)
 }
 
 // Whether another published case has the same range for the same difference. This doesn't ask

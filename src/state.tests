@@ -1,7 +1,8 @@
 // These tests break each rule in `State.rules` on purpose. The mutations never do, so nothing else
 // would notice if a rule were weakened or removed.
-import ./case_form
-import ./fixtures { canceling, elm_street, faultless, filled_in, widened }
+import ../share/weights { Weight }
+import ./case_form { CaseForm }
+import ./fixtures { canceling, elm_street, faultless, filled_in, maple_court, widened }
 import ./worksheet
 
 fn sample_case() -> Case {
@@ -92,6 +93,36 @@ test "a published case has a range for every adjustment" {
     db.answer_keys.put("draft", empty_key("draft"))
     db.cases.put("draft", open_case())
   })
+}
+
+fn put_published(edit db: State, id: Str, form: CaseForm) {
+  db.cases.put(id, Case { sheet: case_form.sheet_of(form) catch _ { never }, is_published: true })
+  db.answer_keys.put(id, Private(id, case_form.answers_of(form) catch _ { never }))
+}
+
+// Maple Court, with none of the dollar ranges of any other case here.
+fn weighted_form(dollars: Amount = 1) -> CaseForm {
+  var form = maple_court()
+  for edit it in form.differences { (it.low, it.high) = (dollars, dollars) }
+  form
+}
+
+fn may_publish_with(low: Weight?, high: Weight?, sales: Int = 3, asks: Bool = true) -> Bool {
+  var form = CaseForm { ..weighted_form(), asks_for_weights: asks }
+  form.sales.truncate(sales)
+  (form.sales[0].low, form.sales[0].high) = (low, high)
+  is_allowed("sue", db => put_published(edit db, "new", form))
+}
+
+test "a published case's weight ranges can be met" {
+  expect may_publish_with(80, 90) and not may_publish_with(81, 90)
+  expect may_publish_with(30, 40) and not may_publish_with(30, 39)
+  expect may_publish_with(0, 100, sales: 2) and not may_publish_with(0, 100, sales: 1)
+  expect may_publish_with(none, none, asks: false)
+
+  var form = weighted_form()
+  (form.sales[2].low, form.sales[2].high) = (none, none)
+  expect not is_allowed("sue", db => put_published(edit db, "new", form))
 }
 
 test "a newly published case has no other published case's range" {
