@@ -8,6 +8,7 @@ import ./state { AnswerKey, State }
 pub data SharedRanges {
   titles: List<Text>,  // of the others, newest first
   difference_ids: List<Int>,
+  sale_ids: List<Int>,  // of those whose weight ranges are in common
 }
 
 pub fn shared_ranges(db: State, user: User, id: Str, answers: AnswerKey) -> SharedRanges {
@@ -17,6 +18,7 @@ pub fn shared_ranges(db: State, user: User, id: Str, answers: AnswerKey) -> Shar
   others = cases_in_the_way(db, user, id, answers)
   difference_ids =
     answers.ranges.keys().filter(it => others.any(other => is_shared(it, answers, other.answers)))
+  sale_ids = answers.weight_ranges.keys().filter(it => others.any(other => other.sale_ids.has(it)))
   prove if others.size > 0 { is_in_the_way(db, others[0].id, id, answers) }
   prove every difference_id: Int {
     difference_ids.has(difference_id)
@@ -31,16 +33,19 @@ pub fn shared_ranges(db: State, user: User, id: Str, answers: AnswerKey) -> Shar
     }
   }
 
-  SharedRanges { titles: others.map(other => other.title), difference_ids }
+  SharedRanges { titles: others.map(other => other.title), difference_ids, sale_ids }
 }
 
-data OtherCase { id: Text, title: Text, answers: AnswerKey }
+data OtherCase { id: Text, title: Text, answers: AnswerKey, sale_ids: List<Int> }
 
 fn cases_in_the_way(db: State, user: User, id: Str, answers: AnswerKey) -> List<OtherCase> {
   claim every other in result {
     is_in_the_way(db, other.id, id, answers)
       and db.cases.row(other.id)?.sheet.title == other.title
       and identical(db.saved_answers(other.id), some(other.answers))
+      and every sale_id: Int {
+        other.sale_ids.has(sale_id) == gives_weight_away(db, other.id, id, answers, sale_id)
+      }
   }
 
   claim if access.supervises(user) {
@@ -49,17 +54,29 @@ fn cases_in_the_way(db: State, user: User, id: Str, answers: AnswerKey) -> List<
     }
   }
 
+  asks_for_weights = access.case(db, user, id)?.sheet.asks_for_weights == true
   access.cases(db, user).filter_map(((other_id, saved)) => {
     if other_id == id or not saved.is_published { return none }
     theirs = try access.answer_key(db, user, other_id)
-    if not answers.ranges.any((it, _) => is_shared(it, answers, theirs)) { return none }
-    some(OtherCase { id: other_id, title: saved.sheet.title, answers: theirs })
+    both_ask = asks_for_weights and saved.sheet.asks_for_weights
+    sale_ids =
+      answers.weight_ranges.keys().filter(it => both_ask and is_weight_shared(it, answers, theirs))
+    if sale_ids.is_empty() and not answers.ranges.any((it, _) => is_shared(it, answers, theirs)) {
+      return none
+    }
+
+    some(OtherCase { id: other_id, title: saved.sheet.title, answers: theirs, sale_ids })
   })
 }
 
 // A new difference gets a random id, so ranges that were typed apart don't count, even if equal.
 fn is_shared(difference_id: Int, ours: AnswerKey, theirs: AnswerKey) -> Bool {
   ours.ranges.get(difference_id) is some(range) and theirs.ranges.get(difference_id) == range
+}
+
+// So does a new sale.
+fn is_weight_shared(sale_id: Int, ours: AnswerKey, theirs: AnswerKey) -> Bool {
+  ours.weight_ranges.get(sale_id) is some(range) and theirs.weight_ranges.get(sale_id) == range
 }
 
 // ## What's in common
@@ -80,8 +97,29 @@ spec fn gives_away(
     and theirs.ranges.get(difference_id) == answers.ranges.get(difference_id)
 }
 
+// The same for a sale's weight range, which is only used or shown in a case that asks for weights.
+spec fn gives_weight_away(
+  db: State,
+  other_id: Str,
+  id: Str,
+  answers: AnswerKey,
+  sale_id: Int,
+) -> Bool {
+  other_id != id
+    and db.cases.row(id)?.sheet.asks_for_weights == true
+    and db.cases.row(other_id) is some(other)
+    and other.is_published
+    and other.sheet.asks_for_weights
+    and db.saved_answers(other_id) is some(theirs)
+    and answers.weight_ranges.has(sale_id)
+    and theirs.weight_ranges.get(sale_id) == answers.weight_ranges.get(sale_id)
+}
+
 spec fn is_in_the_way(db: State, other_id: Str, id: Str, answers: AnswerKey) -> Bool {
-  any difference_id, _ in answers.ranges { gives_away(db, other_id, id, answers, difference_id) }
+  (any difference_id, _ in answers.ranges { gives_away(db, other_id, id, answers, difference_id) })
+    or any sale_id, _ in answers.weight_ranges {
+      gives_weight_away(db, other_id, id, answers, sale_id)
+    }
 }
 
 pub spec fn has_own_ranges(db: State, id: Str, answers: AnswerKey) -> Bool {
@@ -95,6 +133,10 @@ pub spec fn SharedRanges.is_of(self, db: State, id: Str, answers: AnswerKey) -> 
       db.cases.row(other_id)?.sheet.title == title and is_in_the_way(db, other_id, id, answers)
     }
   })
+    and (every sale_id: Int {
+      @sale_ids.has(sale_id)
+        == any other_id: Text { gives_weight_away(db, other_id, id, answers, sale_id) }
+    })
     and every difference_id: Int {
       @difference_ids.has(difference_id)
         == any other_id: Text { gives_away(db, other_id, id, answers, difference_id) }

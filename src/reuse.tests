@@ -7,7 +7,8 @@ import ./attempts
 import ./authoring
 import ./case_form { CaseForm }
 import ./fixtures {
-  elm_street, hand_in_amounts, published, published_sample, supervisor, version, widened,
+  elm_street, hand_in_amounts, maple_court, published, published_sample, supervisor, version,
+  widened,
 }
 import ./home { trainee_cases }
 import ./main { play }
@@ -186,5 +187,55 @@ test "of two samples that are published at once, just one is, until that's withd
     authors[winner].send(Server.publishing.withdraw(version(ids[winner], 2)))
     expect publishes(authors[loser], ids[loser])
     expect not publishes(authors[winner], ids[winner])
+  })
+}
+
+// ## Weight ranges
+
+// A copy of that Maple Court, with new ranges for all but Cedar's weight.
+fn nearly_new_copy(author: TestClient, original: CaseForm) -> Text {
+  id = author.send(Server.authoring.duplicate(published(author, original)))
+  revise(author, id, form => {
+    form.asks_for_weights = true
+    for edit it in form.differences { (it.low, it.high) = (1, 2) }
+    (form.sales[0].low, form.sales[0].high) = (55, 75)
+    (form.sales[1].low, form.sales[1].high) = (15, 35)
+  })
+
+  id
+}
+
+test "a weight range in common stops a copy, until it's changed or the copy stops asking" {
+  still_asks = each(true, false)
+  play(() => {
+    sue = supervisor()
+    id = nearly_new_copy(sue, maple_court())
+    expect in_the_way(sue, id) == ["Maple Court", "The weight of 3 Cedar St"]
+    expect not publishes(sue, id)
+    revise(sue, id, form => {
+      if still_asks { form.sales[2].high = 15 } else { form.asks_for_weights = false }
+    })
+
+    expect in_the_way(sue, id).is_empty() and publishes(sue, id)
+  })
+}
+
+test "a case that doesn't ask for weights isn't in the way of one that has its weight ranges" {
+  play(() => {
+    sue = supervisor()
+    id = nearly_new_copy(sue, CaseForm { ..maple_court(), asks_for_weights: false })
+    expect in_the_way(sue, id).is_empty() and publishes(sue, id)
+  })
+}
+
+test "an unchanged copy has both kinds of range named" {
+  play(() => {
+    sue = supervisor()
+    expect in_the_way(sue, sue.send(Server.authoring.duplicate(published(sue, maple_court())))) == [
+      "Maple Court",
+      "Garage at 1 Ash St", "The weight of 1 Ash St",
+      "Basement at 2 Beech St", "The weight of 2 Beech St",
+      "Living area at 3 Cedar St", "The weight of 3 Cedar St",
+    ]
   })
 }

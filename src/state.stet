@@ -266,16 +266,24 @@ fn State.has_weight_ranges(self, case_id: Str) -> Bool {
     and answers.covers_weights(saved.sheet)
 }
 
-// Whether another published case has the same range for the same difference. This doesn't ask
-// reuse.stet, or a mistake there would change the rule along with the code.
+// Whether another published case has the same range for the same difference, or the same sale's
+// weight. This doesn't ask reuse.stet, or a mistake there would change the rule along with the
+// code.
 fn State.shares_a_range(self, case_id: Str) -> Bool {
   ours = @answers(case_id) else return false
   @cases.all().keys().any(other_id => {
     other_id != case_id
       and @is_published(other_id)
       and @answers(other_id) is some(theirs)
-      and ours.ranges.any((id, range) => theirs.ranges.get(id) == range)
+      and (ours.ranges.any((id, range) => theirs.ranges.get(id) == range)
+        or (@asks_for_weights(case_id)
+          and @asks_for_weights(other_id)
+          and ours.weight_ranges.any((id, range) => theirs.weight_ranges.get(id) == range)))
   })
+}
+
+fn State.asks_for_weights(self, case_id: Str) -> Bool {
+  @cases.get(case_id)?.sheet.asks_for_weights == true
 }
 
 fn State.is_whole_and_in_time(self, key: WorkKey, now: Moment) -> Bool {

@@ -139,6 +139,19 @@ test "a newly published case has no other published case's range" {
   expect may_publish == ((id, low, high) != (1, 8_000, 10_000))
 }
 
+test "nor its weight range for the same sale, if both ask for weights" {
+  first = CaseForm { ..weighted_form(1), asks_for_weights: each(true, false) }
+  var second = CaseForm { ..weighted_form(2), asks_for_weights: each(true, false) }
+  (second.sales[0].low, second.sales[1].low, second.sales[2].high) = (51, 21, each(20, 21))
+  may_publish = is_allowed("sue", db => {
+    put_published(edit db, "first", first)
+    put_published(edit db, "second", second)
+  })
+
+  is_shared = first.asks_for_weights and second.asks_for_weights and second.sales[2].high == 20
+  expect may_publish == not is_shared
+}
+
 test "a draft's twin stops it being published if that's open or closed, even in the same change" {
   twin = each(sample_case(), open_case(), Case { ..open_case(), deadline: Moment.epoch() })
   may_publish = is_allowed("sue", db => {

@@ -82,7 +82,7 @@ def check():
 def check_copy(admin, original_id):
     copy_id = admin("authoring/duplicate", id=original_id)
     shared = admin("review/overview", id=copy_id)["shared"]
-    assert shared == {"titles": [LABEL], "difference_ids": list(range(150))}, shared
+    assert shared == {"titles": [LABEL], "difference_ids": list(range(150)), "sale_ids": []}, shared
     try:
         admin("publishing/publish", seen={"id": copy_id, "revision": 1}, deadline=None)
     except urllib.error.HTTPError as refusal:

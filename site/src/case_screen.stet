@@ -74,7 +74,7 @@ view NewRangesNeeded(sheet: Sheet, shared: SharedRanges) {
       <p>
         "This draft can't be published, since it has ranges in common with {shared.titles.size.with_noun("published case", "published cases")}: "
         <strong>{locale.list(shared.titles)}</strong>
-        ". A trainee could read them there. These adjustments still need a new range:"
+        ". A trainee could read them there. These still need a new range:"
       </p>
       <ul>
         for sale in sheet.sales {
@@ -82,8 +82,10 @@ view NewRangesNeeded(sheet: Sheet, shared: SharedRanges) {
             sheet.difference(sale.id, feature.id) is some(it) and shared.difference_ids.has(it.id)
           })
 
-          if features.is_empty() { continue }
-          <li>"{locale.list(features.map(it => Text(it.name)))} at {sale.address}"</li>
+          if not features.is_empty() {
+            <li>"{locale.list(features.map(it => Text(it.name)))} at {sale.address}"</li>
+          }
+          if shared.sale_ids.has(sale.id) { <li>"The weight of {sale.address}"</li> }
         }
       </ul>
     </div>
