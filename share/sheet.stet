@@ -38,6 +38,11 @@ pub fn Sheet.difference(self, sale_id: Int, feature_id: Int) -> Difference? {
   @differences.first_where(it => it.sale_id == sale_id and it.feature_id == feature_id)
 }
 
+// The sales that a trainee gives weights to, which is all of them or none.
+pub fn Sheet.sales_to_weight(self) -> [Sale] {
+  if @asks_for_weights { @sales } else { [] }
+}
+
 // Whether each difference is in a sale and a feature that exist, and nothing is there twice.
 pub fn fit_together(features: [Feature], sales: [Sale], differences: [Difference]) -> Bool {
   claim result

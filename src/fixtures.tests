@@ -3,11 +3,12 @@ import calls { Edit, ExportCall, Seen }
 import server/scenarios { TestClient }
 import ../share/dollars { Amount, Price }
 import ../share/sheet { Feature }
+import ../share/weights { Weight }
 import ./authoring { Version }
 import ./case_form { CaseForm, RangedDifference, RangedSale }
 import ./people { invited }
 import ./publishing
-import ./worksheet { Entry, Worksheet }
+import ./worksheet { Entry, WeightEntry, Worksheet }
 import ./practice
 
 // The sales average $310,000. The low ends add up to −$2,000 and the high ends to $6,000, so a
@@ -87,6 +88,9 @@ pub fn maple_court() -> CaseForm {
   }
 }
 
+// These are in Maple Court's ranges, and adjust its sales to $309,000, $310,000 and $355,000.
+pub const maple_amounts: List<Amount> = [9_000, -10_000, -45_000]
+
 // Six sales at that price, each of which differs in every feature.
 pub fn six_sales(price: Price) -> CaseForm {
   CaseForm {
@@ -157,11 +161,16 @@ pub fn handing_in(
   Server.practice.hand_in(id, seen, Edit.of(blank(), Worksheet { ..filled_in(amounts), reasoning }))
 }
 
-// Hands in any case, with an amount for each of its differences, in their order.
-pub fn hand_in_amounts(trainee: TestClient, id: Str, amounts: [Amount]) {
+// Hands in any case, with an amount for each of its differences and any weights, in their order.
+pub fn hand_in_amounts(trainee: TestClient, id: Str, amounts: [Amount], percents: [Weight] = []) {
   :working(assignment) = trainee.send(Server.practice.open(id)) else panic("it's been handed in")
   differences = assignment.sheet.differences
   entries = List.filled_by(amounts.size, i => Entry { id: differences[i].id, amount: amounts[i] })
-  change = Edit.of(assignment.worksheet, Worksheet { entries })
+  weights = List.filled_by(percents.size, i => WeightEntry {
+    id: assignment.sheet.sales[i].id,
+    weight: percents[i],
+  })
+
+  change = Edit.of(assignment.worksheet, Worksheet { entries, weights })
   _ = trainee.send(Server.practice.hand_in(id, Seen.of(assignment.sheet), change))
 }

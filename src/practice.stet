@@ -113,6 +113,10 @@ export mutation hand_in(
     fail calls.invalid("Enter every adjustment first. If a difference is worth nothing, enter 0.")
   }
 
+  if not work.covers_weights(case_sheet) {
+    fail calls.invalid("Give every sale a weight first, so that they total 100%.")
+  }
+
   db.attempts.insert((id, user.id), Private(user.id, Attempt { work, handed_in: now }))
   db.worksheets.remove((id, user.id))
   worksheet.from_work(work, case_sheet)

@@ -1,9 +1,11 @@
 import test_tabs { BrowserTab, css }
 import server/scenarios { TestClient, becomes_true, kill, start, wait }
+import ../share/weights { Weight }
 import ./account { joined }
+import ./case_form { CaseForm }
 import ./fixtures {
-  blank, elm_street, filled_in, hand_in_amounts, published, published_sample, six_sales, supervisor,
-  version,
+  blank, elm_street, filled_in, hand_in_amounts, maple_amounts, maple_court, published,
+  published_sample, six_sales, supervisor, version,
 }
 import ./main { play }
 import ./publishing
@@ -170,9 +172,12 @@ test "on a phone, nothing overflows, and the marking opens at its verdict" with 
 }
 
 test "at 1,280 pixels, all six sales show without scrolling sideways" with test_tabs {
+  set_time_limit(2m)
   (price, amount) = each((1_250_000, "-125,000"), (999_999_999, "-999,999,999"))
+  var form = CaseForm { ..six_sales(price), asks_for_weights: each(false, true) }
+  for edit sale in form.sales { (sale.low, sale.high) = (0, 100) }
   play(() => {
-    tab = joined("ann").open_tab("/practice/{published(supervisor(), six_sales(price))}")
+    tab = joined("ann").open_tab("/practice/{published(supervisor(), form)}")
     tab.resize(1_280, 800)
     tab.type("Garage at 607 Massachusetts Avenue", amount)
     columns = tab.bounding_boxes(css(".column"))
@@ -255,5 +260,122 @@ test "figures that change while the trainee is confirming aren't handed in" with
     wait(15s)
     tab.click("Hand in for marking")
     expect tab.has_text(css("main"), "changed since you saw it") and tab.is_enabled("Hand in")
+  })
+}
+
+// ## Weights
+
+fn type_maple_court(tab: BrowserTab, weights: [Str]) {
+  tab.type("Garage at 1 Ash St", "9,000")
+  tab.type("Basement at 2 Beech St", "-10,000")
+  tab.type("Living area at 3 Cedar St", "-45,000")
+  for i, sale in maple_court().sales { tab.type("Weight of {sale.address}", weights[i]) }
+}
+
+fn saved_weights(trainee: TestClient, id: Str) -> List<Weight?> {
+  saved_worksheet(trainee, id).weights.map(it => it.weight)
+}
+
+fn running_value(tab: BrowserTab) -> Text { tab.texts(css(".running-value strong")).join("") }
+
+test "the worksheet's value is the weighted average, and that's what's handed in" with test_tabs {
+  play(() => {
+    tab = joined("ann").open_tab("/practice/{published(supervisor(), maple_court())}")
+    expect running_value(tab) == "Weights total 0%"
+    type_maple_court(tab, ["60", "30%", "10"])
+    expect running_value(tab) == "Final value $313,900"
+    expect tab.texts(css(".totals dd:nth-of-type(2)"))
+      == ["+$9,000 (+3.0%)", "−$10,000 (−3.1%)", "−$45,000 (−11.3%)"]
+
+    type_maple_court(tab, ["50", "40", "10"])
+    tab.type("Garage at 1 Ash St", "9,001")
+    wait(2s)
+    tab.reload()
+    tab.click("Hand in")
+    expect tab.is_visible("Hand in a value of $314,001?")
+    tab.click("Hand in for marking")
+    expect tab.is_visible("Right for the right reasons")
+  })
+}
+
+test "unfinished weights can be saved, but give no value and can't be handed in" with test_tabs {
+  blank_message = "Enter a weight, or 0 to leave this sale out."
+  (second, third, total, message) = each(
+    ("30", "", 90, blank_message),
+    ("40", "", 100, blank_message),
+    ("30", "11", 101, "Your weights total 101%. They have to total 100%."),
+  )
+  play(() => {
+    (id, ann) = (published(supervisor(), maple_court()), joined("ann"))
+    tab = ann.open_tab("/practice/{id}")
+    type_maple_court(tab, ["60", second, third])
+    tab.click("Save for later")
+    expect saved_weights(ann, id) == ["60", second, third].map(it => Weight.of(try it.to_int()))
+    expect running_value(tab) == "Weights total {total}%"
+    tab.click("Hand in")
+    expect tab.has_text(css("form"), message) and not tab.is_visible("Hand in for marking")
+
+    saved = saved_worksheet(ann, id)
+    seen = Seen.of(case_form.sheet_of(maple_court()))
+    expect ann.send(Server.practice.hand_in(id, seen, Edit.of(saved, saved))) fails e
+      and e.message.contains("total 100%")
+  })
+}
+
+test "a weight is a whole percent from 0 to 100" with test_tabs {
+  play(() => {
+    (id, ann) = (published(supervisor(), maple_court()), joined("ann"))
+    tab = ann.open_tab("/practice/{id}")
+    for typed in ["101", "-1", "33.5", "33.5%", "1,0", "%"] {
+      tab.type("Weight of 1 Ash St", typed)
+      tab.click("Save for later")
+      expect tab.count(css(".weight .field-error")) == 1 and saved_weights(ann, id)[0] is none
+    }
+  })
+}
+
+// Ann saves weights of 60, 30 and 10, and the case is then corrected. Returns its id.
+fn saved_and_corrected(ann: TestClient, corrected: CaseForm) -> Text {
+  sue = supervisor()
+  id = published(sue, maple_court())
+  tab = ann.open_tab("/practice/{id}")
+  type_maple_court(tab, ["60", "30", "10"])
+  tab.click("Save for later")
+  tab.close()
+  sue.send(Server.publishing.withdraw(version(id, 2)))
+  _ = sue.send(Server.authoring.update(id, Edit.of(maple_court(), corrected)))
+  sue.send(Server.publishing.publish(version(id, 4), none))
+  id
+}
+
+test "weights are kept through a correction, but a removed sale's is ignored" with test_tabs {
+  var corrected = maple_court()
+  corrected.sales.truncate(2)
+  play(() => {
+    ann = joined("ann")
+    id = saved_and_corrected(ann, corrected)
+    tab = ann.open_tab("/practice/{id}")
+    expect tab.value("Weight of 1 Ash St") == "60" and tab.value("Weight of 2 Beech St") == "30"
+    expect running_value(tab) == "Weights total 90%"
+    expect hand_in_amounts(ann, id, maple_amounts[..2], percents: [60, 30]) fails e
+      and e.message.contains("total 100%")
+
+    tab.type("Weight of 2 Beech St", "40")
+    tab.click("Hand in")
+    expect tab.is_visible("Hand in a value of $309,400?")
+    tab.click("Hand in for marking")
+    expect tab.is_visible("Right for the right reasons")
+  })
+}
+
+test "weights are ignored once a case no longer asks for them" with test_tabs {
+  play(() => {
+    ann = joined("ann")
+    id = saved_and_corrected(ann, CaseForm { ..maple_court(), asks_for_weights: false })
+    tab = ann.open_tab("/practice/{id}")
+    expect running_value(tab) == "Final value $324,667" and tab.count(css(".weight")) == 0
+    for step in ["Hand in", "Hand in for marking"] { tab.click(step) }
+    expect tab.has_text(css(".verdict"), "The final value of $324,667 is believable")
+    expect not tab.screen().lower_ascii().contains("weight")
   })
 }

@@ -6,7 +6,7 @@ import server/saved_state
 import server/store
 import ../share/dollars { Amount, Price, Range }
 import ../share/sheet { Prose, Sheet }
-import ../share/weights { WeightRange }
+import ../share/weights { Weight, WeightRange }
 import ./roles { Role }
 
 // A form shows the message that follows each `where`.
@@ -56,13 +56,25 @@ pub fn AnswerKey.covers_weights(self, sheet: Sheet) -> Bool {
       and sheet.sales.sum(sale => Int(@weight_ranges.get(sale.id)?.high else 0)) >= 100)
 }
 
-// What a trainee has entered. `amounts` is by the id of each difference.
-pub data Work { amounts: Map<Int, Amount> = Map(), reasoning: Prose = "" }
+// What a trainee has entered. `amounts` is by the id of each difference, and `weights` of each
+// sale.
+pub data Work {
+  amounts: Map<Int, Amount> = Map(),
+  reasoning: Prose = "",
+  weights: Map<Int, Weight> = Map(),
+}
 
 pub fn Work.covers(self, sheet: Sheet) -> Bool {
   claim result == every difference in sheet.differences { @amounts.has(difference.id) }
 
   sheet.differences.all(difference => @amounts.has(difference.id))
+}
+
+// Whether the sheet asks for no weights, or each of its sales has one and they total 100.
+pub fn Work.covers_weights(self, sheet: Sheet) -> Bool {
+  not sheet.asks_for_weights
+    or (sheet.sales.all(sale => @weights.has(sale.id))
+      and sheet.sales.sum(sale => Int(@weights.get(sale.id) else 0)) == 100)
 }
 
 // A case may have lost some of its differences since the work was saved.
@@ -293,4 +305,5 @@ fn State.is_whole_and_in_time(self, key: WorkKey, now: Moment) -> Bool {
     and @attempts.get(key) is some(stored)
     and stored.read(private_rows.read_as(trainee_id)) is some(attempt)
     and attempt.work.covers(saved.sheet)
+    and attempt.work.covers_weights(saved.sheet)
 }

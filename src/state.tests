@@ -201,6 +201,23 @@ test "a trainee hands in their own whole attempt, in time" {
   expect not may_hand_in("bo", each("draft", "closed", "missing"), "bo", faultless)
 }
 
+fn may_hand_in_weights(by_sale: [(Int, Weight)]) -> Bool {
+  var before = State {}, tx = saved_state.fake_tx("bo", Moment.epoch(), Role.trainee.rank())
+  put_published(edit before, "maple", maple_court())
+  work = Work { amounts: Map.of([1, 2, 3], id => (id, 0)), weights: Map.of(by_sale, it => it) }
+  var after = copy before
+  after.attempts.put(("maple", "bo"), Private("bo", Attempt { work, handed_in: Moment.epoch() }))
+  saved_state.run_rules(before, after, edit tx)
+  tx.broken_rule is none
+}
+
+test "a whole attempt has a weight for each sale, and they total 100" {
+  expect may_hand_in_weights([(20, 60), (21, 40), (22, 0)])
+  expect not may_hand_in_weights([(20, 60), (21, 40)])
+  expect not may_hand_in_weights([(20, 60), (21, 30), (22, each(9, 11))])
+  expect not may_hand_in_weights([(20, 60), (21, 30), (22, 0), (23, 10)])
+}
+
 test "a case that has an attempt stays published" {
   expect is_allowed("sue", db => db.cases.put("open", withdrawn_case()))
   expect not is_allowed("sue", db => db.cases.put("tried", withdrawn_case()))

@@ -1,4 +1,4 @@
-// Where a trainee enters their adjustments, and hands them in.
+// Where a trainee enters their adjustments and any weights, and hands them in.
 import calls { Edit }
 import drafts
 import editing { Draft }
@@ -8,12 +8,14 @@ import widgets/dialog
 import widgets/toasts
 import ../../share/marking { indicated_value }
 import ../../share/sheet { Sale, Sheet }
+import ../../share/weights { Weight, weighted_value }
 import ../../src/practice { Assignment }
 import ../../src/worksheet { Worksheet }
 import ./badges { Deadline }
 import ./comparison_grid { ComparisonGrid }
 import ./gross_and_net { GrossAndNet }
 import ./money { AmountInput, dollars }
+import ./weight_input { WeightInput }
 
 pub view WorksheetForm(assignment: Assignment) {
   var draft = Draft.of(assignment.worksheet)
@@ -22,13 +24,17 @@ pub view WorksheetForm(assignment: Assignment) {
   live is_closed = assignment.status == :closed
   live warning = assignment.withdrawn.map(correction_warning)
   live amounts = entered_amounts(@draft)
-  live final_value = indicated_value(@sheet.sales.map(sale => sale.price), @amounts.values().sum())
+  live percents = entered_weights(@draft, @sheet)
+  live total_weight = @percents.sum(weight => Int(weight))
+  live final_value = value_so_far(@sheet, @amounts, @percents)
 
   fn is_confirmed(finished: Edit<Worksheet>) -> Bool {
     check_filled_in(form_state.typed(finished))
+    value = @final_value
+      else fail calls.invalid("Your weights total {@total_weight}%. They have to total 100%.")
     outcome = "You'll see the ranges and your marking. You can't change your attempt, or try this case again."
     await dialog.confirm(
-      "Hand in a value of {dollars(@final_value)}?",
+      "Hand in a value of {dollars(value)}?",
       detail: if @warning is some(warning) { "{warning} {outcome}" } else { outcome },
       accept: "Hand in for marking",
       decline: "Keep working",
@@ -40,6 +46,9 @@ pub view WorksheetForm(assignment: Assignment) {
     <h1>{@sheet.title}</h1>
     <p>
       "Adjust each sale toward the practice house: add where the sale is worse, and subtract where it's better. "
+      if @sheet.asks_for_weights {
+        "Then weight the sales, leaning on those most like the house. "
+      }
       <Deadline status={assignment.status} deadline={assignment.deadline}/>"."
     </p>
   </hgroup>
@@ -68,6 +77,14 @@ pub view WorksheetForm(assignment: Assignment) {
       }
       view totals(sale) {
         <SaleTotals sheet={@sheet} sale={sale} amounts={@amounts}/>
+        i = @draft.weights.find_where(entry => entry.id.value() == sale.id) else return
+        <dt>"Weight"</dt>
+        <dd class="weight">
+          <WeightInput
+            aria-label="Weight of {sale.address}"
+            weight={edit @draft.weights[i].weight}
+          />
+        </dd>
       }
     </ComparisonGrid>
     <label>
@@ -79,10 +96,16 @@ pub view WorksheetForm(assignment: Assignment) {
     </label>
     <footer class="action-bar">
       <p class="running-value">
-        <strong>"Final value {dollars(@final_value)}"</strong>
-        <small>
-          "The average of the adjusted prices, with {@amounts.size} of {@sheet.differences.size} entered"
-        </small>
+        if @final_value is some(value) {
+          average = if @sheet.asks_for_weights { "weighted average" } else { "average" }
+          <strong>"Final value {dollars(value)}"</strong>
+          <small>
+            "The {average} of the adjusted prices, with {@amounts.size} of {@sheet.differences.size} entered"
+          </small>
+        } else {
+          <strong>"Weights total {@total_weight}%"</strong>
+          <small>"There's no final value until every sale has a weight, and they total 100%"</small>
+        }
       </p>
       <button disabled={@is_closed}>"Save for later"</button>
       <button
@@ -118,17 +141,49 @@ fn entered_amounts(draft: Draft<Worksheet>) -> Map<Int, Int> {
   amounts
 }
 
-fn check_filled_in(finished: Worksheet) {
-  blank = finished.entries.find_where(entry => entry.amount is none) else return
-  fail calls.invalid(
-    "Enter an amount, or 0 if it's worth nothing.",
-    field: "entries[{blank}].amount",
+// In the order of the sales, leaving out any that's blank or isn't a weight.
+fn entered_weights(draft: Draft<Worksheet>, sheet: Sheet) -> List<Weight> {
+  sheet.sales.filter_map(sale => {
+    entry = try draft.weights.first_where(it => it.id.value() == sale.id)
+    entry.weight.value()
+  })
+}
+
+// A blank amount counts as 0, but there's no value until any weights are finished.
+fn value_so_far(sheet: Sheet, amounts: Map<Int, Int>, percents: [Weight]) -> Int? {
+  if not sheet.asks_for_weights {
+    return indicated_value(sheet.sales.map(sale => sale.price), amounts.values().sum())
+  }
+
+  if percents.size < sheet.sales.size or percents.sum(weight => Int(weight)) != 100 { return none }
+  weighted_value(
+    sheet.sales.map(sale => sale.price + amounts_of(sale, sheet, amounts).sum()),
+    percents,
   )
 }
 
+fn amounts_of(sale: Sale, sheet: Sheet, amounts: Map<Int, Int>) -> List<Int> {
+  sheet.differences.filter(it => it.sale_id == sale.id).map(it => amounts.get(it.id) else 0)
+}
+
+fn check_filled_in(finished: Worksheet) {
+  if finished.entries.find_where(entry => entry.amount is none) is some(blank) {
+    fail calls.invalid(
+      "Enter an amount, or 0 if it's worth nothing.",
+      field: "entries[{blank}].amount",
+    )
+  }
+
+  if finished.weights.find_where(entry => entry.weight is none) is some(blank) {
+    fail calls.invalid(
+      "Enter a weight, or 0 to leave this sale out.",
+      field: "weights[{blank}].weight",
+    )
+  }
+}
+
 view SaleTotals(sheet: Sheet, sale: Sale, amounts: Map<Int, Int>) {
-  live own =
-    sheet.differences.filter(it => it.sale_id == sale.id).map(it => amounts.get(it.id) else 0)
+  live own = amounts_of(sale, sheet, amounts)
 
   <GrossAndNet sale={sale} amounts={@own}/>
   <dt>"Adjusted price"</dt>
