@@ -81,9 +81,9 @@ pub fn maple_court() -> CaseForm {
       RangedSale { id: 22, address: "3 Cedar St", price: 400_000, low: 0, high: 20 },
     ],
     differences: [
-      difference(1, 20, 10, "1-car", 8_000, 10_000),
-      difference(2, 21, 11, "Finished", -14_000, -8_000),
-      difference(3, 22, 12, "2,550 sq ft", -50_000, -40_000),
+      difference(31, 20, 10, "1-car", 8_000, 10_000),
+      difference(32, 21, 11, "Finished", -14_000, -8_000),
+      difference(33, 22, 12, "2,550 sq ft", -50_000, -40_000),
     ],
   }
 }

@@ -1,24 +1,41 @@
-// Lays an attempt's amounts and a case's ranges over its sheet, and marks them.
+// Lays an attempt's amounts and weights and a case's ranges over its sheet, and marks them.
 part marked_sheet_lemmas
 
 import ../share/dollars { Range }
 import ../share/marking { Adjustment, Marking, mark }
 import ../share/sheet { Difference, Feature, Sale, Sheet }
+import ../share/weighted_marking { WeightedSale, Weighting, mark_weighted }
+import ../share/weights { WeightRange }
 import ./state { AnswerKey, Work }
 
 // `id` is the difference's, and `detail` is what the sale has.
 pub data Line { key id: Int, feature: Feature, detail: Text, adjustment: Adjustment }
 
-pub data MarkedSale { sale: Sale, lines: List<Line>, marking: Marking }
+// `weighting` is none unless the case asks for weights, and `marking` ignores it.
+pub data MarkedSale { sale: Sale, lines: List<Line>, marking: Marking, weighting: Weighting? }
 
 pub fn overall(sheet: Sheet, answers: AnswerKey, work: Work) -> Marking {
   claim marks_the_whole(result, sheet, answers, work)
   claim result.score == sheet.differences.sum(it => distance(it.id, answers, work))
 
+  if sheet.asks_for_weights {
+    sales = sheet.sales.map(sale => weighted_sale(sale, sheet, answers, work))
+    return mark_weighted(sales, answers.large_error)
+  }
+
   adjustments = sheet.differences.map(difference => adjustment_for(difference, answers, work))
   prove adjustments.sum(it => it.error().abs())
     == sheet.differences.sum(it => distance(it.id, answers, work))
   mark(sheet.sales.map(sale => sale.price), adjustments, answers.large_error)
+}
+
+fn weighted_sale(sale: Sale, sheet: Sheet, answers: AnswerKey, work: Work) -> WeightedSale {
+  own = sheet.differences.filter(it => it.sale_id == sale.id)
+  WeightedSale {
+    price: sale.price,
+    adjustments: own.map(difference => adjustment_for(difference, answers, work)),
+    weighting: weighting_for(sale, answers, work),
+  }
 }
 
 pub fn by_sale(sheet: Sheet, answers: AnswerKey, work: Work) -> List<MarkedSale> {
@@ -50,7 +67,8 @@ fn marked_sale(sale: Sale, sheet: Sheet, answers: AnswerKey, work: Work) -> Mark
     id => distance(id, answers, work),
   )
   prove marking.score == lines.sum(it => distance(it.id, answers, work))
-  MarkedSale { sale, lines, marking }
+  weighting = if sheet.asks_for_weights { some(weighting_for(sale, answers, work)) } else { none }
+  MarkedSale { sale, lines, marking, weighting }
 }
 
 fn lines_for(sale: Sale, sheet: Sheet, answers: AnswerKey, work: Work) -> List<Line> {
@@ -103,14 +121,41 @@ fn adjustment_for(difference: Difference, answers: AnswerKey, work: Work) -> Adj
   }
 }
 
+// And so it does here, if the case asks for weights.
+fn weighting_for(sale: Sale, answers: AnswerKey, work: Work) -> Weighting {
+  claim work.weights.has(sale.id) and answers.weight_ranges.has(sale.id)
+  claim result == saved_weighting(sale.id, answers, work)
+
+  Weighting {
+    weight: work.weights.get(sale.id) else panic("an attempt has every weight"),
+    range: answers.weight_ranges.get(sale.id) else panic("a published case has every weight range"),
+  }
+}
+
 // ## What a right marking is
-// Of the code, these call only `mark` and `error`, which have claims of their own.
+// Of the code, these call only `mark`, `mark_weighted` and `error`, which have claims of their own.
 
 // The amount and the range that are saved for a difference. `marks_the_whole` says that both exist.
 spec fn saved_adjustment(id: Int, answers: AnswerKey, work: Work) -> Adjustment {
   Adjustment {
     amount: work.amounts.get(id) else 0,
     range: answers.ranges.get(id) else Range { low: 0, high: 0 },
+  }
+}
+
+// The same for a sale's weight.
+spec fn saved_weighting(id: Int, answers: AnswerKey, work: Work) -> Weighting {
+  Weighting {
+    weight: work.weights.get(id) else 0,
+    range: answers.weight_ranges.get(id) else WeightRange { low: 0, high: 0 },
+  }
+}
+
+spec fn saved_sale(sale: Sale, sheet: Sheet, answers: AnswerKey, work: Work) -> WeightedSale {
+  WeightedSale {
+    price: sale.price,
+    adjustments: differences_in(sale, sheet).map(it => saved_adjustment(it.id, answers, work)),
+    weighting: saved_weighting(sale.id, answers, work),
   }
 }
 
@@ -128,7 +173,15 @@ pub spec fn marks_the_whole(
   adjustments = sheet.differences.map(it => saved_adjustment(it.id, answers, work))
   (every it in sheet.differences { work.amounts.has(it.id) and answers.ranges.has(it.id) })
     and sheet.sales.size > 0
-    and marking == mark(sheet.sales.map(sale => sale.price), adjustments, answers.large_error)
+    and if sheet.asks_for_weights {
+      (every it in sheet.sales { work.weights.has(it.id) and answers.weight_ranges.has(it.id) })
+        and marking == mark_weighted(
+          sheet.sales.map(it => saved_sale(it, sheet, answers, work)),
+          answers.large_error,
+        )
+    } else {
+      marking == mark(sheet.sales.map(sale => sale.price), adjustments, answers.large_error)
+    }
 }
 
 pub spec fn marks_each_sale(
@@ -143,10 +196,12 @@ pub spec fn marks_each_sale(
 
 // The sale has one line for each of its differences and no other, and is marked on those lines.
 spec fn marks_one_sale(marked: MarkedSale, sheet: Sheet, answers: AnswerKey, work: Work) -> Bool {
-  MarkedSale { sale, lines, marking } = marked
+  MarkedSale { sale, lines, marking, weighting } = marked
   is_permutation(lines.map(it => it.id), differences_in(sale, sheet).map(it => it.id))
     and (every line in lines { is_true_line(line, sheet, answers, work) })
     and marking == mark([sale.price], lines.map(line => line.adjustment), answers.large_error)
+    and weighting
+      == (if sheet.asks_for_weights { some(saved_weighting(sale.id, answers, work)) } else { none })
 }
 
 pub spec fn MarkedSale.adds_up(self) -> Bool {

@@ -2,10 +2,11 @@
 import test_tabs { BrowserTab, css }
 import server/scenarios
 import ../share/dollars { Amount }
+import ../share/weights { Weight }
 import ./account { joined }
 import ./fixtures {
-  backward, canceling, elm_street, faultless, hand_in_amounts, handing_in, one_sale, published,
-  published_sample, supervisor,
+  backward, canceling, elm_street, faultless, hand_in_amounts, handing_in, maple_amounts,
+  maple_court, one_sale, published, published_sample, supervisor,
 }
 import ./main { play }
 
@@ -170,4 +171,113 @@ test "the longest bar sets the scale, even if it's a low" {
     expect has_style(tab, ".error-chart .high i", "width: 25")
     expect has_style(tab, ".error-chart .low i", "width: 100")
   })
+}
+
+// ## Weights
+
+fn maple_report(amounts: [Amount], percents: [Weight]) -> BrowserTab {
+  (id, ann) = (published(supervisor(), maple_court()), joined("ann"))
+  hand_in_amounts(ann, id, amounts, percents: percents)
+  ann.open_tab("/practice/{id}")
+}
+
+// The verdict, its explanation, the score and the weighting score.
+fn expect_banner(amounts: [Amount], percents: [Weight], expected: List<Text>) {
+  play(() => {
+    tab = maple_report(amounts, percents)
+    expect tab.texts(css(".verdict h2, .verdict div p, .score strong")) == expected
+    expect tab.has_text(css(".band"), "$307,200 to $320,600")
+    expect tab.has_text(css(".balance"), "the weighting score is {expected[3]}.")
+  })
+}
+
+test "with both scores at zero, an attempt is right for the right reasons" {
+  expect_banner(
+    maple_amounts,
+    [60, 30, 10],
+    [
+      "Right for the right reasons",
+      "The final value of $313,900 is believable, and every adjustment and weight behind it is inside its range.",
+      "$0",
+      "0",
+    ],
+  )
+}
+
+test "only the weights are faulted if only they are outside" {
+  expect_banner(
+    maple_amounts,
+    [45, 35, 20],
+    [
+      "Believable, with errors",
+      "The final value of $318,550 is believable, but not every weight behind it is inside its range.",
+      "$0",
+      "5",
+    ],
+  )
+}
+
+test "weights alone can make a value too high" {
+  expect_banner(
+    maple_amounts,
+    [34, 33, 33],
+    [
+      "Too high",
+      "The final value of $324,510 is $3,910 above the most that the ranges allow.",
+      "$0",
+      "29",
+    ],
+  )
+}
+
+test "only the adjustments are faulted if only they are outside" {
+  expect_banner(
+    [9_000, -10_000, 45_000],
+    [60, 40, 0],
+    [
+      "Believable, with errors",
+      "The final value of $309,400 is believable, but not every adjustment behind it is inside its range.",
+      "$85,000",
+      "0",
+    ],
+  )
+}
+
+test "both are faulted if both are outside" {
+  expect_banner(
+    [-4_750, -24_750, -45_000],
+    [30, 30, 40],
+    [
+      "Believable, with errors",
+      "The final value of $319,150 is believable, but both adjustments and weights behind it are outside their ranges.",
+      "$23,500",
+      "40",
+    ],
+  )
+}
+
+test "a value that the weights rescued is right for the wrong reasons" {
+  expect_banner(
+    [-9_000, -30_000, -45_000],
+    [30, 30, 40],
+    [
+      "Right for the wrong reasons",
+      "The final value of $316,300 is believable, but only because the weights rescued it. With these adjusted prices, acceptable weights would give $303,600 at most.",
+      "$33,000",
+      "40",
+    ],
+  )
+}
+
+test "if large errors cancel as well, both reasons are given" {
+  expect_banner(
+    [30_000, 10_000, -110_000],
+    [30, 30, 40],
+    [
+      "Right for the wrong reasons",
+      "The final value of $314,000 is believable, but only because the weights rescued it. With these adjusted prices, acceptable weights would give $322,000 at least. It also hides $38,000 of highs and $60,000 of lows. The worst high is Garage at 1 Ash St, and the worst low is Living area at 3 Cedar St.",
+      "$98,000",
+      "40",
+    ],
+  )
 }

@@ -2,7 +2,8 @@ import test_tabs { css }
 import server/scenarios { wait }
 import ./account { joined }
 import ./fixtures {
-  backward, canceling, elm_street, faultless, handing_in, published, supervisor, widened,
+  backward, canceling, elm_street, faultless, hand_in_amounts, handing_in, maple_amounts,
+  maple_court, published, supervisor, widened,
 }
 import ./main { play }
 import ./marked_sheet { has_style }
@@ -35,6 +36,27 @@ test "a trainee's progress adds up their own attempts, feature by feature" {
     reading = Server.progress.of_trainee(ann_id)
     expect sue.send(reading) == ann.send(reading)
     expect bo.send(reading) fails e and e.kind is :not_found
+  })
+}
+
+test "a weighting score is beside the score on a case's card and in the history, if there is one" {
+  play(() => {
+    (sue, ann) = (supervisor(), joined("ann"))
+    _ = ann.send(handing_in(published(sue, elm_street()), canceling))
+    tab = ann.open_tab("/")
+    tab.click("Progress")
+    expect not tab.is_visible("Weighting score")
+
+    wait(1m)
+    hand_in_amounts(ann, published(sue, maple_court()), maple_amounts, percents: [45, 35, 20])
+    tab.reload()
+    expect tab.is_visible("Weighting score")
+    expect tab.texts(css("td:nth-child(4), td:nth-child(5)")) == ["$0", "5", "$19,000", ""]
+    tab.click("Cases")
+    expect tab.texts(css(".card > p")) == [
+      "Valued at $318,550, with a score of $0 and a weighting score of 5",
+      "Valued at $311,000, with a score of $19,000",
+    ]
   })
 }
 

@@ -2,7 +2,8 @@ import test_tabs { BrowserTab, css }
 import server/scenarios { becomes_true }
 import ./account { joined }
 import ./fixtures {
-  backward, canceling, elm_street, faultless, handing_in, published, supervisor, widened,
+  backward, canceling, elm_street, faultless, hand_in_amounts, handing_in, maple_amounts,
+  maple_court, published, supervisor, widened,
 }
 import ./main { play }
 import ./marked_sheet { has_style }
@@ -35,6 +36,8 @@ test "the results list the worst score first, and say who is missing" {
     expect tab.texts(css("td:nth-child(7)")) == ["$10,000", "$9,000", "$0"]
     expect tab.texts(css("td:nth-child(8)")) == ["$19,000", "$9,000", "$0"]
 
+    expect not tab.screen().lower_ascii().contains("weight")
+
     tab.click("cy")
     expect tab.texts(css(".score strong")) == ["$9,000"]
   })
@@ -58,6 +61,27 @@ test "the charts place each trainee, and add up each adjustment's errors" {
     expect tab.texts(css(".sides b"))
       == ["$10,000 high", "$3,000 low", "$9,000 high", "In range", "$6,000 low"]
     expect has_style(tab, ".chart-row:last-child .low i", "width: 60")
+  })
+}
+
+fn open_weighted_results() -> BrowserTab {
+  sue = supervisor()
+  id = published(sue, maple_court())
+  hand_in_amounts(joined("ann"), id, maple_amounts, percents: [45, 35, 20])
+  hand_in_amounts(joined("bo"), id, maple_amounts, percents: [34, 33, 33])
+  sue.open_tab("/cases/{id}")
+}
+
+test "the results have a weighting score beside each score" {
+  play(() => {
+    tab = open_weighted_results()
+    expect tab.texts(css(".stats dd")) == ["2 of 2", "0", "0", "$0", "17"]
+    tab.click("Weighting score")
+    expect tab.texts(css("td:nth-child(1), td:nth-child(5), td:nth-child(8), td:nth-child(9)"))
+      == ["ann", "$318,550", "$0", "5", "bo", "$324,510", "$0", "29"]
+    expect tab.name_of(css(".dot.verdict-warning"))
+      == "bo: $324,510, with a score of $0 and a weighting score of 29"
+    expect tab.has_text(css(".band"), "$307,200 to $320,600")
   })
 }
 

@@ -204,7 +204,7 @@ test "a trainee hands in their own whole attempt, in time" {
 fn may_hand_in_weights(by_sale: [(Int, Weight)]) -> Bool {
   var before = State {}, tx = saved_state.fake_tx("bo", Moment.epoch(), Role.trainee.rank())
   put_published(edit before, "maple", maple_court())
-  work = Work { amounts: Map.of([1, 2, 3], id => (id, 0)), weights: Map.of(by_sale, it => it) }
+  work = Work { amounts: Map.of([31, 32, 33], id => (id, 0)), weights: Map.of(by_sale, it => it) }
   var after = copy before
   after.attempts.put(("maple", "bo"), Private("bo", Attempt { work, handed_in: Moment.epoch() }))
   saved_state.run_rules(before, after, edit tx)

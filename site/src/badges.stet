@@ -1,7 +1,8 @@
 // Small labels that several screens use.
 import locale
-import ../../share/marking { Verdict }
+import ../../share/marking { Marking, Verdict }
 import ../../src/state { Status }
+import ./money { dollars }
 
 pub table tone(verdict: Verdict) -> Literal {
   :right_reasons        => "success"
@@ -12,6 +13,16 @@ pub table tone(verdict: Verdict) -> Literal {
 
 pub view VerdictBadge(verdict: Verdict) {
   <span class="badge {tone(verdict)}">{verdict.label}</span>
+}
+
+// An attempt's score, and its weighting score if it has one, for the end of a sentence.
+pub fn scores_text(marking: Marking) -> Text {
+  score: Text = "a score of {dollars(marking.score)}"
+  if marking.weighting_score is some(points) {
+    "{score} and a weighting score of {points}"
+  } else {
+    score
+  }
 }
 
 // Two of the figures in a row of stats.

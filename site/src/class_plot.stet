@@ -1,7 +1,7 @@
 // Each trainee's final value, plotted against their score. Anyone who is high up inside the
 // believable band was lucky.
 import ../../src/review { Result }
-import ./badges { tone }
+import ./badges { scores_text, tone }
 import ./charts { Axis, percent }
 import ./money { dollars }
 
@@ -27,8 +27,7 @@ pub view ClassPlot(case_id: Str, attempts: List<Result>) {
     }
     for attempt in attempts {
       marking = attempt.marking
-      words: Text =
-        "{attempt.trainee}: {dollars(marking.value)}, with a score of {dollars(marking.score)}"
+      words: Text = "{attempt.trainee}: {dollars(marking.value)}, with {scores_text(marking)}"
       <a
         class="dot verdict-{tone(marking.verdict)}"
         href="/cases/{case_id}/attempts/{attempt.trainee_id}"

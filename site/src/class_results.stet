@@ -10,6 +10,7 @@ import ./badges { VerdictBadge, VerdictCounts }
 import ./charts { AxisLabels, TallyRow }
 import ./class_plot { ClassPlot }
 import ./money { dollars }
+import ./weighting_column { weighting_columns }
 
 pub view ClassResults(case_id: Str, sheet: Sheet, results: Results, everyone: List<Person>) {
   live attempts = results.attempts
@@ -40,12 +41,16 @@ pub view ClassResults(case_id: Str, sheet: Sheet, results: Results, everyone: Li
 
 view Summary(attempts: List<Result>, expected: Int) {
   live total = attempts.sum(attempt => attempt.marking.score)
+  live points = attempts.filter_map(attempt => attempt.marking.weighting_score)
   live count = max(1, attempts.size)
 
   <dl class="stats">
     <div><dt>"Handed in"</dt><dd>"{attempts.size} of {expected}"</dd></div>
     <VerdictCounts verdicts={attempts.map(it => it.marking.verdict)}/>
     <div><dt>"Average score"</dt><dd>{dollars((@total + @count / 2) / @count)}</dd></div>
+    if not @points.is_empty() {
+      <div><dt>"Average weighting score"</dt><dd>{(@points.sum() + @count / 2) / @count}</dd></div>
+    }
   </dl>
 }
 
@@ -60,7 +65,7 @@ view ResultTable(case_id: Str, attempts: List<Result>) {
     column("marking.lows", "Lows"),
     column("marking.highs", "Highs"),
     column("marking.score", "Score"),
-  ]
+  ] + weighting_columns(attempts.map(it => it.marking))
   live table =
     data_table.table(attempts, it => it.trainee_id, @columns, default_sort: "-marking.score")
 

@@ -4,7 +4,7 @@ import router
 import extra/data_table { DataTable, column }
 import ../../src/authoring
 import ../../src/home { SupervisedCase, TraineeCase }
-import ./badges { Deadline, StatusBadge, VerdictBadge }
+import ./badges { Deadline, StatusBadge, VerdictBadge, scores_text }
 import ./layout { Shell }
 import ./money { dollars }
 
@@ -51,7 +51,7 @@ view CaseCard(listed: TraineeCase) {
       <p>{listed.address}</p>
     </hgroup>
     if listed.marking is some(marking) {
-      <p>"Valued at {dollars(marking.value)}, with a score of {dollars(marking.score)}"</p>
+      <p>"Valued at {dollars(marking.value)}, with {scores_text(marking)}"</p>
       <div class="row">
         <VerdictBadge verdict={marking.verdict}/>
         if listed.has_feedback { <span class="badge">"Has feedback"</span> }

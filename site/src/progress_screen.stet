@@ -5,6 +5,7 @@ import ./badges { VerdictBadge, VerdictCounts }
 import ./charts { AxisLabels, TallyRow }
 import ./layout { Shell }
 import ./money { dollars }
+import ./weighting_column { weighting_columns }
 
 view ProgressScreen(trainee_id: Text) at "/trainees/{trainee_id}" in Shell {
   live record = await Server.progress.of_trainee(trainee_id)
@@ -39,7 +40,7 @@ view History(trainee_id: Str, history: List<PastAttempt>) {
     column("marking.verdict", "Verdict"),
     column("handed_in", "Handed in"),
     column("marking.score", "Score"),
-  ]
+  ] + weighting_columns(history.map(it => it.marking))
   live table = data_table.table(history, it => it.case_id, @columns, default_sort: "-handed_in")
 
   <data_table.Table table={@table} label="Attempts">

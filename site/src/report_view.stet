@@ -49,6 +49,11 @@ view VerdictBanner(report: Report) {
         "$0 is perfect"
       </small>
     </p>
+    if report.marking.weighting_score is some(points) {
+      <p class="score">
+        <small>"Weighting score"</small> <strong>{points}</strong> <small>"0 is perfect"</small>
+      </p>
+    }
   </div>
 }
 
@@ -57,15 +62,28 @@ fn explanation(report: Report) -> Text {
   opening: Text = "The final value of {dollars(value)}"
   hidden: Text = "{dollars(highs)} of highs and {dollars(lows)} of lows. {worst_errors(report)}"
   ending: Text = if cancels { " It also hides {hidden}" } else { "" }
+  entered = if report.sheet.asks_for_weights { "adjustment and weight" } else { "adjustment" }
   match verdict {
-    :right_reasons => "{opening} is believable, and every adjustment behind it is inside its range."
-    :believable =>
-      "{opening} is believable, but not every adjustment behind it is inside its range."
-    :wrong_reasons => "{opening} is believable, but it hides {hidden}"
+    :right_reasons => "{opening} is believable, and every {entered} behind it is inside its range."
+    :believable => "{opening} is believable, but {what_was_outside(report.marking)}."
+    :wrong_reasons => match report.marking.rescued_from {
+      some(nearest) => "{opening} is believable, but only because the weights rescued it. With these adjusted prices, acceptable weights would give {dollars(nearest)} {if nearest > highest { "at least" } else { "at most" }}.{ending}"
+      none => "{opening} is believable, but it hides {hidden}"
+    }
     :too_high =>
       "{opening} is {dollars(value - highest)} above the most that the ranges allow.{ending}"
     :too_low =>
       "{opening} is {dollars(lowest - value)} below the least that the ranges allow.{ending}"
+  }
+}
+
+fn what_was_outside(marking: Marking) -> Str {
+  if marking.weighting_score is none | some(0) {
+    "not every adjustment behind it is inside its range"
+  } else if marking.score == 0 {
+    "not every weight behind it is inside its range"
+  } else {
+    "both adjustments and weights behind it are outside their ranges"
   }
 }
 
@@ -99,6 +117,9 @@ view Balance(marking: Marking) {
         "Set against each other, these come to {signed(marking.highs - marking.lows)}. The score adds them up instead, to {dollars(marking.score)}."
       } else {
         "The score adds up how far each adjustment is outside its range."
+      }
+      if marking.weighting_score is some(points) {
+        " The weights are marked apart, and the weighting score is {points}."
       }
     </p>
   </div>
