@@ -281,3 +281,16 @@ test "if large errors cancel as well, both reasons are given" {
     ],
   )
 }
+
+test "each weight is charted by its distance from its range, and leaves its sale's marking alone" {
+  play(() => {
+    tab = maple_report(maple_amounts, [34, 41, 25])
+    expect tab.texts(css(".weight-chart .entered > *"))
+      == ["34%", "Range 50% to 70%", "41%", "Range 20% to 40%", "25%", "Range 0% to 20%"]
+    expect tab.texts(css(".weight-chart b")) == ["16 points low", "1 point high", "5 points high"]
+    expect has_style(tab, ".weight-chart .low i", "width: 100")
+    expect has_style(tab, ".weight-chart > :last-child .high i", "width: 31.3")
+    expect tab.texts(css(".error-chart b")) == ["In range", "In range", "In range"]
+    expect tab.has_text(css(".error-chart"), "Sold for $400,000, adjusted to $355,000")
+  })
+}

@@ -6,10 +6,12 @@ import server/private_rows { Private }
 import ../share/dollars { Range }
 import ../share/marking { Adjustment, Marking }
 import ../share/sheet { Prose, Sheet }
+import ../share/weighted_marking { Weighting }
 import ../share/weights { WeightRange }
 import ./access
 import ./attempts { Report }
 import ./authoring { Version }
+import ./marked_sheet { MarkedSale }
 import ./publishing
 import ./reuse { SharedRanges }
 import ./state { Feedback, State, Status }
@@ -68,8 +70,12 @@ pub data Result {
 
 pub Result is fields.Fields
 
-// `tallies` is by the id of each difference.
-pub data Results { attempts: List<Result> = [], tallies: Map<Int, Tally> = Map() }
+// `tallies` is by the id of each difference, and `weight_tallies` of each sale that's weighted.
+pub data Results {
+  attempts: List<Result> = [],
+  tallies: Map<Int, Tally> = Map(),
+  weight_tallies: Map<Int, Tally> = Map(),
+}
 
 export query results(user: User, db: State, id: Text) -> Results {
   claim if not access.supervises(user) {
@@ -107,13 +113,23 @@ export query results(user: User, db: State, id: Text) -> Results {
     it => it.adjustment.error().abs(),
     it => it.0.marking.score,
   )
-  Results { attempts: found.map(it => it.0), tallies: tallies_of(found.flat_map(it => it.1)) }
+  Results {
+    attempts: found.map(it => it.0),
+    tallies: tallies_of(found.flat_map(it => it.1)),
+    weight_tallies: tallies_of(found.flat_map(it => it.2)),
+  }
 }
 
-// An adjustment, with the id of its difference.
+// An adjustment, with the id of its difference, or a weight with that of its sale.
 data Placed { id: Int, adjustment: Adjustment }
 
-fn result_of(db: State, user: User, id: Str, trainee_id: Str) -> (Result, List<Placed>) {
+// Returns an attempt's result, its adjustments and its weights.
+fn result_of(
+  db: State,
+  user: User,
+  id: Str,
+  trainee_id: Str,
+) -> (Result, List<Placed>, List<Placed>) {
   claim if succeeds {
     result.0.trainee_id == trainee_id
       and attempts.is_marking_of(result.0.marking, db, id, trainee_id)
@@ -130,7 +146,15 @@ fn result_of(db: State, user: User, id: Str, trainee_id: Str) -> (Result, List<P
     it => it.adjustment.error().abs(),
     sale => sale.marking.score,
   )
-  (Result { trainee_id, trainee, handed_in, marking, has_feedback: feedback is not none }, placed)
+  row = Result { trainee_id, trainee, handed_in, marking, has_feedback: feedback is not none }
+  (row, placed, sales.filter_map(placed_weight))
+}
+
+// A weight is tallied against its range just as an amount is.
+fn placed_weight(marked: MarkedSale) -> Placed? {
+  Weighting { weight, range } = try marked.weighting
+  adjustment = Adjustment { amount: weight, range: Range { low: range.low, high: range.high } }
+  Placed { id: marked.sale.id, adjustment }
 }
 
 fn tallies_of(placed: [Placed]) -> Map<Int, Tally> {

@@ -85,6 +85,19 @@ test "the results have a weighting score beside each score" {
   })
 }
 
+test "the results count each sale's low, in-range and high weights" {
+  play(() => {
+    tab = open_weighted_results()
+    expect tab.texts(css(".class-weights .facts p:first-child"))
+      == ["1 Ash St", "2 Beech St", "3 Cedar St"]
+    expect tab.texts(css(".class-weights .entered strong"))
+      == ["0 of 2 in range", "2 of 2 in range", "1 of 2 in range"]
+    expect tab.texts(css(".class-weights .entered small"))
+      == ["2 low, 0 high", "0 low, 0 high", "0 low, 1 high"]
+    expect tab.texts(css(".class-weights b")) == ["21 points low", "In range", "13 points high"]
+  })
+}
+
 test "someone who hasn't accepted their invitation is listed as not having handed in" {
   play(() => {
     sue = supervisor()

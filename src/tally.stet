@@ -1,7 +1,7 @@
 // How a group of adjustments went, such as everyone's for one garage.
 import ../share/marking { Adjustment }
 
-// `lows` and `highs` are dollars, and the rest are counts.
+// `lows` and `highs` are dollars, or points for weights, and the rest are counts.
 pub data Tally { below: Int = 0, inside: Int = 0, above: Int = 0, lows: Int = 0, highs: Int = 0 }
 
 // Whether this is the tally of just these adjustments. The highs and the lows are added up apart.

@@ -26,19 +26,26 @@ pub view AxisLabels() {
   </div>
 }
 
+// What a chart's errors are measured in. Those of weights are percentage points.
+pub type Unit = dollars | points
+
+fn Unit.write(self, size: Int) -> Text {
+  if self == :dollars { dollars(size) } else { size.with_noun("point", "points") }
+}
+
 // A bar to each side of a line that stands for "in range". `longest` fills its side.
-pub view ErrorBars(low: Int, high: Int, longest: Int) {
+pub view ErrorBars(low: Int, high: Int, longest: Int, unit: Unit = :dollars) {
   <div class="sides">
     <span class="low">
       if low > 0 {
-        <b>"{dollars(low)} low"</b>
+        <b>"{unit.write(low)} low"</b>
         <i style.width="{percent(low, longest)}%"></i>
       }
     </span>
     <span class="high">
       if high > 0 {
         <i style.width="{percent(high, longest)}%"></i>
-        <b>"{dollars(high)} high"</b>
+        <b>"{unit.write(high)} high"</b>
       } else if low == 0 {
         <b class="inside">"In range"</b>
       }
@@ -64,8 +71,8 @@ pub view ValueGauge(marking: Marking) {
   </div>
 }
 
-// One row of a chart, for a group of adjustments.
-pub view TallyRow(name: Str, tally: Tally, longest: Int, detail: Str = "") {
+// One row of a chart, for a group of adjustments or weights.
+pub view TallyRow(name: Str, tally: Tally, longest: Int, detail: Str = "", unit: Unit = :dollars) {
   <div class="chart-row">
     <div class="facts">
       <p>{name} <small>{detail}</small></p>
@@ -74,6 +81,6 @@ pub view TallyRow(name: Str, tally: Tally, longest: Int, detail: Str = "") {
         <small>"{tally.below} low, {tally.above} high"</small>
       </p>
     </div>
-    <ErrorBars low={tally.lows} high={tally.highs} longest={longest}/>
+    <ErrorBars low={tally.lows} high={tally.highs} longest={longest} unit={unit}/>
   </div>
 }

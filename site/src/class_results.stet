@@ -37,6 +37,9 @@ pub view ClassResults(case_id: Str, sheet: Sheet, results: Results, everyone: Li
     <p class="muted">"Not handed in: {locale.list(@waiting.map(person => person.name))}"</p>
   }
   if not @attempts.is_empty() { <TroubleSpots sheet={sheet} tallies={results.tallies}/> }
+  if not results.weight_tallies.is_empty() {
+    <ClassWeights sheet={sheet} tallies={results.weight_tallies}/>
+  }
 }
 
 view Summary(attempts: List<Result>, expected: Int) {
@@ -108,6 +111,19 @@ view TroubleSpots(sheet: Sheet, tallies: Map<Int, Tally>) {
           longest={@longest}
         />
       }
+    }
+  </div>
+}
+
+view ClassWeights(sheet: Sheet, tallies: Map<Int, Tally>) {
+  live longest = tallies.values().map(tally => max(tally.lows, tally.highs)).max() else 0
+
+  <div class="card class-weights">
+    <div class="chart-row"><h2>"Everyone's weights"</h2><AxisLabels/></div>
+    <div class="chart-group"></div>
+    for sale in sheet.sales {
+      tally = tallies.get(sale.id) else continue
+      <TallyRow name={sale.address} tally={tally} longest={@longest} unit={:points}/>
     }
   </div>
 }

@@ -9,6 +9,7 @@ import ./error_chart { ErrorChart }
 import ./feedback { FeedbackNote }
 import ./layout { Paragraphs }
 import ./money { dollars, signed }
+import ./weight_chart { WeightChart }
 
 pub view ReportView(report: Report) {
   // This takes the worksheet's place, and the trainee may have scrolled to the end of that.
@@ -29,6 +30,7 @@ pub view ReportView(report: Report) {
     <Balance marking={report.marking}/>
   </div>
   <ErrorChart sales={report.sales}/>
+  if report.sheet.asks_for_weights { <WeightChart sales={report.sales}/> }
   <div class="halves">
     <Writing heading="{report.trainee}'s reasoning" text={report.reasoning}/>
     <Writing heading="Market notes" text={report.sheet.notes}/>
