@@ -2,9 +2,10 @@
 import editing { Draft }
 import ../../share/weights { Weight }
 
+// If what's typed is refused, Stet puts the reason after the label, inside the div.
 pub view WeightInput(edit weight: Draft<Weight?>, ...input) {
   <div>
-    <div class="input">
+    <label class="input">
       <input
         autocomplete="off"
         inputmode="numeric"
@@ -14,7 +15,7 @@ pub view WeightInput(edit weight: Draft<Weight?>, ...input) {
         ...
       />
       <span aria-hidden="true">"%"</span>
-    </div>
+    </label>
   </div>
 }
 
