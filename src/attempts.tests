@@ -5,14 +5,14 @@ import ./account { joined, signed_in }
 import ./authoring
 import ./case_form { RangedSale }
 import ./fixtures {
-  blank, canceling, elm_street, faultless, filled_in, handing_in, published, supervisor, version,
-  widened,
+  blank, canceling, elm_street, faultless, filled_in, hand_in_amounts, handing_in, maple_amounts,
+  maple_court, published, supervisor, version, widened,
 }
 import ./main { play }
 import ./people { invited }
 import ./practice
 import ./publishing
-import ./worksheet { Worksheet }
+import ./worksheet { WeightEntry, Worksheet }
 import ./review
 
 with scenarios
@@ -100,6 +100,25 @@ test "once an attempt is in, neither it nor its case can be changed" {
     expect sue.send(Server.publishing.withdraw(version(id, 2))) fails e
       and e.message.contains("has handed in")
       and e.message.contains("The copy needs new ranges")
+  })
+}
+
+test "weights can't be changed once they're handed in" {
+  play(() => {
+    (id, (ann, ann_id)) = (published(supervisor(), maple_court()), invited("ann"))
+    :working(shown) = ann.send(Server.practice.open(id)) else never
+    hand_in_amounts(ann, id, maple_amounts, percents: [34, 33, 33])
+    weights =
+      [(20, 60), (21, 30), (22, 10)].map(((sale_id, weight)) => WeightEntry { id: sale_id, weight })
+    change = Edit.of(shown.worksheet, Worksheet { ..shown.worksheet, weights })
+    for call in [
+      Server.practice.save(id, change),
+      Server.practice.hand_in(id, Seen.of(shown.sheet), change),
+    ] {
+      expect ann.send(call) fails e and e.message.contains("already handed")
+    }
+
+    expect ann.send(Server.attempts.report(id, ann_id)).marking.weighting_score == 29
   })
 }
 

@@ -379,3 +379,24 @@ test "weights are ignored once a case no longer asks for them" with test_tabs {
     expect not tab.screen().lower_ascii().contains("weight")
   })
 }
+
+test "typing lasts while a correction begins to ask for weights, or stops" with test_tabs {
+  asks = each(true, false)
+  (was, corrected) = (
+    CaseForm { ..maple_court(), asks_for_weights: not asks },
+    CaseForm { ..maple_court(), asks_for_weights: asks },
+  )
+  play(() => {
+    sue = supervisor()
+    id = published(sue, was)
+    tab = joined("ann").open_tab("/practice/{id}")
+    tab.type("Garage at 1 Ash St", "9,000")
+    sue.send(Server.publishing.withdraw(version(id, 2)))
+    _ = sue.send(Server.authoring.update(id, Edit.of(was, corrected)))
+    sue.send(Server.publishing.publish(version(id, 4), none))
+    wait(15s)
+    expect running_value(tab) == (if asks { "Weights total 0%" } else { "Final value $343,000" })
+    expect tab.count(css(".weight")) == (if asks { 3 } else { 0 })
+    expect tab.value("Garage at 1 Ash St") == "9,000"
+  })
+}

@@ -8,8 +8,8 @@ import ./account { joined }
 import ./authoring
 import ./case_form { CaseForm }
 import ./fixtures {
-  blank, canceling, elm_street, faultless, filled_in, handing_in, published, supervisor, version,
-  widened,
+  blank, canceling, elm_street, faultless, filled_in, hand_in_amounts, handing_in, maple_amounts,
+  maple_court, published, supervisor, version, widened,
 }
 import ./main { play }
 import ./publishing
@@ -61,6 +61,40 @@ test "a trainee can't tell what the ranges are, even after handing in another ca
     // The reply to Cy's hand-in is compared too. She signs out, since she may now see the ranges.
     _ = cy.send(handing_in(id, faultless))
     expect cy.post("/_calls/sign_out", "").status() == 204
+  })
+}
+
+test "a trainee can't tell what the weight ranges are, even from a case that no longer asks" {
+  set_time_limit(5m)
+  form = CaseForm { ..maple_court(), asks_for_weights: each(true, false) }
+  var other = copy form
+  for edit sale in other.sales { (sale.low, sale.high) = (31, 35) }
+  two_worlds.run(play, worlds => {
+    (sue, ann) = (supervisor(), joined("ann"))
+    id = sue.send(Server.authoring.add(form))
+    _ = worlds.secretly_either(
+      owner: sue,
+      outsiders: [copy ann],
+      () => sue.post_call(Server.authoring.update(id, Edit.of(form, form))),
+      () => sue.post_call(Server.authoring.update(id, Edit.of(form, other))),
+    )
+
+    sue.send(Server.publishing.publish(version(id, 2), none))
+    try_to_supervise(ann, id, 3)
+    :working(shown) = ann.send(Server.practice.open(id)) else never
+    var begun = copy shown.worksheet
+    for edit it in begun.weights { it.weight = 60 }
+    _ = ann.send(Server.practice.save(id, Edit.of(shown.worksheet, begun)))
+    if form.asks_for_weights {
+      expect hand_in_amounts(ann, id, maple_amounts, percents: [60, 30, 11]) fails e
+        and e.kind is :invalid
+
+      // She signs out once her hand-in has been answered, since she may then see the ranges.
+      hand_in_amounts(ann, id, maple_amounts, percents: [60, 30, 10])
+      expect ann.post("/_calls/sign_out", "").status() == 204
+    } else {
+      hand_in_amounts(ann, id, maple_amounts)
+    }
   })
 }
 

@@ -1,5 +1,5 @@
 #!/usr/bin/env python3
-"""Takes the largest case that's allowed through the built server, from draft to copy."""
+"""Takes the largest case that's allowed through the built server, with and without weights."""
 import http.cookiejar
 import json
 import os
@@ -77,6 +77,7 @@ def check():
     assert marking["value"] == MOST and marking["score"] == 150 * MOST, marking
     assert marking["verdict"] == "wrong_reasons" and marking["cancels"], marking
     check_copy(admin, case_id)
+    check_weights(admin, trainee)
 
 
 def check_copy(admin, original_id):
@@ -95,6 +96,40 @@ def check_copy(admin, original_id):
         difference["high"] = MOST
     admin("authoring/update", id=copy_id, change={"was": was, "now": now})
     admin("publishing/publish", seen={"id": copy_id, "revision": 2}, deadline=None)
+
+
+def check_weights(admin, trainee):
+    form = largest_case() | {"asks_for_weights": True}
+    for sale in form["sales"]:
+        sale.update(low=0, high=100 if sale["id"] else 99)
+    for difference in form["differences"]:
+        difference.update(low=-MOST, high=MOST)
+    case_id = admin("authoring/add", form=form)
+    admin("publishing/publish", seen={"id": case_id, "revision": 1}, deadline=None)
+
+    assignment = trainee("practice/open", id=case_id)["working"]
+    blank = assignment["worksheet"]
+    work = {"entries": [{"id": i, "amount": MOST} for i in range(150)], "reasoning": PROSE}
+    for refused in [101, -1, 33.5]:
+        change = {"was": blank, "now": work | {"weights": [{"id": 0, "weight": refused}]}}
+        try:
+            trainee("practice/save", id=case_id, change=change)
+        except urllib.error.HTTPError as refusal:
+            assert refusal.code == 400, refusal
+        else:
+            raise AssertionError(f"a weight of {refused} was saved")
+
+    work["weights"] = [{"id": i, "weight": 0 if i else 100} for i in range(6)]
+    trainee("practice/save", id=case_id, change={"was": blank, "now": work})
+    change = {"was": work, "now": work}
+    trainee("practice/hand_in", id=case_id, seen=assignment["sheet"], change=change)
+
+    marking = admin("review/results", id=case_id)["attempts"][0]["marking"]
+    assert marking["value"] == marking["highest"] == 26 * MOST, marking
+    assert marking["lowest"] == -24 * MOST and marking["score"] == 0, marking
+    assert marking["weighting_score"] == 1 and marking["verdict"] == "believable", marking
+    shared = admin("review/overview", id=admin("authoring/duplicate", id=case_id))["shared"]
+    assert shared["sale_ids"] == list(range(6)), shared
 
 
 settings = {"ADMIN_EMAIL": "admin@example.com", "ADMIN_PASSWORD": PASSWORD, "SMTP": "log"}
