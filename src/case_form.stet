@@ -159,6 +159,12 @@ fn weight_ranges_of(sales: [RangedSale]) -> Map<Int, WeightRange> {
 
   var ranges = Map<Int, WeightRange>()
   for position, sale in sales {
+    invariant every id, _ in ranges {
+      any it in sales[..position] { it.id == id }
+    }
+
+    invariant if sales.all_distinct(it => it.id) { has_typed_ends(ranges, sales[..position]) }
+
     check_ends(sale.low, sale.high, "sales[{position}].high")
     if sale.low is some(low) and sale.high is some(high) {
       ranges[sale.id] = WeightRange { low, high }

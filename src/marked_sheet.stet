@@ -5,8 +5,9 @@ import ../share/dollars { Range }
 import ../share/marking { Adjustment, Marking, mark }
 import ../share/sheet { Difference, Feature, Sale, Sheet }
 import ../share/weighted_marking { WeightedSale, Weighting, mark_weighted }
-import ../share/weights { WeightRange }
+import ../share/weights { WeightRange, can_total_100 }
 import ./state { AnswerKey, Work }
+import ./tally
 
 // `id` is the difference's, and `detail` is what the sale has.
 pub data Line { key id: Int, feature: Feature, detail: Text, adjustment: Adjustment }
@@ -18,18 +19,43 @@ pub fn overall(sheet: Sheet, answers: AnswerKey, work: Work) -> Marking {
   claim marks_the_whole(result, sheet, answers, work)
   claim result.score == sheet.differences.sum(it => distance(it.id, answers, work))
 
-  if sheet.asks_for_weights {
-    sales = sheet.sales.map(sale => weighted_sale(sale, sheet, answers, work))
-    return mark_weighted(sales, answers.large_error)
-  }
-
+  if sheet.asks_for_weights { return weighted_overall(sheet, answers, work) }
   adjustments = sheet.differences.map(difference => adjustment_for(difference, answers, work))
   prove adjustments.sum(it => it.error().abs())
     == sheet.differences.sum(it => distance(it.id, answers, work))
   mark(sheet.sales.map(sale => sale.price), adjustments, answers.large_error)
 }
 
+fn weighted_overall(sheet: Sheet, answers: AnswerKey, work: Work) -> Marking {
+  require sheet.asks_for_weights
+  claim marks_the_whole(result, sheet, answers, work)
+  claim result.score == sheet.differences.sum(it => distance(it.id, answers, work))
+
+  sales = sheet.sales.map(sale => weighted_sale(sale, sheet, answers, work))
+  prove identical(sales, sheet.sales.map(it => saved_sale(it, sheet, answers, work)))
+  proof adds_up_by_sale(sheet, it => distance(it.id, answers, work))
+  proof tally.adds_up_in_parts(
+    sales,
+    it => it.adjustments,
+    it => it.error().abs(),
+    sale => sale.adjustments.sum(it => it.error().abs()),
+  )
+  prove sales.sum(sale => sale.adjustments.sum(it => it.error().abs())) == sheet.sales.sum(
+    sale => differences_in(sale, sheet).sum(it => distance(it.id, answers, work))
+  )
+  mark_weighted(sales, answers.large_error)
+}
+
 fn weighted_sale(sale: Sale, sheet: Sheet, answers: AnswerKey, work: Work) -> WeightedSale {
+  claim identical(result, saved_sale(sale, sheet, answers, work))
+  claim work.weights.has(sale.id) and answers.weight_ranges.has(sale.id)
+  claim every it in differences_in(sale, sheet) {
+    work.amounts.has(it.id) and answers.ranges.has(it.id)
+  }
+
+  claim result.adjustments.sum(it => it.error().abs())
+    == differences_in(sale, sheet).sum(it => distance(it.id, answers, work))
+
   own = sheet.differences.filter(it => it.sale_id == sale.id)
   WeightedSale {
     price: sale.price,
@@ -174,11 +200,11 @@ pub spec fn marks_the_whole(
   (every it in sheet.differences { work.amounts.has(it.id) and answers.ranges.has(it.id) })
     and sheet.sales.size > 0
     and if sheet.asks_for_weights {
+      sales = sheet.sales.map(it => saved_sale(it, sheet, answers, work))
       (every it in sheet.sales { work.weights.has(it.id) and answers.weight_ranges.has(it.id) })
-        and marking == mark_weighted(
-          sheet.sales.map(it => saved_sale(it, sheet, answers, work)),
-          answers.large_error,
-        )
+        and sales.sum(it => Int(it.weighting.weight)) == 100
+        and can_total_100(sales.map(it => it.weighting.range))
+        and marking == mark_weighted(sales, answers.large_error)
     } else {
       marking == mark(sheet.sales.map(sale => sale.price), adjustments, answers.large_error)
     }

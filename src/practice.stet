@@ -97,6 +97,7 @@ export mutation hand_in(
     is_allowed
       and db.saved_attempt(id, user.id) is some(attempt)
       and attempt.handed_in == now
+      and attempt.work.covers_weights(seen.value)
       and change.over(shown).is_saved_as(attempt.work, seen.value)
       and result == worksheet.showing(attempt.work, seen.value)
       and db.worksheets.row((id, user.id)) is none
@@ -130,6 +131,13 @@ fn changed_work(
   case_sheet: Sheet,
   change: Edit<Worksheet>,
 ) -> Work {
+  spec shown = worksheet.showing(db.saved_work(id, user.id), case_sheet)
+  claim succeeds == (change.over(shown) succeeds)
+  claim if succeeds { change.over(shown).is_saved_as(result, case_sheet) }
+  claim if succeeds and change.over(shown).is_filled_in(case_sheet) {
+    result.covers(case_sheet) and result.covers_weights(case_sheet)
+  }
+
   saved = worksheet.from_work(access.own_work(db, user, id), case_sheet)
   worksheet.to_work(change.over(saved), case_sheet)
 }

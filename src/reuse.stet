@@ -2,7 +2,7 @@
 // would show a trainee ranges of the others, so a draft needs new ones before it's published.
 import server/backend { User }
 import ./access
-import ./state { AnswerKey, State }
+import ./state { AnswerKey, Case, State }
 
 // What one case has in common with the other cases that are published.
 pub data SharedRanges {
@@ -16,36 +16,43 @@ pub fn shared_ranges(db: State, user: User, id: Str, answers: AnswerKey) -> Shar
   claim if access.supervises(user) { result.titles.is_empty() == has_own_ranges(db, id, answers) }
 
   others = cases_in_the_way(db, user, id, answers)
-  difference_ids =
-    answers.ranges.keys().filter(it => others.any(other => is_shared(it, answers, other.answers)))
-  sale_ids = answers.weight_ranges.keys().filter(it => others.any(other => other.sale_ids.has(it)))
-  prove if others.size > 0 { is_in_the_way(db, others[0].id, id, answers) }
-  prove every difference_id: Int {
-    difference_ids.has(difference_id)
-      == any other in others { gives_away(db, other.id, id, answers, difference_id) }
+  prove if access.supervises(user) and others.size > 0 {
+    is_in_the_way(db, others[0].id, id, answers)
   }
 
   prove every other_id: Text {
-    every difference_id: Int {
-      if gives_away(db, other_id, id, answers, difference_id) {
+    every it: Int {
+      if gives_away(db, other_id, id, answers, it)
+          or gives_weight_away(db, other_id, id, answers, it) {
         is_in_the_way(db, other_id, id, answers)
       }
+    }
+  }
+
+  difference_ids =
+    answers.ranges.keys().filter(it => others.any(other => other.difference_ids.has(it)))
+  sale_ids = answers.weight_ranges.keys().filter(it => others.any(other => other.sale_ids.has(it)))
+  prove if access.supervises(user) {
+    every it: Int {
+      difference_ids.has(it) == any other in others { gives_away(db, other.id, id, answers, it) }
+    }
+  }
+
+  prove if access.supervises(user) {
+    every it: Int {
+      sale_ids.has(it) == any other in others { gives_weight_away(db, other.id, id, answers, it) }
     }
   }
 
   SharedRanges { titles: others.map(other => other.title), difference_ids, sale_ids }
 }
 
-data OtherCase { id: Text, title: Text, answers: AnswerKey, sale_ids: List<Int> }
+// A published case, and the ranges that it has in common with ours.
+data OtherCase { id: Text, title: Text, difference_ids: List<Int>, sale_ids: List<Int> }
 
 fn cases_in_the_way(db: State, user: User, id: Str, answers: AnswerKey) -> List<OtherCase> {
-  claim every other in result {
-    is_in_the_way(db, other.id, id, answers)
-      and db.cases.row(other.id)?.sheet.title == other.title
-      and identical(db.saved_answers(other.id), some(other.answers))
-      and every sale_id: Int {
-        other.sale_ids.has(sale_id) == gives_weight_away(db, other.id, id, answers, sale_id)
-      }
+  claim if access.supervises(user) {
+    every other in result { other.is_of(db, id, answers) }
   }
 
   claim if access.supervises(user) {
@@ -55,28 +62,48 @@ fn cases_in_the_way(db: State, user: User, id: Str, answers: AnswerKey) -> List<
   }
 
   asks_for_weights = access.case(db, user, id)?.sheet.asks_for_weights == true
-  access.cases(db, user).filter_map(((other_id, saved)) => {
-    if other_id == id or not saved.is_published { return none }
-    theirs = try access.answer_key(db, user, other_id)
-    both_ask = asks_for_weights and saved.sheet.asks_for_weights
-    sale_ids =
-      answers.weight_ranges.keys().filter(it => both_ask and is_weight_shared(it, answers, theirs))
-    if sale_ids.is_empty() and not answers.ranges.any((it, _) => is_shared(it, answers, theirs)) {
-      return none
+  access.cases(db, user).filter_map(
+    ((other_id, saved)) => compared(db, user, id, answers, asks_for_weights, other_id, saved)
+  )
+}
+
+fn compared(
+  db: State,
+  user: User,
+  id: Str,
+  ours: AnswerKey,
+  asks_for_weights: Bool,
+  other_id: Str,
+  saved: Case,
+) -> OtherCase? {
+  claim if access.supervises(user)
+      and identical(db.cases.row(other_id), some(saved))
+      and asks_for_weights == (db.cases.row(id)?.sheet.asks_for_weights == true) {
+    match result {
+      some(other) => other.id == other_id and other.is_of(db, id, ours)
+      none => not is_in_the_way(db, other_id, id, ours)
     }
+  }
 
-    some(OtherCase { id: other_id, title: saved.sheet.title, answers: theirs, sale_ids })
-  })
+  if other_id == id or not saved.is_published { return none }
+  theirs = try access.answer_key(db, user, other_id)
+  difference_ids = ids_in_common(ours.ranges, theirs.ranges)
+  both_ask = asks_for_weights and saved.sheet.asks_for_weights
+  sale_ids = if both_ask { ids_in_common(ours.weight_ranges, theirs.weight_ranges) } else { [] }
+  if difference_ids.is_empty() and sale_ids.is_empty() { return none }
+  prove if difference_ids.size > 0 { difference_ids.has(difference_ids[0]) }
+  prove if sale_ids.size > 0 { sale_ids.has(sale_ids[0]) }
+  OtherCase { id: other_id, title: saved.sheet.title, difference_ids, sale_ids }
 }
 
-// A new difference gets a random id, so ranges that were typed apart don't count, even if equal.
-fn is_shared(difference_id: Int, ours: AnswerKey, theirs: AnswerKey) -> Bool {
-  ours.ranges.get(difference_id) is some(range) and theirs.ranges.get(difference_id) == range
-}
+// A new difference or sale gets a random id, so ranges that were typed apart don't count, even if
+// equal.
+fn ids_in_common<R: Equal + Copy>(ours: Map<Int, R>, theirs: Map<Int, R>) -> List<Int> {
+  claim every id: Int {
+    result.has(id) == (ours.has(id) and theirs.get(id) == ours.get(id))
+  }
 
-// So does a new sale.
-fn is_weight_shared(sale_id: Int, ours: AnswerKey, theirs: AnswerKey) -> Bool {
-  ours.weight_ranges.get(sale_id) is some(range) and theirs.weight_ranges.get(sale_id) == range
+  ours.keys().filter(id => theirs.get(id) == ours.get(id))
 }
 
 // ## What's in common
@@ -119,6 +146,17 @@ spec fn is_in_the_way(db: State, other_id: Str, id: Str, answers: AnswerKey) -> 
   (any difference_id, _ in answers.ranges { gives_away(db, other_id, id, answers, difference_id) })
     or any sale_id, _ in answers.weight_ranges {
       gives_weight_away(db, other_id, id, answers, sale_id)
+    }
+}
+
+spec fn OtherCase.is_of(self, db: State, id: Str, answers: AnswerKey) -> Bool {
+  is_in_the_way(db, @id, id, answers)
+    and db.cases.row(@id)?.sheet.title == @title
+    and (every it: Int {
+      @difference_ids.has(it) == gives_away(db, @id, id, answers, it)
+    })
+    and every it: Int {
+      @sale_ids.has(it) == gives_weight_away(db, @id, id, answers, it)
     }
 }
 

@@ -49,6 +49,12 @@ pub fn AnswerKey.covers(self, sheet: Sheet) -> Bool {
 
 // Whether the sheet asks for no weights, or has sales to choose among and ranges that can be met.
 pub fn AnswerKey.covers_weights(self, sheet: Sheet) -> Bool {
+  spec lows = sheet.sales.sum(sale => Int(@weight_ranges.get(sale.id)?.low else 0))
+  spec highs = sheet.sales.sum(sale => Int(@weight_ranges.get(sale.id)?.high else 0))
+  spec has_each = every sale in sheet.sales { @weight_ranges.has(sale.id) }
+  claim result
+    == (if sheet.asks_for_weights { sheet.sales.size > 1 and has_each and lows <= 100 <= highs })
+
   not sheet.asks_for_weights
     or (sheet.sales.size >= 2
       and sheet.sales.all(sale => @weight_ranges.has(sale.id))
@@ -72,6 +78,10 @@ pub fn Work.covers(self, sheet: Sheet) -> Bool {
 
 // Whether the sheet asks for no weights, or each of its sales has one and they total 100.
 pub fn Work.covers_weights(self, sheet: Sheet) -> Bool {
+  spec total = sheet.sales.sum(sale => Int(@weights.get(sale.id) else 0))
+  spec has_each = every sale in sheet.sales { @weights.has(sale.id) }
+  claim result == (if sheet.asks_for_weights { has_each and total == 100 })
+
   not sheet.asks_for_weights
     or (sheet.sales.all(sale => @weights.has(sale.id))
       and sheet.sales.sum(sale => Int(@weights.get(sale.id) else 0)) == 100)

@@ -83,6 +83,7 @@ pub fn from_work(work: Work, sheet: Sheet) -> Worksheet {
 // Leaves out the blanks, and any entry that the case doesn't ask for.
 pub fn to_work(worksheet: Worksheet, sheet: Sheet) -> Work {
   claim worksheet.is_saved_as(result, sheet)
+  claim if worksheet.is_filled_in(sheet) { result.covers(sheet) and result.covers_weights(sheet) }
 
   entered = Map.of(worksheet.entries, entry => (entry.id, entry.amount))
   var amounts = Map<Int, Amount>()
@@ -91,6 +92,10 @@ pub fn to_work(worksheet: Worksheet, sheet: Sheet) -> Work {
   }
 
   weights = weights_of(worksheet.weights, sheet.sales_to_weight())
+  prove if sheet.asks_for_weights and worksheet.is_weighted(sheet) {
+    sheet.sales.map(sale => weights.get(sale.id)) == worksheet.weights.map(it => it.weight)
+  }
+
   Work { amounts, reasoning: worksheet.reasoning, weights }
 }
 
