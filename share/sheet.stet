@@ -40,6 +40,8 @@ pub fn Sheet.difference(self, sale_id: Int, feature_id: Int) -> Difference? {
 
 // The sales that a trainee gives weights to, which is all of them or none.
 pub fn Sheet.sales_to_weight(self) -> [Sale] {
+  claim if @asks_for_weights { result == @sales } else { result.is_empty() }
+
   if @asks_for_weights { @sales } else { [] }
 }
 
