@@ -4,6 +4,7 @@ import server/scenarios { anonymous }
 import server/two_worlds
 import ./account { joined, signed_in }
 import ./authoring
+import ./case_form { CaseForm }
 import ./fixtures { blank, canceling, elm_street, filled_in, handing_in, published, widened }
 import ./home { supervised_cases }
 import ./main { play }
@@ -55,8 +56,10 @@ fn set_up_users(name: Str) -> Customer {
   earlier_cases = supervised_cases(clerk).size
   [begun, draft, tried] = List.filled_by(3, i => widened(earlier_cases + i)) else never
   _ = user.send(Server.practice.save(published(clerk, begun), Edit.of(blank(), unfinished)))
-  draft_id = clerk.send(Server.authoring.add(draft))
-  _ = clerk.send(Server.authoring.update(draft_id, Edit.of(draft, draft)))
+  var weighted = CaseForm { ..draft, asks_for_weights: true }
+  for edit sale in weighted.sales { (sale.low, sale.high) = (40, 60) }
+  draft_id = clerk.send(Server.authoring.add(weighted))
+  _ = clerk.send(Server.authoring.update(draft_id, Edit.of(weighted, weighted)))
   _ = user.send(handing_in(published(clerk, tried), canceling, reasoning: "{name}'s reasons"))
   Customer {
     people: [user],

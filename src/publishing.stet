@@ -16,6 +16,9 @@ export mutation publish(
 ) {
   claim if succeeds { is_open_until(deadline, db, seen.value.id, now) }
   claim if fails { identical(db, old db) }
+  claim if succeeds and (old db).cases.row(seen.value.id)?.is_published == false {
+    every other_id: Text { not db.has_a_range_of(seen.value.id, other_id) }
+  }
 
   // A draft that's otherwise ready is refused just when a trainee could read one of its ranges.
   claim if access.supervises(user)
@@ -36,6 +39,10 @@ export mutation publish(
     fail calls.invalid(
       "This draft has ranges in common with a published case. Change those before you publish."
     )
+  }
+
+  prove if not saved.is_published {
+    every other_id: Text { not db.has_a_range_of(id, other_id) }
   }
 
   check_deadline(deadline, now)

@@ -292,6 +292,8 @@ fn State.has_weight_ranges(self, case_id: Str) -> Bool {
 // weight. This doesn't ask reuse.stet, or a mistake there would change the rule along with the
 // code.
 fn State.shares_a_range(self, case_id: Str) -> Bool {
+  claim result == any other_id: Text { @has_a_range_of(case_id, other_id) }
+
   ours = @answers(case_id) else return false
   @cases.all().keys().any(other_id => {
     other_id != case_id
@@ -302,6 +304,18 @@ fn State.shares_a_range(self, case_id: Str) -> Bool {
           and @asks_for_weights(other_id)
           and ours.weight_ranges.any((id, range) => theirs.weight_ranges.get(id) == range)))
   })
+}
+
+pub spec fn State.has_a_range_of(self, case_id: Str, other_id: Str) -> Bool {
+  other_id != case_id
+    and @cases.row(other_id) is some(other)
+    and other.is_published
+    and @saved_answers(case_id) is some(ours)
+    and @saved_answers(other_id) is some(theirs)
+    and ((any id, range in ours.ranges { theirs.ranges.get(id) == range })
+      or (@cases.row(case_id)?.sheet.asks_for_weights == true
+        and other.sheet.asks_for_weights
+        and any id, range in ours.weight_ranges { theirs.weight_ranges.get(id) == range }))
 }
 
 fn State.asks_for_weights(self, case_id: Str) -> Bool {
