@@ -69,7 +69,7 @@ fn explanation(report: Report) -> Text {
     :right_reasons => "{opening} is believable, and every {entered} behind it is inside its range."
     :believable => "{opening} is believable, but {what_was_outside(report.marking)}."
     :wrong_reasons => match report.marking.rescued_from {
-      some(nearest) => "{opening} is believable, but only because the weights rescued it. With these adjusted prices, acceptable weights would give {dollars(nearest)} {if nearest > highest { "at least" } else { "at most" }}.{ending}"
+      some(nearest) => "{opening} is believable, but {rescue(nearest, highest)}{ending}"
       none => "{opening} is believable, but it hides {hidden}"
     }
     :too_high =>
@@ -77,6 +77,11 @@ fn explanation(report: Report) -> Text {
     :too_low =>
       "{opening} is {dollars(lowest - value)} below the least that the ranges allow.{ending}"
   }
+}
+
+fn rescue(nearest: Int, highest: Int) -> Text {
+  bound = if nearest > highest { "at least" } else { "at most" }
+  "only because the weights rescued it. With these adjusted prices, acceptable weights would give {dollars(nearest)} {bound}."
 }
 
 fn what_was_outside(marking: Marking) -> Str {
