@@ -53,6 +53,14 @@ None.
 - A case says when it was last withdrawn, so any correction that a trainee could have missed has a date.
 - Once someone has handed in, a case can't go back to being a draft. So a marking never changes.
 
+### Downloads
+
+- Every figure in a file is the one that the app has for that work.
+- Downloading changes nothing, and loses no unsaved typing.
+- A trainee's file has only their own work, as last saved. Until they hand in, it has no ranges, believable values, errors, scores or verdict, even if the case has closed.
+- A supervisor's file has every attempt that's been handed in, and no trace of anyone else.
+- Nothing that anyone typed runs as a formula.
+
 ## Other rules that a user would notice
 
 - A case has up to 6 sales and 25 features.
@@ -83,3 +91,10 @@ None.
 - A trainee's progress counts features of different cases as one if they have the same name, in capitals or not.
 - A case's "Not handed in" list has every trainee who isn't disabled, even one who hasn't accepted their invitation.
 - Unsaved typing in a worksheet or a case is kept on the device through a reload, and erased at a sign-out. If a correction removes the field of an unsaved amount or weight, the worksheet's typing is only listed, to copy.
+- Every published case, open or closed, has a Download button on the worksheet, the report and the class's results. A supervisor gets the class's file from each, even from one trainee's report.
+- A file is CSV in UTF-8, with the byte-order mark that Excel needs, and is named after its case. Its columns are Trainee, Sale, Item, Entered, Low, High, Error, Score, Weighting score and Verdict.
+- In a file, each sale has a line for each of its differences, in the order of the features, and then one for its weight if the case asks. A trainee's last line is their final value, against the believable values, and only it has the scores and the verdict.
+- A file's Error is how far Entered is above High, or, with a minus sign, below Low. Numbers are plain, and a cell with nothing to show is empty.
+- A worksheet's file has every line, even if nothing has been saved. Its final value is the worksheet's own, so a blank amount counts as 0, and there's none until any weights are finished.
+- A file's trainees are in order of name, ignoring capitals, with É among the Es and "Ann 2" before "Ann 10". Each one's lines stay together, even if two have the same name.
+- A name, an address or a feature that a spreadsheet would run or change, such as =1+1 or 007, gets a ' before it in a file. So does a formula straight after a comma or a semicolon inside one.
