@@ -6,9 +6,9 @@ import form_state
 import locale
 import widgets/dialog
 import widgets/toasts
-import ../../share/marking { indicated_value }
+import ../../share/running_value { amounts_of, value_so_far }
 import ../../share/sheet { Sale, Sheet }
-import ../../share/weights { Weight, weighted_value }
+import ../../share/weights { Weight }
 import ../../src/practice { Assignment }
 import ../../src/worksheet { Worksheet }
 import ./badges { Deadline }
@@ -147,23 +147,6 @@ fn entered_weights(draft: Draft<Worksheet>, sheet: Sheet) -> List<Weight> {
     entry = try draft.weights.first_where(it => it.id.value() == sale.id)
     entry.weight.value()
   })
-}
-
-// A blank amount counts as 0, but there's no value until any weights are finished.
-fn value_so_far(sheet: Sheet, amounts: Map<Int, Int>, percents: [Weight]) -> Int? {
-  if not sheet.asks_for_weights {
-    return indicated_value(sheet.sales.map(sale => sale.price), amounts.values().sum())
-  }
-
-  if percents.size < sheet.sales.size or percents.sum(weight => Int(weight)) != 100 { return none }
-  weighted_value(
-    sheet.sales.map(sale => sale.price + amounts_of(sale, sheet, amounts).sum()),
-    percents,
-  )
-}
-
-fn amounts_of(sale: Sale, sheet: Sheet, amounts: Map<Int, Int>) -> List<Int> {
-  sheet.differences.filter(it => it.sale_id == sale.id).map(it => amounts.get(it.id) else 0)
 }
 
 fn check_filled_in(finished: Worksheet) {
