@@ -5,6 +5,7 @@ import ./account
 import ./account_mail
 import ./attempts
 import ./authoring
+import ./download
 import ./home
 import ./people
 import ./practice
@@ -26,6 +27,7 @@ pub fn add(edit router: backend.Router) {
   account.add_routes(edit router)
   attempts.add_routes(edit router)
   authoring.add_routes(edit router)
+  download.add_routes(edit router)
   home.add_routes(edit router)
   people.add_routes(edit router)
   practice.add_routes(edit router)

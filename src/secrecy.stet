@@ -6,6 +6,7 @@ import server/private_rows { Private }
 import ../share/sheet { Sheet }
 import ./attempts
 import ./authoring { Version }
+import ./download
 import ./home
 import ./practice
 import ./progress
@@ -107,6 +108,17 @@ pub fn report_keeps_secrets(
   before = outcome(() => attempts.report(user, db, id, trainee_id))
   swap.apply(edit db)
   after = outcome(() => attempts.report(user, db, id, trainee_id))
+  proof_only(identical(before, after))
+}
+
+pub fn download_keeps_secrets(edit db: State, swap: Swap, user: User, id: Text) -> ProofOnly<Bool>
+    fails nothing {
+  claim result
+
+  if not swap.is_secret_from(user, db) { return proof_only(true) }
+  before = outcome(() => download.case_work(user, db, id))
+  swap.apply(edit db)
+  after = outcome(() => download.case_work(user, db, id))
   proof_only(identical(before, after))
 }
 

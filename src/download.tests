@@ -1,0 +1,173 @@
+import calls { Edit }
+import csv
+import server/scenarios { TestClient }
+import ../share/dollars { Amount }
+import ../share/weights { Weight }
+import ./authoring
+import ./case_form { CaseForm }
+import ./fixtures {
+  elm_street, hand_in_amounts, maple_amounts, maple_court, one_sale, published, published_sample,
+  supervisor, version,
+}
+import ./main { play }
+import ./people { invited }
+import ./practice
+import ./publishing
+import ./spreadsheet { lines_of }
+
+with scenarios
+
+fn named(name: Str) -> TestClient { invited(name.lower_ascii(), shown_as: name).0 }
+
+fn lines_for(client: TestClient, id: Str) -> List<Text> {
+  lines_of(client.send(Server.download.case_work(id)).text)
+}
+
+// Saves the first few amounts and weights of any case, in their order.
+fn save_amounts(trainee: TestClient, id: Str, amounts: [Amount], percents: [Weight] = []) {
+  :working(shown) = trainee.send(Server.practice.open(id)) else panic("it's been handed in")
+  var typed = copy shown.worksheet
+  for i, amount in amounts { typed.entries[i].amount = amount }
+  for i, percent in percents { typed.weights[i].weight = percent }
+  _ = trainee.send(Server.practice.save(id, Edit.of(shown.worksheet, typed)))
+}
+
+const cys_amounts: List<Amount> = [-9_000, -30_000, -45_000]
+
+const cys_lines: List<Text> = [
+  "Cy,1 Ash St,Garage,-9000,8000,10000,-17000,,,",
+  "Cy,1 Ash St,Weight,30,50,70,-20,,,",
+  "Cy,2 Beech St,Basement,-30000,-14000,-8000,-16000,,,",
+  "Cy,2 Beech St,Weight,30,20,40,0,,,",
+  "Cy,3 Cedar St,Living area,-45000,-50000,-40000,0,,,",
+  "Cy,3 Cedar St,Weight,40,0,20,20,,,",
+  "Cy,,Final value,316300,307200,320600,0,33000,40,Right for the wrong reasons",
+]
+
+// ## A trainee's file
+
+test "each trainee's file has their own attempt, with its ranges and its marking" {
+  play(() => {
+    id = published(supervisor(), maple_court())
+    (cy, bo, ann) = (named("Cy"), named("bo"), named("Ann"))
+    hand_in_amounts(cy, id, cys_amounts, percents: [30, 30, 40])
+    hand_in_amounts(bo, id, maple_amounts, percents: [34, 33, 33])
+    hand_in_amounts(ann, id, maple_amounts, percents: [45, 35, 20])
+    expect lines_for(cy, id) == cys_lines
+    expect lines_for(bo, id)[6..] == ["bo,,Final value,324510,307200,320600,3910,0,29,Too high"]
+    expect lines_for(ann, id)[6..]
+      == [`Ann,,Final value,318550,307200,320600,0,0,5,"Believable, with errors"`]
+  })
+}
+
+test "a case that doesn't ask for weights has no lines for them, and no weighting score" {
+  play(() => {
+    (id, ann) = (published_sample(supervisor()), named("Ann"))
+    hand_in_amounts(ann, id, [
+      3_500, 9_000, 25_000, -32_000, -14_000, 12_000, -8_000, 9_000, -3_500, -9_000, 14_001, 0,
+    ])
+    lines = lines_for(ann, id)
+    expect lines.size == 13 and not lines.any(line => line.contains("Weight"))
+    expect lines[5] == "Ann,903 Harbor Road,Living area,12000,-13000,-11000,23000,,,"
+    expect lines[12] == "Ann,,Final value,405000,400883,410783,0,77001,,Right for the wrong reasons"
+  })
+}
+
+test "lines follow the sales and the features, and a value that's too low has a negative error" {
+  play(() => {
+    var form = elm_street()
+    form.sales.reverse()
+    form.features.reverse()
+    (id, ann) = (published(supervisor(), form), named("Ann"))
+    save_amounts(ann, id, [1, 2, 3, -30_006])
+    expect lines_for(ann, id) == [
+      "Ann,3 Pine Rd,Pool,-30006,,,,,,",
+      "Ann,3 Pine Rd,Garage,3,,,,,,",
+      "Ann,2 Oak Ave,Baths,2,,,,,,",
+      "Ann,2 Oak Ave,Garage,1,,,,,,",
+      "Ann,,Final value,295000,,,,,,",
+    ]
+
+    hand_in_amounts(ann, id, [1, 2, 3, -30_006])
+    expect lines_for(ann, id) == [
+      "Ann,3 Pine Rd,Pool,-30006,-15000,-12000,-15006,,,",
+      "Ann,3 Pine Rd,Garage,3,11000,12000,-10997,,,",
+      "Ann,2 Oak Ave,Baths,2,-6000,-4000,4002,,,",
+      "Ann,2 Oak Ave,Garage,1,8000,10000,-7999,,,",
+      "Ann,,Final value,295000,309000,313000,-14000,38004,,Too low",
+    ]
+  })
+}
+
+test "names come out as they were typed, but not as formulas" {
+  play(() => {
+    address = `4 "Old" Mill Rd, Unit 2`
+    var form = CaseForm { ..one_sale(), title: "Café / lot 2" }
+    (form.sales[0].address, form.features[0].name) = (address, "=1+1")
+    (id, zoe) = (published(supervisor(), form), invited("zoe", shown_as: "Zoë").0)
+    hand_in_amounts(zoe, id, [10_000, -20_000])
+    file = zoe.send(Server.download.case_work(id))
+    expect file.name == "Café / lot 2.csv"
+    expect csv.rows(file.text, ',')[1..] == [
+      ["Zoë", address, "'=1+1", "10000", "9000", "11000", "0", "", "", ""],
+      ["Zoë", address, "Basement", "-20000", "-21000", "-19000", "0", "", "", ""],
+      [
+        "Zoë",
+        "",
+        "Final value",
+        "390000",
+        "388000",
+        "392000",
+        "0",
+        "0",
+        "",
+        "Right for the right reasons",
+      ],
+    ]
+  })
+}
+
+test "a worksheet's file has what's saved and no ranges, even once the case has closed" {
+  play(() => {
+    (sue, ann) = (supervisor(), named("Ann"))
+    id = published(sue, maple_court())
+    hand_in_amounts(named("Cy"), id, cys_amounts, percents: [30, 30, 40])
+    expect lines_for(ann, id).map(line => Text(line.split(',').list()[3])) == List.filled(7, "")
+
+    save_amounts(ann, id, [9_000, 0], percents: [60, 40])
+    expect lines_for(ann, id)[5..] == ["Ann,3 Cedar St,Weight,,,,,,,", "Ann,,Final value,,,,,,,"]
+
+    save_amounts(ann, id, [9_000, 0], percents: [60, 30, 10])
+    sue.send(Server.publishing.close(version(id, 2)))
+    expect lines_for(ann, id) == [
+      "Ann,1 Ash St,Garage,9000,,,,,,",
+      "Ann,1 Ash St,Weight,60,,,,,,",
+      "Ann,2 Beech St,Basement,0,,,,,,",
+      "Ann,2 Beech St,Weight,30,,,,,,",
+      "Ann,3 Cedar St,Living area,,,,,,,",
+      "Ann,3 Cedar St,Weight,10,,,,,,",
+      "Ann,,Final value,321400,,,,,,",
+    ]
+  })
+}
+
+test "a worksheet's file leaves out what a correction has taken off the screen" {
+  play(() => {
+    (sue, ann) = (supervisor(), named("Ann"))
+    id = published(sue, maple_court())
+    save_amounts(ann, id, maple_amounts, percents: [60, 30, 10])
+    sue.send(Server.publishing.withdraw(version(id, 2)))
+    expect lines_for(ann, id) fails e and e.kind is :not_found
+
+    var corrected = CaseForm { ..maple_court(), asks_for_weights: each(true, false) }
+    corrected.sales.truncate(2)
+    corrected.differences.truncate(2)
+    _ = sue.send(Server.authoring.update(id, Edit.of(maple_court(), corrected)))
+    sue.send(Server.publishing.publish(version(id, 4), none))
+    if corrected.asks_for_weights {
+      expect lines_for(ann, id)[4..] == ["Ann,,Final value,,,,,,,"]
+    } else {
+      expect lines_for(ann, id)[2..] == ["Ann,,Final value,309500,,,,,,"]
+    }
+  })
+}
