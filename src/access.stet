@@ -44,6 +44,11 @@ pub fn case(db: State, user: User, id: Str) -> Case? {
   if db.cases.get(id) is some(saved) and may_see(user, saved) { saved } else { none }
 }
 
+pub fn published_case(db: State, user: User, id: Str) -> Case {
+  if case(db, user, id) is some(saved) and saved.is_published { return saved }
+  fail calls.not_found(no_such_case)
+}
+
 pub fn case_to_supervise(db: State, user: User, id: Str) -> Case {
   check_supervises(user)
   case(db, user, id) else fail calls.not_found(no_such_case)

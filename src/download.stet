@@ -1,9 +1,11 @@
-// A trainee's work on a case, as a spreadsheet.
+// A case's work as a spreadsheet: a trainee's own, or the class's for a supervisor.
+import unicode
+import extra/text_order
 import server/backend { User }
 import ../share/sheet { Sheet }
 import ./access
 import ./account
-import ./attempts
+import ./attempts { Report }
 import ./spreadsheet { Row }
 import ./state { State }
 import ./work_rows
@@ -11,14 +13,28 @@ import ./work_rows
 pub data CsvFile { name: Text, text: Text }
 
 export query case_work(user: User, db: State, id: Text) -> CsvFile {
-  sheet = access.case_to_practice(db, user, id).sheet
-  CsvFile { name: "{sheet.title}.csv", text: spreadsheet.to_csv(own_rows(db, user, id, sheet)) }
+  sheet = access.published_case(db, user, id).sheet
+  rows = if access.supervises(user) {
+    class_reports(db, user, id).flat_map(report => work_rows.of_attempt(report))
+  } else {
+    own_rows(db, user, id, sheet)
+  }
+
+  CsvFile { name: "{sheet.title}.csv", text: spreadsheet.to_csv(rows) }
+}
+
+// A worksheet is its trainee's secret, so the class's work is just what's been handed in.
+fn class_reports(db: State, user: User, id: Str) -> List<Report> {
+  reports = access.who_handed_in(db, user, id).map(it => attempts.report(user, db, id, it))
+
+  // The first key ignores accents too, so the second keeps every Zoe before any Zoë.
+  reports.sorted_by(it => (text_order.sort_key(it.trainee), unicode.name_key(it.trainee)))
 }
 
 fn own_rows(db: State, user: User, id: Str, sheet: Sheet) -> List<Row> {
-  match attempts.find_report(db, user, id, user.id) {
-    some(report) => work_rows.of_attempt(report)
-    none =>
-      work_rows.of_worksheet(account.name_of(db, user.id), sheet, access.own_work(db, user, id))
+  if attempts.find_report(db, user, id, user.id) is some(report) {
+    return work_rows.of_attempt(report)
   }
+
+  work_rows.of_worksheet(account.name_of(db, user.id), sheet, access.own_work(db, user, id))
 }

@@ -171,3 +171,64 @@ test "a worksheet's file leaves out what a correction has taken off the screen" 
     }
   })
 }
+
+// ## The class's file
+
+test "the class's file has each attempt in order of name, and is the same once the case closes" {
+  play(() => {
+    sue = supervisor()
+    id = published(sue, maple_court())
+    expect lines_for(sue, id).is_empty()
+
+    (cy, bo, ann) = (named("Cy"), named("bo"), named("Ann"))
+    hand_in_amounts(cy, id, cys_amounts, percents: [30, 30, 40])
+    hand_in_amounts(bo, id, maple_amounts, percents: [34, 33, 33])
+    hand_in_amounts(ann, id, maple_amounts, percents: [45, 35, 20])
+    lines = lines_for(sue, id)
+    expect lines.size == 21 and lines == lines_for(ann, id) + lines_for(bo, id) + cys_lines
+
+    sue.send(Server.publishing.close(version(id, 2)))
+    expect lines_for(sue, id) == lines
+  })
+}
+
+test "trainees with the same name are kept apart, and accents don't move a name to the end" {
+  play(() => {
+    sue = supervisor()
+    id = published(sue, one_sale())
+    names: List<Text> = ["Zoe", "Ann", "Zoë", "Émile", "ann", "Zoe", "Ann"]
+    for i, name in names {
+      hand_in_amounts(invited("t{i}", shown_as: name).0, id, [i, 10 * i])
+    }
+
+    lines = lines_for(sue, id)
+    expect lines.size == 21
+    for place, i in [1, 4, 6, 3, 0, 5, 2] {
+      cells = csv.rows(lines[3 * place..3 * place + 3].join("\n"), ',')
+      expect cells.all(line => line[0] == names[i])
+      expect cells.map(line => Text(line[3])) == ["{i}", "{10 * i}", "{400_000 + 11 * i}"]
+    }
+  })
+}
+
+test "the class's file has no worksheet and no other case, but keeps a trainee who has left" {
+  play(() => {
+    (sue, di, (cy, cy_id)) = (supervisor(), named("Di"), invited("cy", shown_as: "Cy"))
+    id = published(sue, maple_court())
+    save_amounts(di, id, maple_amounts, percents: [60, 30, 10])
+    hand_in_amounts(di, published(sue, one_sale()), [0, 0])
+    hand_in_amounts(cy, id, cys_amounts, percents: [30, 30, 40])
+    sue.send(Server.people.set_disabled(cy_id, true))
+    expect lines_for(sue, id) == cys_lines
+  })
+}
+
+test "nobody gets a file for a draft, or for a case that doesn't exist" {
+  play(() => {
+    sue = supervisor()
+    id: Text = each(sue.send(Server.authoring.add(maple_court())), "nothing")
+    for client in [copy sue, named("Ann")] {
+      expect lines_for(client, id) fails e and e.kind is :not_found
+    }
+  })
+}
