@@ -1,6 +1,7 @@
 import calls { Edit }
 import csv
-import server/scenarios { TestClient }
+import test_tabs { BrowserTab, css }
+import server/scenarios { TestClient, becomes_true, wait }
 import ../share/dollars { Amount }
 import ../share/weights { Weight }
 import ./authoring
@@ -230,5 +231,91 @@ test "nobody gets a file for a draft, or for a case that doesn't exist" {
     for client in [copy sue, named("Ann")] {
       expect lines_for(client, id) fails e and e.kind is :not_found
     }
+  })
+}
+
+// ## Through the page
+
+fn press_download(tab: BrowserTab, name: Str) -> List<Text> {
+  earlier = tab.downloads().size
+  tab.click("Download")
+  expect becomes_true(1m, () => tab.downloads().size == earlier + 1)
+  file = copy tab.downloads()[earlier]
+  expect file.name == name
+  lines_of(file.body.utf8() else panic("a file is in UTF-8"))
+}
+
+test "a worksheet downloads what was last saved, and its unsaved typing stays" with test_tabs {
+  play(() => {
+    (sue, ann) = (supervisor(), named("Ann"))
+    id = published(sue, one_sale())
+    tab = ann.open_tab("/practice/{id}")
+    expect press_download(tab, "One sale.csv")[2] == "Ann,,Final value,400000,,,,,,"
+    tab.type("Garage at 2 Oak Ave", "9,500")
+    tab.click("Save for later")
+    expect tab.is_visible("Final value $409,500")
+
+    tab.type("Garage at 2 Oak Ave", "7")
+    tab.type("Basement at 2 Oak Ave", "-20,00")
+    tab.type("Your reasoning", "Not sure yet")
+    if each(false, true) { tab.set_network(:lost_reply(1), only: "download") }
+    saved: List<Text> = [
+      "Ann,2 Oak Ave,Garage,9500,,,,,,",
+      "Ann,2 Oak Ave,Basement,,,,,,,",
+      "Ann,,Final value,409500,,,,,,",
+    ]
+    expect press_download(tab, "One sale.csv") == saved and lines_for(ann, id) == saved
+    expect tab.value("Garage at 2 Oak Ave") == "+$7"
+      and tab.value("Basement at 2 Oak Ave") == "-20,00"
+    expect tab.value("Your reasoning") == "Not sure yet" and tab.count(css(".field-error")) == 0
+
+    sue.send(Server.publishing.close(version(id, 2)))
+    expect becomes_true(1m, () => tab.is_disabled("Hand in"))
+    expect press_download(tab, "One sale.csv") == saved
+  })
+}
+
+test "a download that fails saves no file, and loses no typing" with test_tabs {
+  play(() => {
+    id = published(supervisor(), one_sale())
+    tab = named("Ann").open_tab("/practice/{id}")
+    tab.type("Your reasoning", "Not sure yet")
+    tab.set_network(:offline)
+    tab.click("Download")
+    wait(2m)
+    expect tab.downloads().is_empty() and tab.value("Your reasoning") == "Not sure yet"
+    tab.set_network(:ok)
+    expect press_download(tab, "One sale.csv").size == 3
+  })
+}
+
+test "a trainee downloads their report, and a supervisor the class's from either screen"
+    with test_tabs {
+  play(() => {
+    (sue, ann, (cy, cy_id)) = (supervisor(), named("Ann"), invited("cy", shown_as: "Cy"))
+    id = published(sue, maple_court())
+    results = sue.open_tab("/cases/{id}")
+    expect press_download(results, "Maple Court.csv").is_empty()
+
+    hand_in_amounts(cy, id, cys_amounts, percents: [30, 30, 40])
+    hand_in_amounts(ann, id, maple_amounts, percents: [45, 35, 20])
+    if each(false, true) { sue.send(Server.publishing.close(version(id, 2))) }
+    report = cy.open_tab(each("/practice/{id}", "/cases/{id}/attempts/{cy_id}"), browser: "phone")
+    expect press_download(report, "Maple Court.csv") == cys_lines
+
+    everyone = lines_for(ann, id) + cys_lines
+    expect press_download(results, "Maple Court.csv") == everyone
+    results.visit("/cases/{id}/attempts/{cy_id}")
+    expect press_download(results, "Maple Court.csv") == everyone
+    expect results.attribute("Download", "data-tip")
+      == "The whole class's attempts, as a spreadsheet"
+  })
+}
+
+test "a draft has no Download button" with test_tabs {
+  play(() => {
+    sue = supervisor()
+    tab = sue.open_tab("/cases/{sue.send(Server.authoring.add(maple_court()))}")
+    expect tab.is_visible("Publish") and not tab.is_visible("Download")
   })
 }

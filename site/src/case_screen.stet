@@ -11,6 +11,7 @@ import ./badges { Deadline, StatusBadge }
 import ./case_actions { CaseActions }
 import ./class_results { ClassResults }
 import ./comparison_grid { ComparisonGrid }
+import ./download_button { DownloadButton }
 import ./layout { Shell }
 import ./money { dollars, range_text }
 
@@ -38,6 +39,7 @@ view CaseScreen(id: Text, edit part: Part = :results) at "/cases/{id}" in Shell 
         }
       </p>
     </hgroup>
+    if @overview.status != :draft { <DownloadButton case_id={id} is_for_class={true}/> }
     <CaseActions overview={@overview}/>
   </header>
   if @overview.status == :draft {

@@ -5,6 +5,7 @@ import ../../share/marking { Marking }
 import ../../src/attempts { Report }
 import ./badges { tone }
 import ./charts { AxisLabels, ErrorBars, ValueGauge }
+import ./download_button { DownloadButton }
 import ./error_chart { ErrorChart }
 import ./feedback { FeedbackNote }
 import ./layout { Paragraphs }
@@ -16,13 +17,16 @@ pub view ReportView(report: Report) {
   task start_at_the_top { Window.scroll_to("report") }
 
   <title>"{report.sheet.title}: {report.trainee}"</title>
-  <hgroup id="report">
-    <h1>{report.sheet.title}</h1>
-    <p>
-      "Handed in by " <a href="/trainees/{report.trainee_id}">{report.trainee}</a>
-      ", {locale.date_time(report.handed_in)}"
-    </p>
-  </hgroup>
+  <header>
+    <hgroup id="report">
+      <h1>{report.sheet.title}</h1>
+      <p>
+        "Handed in by " <a href="/trainees/{report.trainee_id}">{report.trainee}</a>
+        ", {locale.date_time(report.handed_in)}"
+      </p>
+    </hgroup>
+    <DownloadButton case_id={report.case_id} is_for_class={report.may_give_feedback}/>
+  </header>
   <VerdictBanner report={report}/>
   <FeedbackNote report={report}/>
   <div class="halves">

@@ -13,6 +13,7 @@ import ../../src/practice { Assignment }
 import ../../src/worksheet { Worksheet }
 import ./badges { Deadline }
 import ./comparison_grid { ComparisonGrid }
+import ./download_button { DownloadButton }
 import ./gross_and_net { GrossAndNet }
 import ./money { AmountInput, dollars }
 import ./weight_input { WeightInput }
@@ -42,16 +43,19 @@ pub view WorksheetForm(assignment: Assignment) {
   }
 
   <title>{@sheet.title}</title>
-  <hgroup>
-    <h1>{@sheet.title}</h1>
-    <p>
-      "Adjust each sale toward the practice house: add where the sale is worse, and subtract where it's better. "
-      if @sheet.asks_for_weights {
-        "Then weight the sales, leaning on those most like the house. "
-      }
-      <Deadline status={assignment.status} deadline={assignment.deadline}/>"."
-    </p>
-  </hgroup>
+  <header>
+    <hgroup>
+      <h1>{@sheet.title}</h1>
+      <p>
+        "Adjust each sale toward the practice house: add where the sale is worse, and subtract where it's better. "
+        if @sheet.asks_for_weights {
+          "Then weight the sales, leaning on those most like the house. "
+        }
+        <Deadline status={assignment.status} deadline={assignment.deadline}/>"."
+      </p>
+    </hgroup>
+    <DownloadButton case_id={assignment.id}/>
+  </header>
   if @is_closed {
     <p class="alert warning">"This case has closed. Ask your supervisor to reopen it."</p>
   }
