@@ -1,5 +1,6 @@
 #!/usr/bin/env python3
 """Takes the largest case that's allowed through the built server, with and without weights."""
+import csv
 import http.cookiejar
 import json
 import os
@@ -55,6 +56,13 @@ def largest_case():
     }
 
 
+def downloaded(client, case_id):
+    """Returns the cells of each line after the first."""
+    file = client("download/case_work", id=case_id)
+    assert file["name"] == f"{LABEL}.csv" and file["text"].startswith("\ufeffTrainee,")
+    return list(csv.reader(file["text"].splitlines(), strict=True))[1:]
+
+
 def check():
     admin, trainee = new_client(), new_client()
     wait_for_log("listening")
@@ -76,6 +84,11 @@ def check():
     marking = admin("review/results", id=case_id)["attempts"][0]["marking"]
     assert marking["value"] == MOST and marking["score"] == 150 * MOST, marking
     assert marking["verdict"] == "wrong_reasons" and marking["cancels"], marking
+    lines = downloaded(admin, case_id)
+    for line, entry in zip(lines[:-1], entries, strict=True):
+        amount = str(entry["amount"])
+        assert line == ["Ann", LABEL, LABEL, amount, "0", "0", amount, "", "", ""], line
+    assert lines[-1][3:9] == [str(MOST)] * 3 + ["0", str(150 * MOST), ""], lines[-1]
     check_copy(admin, case_id)
     check_weights(admin, trainee)
 
@@ -121,6 +134,9 @@ def check_weights(admin, trainee):
 
     work["weights"] = [{"id": i, "weight": 0 if i else 100} for i in range(6)]
     trainee("practice/save", id=case_id, change={"was": blank, "now": work})
+    lines = downloaded(trainee, case_id)
+    assert len(lines) == 157 and all(line[4:] == [""] * 6 for line in lines)
+    assert lines[-1][3] == str(26 * MOST) and downloaded(admin, case_id) == [], lines[-1]
     change = {"was": work, "now": work}
     trainee("practice/hand_in", id=case_id, seen=assignment["sheet"], change=change)
 
@@ -128,6 +144,9 @@ def check_weights(admin, trainee):
     assert marking["value"] == marking["highest"] == 26 * MOST, marking
     assert marking["lowest"] == -24 * MOST and marking["score"] == 0, marking
     assert marking["weighting_score"] == 1 and marking["verdict"] == "believable", marking
+    lines = downloaded(trainee, case_id)
+    assert len(lines) == 157 and lines == downloaded(admin, case_id)
+    assert lines[-1][3:9] == [str(n) for n in [26 * MOST, -24 * MOST, 26 * MOST, 0, 0, 1]], lines[-1]
     shared = admin("review/overview", id=admin("authoring/duplicate", id=case_id))["shared"]
     assert shared["sale_ids"] == list(range(6)), shared
 
