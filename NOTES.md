@@ -92,7 +92,7 @@ None.
 - A case's "Not handed in" list has every trainee who isn't disabled, even one who hasn't accepted their invitation.
 - Unsaved typing in a worksheet or a case is kept on the device through a reload, and erased at a sign-out. If a correction removes the field of an unsaved amount or weight, the worksheet's typing is only listed, to copy.
 - Every published case, open or closed, has a Download button on the worksheet, the report and the class's results. A supervisor gets the class's file from each, even from one trainee's report.
-- A file is CSV in UTF-8, with the byte-order mark that Excel needs, and is named after its case. Its columns are Trainee, Sale, Item, Entered, Low, High, Error, Score, Weighting score and Verdict.
+- A file is CSV in UTF-8, with the byte-order mark that Excel needs, and is named after its case, by as much of the title as fits in 200 bytes. Its columns are Trainee, Sale, Item, Entered, Low, High, Error, Score, Weighting score and Verdict.
 - In a file, each sale has a line for each of its differences, in the order of the features, and then one for its weight if the case asks. A trainee's last line is their final value, against the believable values, and only it has the scores and the verdict.
 - A file's Error is how far Entered is above High, or, with a minus sign, below Low. Numbers are plain, and a cell with nothing to show is empty.
 - A worksheet's file has every line, even if nothing has been saved. Its final value is the worksheet's own, so a blank amount counts as 0, and there's none until any weights are finished.

@@ -10,6 +10,10 @@ import ./spreadsheet { Row }
 import ./state { State }
 import ./work_rows
 
+// A disk allows 255 bytes, and a browser adds to the name. Chromium cancels a file that doesn't
+// fit.
+const max_name_bytes = 200
+
 pub data CsvFile { name: Text, text: Text }
 
 export query case_work(user: User, db: State, id: Text) -> CsvFile {
@@ -20,7 +24,7 @@ export query case_work(user: User, db: State, id: Text) -> CsvFile {
     own_rows(db, user, id, sheet)
   }
 
-  CsvFile { name: "{sheet.title}.csv", text: spreadsheet.to_csv(rows) }
+  CsvFile { name: "{sheet.title.first_bytes(max_name_bytes)}.csv", text: spreadsheet.to_csv(rows) }
 }
 
 // A worksheet is its trainee's secret, so the class's work is just what's been handed in.

@@ -59,7 +59,7 @@ def largest_case():
 def downloaded(client, case_id):
     """Returns the cells of each line after the first."""
     file = client("download/case_work", id=case_id)
-    assert file["name"] == f"{LABEL}.csv" and file["text"].startswith("\ufeffTrainee,")
+    assert file["name"] == LABEL[:50] + ".csv" and file["text"].startswith("\ufeffTrainee,")
     return list(csv.reader(file["text"].splitlines(), strict=True))[1:]
 
 
