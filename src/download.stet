@@ -17,6 +17,14 @@ const max_name_bytes = 200
 pub data CsvFile { name: Text, text: Text }
 
 export query case_work(user: User, db: State, id: Text) -> CsvFile {
+  spec can_mark_all = every trainee_id: Text {
+    if db.attempts.row((id, trainee_id)) is not none {
+      attempts.is_ready_to_mark(db, id, trainee_id)
+    }
+  }
+
+  claim if can_mark_all { succeeds == (db.cases.row(id)?.is_published == true) }
+
   sheet = access.published_case(db, user, id).sheet
   rows = if access.supervises(user) {
     class_reports(db, user, id).flat_map(report => work_rows.of_attempt(report))
@@ -29,6 +37,17 @@ export query case_work(user: User, db: State, id: Text) -> CsvFile {
 
 // A worksheet is its trainee's secret, so the class's work is just what's been handed in.
 fn class_reports(db: State, user: User, id: Str) -> List<Report> {
+  claim if succeeds {
+    result.all_distinct(it => it.trainee_id) and every trainee_id: Text {
+      result.any(it => it.trainee_id == trainee_id)
+        == (db.attempts.row((id, trainee_id)) is not none)
+    }
+  }
+
+  claim if succeeds {
+    every it in result { it.is_of(db, id, it.trainee_id) }
+  }
+
   reports = access.who_handed_in(db, user, id).map(it => attempts.report(user, db, id, it))
 
   // The first key ignores accents too, so the second keeps every Zoe before any Zoë.
@@ -36,6 +55,15 @@ fn class_reports(db: State, user: User, id: Str) -> List<Report> {
 }
 
 fn own_rows(db: State, user: User, id: Str, sheet: Sheet) -> List<Row> {
+  // A range is for a trainee who has handed in, and for no other.
+  claim if db.attempts.row((id, user.id)) is none {
+    every row in result {
+      row.low is none and row.high is none and row.error is none and row.verdict is none
+    }
+  }
+
+  claim if attempts.is_ready_to_mark(db, id, user.id) { result.last()?.verdict is not none }
+
   if attempts.find_report(db, user, id, user.id) is some(report) {
     return work_rows.of_attempt(report)
   }

@@ -221,7 +221,12 @@ pub spec fn marks_each_sale(
 }
 
 // The sale has one line for each of its differences and no other, and is marked on those lines.
-spec fn marks_one_sale(marked: MarkedSale, sheet: Sheet, answers: AnswerKey, work: Work) -> Bool {
+pub spec fn marks_one_sale(
+  marked: MarkedSale,
+  sheet: Sheet,
+  answers: AnswerKey,
+  work: Work,
+) -> Bool {
   MarkedSale { sale, lines, marking, weighting } = marked
   is_permutation(lines.map(it => it.id), differences_in(sale, sheet).map(it => it.id))
     and (every line in lines { is_true_line(line, sheet, answers, work) })

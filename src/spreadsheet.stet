@@ -29,6 +29,8 @@ pub fn to_csv(rows: [Row]) -> Text {
 }
 
 fn typed_cells(row: Row) -> Text {
+  claim csv.is_formula_free(result)
+
   var writer = csv.Writer.for_people(',', [:words, :words, :words])
   writer.write_row([row.trainee, row.sale, row.item])
   without_line_ending(writer.take_text())
