@@ -10,8 +10,7 @@ import ./spreadsheet { Row }
 import ./state { State }
 import ./work_rows
 
-// A disk allows 255 bytes, and a browser adds to the name. Chromium cancels a file that doesn't
-// fit.
+// A disk allows 255 bytes, a browser adds some, and Chromium cancels a file whose name won't fit.
 const max_name_bytes = 200
 
 pub data CsvFile { name: Text, text: Text }

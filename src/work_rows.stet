@@ -17,8 +17,7 @@ pub fn of_attempt(report: Report) -> List<Row> {
   claim result.last() is some(last) and shows_marking(last, report.marking)
   claim every answers: AnswerKey {
     every work: Work {
-      if marked_sheet.marks_each_sale(report.sales, report.sheet, answers, work)
-          and marked_sheet.marks_the_whole(report.marking, report.sheet, answers, work) {
+      if marks(report, answers, work) {
         show_work(result[..result.size - 1], report.sheet, answers, work)
       }
     }
@@ -27,29 +26,10 @@ pub fn of_attempt(report: Report) -> List<Row> {
   rows = report.sales.flat_map(marked => marked_rows(report.trainee, marked))
   prove every answers: AnswerKey {
     every work: Work {
-      if marked_sheet.marks_each_sale(report.sales, report.sheet, answers, work)
-          and marked_sheet.marks_the_whole(report.marking, report.sheet, answers, work) {
-        show_work(rows, report.sheet, answers, work)
-      }
+      if marks(report, answers, work) { show_work(rows, report.sheet, answers, work) }
     }
   } by {
-    if marked_sheet.marks_each_sale(report.sales, report.sheet, answers, work)
-        and marked_sheet.marks_the_whole(report.marking, report.sheet, answers, work) {
-      prove every marked in report.sales {
-        show_sale(marked_rows(report.trainee, marked), marked.sale, report.sheet, answers, work)
-      } by {
-        marked_rows_show_sale(report.trainee, marked, report.sheet, answers, work)
-      }
-
-      sales_make_the_whole(
-        report.sales,
-        it => it.sale,
-        marked => marked_rows(report.trainee, marked),
-        report.sheet,
-        answers,
-        work,
-      )
-    }
+    if marks(report, answers, work) { marked_rows_show_work(report, answers, work) }
   }
 
   rows + [final_row(report.trainee, report.marking)]
@@ -163,6 +143,12 @@ fn unmarked_row(trainee: Str, sale: Sale, feature: Feature, sheet: Sheet, work: 
 
 // ## What the lines should be
 // These call none of the code above.
+
+// attempts.stet proves this of the saved ranges and the saved attempt.
+spec fn marks(report: Report, answers: AnswerKey, work: Work) -> Bool {
+  marked_sheet.marks_each_sale(report.sales, report.sheet, answers, work)
+    and marked_sheet.marks_the_whole(report.marking, report.sheet, answers, work)
+}
 
 // Error is how far Entered is above High, or, with a minus sign, below Low.
 spec fn has_true_error(row: Row) -> Bool {

@@ -53,3 +53,28 @@ proof fn marked_rows_show_sale(
     }
   }
 }
+
+proof fn marked_rows_show_work(report: Report, answers: AnswerKey, work: Work) {
+  require marks(report, answers, work)
+  claim show_work(
+    report.sales.flat_map(marked => marked_rows(report.trainee, marked)),
+    report.sheet,
+    answers,
+    work,
+  )
+
+  prove every marked in report.sales {
+    show_sale(marked_rows(report.trainee, marked), marked.sale, report.sheet, answers, work)
+  } by {
+    marked_rows_show_sale(report.trainee, marked, report.sheet, answers, work)
+  }
+
+  sales_make_the_whole(
+    report.sales,
+    it => it.sale,
+    marked => marked_rows(report.trainee, marked),
+    report.sheet,
+    answers,
+    work,
+  )
+}
