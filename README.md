@@ -4,6 +4,7 @@ Trainee appraisers value a practice house, and the marking exposes mistakes that
 
 - **A supervisor** writes a case, with an acceptable dollar range for each adjustment, and publishes it. A case can also ask for weights, with an acceptable range for each sale's. They then see everyone's score against their final value, which adjustments gave trouble, and each attempt, on which they can leave feedback.
 - **A trainee** fills in a comparison grid and hands it in. Only then do they see the ranges, and a chart of how far each adjustment fell above or below its own. A believable value that hides large highs and lows is marked *right for the wrong reasons*. Large highs and lows are also pointed out in a value that misses, and in any one sale. If the case asks for weights, the final value is the weighted average. The weights get a score of their own, and a believable value that only they rescued is right for the wrong reasons too. Their progress screen shows which features they get most wrong.
+- **Either** can download a published case's work as a CSV file. A trainee's has their own, without the ranges until they hand in, and a supervisor's has the class's attempts.
 
 NOTES.md has the rules, and what was decided where the brief is silent.
 
@@ -36,11 +37,12 @@ To check a change, run `stet prove --thorough` and `stet test --thorough --scrip
 - **The report** (src/attempts.stet, src/marked_sheet.stet). A trainee who has handed in a published case is sent its report. That marks each difference once, under its own sale, with their saved amount and that difference's own range. If the case asks for weights, it has each sale's saved weight and its range too, and otherwise neither. A sale's lines add up to its score, and the sales' scores to the whole score. The case list, the class's results and a trainee's progress have that same marking, and leave out no attempt. The case list is never refused, nor is a named trainee's progress to them or a supervisor, nor a published case's results to a supervisor, so long as its attempts and ranges can be read. The names and the feedback beside it are only tested.
 - **The tallies** (src/tally.stet, src/review.stet, src/progress.stet). Highs and lows are added up apart, so neither offsets the other. A class's tallies come to the sum of its scores, and a trainee's to the sum of theirs. Which difference or feature an error is listed under, and their order, is only tested. So are a class's counts of low and high weights.
 - **Saving and handing in** (src/practice.stet). A trainee can open any published case, and until they hand in is sent its sheet, its deadline, when it was last withdrawn, and their own saved work. Their first hand-in of an open case is accepted if it has every amount and any weights, totaling 100, and neither the case nor their saved worksheet differs from what their form began with. The attempt has just the amounts, the weights and the reasoning that they sent, less any that the case doesn't ask for. The same goes for saving a worksheet, which may have blanks.
+- **Downloads** (src/download.stet, src/work_rows.stet, src/spreadsheet.stet). Anyone who is signed in gets a file for a published case and for no other, so long as its attempts and ranges can be read. The class's is made from the report of each attempt, once each. An attempt has a line for every difference and any weight, with what was saved, its own range and its error, and a last line with the report's value, believable values, scores and verdict. No other line has any other figure. A worksheet's lines have its saved amounts and weights, and no range, error, score or verdict. No formula begins in the text that's written for a line's Trainee, Sale and Item. A worksheet's final value, the trainees' names, the order of the lines, that none is repeated, and putting them together into a file are only tested.
 - **Writing a case** (src/authoring.stet). When a draft is added or edited, it has the sheet that was sent, and each difference and sale has the range that was sent with it. A case's overview has its saved ranges (src/review.stet). That a valid draft is accepted, read back and copied is only tested.
 - **Publishing and feedback** (src/publishing.stet, src/review.stet). If it's accepted, publishing or reopening leaves a case open with the deadline that was sent, closing leaves it closed, and withdrawing leaves it a draft. Feedback is saved as it was typed, for that attempt's trainee, or removed if it's blank. A refusal to publish changes nothing. Telling a finished draft from an unfinished one is proved, and saying what it lacks is only tested. When the calls other than publishing are accepted, and that deleting removes a case, is only tested.
 - **Ranges in common** (src/reuse.stet, src/publishing.stet, src/state.stet). No change publishes a case while another published case has the same range for the same difference, or both ask for weights and have the same range for the same sale. That's the only reason for which a supervisor's finished draft is refused, if their screen is up to date and the deadline hasn't passed. A case's overview has the titles of just those other cases, and just the differences and sales whose ranges they share. Naming those by feature and sale is only tested.
 - **Every change to the saved data** (src/state.stet). No attempt is changed or removed. A trainee hands in only their own, with every amount and any weights, totaling 100, while the case is open. Only its trainee writes in a worksheet. Only a supervisor changes a case or gives feedback. A published case has something to adjust and every range, and can't be edited or deleted, and one that has an attempt stays published. If it asks for weights, it has two sales or more, and weight ranges that can total 100. A withdrawal's time is saved, and only the next withdrawal changes it. These rules are about changes, so they don't check rows that another release saved.
-- **Secrets** (src/secrecy.stet). A trainee's four queries about cases, saving and handing in give the same answers and refusals whatever the dollar and weight ranges are of a case that they haven't handed in. Nor do those depend on any draft, or on another trainee's worksheet, attempt or feedback, or on whether there is one. Nothing that a supervisor is sent by those four queries, or by a case's overview or results, depends on someone else's worksheet, and nor does the answer when they delete a case. A trainee who calls any export for writing, publishing or reviewing a case always gets the same refusal (src/supervisors_only.stet). These proofs cover only the exports that they name, and take each case by itself, so they don't keep a range secret that another case also has. That the exports for accounts and people give nothing away, and that a supervisor's other calls tell nothing of a worksheet, is only tested.
+- **Secrets** (src/secrecy.stet). A trainee's five queries about cases, which include the download, and their saving and handing in give the same answers and refusals whatever the dollar and weight ranges are of a case that they haven't handed in. Nor do those depend on any draft, or on another trainee's worksheet, attempt or feedback, or on whether there is one. Nothing that a supervisor is sent by those five queries, or by a case's overview or results, depends on someone else's worksheet, and nor does the answer when they delete a case. A trainee who calls any export for writing, publishing or reviewing a case always gets the same refusal (src/supervisors_only.stet). These proofs cover only the exports that they name, and take each case by itself, so they don't keep a range secret that another case also has. That the exports for accounts and people give nothing away, and that a supervisor's other calls tell nothing of a worksheet, is only tested.
 - **Who reads private rows** (src/access.stet). Apart from the rules, only four functions can open ranges, worksheets, attempts and feedback. They give ranges only to a supervisor or to someone who has handed in, a worksheet only to its trainee, and an attempt or its feedback only to its trainee or a supervisor.
 
 The proofs run from an export's arguments to its result. They take Stet's store, its sign-in and its sending of calls on trust, and say nothing of panics or timing.
@@ -49,7 +51,7 @@ The proofs run from an export's arguments to its result. They take Stet's store,
 
 That only a supervisor changes a name, or sets someone else's, is checked at run time, on every change.
 
-Everything on the page is only tested, including the reading of typed dollars and weights, the gross and net percentages, the fit of six sales, and the warnings about a corrected case, reopening and deleting. So is closing and reopening cases that were already published with ranges in common, and reading data from before weights (src/earlier_data.tests). The page's figures and charts are read back, and compared with answers that were worked out by hand. Accounts and roles, screens that are out of date, people acting at once, lost replies and crashes are only tested too. src/secrecy.tests also tries the secrets through the whole server, and test/largest_case.py takes the largest case through the built one.
+Everything on the page is only tested, including the reading of typed dollars and weights, the gross and net percentages, the fit of six sales, that downloading keeps unsaved typing, and the warnings about a corrected case, reopening and deleting. So is closing and reopening cases that were already published with ranges in common, and reading data from before weights (src/earlier_data.tests). The page's figures and charts are read back, and compared with answers that were worked out by hand. Accounts and roles, screens that are out of date, people acting at once, lost replies and crashes are only tested too. src/secrecy.tests also tries the secrets through the whole server, and test/largest_case.py takes the largest case through the built one.
 
 ## Finding your way
 
