@@ -32,20 +32,84 @@ To check a change, run `stet prove --thorough` and `stet test --thorough --scrip
 
 ## What's proved
 
-- **The marking** (share/marking.stet). An adjustment has no error just when it's inside its range. The score is the sum of the distances outside, so it's $0 only if there's no error. Without weights, the final value is the average adjusted price. A sale or a whole attempt is marked as having large errors that cancel just when its highs and its lows each reach the case's figure for a large error, and without weights it's right for the wrong reasons just when its value is believable too. Showing that, and naming the worst high and low, is only tested.
-- **Weights** (share/weights.stet, share/weighted_marking.stet). The final value is the weighted average, to the nearest dollar. The believable values run from the least that acceptable weights give with every adjustment at its low end, to the most with each at its high end. An attempt with acceptable weights and every adjustment in range is always believable, and no other is right for the right reasons. No weight changes the dollar score, the highs or the lows, and the weighting score adds up the points outside. A believable value is right for the wrong reasons just when large errors cancel or the weights rescued it, and the value given for a rescue is the nearest that acceptable weights reach. The page works out a worksheet's value, and the believable values on a case's own screen, with the same arithmetic, but that's only tested.
-- **The report** (src/attempts.stet, src/marked_sheet.stet). A trainee who has handed in a published case is sent its report. That marks each difference once, under its own sale, with their saved amount and that difference's own range. If the case asks for weights, it has each sale's saved weight and its range too, and otherwise neither. A sale's lines add up to its score, and the sales' scores to the whole score. The case list, the class's results and a trainee's progress have that same marking, and leave out no attempt. The case list is never refused, nor is a named trainee's progress to them or a supervisor, nor a published case's results to a supervisor, so long as its attempts and ranges can be read. The names and the feedback beside it are only tested.
-- **The tallies** (src/tally.stet, src/review.stet, src/progress.stet). Highs and lows are added up apart, so neither offsets the other. A class's tallies come to the sum of its scores, and a trainee's to the sum of theirs. Which difference or feature an error is listed under, and their order, is only tested. So are a class's counts of low and high weights.
-- **Saving and handing in** (src/practice.stet). A trainee can open any published case, and until they hand in is sent its sheet, its deadline, when it was last withdrawn, and their own saved work. Their first hand-in of an open case is accepted if it has every amount and any weights, totaling 100, and neither the case nor their saved worksheet differs from what their form began with. The attempt has just the amounts, the weights and the reasoning that they sent, less any that the case doesn't ask for. The same goes for saving a worksheet, which may have blanks.
-- **Downloads** (src/download.stet, src/work_rows.stet, src/spreadsheet.stet). Anyone who is signed in gets a file for a published case and for no other, so long as its attempts and ranges can be read. The class's is made from the report of each attempt, once each. An attempt has a line for every difference and any weight, with what was saved, its own range and its error, and a last line with the report's value, believable values, scores and verdict. No other line has any other figure. A worksheet's lines have its saved amounts and weights, and no range, error, score or verdict. No formula begins in the text that's written for a line's Trainee, Sale and Item. A worksheet's final value, the trainees' names, the order of the lines, that none is repeated, and putting them together into a file are only tested.
-- **Writing a case** (src/authoring.stet). When a draft is added or edited, it has the sheet that was sent, and each difference and sale has the range that was sent with it. A case's overview has its saved ranges (src/review.stet). That a valid draft is accepted, read back and copied is only tested.
-- **Publishing and feedback** (src/publishing.stet, src/review.stet). If it's accepted, publishing or reopening leaves a case open with the deadline that was sent, closing leaves it closed, and withdrawing leaves it a draft. Feedback is saved as it was typed, for that attempt's trainee, or removed if it's blank. A refusal to publish changes nothing. Telling a finished draft from an unfinished one is proved, and saying what it lacks is only tested. When the calls other than publishing are accepted, and that deleting removes a case, is only tested.
-- **Ranges in common** (src/reuse.stet, src/publishing.stet, src/state.stet). No change publishes a case while another published case has the same range for the same difference, or both ask for weights and have the same range for the same sale. That's the only reason for which a supervisor's finished draft is refused, if their screen is up to date and the deadline hasn't passed. A case's overview has the titles of just those other cases, and just the differences and sales whose ranges they share. Naming those by feature and sale is only tested.
-- **Every change to the saved data** (src/state.stet). No attempt is changed or removed. A trainee hands in only their own, with every amount and any weights, totaling 100, while the case is open. Only its trainee writes in a worksheet. Only a supervisor changes a case or gives feedback. A published case has something to adjust and every range, and can't be edited or deleted, and one that has an attempt stays published. If it asks for weights, it has two sales or more, and weight ranges that can total 100. A withdrawal's time is saved, and only the next withdrawal changes it. These rules are about changes, so they don't check rows that another release saved.
-- **Secrets** (src/secrecy.stet). A trainee's five queries about cases, which include the download, and their saving and handing in give the same answers and refusals whatever the dollar and weight ranges are of a case that they haven't handed in. Nor do those depend on any draft, or on another trainee's worksheet, attempt or feedback, or on whether there is one. Nothing that a supervisor is sent by those five queries, or by a case's overview or results, depends on someone else's worksheet, and nor does the answer when they delete a case. A trainee who calls any export for writing, publishing or reviewing a case always gets the same refusal (src/supervisors_only.stet). These proofs cover only the exports that they name, and take each case by itself, so they don't keep a range secret that another case also has. That the exports for accounts and people give nothing away, and that a supervisor's other calls tell nothing of a worksheet, is only tested.
-- **Who reads private rows** (src/access.stet). Apart from the rules, only four functions can open ranges, worksheets, attempts and feedback. They give ranges only to a supervisor or to someone who has handed in, a worksheet only to its trainee, and an attempt or its feedback only to its trainee or a supervisor.
+These limits apply to all of it:
 
-The proofs run from an export's arguments to its result. They take Stet's store, its sign-in and its sending of calls on trust, and say nothing of panics or timing.
+- The proofs cover the server's calls, from their arguments to their results. They don't cover the page, even where it uses the same arithmetic, as it does for a worksheet's final value.
+- They take Stet's store, its sign-in and its sending of calls on trust, and say nothing of panics or timing.
+- Where a report, a class's results or a file is promised, that assumes that the saved attempts and ranges can be read.
+
+**The marking** (share/marking.stet)
+- An adjustment has no error just when it's inside its range. The score adds up the distances outside, so it's $0 only if there's no error.
+- A sale or a whole attempt is marked as having large errors that cancel just when its highs and its lows each reach the case's figure for a large error.
+- Without weights, the final value is the average adjusted price. It's right for the wrong reasons just when it's believable and large errors cancel.
+- Naming the worst high and low is only tested.
+
+**Weights** (share/weights.stet, share/weighted_marking.stet). Weights are *acceptable* when each is in its range and they total 100.
+- The final value is the weighted average, to the nearest dollar.
+- Believable values run from the least to the most that in-range adjustments and acceptable weights can give.
+- An attempt is right for the right reasons just when its weights are acceptable and every adjustment is in range. Its value is then always believable.
+- No weight changes the dollar score, the highs or the lows. The weighting score adds up the points by which weights are outside their ranges.
+- A believable value is right for the wrong reasons just when large errors cancel or the weights rescued it. *Rescued* means that all acceptable weights would give too high a value, or all too low a one. The marking gives the nearest of those values.
+
+**The report** (src/attempts.stet, src/marked_sheet.stet, src/home.stet)
+- A trainee who has handed in is sent their report. It marks each difference once, under its own sale, with their saved amount and that difference's own range. It has each sale's weight and weight range just when the case asks for weights.
+- A sale's lines add up to its score, and the sales' scores to the whole score.
+- A trainee's list of cases, their progress and the class's results have that same marking, and leave out no attempt.
+- Anyone who is signed in gets their list of cases. A trainee gets their own progress, and a supervisor gets any trainee's progress and any published case's results.
+- The names and feedback beside a marking, and what's in a supervisor's list of cases, are only tested.
+
+**The tallies** (src/tally.stet, src/review.stet, src/progress.stet)
+- Highs and lows are added up apart, so neither offsets the other. A class's tallies come to the sum of its scores, and a trainee's to the sum of theirs.
+- Which difference or feature an error is listed under, their order, and a class's counts of low and high weights are only tested.
+
+**Saving and handing in** (src/practice.stet)
+- A trainee can open any published case. Until they hand in, they're sent the case without its ranges, its deadline, when it was last withdrawn, and their own saved work.
+- Their first hand-in of an open case is accepted if it has every amount, any weights total 100, and their screen is up to date with the case and their saved worksheet.
+- Until then they can save a worksheet, even with blanks, if the case is open and their screen is up to date with what they last saved.
+- What's saved is just the amounts, weights and reasoning that they sent, less any that the case doesn't ask for.
+
+**Downloads** (src/download.stet, src/work_rows.stet, src/spreadsheet.stet)
+- Anyone who is signed in gets a file for a published case, and for no other. It keeps the secrets below.
+- That the file has the right figures is only proved in these four steps:
+  - Gathering the class's reports finds each attempt once.
+  - Turning a report into lines gives one for every difference and any weight, with the saved figure, its own range and its error. The last line has the report's value, believable values, scores and verdict.
+  - Turning a worksheet into lines gives its amounts and weights, and no range, error, score or verdict.
+  - Writing a line's Trainee, Sale and Item lets no formula begin in them.
+- Joining those steps is only tested. So no proof says that a file has all the right work, with no line twice and each figure in its own column. The trainees' names, the order of the lines and a worksheet's final value are only tested too.
+
+**Writing a case** (src/authoring.stet, src/review.stet)
+- A draft is saved as it was sent, with each range under its own difference or sale. A supervisor's screen for a case is sent its saved ranges.
+- That a valid draft is accepted, read back for editing and copied is only tested.
+
+**Publishing and feedback** (src/publishing.stet, src/review.stet)
+- Publishing or reopening leaves a case open, with the deadline that was sent. Closing leaves it closed, and withdrawing leaves it a draft. A refusal to publish changes nothing.
+- A supervisor can publish a finished draft just when it has no range in common with a published case, if their screen is up to date and the deadline hasn't passed.
+- Feedback is saved as it was typed, for that attempt's trainee, or removed if it's blank.
+- When the calls other than publishing are accepted, what an unfinished draft is said to lack, and that deleting removes a case are only tested.
+
+**Ranges in common** (src/reuse.stet, src/state.stet). These are ranges that came from a copy or the sample and are still exactly the same. "Copies need new ranges", above, says what that misses.
+- No case is newly published while it has a range in common with another published case. Weight ranges count if both ask for weights.
+- A supervisor is sent the titles of just those other cases, and just the differences and sales whose ranges they share. Naming those by feature and sale is only tested.
+
+**Every change to the saved data** (src/state.stet). These rules are about changes, so they don't check what another release saved.
+- No attempt is changed or removed.
+- A trainee hands in only their own attempt, while the case is open, with every amount, and with any weights totaling 100.
+- Only its trainee writes in a worksheet, though deleting a case can remove it.
+- Only a supervisor changes a case or gives feedback.
+- A published case has something to adjust and every range. If it asks for weights, it has two sales or more, and weight ranges that can total 100.
+- A published case can't be edited or deleted, and one that has an attempt stays published.
+- A withdrawal's time is saved, and only the next withdrawal changes it.
+
+**Secrets** (src/secrecy.stet, src/supervisors_only.stet). A trainee's calls are listing the cases, opening one, reading a report or their progress, downloading, saving and handing in.
+- No answer or refusal to those calls depends on the ranges of a case that the trainee hasn't handed in. This takes each case by itself, so it doesn't keep a range secret that another case also has.
+- Nor does any depend on a draft, or on another trainee's worksheet, attempt or feedback, or on whether there is one.
+- A supervisor learns nothing of someone else's worksheet from those calls, from a case's screen or results, or by deleting a case.
+- A trainee who tries to write, publish or review a case always gets the same refusal.
+- That the calls for accounts and people give nothing away, and that a supervisor's other calls tell nothing of a worksheet, is only tested.
+
+**Who reads private rows** (src/access.stet)
+- Apart from the rules on changes, only four functions can open ranges, worksheets, attempts and feedback.
+- They give a case's ranges only to a supervisor or to someone who has handed it in, a worksheet only to its trainee, and an attempt or its feedback only to its trainee or a supervisor.
 
 ## What's only checked or tested
 
