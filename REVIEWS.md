@@ -30,7 +30,7 @@ The first two use TICKET.md's Maple Court, **without weights**. Its sales are $3
 **3. A space before a trainee's name puts them first in the class's file.** This is minor.
 - *Input.* Under People, invite " Zed", with a space in front, as a pasted name may have. Zed and Ann both hand in, and a supervisor presses Download.
 - *Right answer.* Ann and then Zed, since trainees come in order of name, and the screens show the name as "Zed".
-- *What it did.* Zed's lines came first. People lists Zed above Admin too. Once the invitation is accepted, no screen can mend the name.
+- *What it did.* Zed's lines came first. People lists Zed above Admin too. Zed can't mend it, since a trainee can't change their name.
 
 ### For the owner to decide
 
