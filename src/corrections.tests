@@ -5,7 +5,7 @@ import server/scenarios { TestClient, wait }
 import ./account { joined }
 import ./authoring
 import ./case_form { CaseForm }
-import ./fixtures { maple_court, published, supervisor, version }
+import ./fixtures { maple_amounts, maple_court, published, supervisor, version }
 import ./main { play }
 import ./practice
 import ./publishing
@@ -105,5 +105,87 @@ test "a slip in a removed sale's weight doesn't stop a hand-in" with test_tabs {
 
     scene.correct(:other_tab, remove_cedar_street)
     scene.expect_hands_in(309_400)
+  })
+}
+
+// ## Any typing, and any removal
+
+type Typing = nothing | figure | slip
+
+// Each of Maple Court's sales has one difference, in a feature of its own.
+type Loss = nothing | difference | feature | sale
+
+type Position = Int where 0 <= it <= 2
+data SaleStory { amount: Typing, weight: Typing, loss: Loss }
+
+fn enter(tab: BrowserTab, field: Str, typing: Typing, figure: Int) {
+  if typing != :nothing {
+    tab.type(field, if typing == :figure { "{figure}" } else { "4,5" })
+  }
+}
+
+test "whatever was typed and removed, the fields on the screen are all that count" (
+  drawn: [SaleStory; 3],
+  untouched: Position,
+  asked: Bool,
+  still_asks: Bool,
+  was_saved: Bool,
+  saves: Bool,
+  absence: Absence,
+) with test_tabs {
+  set_time_limit(5m)
+  var stories = drawn
+  stories[untouched].loss = :nothing  // A published case needs something to adjust.
+  left = [0, 1, 2].filter(i => stories[i].loss != :sale)
+  asks = asked and still_asks and left.size > 1
+  CaseForm { sales, features, differences, .. } = maple_court()
+  amount_fields = [0, 1, 2].map(i => "{features[i].name} at {sales[i].address}")
+  play(() => {
+    scene = opened(asks_for_weights: asked)
+    tab = scene.tab
+    if was_saved {
+      for field in amount_fields { tab.type(field, "1") }
+      tab.click("Save for later")
+    }
+
+    for i, story in stories {
+      enter(tab, amount_fields[i], story.amount, maple_amounts[i])
+      if asked { enter(tab, "Weight of {sales[i].address}", story.weight, 30) }
+    }
+
+    scene.correct(absence, (edit form) => {
+      form.asks_for_weights = asks
+      for edit sale in form.sales { (sale.low, sale.high) = (0, 100) }
+      for i, story in stories {
+        form.sales.retain(it => story.loss != :sale or it.id != sales[i].id)
+        form.features.retain(it => story.loss != :feature or it.id != features[i].id)
+        form.differences.retain(it => story.loss != :difference or it.id != differences[i].id)
+      }
+    })
+
+    // She finishes the fields that she can see, and leaves alone those that she got right.
+    var total = 0, total_weight = 0
+    for i in left {
+      has_field = stories[i].loss == :nothing
+      if has_field and stories[i].amount != :figure {
+        enter(tab, amount_fields[i], :figure, maple_amounts[i])
+      }
+
+      weight = if not asks { 1 } else if i == left.last() { 100 - total_weight } else { 30 }
+      if asks and (stories[i].weight != :figure or weight != 30) {
+        enter(tab, "Weight of {sales[i].address}", :figure, weight)
+      }
+
+      total += weight * (sales[i].price + (if has_field { Int(maple_amounts[i]) } else { 0 }))
+      total_weight += weight
+    }
+
+    if saves {
+      tab.click("Save for later")
+      expect scene.saved_amounts().all(it => it is some(amount) and amount != 1)
+    }
+
+    value = (2 * total + total_weight) / (2 * total_weight)
+    scene.expect_hands_in(value, fields: stories.count(it => it.loss == :nothing))
   })
 }

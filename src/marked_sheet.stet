@@ -3,6 +3,7 @@ part marked_sheet_lemmas
 
 import ../share/dollars { Range }
 import ../share/marking { Adjustment, Marking, mark }
+import ../share/running_value { value_so_far }
 import ../share/sheet { Difference, Feature, Sale, Sheet }
 import ../share/weighted_marking { WeightedSale, Weighting, mark_weighted }
 import ../share/weights { WeightRange, can_total_100 }
@@ -156,6 +157,21 @@ fn weighting_for(sale: Sale, answers: AnswerKey, work: Work) -> Weighting {
     weight: work.weights.get(sale.id) else panic("an attempt has every weight"),
     range: answers.weight_ranges.get(sale.id) else panic("a published case has every weight range"),
   }
+}
+
+// A worksheet shows the value that its work is marked at. `amounts` may also have any that a
+// correction has taken off the screen.
+pub proof fn marks_the_value_shown(
+  marking: Marking,
+  sheet: Sheet,
+  answers: AnswerKey,
+  work: Work,
+  amounts: Map<Int, Int>,
+) {
+  require marks_the_whole(marking, sheet, answers, work)
+  require every it in sheet.differences { amounts.get(it.id) == work.amounts.get(it.id) }
+  claim value_so_far(sheet, amounts, sheet.sales.filter_map(it => work.weights.get(it.id)))
+    == marking.value
 }
 
 // ## What a right marking is
