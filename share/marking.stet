@@ -23,7 +23,7 @@ pub fn indicated_value(prices: [Price], net_adjustment: Int) -> Int {
   (2 * adjusted_total + prices.size).floor_div(2 * prices.size)
 }
 
-spec fn is_nearest_average(value: Int, prices: [Price], net_adjustment: Int) -> Bool {
+pub spec fn is_nearest_average(value: Int, prices: [Price], net_adjustment: Int) -> Bool {
   total = prices.sum(price => Int(price)) + net_adjustment
   gap = value * prices.size - total
   2 * gap <= prices.size and 2 * gap > -prices.size

@@ -111,7 +111,7 @@ fn nearest_miss(prices: [Int], ranges: [WeightRange], lowest: Int, highest: Int)
 // ## What the values should be
 // These call none of the code above.
 
-spec fn WeightedSale.adjusted(self) -> Int { @price + @adjustments.sum(it => Int(it.amount)) }
+pub spec fn WeightedSale.adjusted(self) -> Int { @price + @adjustments.sum(it => Int(it.amount)) }
 spec fn WeightedSale.at_low_ends(self) -> Int { @price + @adjustments.sum(it => Int(it.range.low)) }
 
 spec fn WeightedSale.at_high_ends(self) -> Int {

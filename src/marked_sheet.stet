@@ -2,11 +2,11 @@
 part marked_sheet_lemmas
 
 import ../share/dollars { Range }
-import ../share/marking { Adjustment, Marking, mark }
-import ../share/running_value { value_so_far }
+import ../share/marking { Adjustment, Marking, is_nearest_average, mark }
+import ../share/running_value { adjusted_prices, value_so_far }
 import ../share/sheet { Difference, Feature, Sale, Sheet }
 import ../share/weighted_marking { WeightedSale, Weighting, mark_weighted }
-import ../share/weights { WeightRange, can_total_100 }
+import ../share/weights { WeightRange, can_total_100, weighted_dollars }
 import ./state { AnswerKey, Work }
 import ./tally
 
@@ -170,8 +170,19 @@ pub proof fn marks_the_value_shown(
 ) {
   require marks_the_whole(marking, sheet, answers, work)
   require every it in sheet.differences { amounts.get(it.id) == work.amounts.get(it.id) }
-  claim value_so_far(sheet, amounts, sheet.sales.filter_map(it => work.weights.get(it.id)))
-    == marking.value
+
+  spec percents = sheet.sales.filter_map(it => work.weights.get(it.id))
+  claim if value_so_far(sheet, amounts, percents) returns shown { shown == marking.value }
+
+  if sheet.asks_for_weights {
+    same_weights(sheet, answers, work)
+    same_adjusted_prices(sheet, answers, work, amounts)
+    prove percents.sum(it => Int(it)) == 100
+  } else {
+    adjustments = sheet.differences.map(it => saved_adjustment(it.id, answers, work))
+    prove sheet.differences.sum(it => amounts.get(it.id) else 0)
+      == adjustments.sum(it => Int(it.amount))
+  }
 }
 
 // ## What a right marking is
@@ -221,8 +232,12 @@ pub spec fn marks_the_whole(
         and sales.sum(it => Int(it.weighting.weight)) == 100
         and can_total_100(sales.map(it => it.weighting.range))
         and marking == mark_weighted(sales, answers.large_error)
+        and marking.value
+          == weighted_dollars(sales.map(it => it.adjusted()), sales.map(it => it.weighting.weight))
     } else {
-      marking == mark(sheet.sales.map(sale => sale.price), adjustments, answers.large_error)
+      prices = sheet.sales.map(sale => sale.price)
+      marking == mark(prices, adjustments, answers.large_error)
+        and is_nearest_average(marking.value, prices, adjustments.sum(it => Int(it.amount)))
     }
 }
 
