@@ -40,6 +40,8 @@ None.
 - Nobody can change or remove an attempt that's been handed in, or its weights.
 - A trainee hands in only in their own name, while the case is open, and with an amount for every adjustment. If the case asks for weights, every sale needs one, and they total exactly 100.
 - A hand-in that meets those conditions, from a screen that's up to date, is accepted and saves just what was entered.
+- The value that a trainee is shown, and asked to hand in, is the one that gets marked.
+- A field that's no longer on the screen counts nowhere, and never stops a save or a hand-in.
 - Only its trainee can write in a worksheet.
 - Only a supervisor gives feedback, and only on an attempt that's been handed in.
 
@@ -90,7 +92,9 @@ None.
 - An attempt has one piece of feedback. Any supervisor can rewrite it, and saving it blank removes it.
 - A trainee's progress counts features of different cases as one if they have the same name, in capitals or not.
 - A case's "Not handed in" list has every trainee who isn't disabled, even one who hasn't accepted their invitation.
-- Unsaved typing in a worksheet or a case is kept on the device through a reload, and erased at a sign-out. If a correction removes the field of an unsaved amount or weight, the worksheet's typing is only listed, to copy.
+- Unsaved typing in a worksheet or a case is kept on the device through a reload, and erased at a sign-out.
+- If a correction removes a field that had unsaved typing, a worksheet that stayed open keeps the rest in its fields. For a trainee who saw the case withdrawn, or had left its page, the typing may only be listed, to copy.
+- After a correction that only removes fields, the next Save for later or Hand in goes straight through. It's stopped once, to be checked, if the trainee has also saved from another device, or their typing was put back from an earlier visit.
 - Every published case, open or closed, has a Download button on the worksheet, the report and the class's results. A supervisor gets the class's file from each, even from one trainee's report.
 - A file is CSV in UTF-8, with the byte-order mark that Excel needs, and is named after its case, by as much of the title as fits in 200 bytes. Its columns are Trainee, Sale, Item, Entered, Low, High, Error, Score, Weighting score and Verdict.
 - In a file, each sale has a line for each of its differences, in the order of the features, and then one for its weight if the case asks. A trainee's last line is their final value, against the believable values, and only it has the scores and the verdict.

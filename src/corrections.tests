@@ -108,6 +108,64 @@ test "a slip in a removed sale's weight doesn't stop a hand-in" with test_tabs {
   })
 }
 
+test "typing lasts through a press that's refused after a removal, and a reload" with test_tabs {
+  play(() => {
+    scene = opened()
+    scene.type_amounts()
+    scene.tab.type("Basement at 2 Beech St", "-10,00")
+    scene.correct(:other_tab, remove_cedar_street)
+    scene.tab.click("Hand in")
+    expect scene.tab.texts(css(".cell .field-error")) == ["Enter a whole number."]
+    wait(2s)
+    scene.tab.reload()
+    expect scene.tab.value("Basement at 2 Beech St") == "-10,00"
+    scene.tab.type("Basement at 2 Beech St", "-10,000")
+    scene.expect_hands_in(309_500)
+  })
+}
+
+test "a removal doesn't let typing overwrite another device's save unasked" with test_tabs {
+  reloads = each(false, true)
+  play(() => {
+    scene = opened()
+    scene.type_amounts()
+    phone = scene.ann.open_tab("/practice/{scene.id}", browser: "phone")
+    phone.type("Garage at 1 Ash St", "8,500")
+    phone.click("Save for later")
+    wait(15s)
+    if reloads { scene.tab.reload() }
+    scene.correct(:other_tab, remove_cedar_street)
+    scene.tab.click("Save for later")
+    expect scene.saved_amounts() == [some(8_500), none]
+  })
+}
+
+test "a removal takes away a question about the old value" with test_tabs {
+  play(() => {
+    scene = opened()
+    scene.type_amounts()
+    scene.tab.click("Hand in")
+    expect scene.tab.is_visible("Hand in a value of $324,667?")
+    scene.correct(:other_tab, remove_cedar_street)
+    expect not scene.tab.is_visible("Hand in for marking")
+    scene.expect_hands_in(309_500)
+  })
+}
+
+test "a new price stops one hand-in, whether it came before the question or after" with test_tabs {
+  is_after = each(false, true)
+  play(() => {
+    scene = opened()
+    scene.type_amounts()
+    if is_after { scene.tab.click("Hand in") }
+    scene.correct(:other_tab, (edit form) => { form.sales[0].price = 303_000 })
+    if not is_after { scene.tab.click("Hand in") }
+    scene.tab.click("Hand in for marking")
+    expect scene.saved_amounts() == [none, none, none]
+    scene.expect_hands_in(325_667, fields: 3)
+  })
+}
+
 // ## Any typing, and any removal
 
 type Typing = nothing | figure | slip
