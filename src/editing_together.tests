@@ -3,8 +3,8 @@ import test_tabs { BrowserTab, css }
 import server/scenarios { TestClient, wait }
 import ./account { signed_in }
 import ./authoring
-import ./case_form { CaseForm }
-import ./fixtures { maple_court, supervisor }
+import ./case_form { CaseForm, RangedDifference }
+import ./fixtures { elm_street, maple_court, supervisor }
 import ./main { play }
 
 with scenarios
@@ -92,5 +92,129 @@ test "so does a feature that's kept" with test_tabs {
     expected.features[0].detail = "3-car"
     expect scene.saved() == expected
     scene.expect_believable("$321,333 to $327,333")
+  })
+}
+
+// A sale or a feature of Elm Street, whose differences each have one of both.
+table Owner | remove: Str        | field: Str                         | id: Int {
+  oak       | "Remove sale 1"    | "Address of sale 1"                | 20
+  pine      | "Remove sale 2"    | "Address of sale 2"                | 21
+  garage    | "Remove feature 1" | "What the house has for feature 1" | 10
+  pool      | "Remove feature 3" | "What the house has for feature 3" | 12
+}
+
+type Change = nothing | new_range | removal
+
+// Each sale and feature of Elm Street meet in a cell, which has words such as "Garage, sale 1".
+data Cell { words: Text, sale_id: Int, feature_id: Int }
+
+fn cells_of(owner: Owner) -> List<Cell> {
+  var cells = List<Cell>()
+  for i, sale in elm_street().sales {
+    for feature in elm_street().features {
+      if owner.id != sale.id and owner.id != feature.id { continue }
+      words: Text = "{feature.name}, sale {i + 1}"
+      cells.push(Cell { words, sale_id: sale.id, feature_id: feature.id })
+    }
+  }
+
+  cells
+}
+
+// Makes the change on the page and in `form`. A new range in an empty cell adds a difference.
+fn make_change(tab: BrowserTab, edit form: CaseForm, cell: Cell, change: Change) {
+  Cell { words, sale_id, feature_id } = cell
+  found = form.differences.find_where(it => (it.sale_id, it.feature_id) == (sale_id, feature_id))
+  match (change, found) {
+    (:nothing, _) | (:removal, none) => return
+    (:removal, some(i)) => {
+      tab.click("Remove the difference in {words}")
+      _ = form.differences.remove(i)
+    }
+    (:new_range, some(i)) => {
+      tab.type("Highest for {words}", "20000")
+      form.differences[i].high = 20_000
+    }
+    (:new_range, none) => {
+      tab.click("Add a difference in {words}")
+      for field in ["", "Lowest for ", "Highest for "] { tab.type("{field}{words}", "7") }
+      form.differences.push(RangedDifference {
+        id: 0,
+        sale_id,
+        feature_id,
+        detail: "7",
+        low: 7,
+        high: 7,
+      })
+    }
+  }
+}
+
+// The differences are in order, and one that the page added has the id 0.
+fn comparable(take form: CaseForm) -> CaseForm {
+  for edit it in form.differences {
+    if not elm_street().differences.any(saved => saved.id == it.id) { it.id = 0 }
+  }
+
+  form.differences.sort_by(it => (it.sale_id, it.feature_id))
+  form
+}
+
+test "whatever one changed in what the other removed, the chosen version is saved" (
+  owner: Owner,
+  sue_removes: Bool,
+  keeps: Bool,
+  is_renamed: Bool,
+  changes: [Change; 3],
+  changes_before_removing: [Change; 3],
+  reloads: Bool,
+) with test_tabs {
+  set_time_limit(5m)
+  play(() => {
+    scene = opened(elm_street())
+    (remover, changer) = if sue_removes {
+      (scene.sue, scene.admin)
+    } else {
+      (scene.admin, scene.sue)
+    }
+
+    var removed = elm_street(), changed = elm_street()
+    for i, cell in cells_of(owner) {
+      make_change(remover, edit removed, cell, changes_before_removing[i])
+      make_change(changer, edit changed, cell, changes[i])
+    }
+
+    remover.click(owner.remove)
+    removed.sales.retain(it => it.id != owner.id)
+    removed.features.retain(it => it.id != owner.id)
+    removed.differences.retain(it => it.sale_id != owner.id and it.feature_id != owner.id)
+    if is_renamed {
+      changer.type(owner.field, "New")
+      for edit it in changed.sales {
+        if it.id == owner.id { it.address = "New" }
+      }
+
+      for edit it in changed.features {
+        if it.id == owner.id { it.detail = "New" }
+      }
+    }
+
+    wait(2s)
+    if reloads { scene.sue.reload() }
+    scene.admin_saves()
+
+    // There's a choice to make just when something that was saved has been changed.
+    is_asked = is_renamed or changed.differences.any(it => it.high == 20_000)
+    answer = answer_for(sue_removes, keeps)
+    scene.sue.click("Save draft")
+    expect scene.sue.is_visible(answer) == is_asked
+    for _ in 0..scene.sue.count(answer) {
+      scene.sue.click(css(".form-error:nth-of-type(2) button", text: answer))
+    }
+
+    if scene.sue.is_visible("Save draft") { scene.sue.click("Save draft") }
+    expect scene.sue.address() == "/cases/{scene.id}"
+    expect comparable(scene.saved())
+      == comparable(if is_asked and keeps { changed } else { removed })
   })
 }
