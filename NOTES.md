@@ -52,6 +52,8 @@ None.
 - A published case that asks for weights has two sales or more, and a weight range for each. The low ends total at most 100, and the high ends at least 100.
 - No case is newly published while another published case, open or closed, has a range in common with it, for dollars or for a weight. A refusal changes nothing.
 - A case and its ranges can be edited or deleted only while it's a draft.
+- A saved difference or range goes only when a supervisor chooses to remove it, or its sale or feature.
+- A sale or a feature that's kept after a clash has the differences and ranges that it had in the chosen version.
 - A case says when it was last withdrawn, so any correction that a trainee could have missed has a date.
 - Once someone has handed in, a case can't go back to being a draft. So a marking never changes.
 
@@ -73,6 +75,7 @@ None.
 - The worksheet and the report give each sale's gross and net adjustments in dollars, and as percentages of its price, to one decimal, with halves away from zero. One that rounds to 0.0% has no sign.
 - At 1,280 pixels wide, the worksheet shows six sales without scrolling sideways.
 - Titles, addresses and details take up to 80 characters. Notes, reasoning and feedback take up to 5,000.
+- If one supervisor removes a sale or a feature while another changes it, or one of its saved differences, the later to save is asked which to keep. Keeping the difference keeps its sale and feature. A difference that was only added goes with them, unasked.
 - A large error is $5,000 unless the supervisor changes it.
 - An attempt whose large errors cancel is "Right for the wrong reasons" if its value is believable, and otherwise "Too high" or "Too low". Either way, its explanation gives both totals, and names the worst high and the worst low.
 - A believable value is also "Right for the wrong reasons" when the weights rescued it: with the trainee's own adjusted prices, all acceptable weights give too high a value, or all give too low a one. Its explanation gives the nearest such value, and any large errors that cancel too.

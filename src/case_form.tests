@@ -32,12 +32,19 @@ test "a difference goes with its sale or its feature" {
   expect answers_of(form).ranges.keys() == [3]
 }
 
+test "a difference that was kept is saved under the id that it had" {
+  var form = elm_street()
+  (form.differences[1].id, form.differences[1].kept_id) = (99, 2)
+  expect join(sheet_of(form), answers_of(form)) == elm_street()
+}
+
 test "nothing is in a case twice" {
   var form = elm_street()
-  match each(0..4) {
+  match each(0..5) {
     0 => form.sales.push(form.sales[0])
     1 => form.features.push(form.features[0])
     2 => form.differences[1].id = 1
+    3 => form.differences[1].kept_id = 1
     else => form.differences[1].feature_id = 10
   }
 

@@ -95,6 +95,19 @@ test "so does a feature that's kept" with test_tabs {
   })
 }
 
+test "a sale that's waiting to be kept shows its range, even after a reload" with test_tabs {
+  play(() => {
+    scene = opened(plain())
+    scene.sue.type("Address of sale 3", "3 Cedar Ave")
+    scene.admin.click("Remove sale 3")
+    scene.admin_saves()
+    expect scene.sue.value("Lowest for Living area, sale 3") == "−$50,000"
+    scene.sue.reload()
+    scene.sue_chooses("Keep mine")
+    expect scene.saved().differences == plain().differences
+  })
+}
+
 // A sale or a feature of Elm Street, whose differences each have one of both.
 table Owner | remove: Str        | field: Str                         | id: Int {
   oak       | "Remove sale 1"    | "Address of sale 1"                | 20

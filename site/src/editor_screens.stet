@@ -5,6 +5,7 @@ import router
 import ../../src/authoring
 import ../../src/case_form { CaseForm }
 import ./case_fields { CaseFields }
+import ./case_merging { KeepRowsTogether }
 import ./layout { Shell }
 import ../../src/account
 
@@ -60,6 +61,7 @@ view EditCaseScreen(id: Text) at "/cases/{id}/edit" in Shell {
     }
   >
     <drafts.Autosave name="case"/>
+    <KeepRowsTogether draft={edit @draft} saved={@saved}/>
     <CaseFields draft={edit @draft}/>
     <footer class="action-bar">
       <button class="primary">"Save draft"</button>
