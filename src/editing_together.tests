@@ -231,3 +231,56 @@ test "whatever one changed in what the other removed, the chosen version is save
       == comparable(if is_asked and keeps { changed } else { removed })
   })
 }
+
+// ## Fields that leave the screen
+
+const notes = "Prices are flat."
+
+// The first press may only say that the draft has changed.
+fn Scene.sue_saves(self) {
+  @sue.click("Save draft")
+  expect @sue.count(css(".field-error")) == 0 and not @sue.is_visible("Keep mine")
+  if @sue.is_visible("Save draft") { @sue.click("Save draft") }
+  expect @sue.address() == "/cases/{@id}"
+}
+
+test "a blank difference goes with the sale that the other has removed" with test_tabs {
+  (is_away, reloads) = (each(false, true), each(false, true))
+  play(() => {
+    scene = opened(plain())
+    scene.sue.type("Market notes", notes)
+    scene.sue.click("Add a difference in Basement, sale 3")
+    wait(2s)
+    if is_away { scene.sue.hide() }
+    scene.admin.click("Remove sale 3")
+    scene.admin_saves()
+    if reloads { scene.sue.reload() }
+    scene.sue.show()
+    wait(15s)
+    scene.sue_saves()
+
+    var expected = CaseForm { ..plain(), notes }
+    expected.sales.truncate(2)
+    expected.differences.truncate(2)
+    expect scene.saved() == expected
+  })
+}
+
+test "half a weight range is undone when the other turns weights off" with test_tabs {
+  reloads = each(false, true)
+  play(() => {
+    scene = opened(maple_court())
+    scene.sue.type("Market notes", notes)
+    scene.sue.type("Highest weight for sale 1", "")
+    scene.admin.click("Ask trainees to weight the sales")
+    scene.admin_saves()
+    if reloads { scene.sue.reload() }
+    scene.sue_saves()
+    expect scene.saved() == CaseForm { ..plain(), notes }
+
+    for step in ["Edit", "Ask trainees to weight the sales"] { scene.sue.click(step) }
+    expect [1, 2, 3].flat_map(
+      sale => ["Lowest", "Highest"].map(end => scene.sue.value("{end} weight for sale {sale}"))
+    ) == ["50", "70", "20", "40", "0", "20"]
+  })
+}
