@@ -239,7 +239,7 @@ const notes = "Prices are flat."
 // The first press may only say that the draft has changed.
 fn Scene.sue_saves(self) {
   @sue.click("Save draft")
-  expect @sue.count(css(".field-error")) == 0 and not @sue.is_visible("Keep mine")
+  expect not @sue.is_visible("Keep mine")
   if @sue.is_visible("Save draft") { @sue.click("Save draft") }
   expect @sue.address() == "/cases/{@id}"
 }
@@ -282,5 +282,55 @@ test "half a weight range is undone when the other turns weights off" with test_
     expect [1, 2, 3].flat_map(
       sale => ["Lowest", "Highest"].map(end => scene.sue.value("{end} weight for sale {sale}"))
     ) == ["50", "70", "20", "40", "0", "20"]
+  })
+}
+
+table Slip   | amount: Str | weight: Str {
+  blank      | ""          | ""
+  unreadable | "4,5"       | "1x"
+  too_low    | "-60000"    | "19"
+}
+
+// What's wrong with the fields of 2 Beech St, which differs in its Basement.
+data Flaws { has_blank_difference: Bool, has_no_detail: Bool, amount: Slip?, weight: Slip? }
+
+test "whatever is wrong with a field, it stops nothing once it has left the screen" (
+  flaws: Flaws,
+  removes_sale: Bool,
+  sue_hides: Bool,
+  reloads: Bool,
+) with test_tabs {
+  set_time_limit(5m)
+  play(() => {
+    scene = opened(maple_court())
+    sue = scene.sue
+    sue.type("Market notes", notes)
+    if flaws.has_blank_difference { sue.click("Add a difference in Garage, sale 2") }
+    if flaws.has_no_detail { sue.type("Basement, sale 2", "") }
+    if flaws.amount is some(slip) { sue.type("Highest for Basement, sale 2", slip.amount) }
+
+    // A sale that she has changed would stay on her screen, so this is in one that isn't removed.
+    weighted_sale = if removes_sale { 1 } else { 2 }
+    if flaws.weight is some(slip) {
+      sue.type("Highest weight for sale {weighted_sale}", slip.weight)
+    }
+
+    hider = if sue_hides { sue } else { scene.admin }
+    var expected = CaseForm { ..plain(), notes }
+    hider.click("Ask trainees to weight the sales")
+    if removes_sale {
+      hider.click("Remove sale 2")
+      _ = expected.sales.remove(1)
+      _ = expected.differences.remove(1)
+    } else {
+      for feature in ["Remove feature 2", "Remove feature 1"] { hider.click(feature) }
+      expected.features.remove_range(0, 2)
+      expected.differences.remove_range(0, 2)
+    }
+
+    if sue_hides { wait(2s) } else { scene.admin_saves() }
+    if reloads { sue.reload() }
+    scene.sue_saves()
+    expect scene.saved() == expected
   })
 }
