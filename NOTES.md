@@ -70,12 +70,12 @@ None.
 - A case has up to 6 sales and 25 features.
 - Money is in whole dollars, up to $999,999,999. It can be typed as 5000, 5 000, +5,000, -$5,000 or (5,000). A misplaced comma, space or dollar sign is refused.
 - A weight, and each end of a weight range, is a whole percent from 0 to 100. It can be typed as 60 or 60%.
-- A draft may leave both ends of a weight range blank, and its screen says what it lacks. A case that stops asking for weights keeps its finished weight ranges, unused and unseen by trainees, in case it or a copy asks again.
+- A draft may leave both ends of a weight range blank, and its screen says what it lacks. A case that stops asking for weights keeps its finished weight ranges, unused and unseen by trainees, in case it or a copy asks again. An unfinished one goes back to what was saved, whoever turned weights off.
 - A worksheet can be saved with blank weights and any total. Until every sale has one and they total 100, it shows their total and no final value.
 - The worksheet and the report give each sale's gross and net adjustments in dollars, and as percentages of its price, to one decimal, with halves away from zero. One that rounds to 0.0% has no sign.
 - At 1,280 pixels wide, the worksheet shows six sales without scrolling sideways.
 - Titles, addresses and details take up to 80 characters. Notes, reasoning and feedback take up to 5,000.
-- If one supervisor removes a sale or a feature while another changes it, or one of its saved differences, the later to save is asked which to keep. Keeping the difference keeps its sale and feature. A difference that was only added goes with them, unasked.
+- If one supervisor removes a sale or a feature while another changes it or its differences, the later to save is asked which to keep. Keeping a difference keeps its sale and feature. But a difference that's new and unsaved, or unfinished, goes with them unasked.
 - A large error is $5,000 unless the supervisor changes it.
 - An attempt whose large errors cancel is "Right for the wrong reasons" if its value is believable, and otherwise "Too high" or "Too low". Either way, its explanation gives both totals, and names the worst high and the worst low.
 - A believable value is also "Right for the wrong reasons" when the weights rescued it: with the trainee's own adjusted prices, all acceptable weights give too high a value, or all give too low a one. Its explanation gives the nearest such value, and any large errors that cancel too.

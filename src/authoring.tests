@@ -127,7 +127,40 @@ test "an unfinished weight range doesn't stop a draft that no longer asks" with 
     tab.type("Highest weight for sale 2", typed)
     for step in ["Ask trainees to weight the sales", "Save draft"] { tab.click(step) }
     saved = sue.send(Server.authoring.draft(id))
-    expect not saved.asks_for_weights and saved.sales.map(it => it.low) == [some(50), none, some(0)]
+    expect saved == CaseForm { ..maple_court(), asks_for_weights: false }
+  })
+}
+
+test "a weight range that's finished, or cleared at both ends, is saved that way" with test_tabs {
+  play(() => {
+    sue = supervisor()
+    id = sue.send(Server.authoring.add(maple_court()))
+    tab = sue.open_tab("/cases/{id}/edit")
+    tab.type("Highest weight for sale 1", "80")
+    for end in ["Lowest", "Highest"] { tab.type("{end} weight for sale 2", "") }
+    for step in ["Ask trainees to weight the sales", "Save draft"] { tab.click(step) }
+    expect sue.send(Server.authoring.draft(id)).sales.map(it => it.high)
+      == [some(80), none, some(20)]
+  })
+}
+
+test "an unfinished weight range that was never saved is cleared with the box" with test_tabs {
+  play(() => {
+    sue = supervisor()
+    tab = sue.open_tab("/new-case")
+    for step in ["Add a sale", "Ask trainees to weight the sales"] { tab.click(step) }
+    for field in [
+      "Title",
+      "Address",
+      "Address of sale 1",
+      "Price of sale 1",
+      "Lowest weight for sale 1",
+    ] {
+      tab.type(field, "50")
+    }
+
+    for step in ["Ask trainees to weight the sales", "Save draft"] { tab.click(step) }
+    expect sue.send(Server.authoring.draft(supervised_cases(sue)[0].id)).sales[0].low is none
   })
 }
 

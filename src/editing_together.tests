@@ -216,8 +216,10 @@ test "whatever one changed in what the other removed, the chosen version is save
     if reloads { scene.sue.reload() }
     scene.admin_saves()
 
-    // There's a choice to make just when something that was saved has been changed.
-    is_asked = is_renamed or changed.differences.any(it => it.high == 20_000)
+    // There's a choice to make just when a saved row has been changed, or Admin has saved a new
+    // one.
+    is_asked =
+      is_renamed or changed.differences.any(it => it.high == 20_000 or (sue_removes and it.id == 0))
     answer = answer_for(sue_removes, keeps)
     scene.sue.click("Save draft")
     expect scene.sue.is_visible(answer) == is_asked

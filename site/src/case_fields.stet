@@ -15,9 +15,9 @@ fn begin_row() -> Int {
   id
 }
 
-pub view CaseFields(edit draft: Draft<CaseForm>) {
+pub view CaseFields(edit draft: Draft<CaseForm>, saved_sales: [RangedSale]) {
   <div class="halves">
-    <AssignmentFields draft={edit @draft}/>
+    <AssignmentFields draft={edit @draft} saved_sales={saved_sales}/>
     <HouseFields draft={edit @draft}/>
   </div>
   <hgroup>
@@ -37,16 +37,22 @@ pub view CaseFields(edit draft: Draft<CaseForm>) {
   </button>
 }
 
-view AssignmentFields(edit draft: Draft<CaseForm>) {
-  // Their fields are about to be hidden, and would then stop the form for no visible reason.
-  fn clear_unfinished_weight_ranges() {
+view AssignmentFields(edit draft: Draft<CaseForm>, saved_sales: [RangedSale]) {
+  // Whoever turned weights off, an unfinished range would stop the form for no visible reason.
+  task undo_unfinished_weight_ranges {
+    run while @draft.asks_for_weights.value() == false
+    restart on @draft.sales
+
     for edit sale in @draft.sales {
-      if sale.low.value() is some(low) and sale.high.value() is some(high) and low <= high {
+      is_blank = sale.low.text().is_blank() and sale.high.text().is_blank()
+      if is_blank
+          or (sale.low.value() is some(low) and sale.high.value() is some(high) and low <= high) {
         continue
       }
 
-      sale.low.set(none)
-      sale.high.set(none)
+      saved = saved_sales.first_where(it => it.id == sale.id.value())
+      sale.low.set(saved?.low)
+      sale.high.set(saved?.high)
     }
   }
 
@@ -69,11 +75,7 @@ view AssignmentFields(edit draft: Draft<CaseForm>) {
       </small>
     </label>
     <label>
-      <input
-        type="checkbox"
-        checked={edit @draft.asks_for_weights}
-        on.change={if not checked { clear_unfinished_weight_ranges() }}
-      />
+      <input type="checkbox" checked={edit @draft.asks_for_weights}/>
       "Ask trainees to weight the sales"
     </label>
   </div>

@@ -18,6 +18,10 @@ pub view KeepRowsTogether(edit draft: Draft<CaseForm>, saved: CaseForm) {
     put_back_owners(edit mine, @earlier, @theirs, @ever_saved)
     put_back_differences(edit mine, @earlier, @theirs, @ever_saved)
     renew_kept_rows(edit mine, @theirs, @ever_saved)
+
+    // Any other difference without its owners isn't on the screen, where it could be mended.
+    shown = copy mine
+    mine.draft.differences.retain(row => shown.has_owners(row))
     if mine.draft != @draft { @draft = mine.draft }
     @earlier = version_of(@draft)
     for difference in saved.differences { @ever_saved.add(difference.id) }
@@ -30,6 +34,7 @@ pub view KeepRowsTogether(edit draft: Draft<CaseForm>, saved: CaseForm) {
 fn put_back_owners(edit mine: Version, earlier: Version, theirs: Version, ever_saved: Set<Int>) {
   for row in mine.draft.differences.filter(it => not mine.has_owners(it)) {
     difference = row.value() else continue
+    if not is_finished(difference) { continue }
     if not ever_saved.has(difference.id) or earlier.has(row) == theirs.has(row) { continue }
 
     source = if theirs.has(row) { theirs.draft } else { earlier.draft }
@@ -62,6 +67,13 @@ fn put_back_differences(
   // One that they've removed, but that's still in mine, keeps those that it had.
   for i, row in earlier.draft.differences {
     if ever_saved.has(id_in(row.id)) and not theirs.has_owners(row) { mine.put_back(i, row) }
+  }
+}
+
+fn is_finished(difference: RangedDifference) -> Bool {
+  match (difference.low, difference.high) {
+    (some(low), some(high)) => low <= high
+    (low, high) => low is none and high is none
   }
 }
 

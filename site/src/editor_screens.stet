@@ -29,7 +29,7 @@ view NewCaseScreen() at "/new-case" in Shell {
     }
   >
     <drafts.Autosave name="new case"/>
-    <CaseFields draft={edit @draft}/>
+    <CaseFields draft={edit @draft} saved_sales={[]}/>
     <footer class="action-bar">
       <button class="primary">"Save draft"</button>
       <button
@@ -62,7 +62,7 @@ view EditCaseScreen(id: Text) at "/cases/{id}/edit" in Shell {
   >
     <drafts.Autosave name="case"/>
     <KeepRowsTogether draft={edit @draft} saved={@saved}/>
-    <CaseFields draft={edit @draft}/>
+    <CaseFields draft={edit @draft} saved_sales={@saved.sales}/>
     <footer class="action-bar">
       <button class="primary">"Save draft"</button>
       <button
