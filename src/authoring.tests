@@ -218,3 +218,52 @@ test "unsaved ranges last through a reload, but not a sign-out" with test_tabs {
     expect tab.value("Highest for Garage, sale 1") == "+$10,000"
   })
 }
+
+// ## Cancel
+
+const question = "Discard your unsaved changes?"
+
+test "Cancel asks before it erases a new case, and declining keeps it" with test_tabs {
+  play(() => {
+    tab = supervisor().open_tab("/new-case")
+    tab.type("Title", "Cottage")
+    tab.click("Cancel")
+    expect tab.is_visible(question)
+    tab.click("Keep editing")
+    expect tab.value("Title") == "Cottage"
+    wait(2s)
+    tab.reload()
+    expect tab.value("Title") == "Cottage"
+
+    for step in ["Cancel", "Discard changes"] { tab.click(step) }
+    expect tab.address() == "/"
+    tab.visit("/new-case")
+    expect tab.value("Title") == ""
+  })
+}
+
+test "Cancel asks before it erases changes to a draft, which stays as it was saved" with test_tabs {
+  play(() => {
+    sue = supervisor()
+    id = sue.send(Server.authoring.add(maple_court()))
+    tab = sue.open_tab("/cases/{id}/edit")
+    tab.type("Market notes", "Prices are flat.")
+    tab.click("Cancel")
+    expect tab.is_visible(question)
+    tab.click("Discard changes")
+    expect tab.address() == "/cases/{id}" and sue.send(Server.authoring.draft(id)) == maple_court()
+    tab.click("Edit")
+    expect tab.value("Market notes") == ""
+  })
+}
+
+test "with nothing changed, Cancel leaves at once" with test_tabs {
+  play(() => {
+    sue = supervisor()
+    id = sue.send(Server.authoring.add(maple_court()))
+    (editor, exit) = each((Text("/new-case"), Text("/")), ("/cases/{id}/edit", "/cases/{id}"))
+    tab = sue.open_tab(editor)
+    tab.click("Cancel")
+    expect tab.address() == exit
+  })
+}
