@@ -267,3 +267,61 @@ test "with nothing changed, Cancel leaves at once" with test_tabs {
     expect tab.address() == exit
   })
 }
+
+// What has happened in the editor since it opened.
+table Story      | is_unsaved: Bool {
+  slip           | true
+  tick           | true
+  new_row        | true
+  removed_row    | true
+  refused_save   | true
+  only_listed    | true
+  undone         | false
+  others_save    | false
+  others_removal | false
+}
+
+test "Cancel asks just when something is unsaved, and declining changes nothing" with test_tabs {
+  set_time_limit(2m)
+  (story, reloads) = (each(Story.all), each(false, true))
+  play(() => {
+    sue = supervisor()
+    id = sue.send(Server.authoring.add(maple_court()))
+    tab = sue.open_tab("/cases/{id}/edit")
+    var theirs = maple_court()
+    match story {
+      :slip => tab.type("Price of sale 1", "3,00")
+      :tick => tab.click("Ask trainees to weight the sales")
+      :new_row => tab.click("Add a sale")
+      :removed_row => tab.click("Remove feature 2")
+      :refused_save => {
+        tab.type("Highest weight for sale 1", "")
+        tab.click("Save draft")
+      }
+      :only_listed => {
+        tab.type("Price of sale 3", "410,000")
+        wait(2s)
+        tab.visit("/")
+        theirs.sales.truncate(2)
+      }
+      :undone => for title in ["Oak Court", "Maple Court"] { tab.type("Title", title) }
+      :others_save => theirs.notes = "Prices are flat."
+      :others_removal => theirs.sales.truncate(2)
+    }
+
+    _ = supervisor("sam").send(Server.authoring.update(id, Edit.of(maple_court(), theirs)))
+    if story == :only_listed { tab.visit("/cases/{id}/edit") }
+    wait(15s)
+    if reloads { tab.reload() }
+    before = tab.screen()
+    tab.click("Cancel")
+    expect tab.is_visible(question) == story.is_unsaved
+    if story.is_unsaved {
+      tab.click("Keep editing")
+      expect tab.screen() == before
+      for step in ["Cancel", "Discard changes"] { tab.click(step) }
+    }
+
+    expect tab.address() == "/cases/{id}"
+  })
+}

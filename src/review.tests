@@ -148,3 +148,20 @@ test "feedback reaches its trainee, who can't change it" {
     expect becomes_true(15s, () => not tab.is_visible("Feedback from sue"))
   })
 }
+
+test "Cancel asks before it erases unsaved feedback, and otherwise doesn't" with test_tabs {
+  play(() => {
+    (sue, (ann, ann_id)) = (supervisor(), invited("ann"))
+    id = published(sue, elm_street())
+    _ = ann.send(handing_in(id, canceling))
+    tab = sue.open_tab("/cases/{id}/attempts/{ann_id}")
+    for step in ["Give feedback", "Cancel", "Give feedback"] { tab.click(step) }
+    tab.type("Feedback for ann", "Cost isn't value.")
+    tab.click("Cancel")
+    expect tab.is_visible("Discard your unsaved changes?")
+    tab.click("Keep editing")
+    expect tab.value("Feedback for ann") == "Cost isn't value."
+    for step in ["Cancel", "Discard changes", "Give feedback"] { tab.click(step) }
+    expect tab.value("Feedback for ann") == ""
+  })
+}
