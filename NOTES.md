@@ -96,6 +96,7 @@ None.
 - A trainee's progress counts features of different cases as one if they have the same name, in capitals or not.
 - A case's "Not handed in" list has every trainee who isn't disabled, even one who hasn't accepted their invitation.
 - Unsaved typing in a worksheet or a case is kept on the device through a reload, and erased at a sign-out.
+- Cancel, in a case's editor or beside Save feedback, asks first if the form has anything unsaved, and declining keeps it all. Typing that's only listed, to copy, stays until its own Discard is pressed.
 - If a correction removes a field that had unsaved typing, a worksheet that stayed open keeps the rest in its fields. For a trainee who saw the case withdrawn, or had left its page, the typing may only be listed, to copy.
 - After a correction that only removes fields, the next Save for later or Hand in goes straight through. It's stopped once, to be checked, if the trainee has also saved from another device, or their typing was put back from an earlier visit.
 - Every published case, open or closed, has a Download button on the worksheet, the report and the class's results. A supervisor gets the class's file from each, even from one trainee's report.

@@ -269,19 +269,20 @@ test "with nothing changed, Cancel leaves at once" with test_tabs {
 }
 
 // What has happened in the editor since it opened.
-table Story      | is_unsaved: Bool {
+table Story      | would_be_erased: Bool {
   slip           | true
   tick           | true
   new_row        | true
   removed_row    | true
   refused_save   | true
-  only_listed    | true
   undone         | false
   others_save    | false
   others_removal | false
+  only_listed    | false
 }
 
-test "Cancel asks just when something is unsaved, and declining changes nothing" with test_tabs {
+test "Cancel asks just when it would erase something, and declining changes nothing"
+    with test_tabs {
   set_time_limit(2m)
   (story, reloads) = (each(Story.all), each(false, true))
   play(() => {
@@ -315,13 +316,17 @@ test "Cancel asks just when something is unsaved, and declining changes nothing"
     if reloads { tab.reload() }
     before = tab.screen()
     tab.click("Cancel")
-    expect tab.is_visible(question) == story.is_unsaved
-    if story.is_unsaved {
+    expect tab.is_visible(question) == story.would_be_erased
+    if story.would_be_erased {
       tab.click("Keep editing")
       expect tab.screen() == before
       for step in ["Cancel", "Discard changes"] { tab.click(step) }
     }
 
     expect tab.address() == "/cases/{id}"
+
+    // Typing that couldn't be put back has its own Discard button, and Cancel leaves it alone.
+    tab.click("Edit")
+    expect tab.screen().contains("410,000") == (story == :only_listed)
   })
 }

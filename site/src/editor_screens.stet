@@ -6,8 +6,11 @@ import ../../src/authoring
 import ../../src/case_form { CaseForm }
 import ./case_fields { CaseFields }
 import ./case_merging { KeepRowsTogether }
+import ./discarding { may_discard }
 import ./layout { Shell }
 import ../../src/account
+
+const form_id = "case"
 
 view NewCaseScreen() at "/new-case" in Shell {
   live is_supervisor = await Server.account.is_supervisor()
@@ -20,6 +23,7 @@ view NewCaseScreen() at "/new-case" in Shell {
   }
   <h1>"New case"</h1>
   <form
+    id={form_id}
     class="full-width"
     edits={edit @draft}
     key={1}
@@ -35,8 +39,10 @@ view NewCaseScreen() at "/new-case" in Shell {
       <button
         type="button"
         on.click={
-          form.reset()
-          router.push("/")
+          if await may_discard(form_id) {
+            form.reset()
+            router.push("/")
+          }
         }
       >
         "Cancel"
@@ -52,6 +58,7 @@ view EditCaseScreen(id: Text) at "/cases/{id}/edit" in Shell {
   <title>"Edit {@saved.title}"</title>
   <h1>"Edit {@saved.title}"</h1>
   <form
+    id={form_id}
     class="full-width"
     edits={edit @draft}
     key={id}
@@ -68,8 +75,10 @@ view EditCaseScreen(id: Text) at "/cases/{id}/edit" in Shell {
       <button
         type="button"
         on.click={
-          form.reset()
-          router.push("/cases/{id}")
+          if await may_discard(form_id) {
+            form.reset()
+            router.push("/cases/{id}")
+          }
         }
       >
         "Cancel"

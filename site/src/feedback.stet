@@ -4,6 +4,7 @@ import widgets/relative_time { RelativeTime }
 import ../../share/sheet { Prose }
 import ../../src/attempts { Report }
 import ../../src/review
+import ./discarding { may_discard }
 import ./layout { Paragraphs }
 
 pub view FeedbackNote(report: Report) {
@@ -34,6 +35,7 @@ view FeedbackForm(report: Report, on.close) {
   var draft = Draft.of(@saved)
 
   <form
+    id="feedback"
     class="note full-width"
     edits={edit @draft}
     key={report.trainee_id}
@@ -46,7 +48,9 @@ view FeedbackForm(report: Report, on.close) {
       "Feedback for {report.trainee}" <textarea value={edit @draft} autofocus></textarea>
     </label>
     <footer>
-      <button type="button" on.click={on.close()}>"Cancel"</button>
+      <button type="button" on.click={if await may_discard("feedback") { on.close() }}>
+        "Cancel"
+      </button>
       <button class="primary">"Save feedback"</button>
     </footer>
   </form>
