@@ -75,7 +75,8 @@ None.
 - The worksheet and the report give each sale's gross and net adjustments in dollars, and as percentages of its price, to one decimal, with halves away from zero. One that rounds to 0.0% has no sign.
 - At 1,280 pixels wide, the worksheet shows six sales without scrolling sideways.
 - Titles, addresses and details take up to 80 characters. Notes, reasoning and feedback take up to 5,000.
-- If one supervisor removes a sale or a feature while another changes it or its differences, the later to save is asked which to keep. Keeping a difference keeps its sale and feature. But a difference that's new and unsaved, or unfinished, goes with them unasked.
+- If one supervisor removes a sale or a feature while another changes it or one of its saved differences, the later to save is asked which to keep. Keeping a difference keeps its sale and feature.
+- A difference that's new or unfinished may go unasked with its sale or feature. So does an unsaved change to a difference, if the page is reloaded before that question.
 - A large error is $5,000 unless the supervisor changes it.
 - An attempt whose large errors cancel is "Right for the wrong reasons" if its value is believable, and otherwise "Too high" or "Too low". Either way, its explanation gives both totals, and names the worst high and the worst low.
 - A believable value is also "Right for the wrong reasons" when the weights rescued it: with the trainee's own adjusted prices, all acceptable weights give too high a value, or all give too low a one. Its explanation gives the nearest such value, and any large errors that cancel too.

@@ -11,6 +11,8 @@ with scenarios
 
 data Scene { client: TestClient, id: Text, sue: BrowserTab, admin: BrowserTab }
 
+const notes = "Prices are flat."
+
 fn plain() -> CaseForm { CaseForm { ..maple_court(), asks_for_weights: false } }
 
 fn opened(form: CaseForm) -> Scene {
@@ -23,9 +25,21 @@ fn opened(form: CaseForm) -> Scene {
 
 fn Scene.saved(self) -> CaseForm { @client.send(Server.authoring.draft(@id)) }
 
-fn Scene.admin_saves(self) {
+// When Sue's page learns of Admin's save.
+type Hearing = at_once | back_in_her_tab | as_she_saves
+
+fn Scene.admin_saves(self, hearing: Hearing = :at_once) {
+  if hearing == :back_in_her_tab { @sue.hide() }
+  if hearing == :as_she_saves { @sue.set_network(:offline) }
+  wait(10s)
   @admin.click("Save draft")
   expect @admin.address() == "/cases/{@id}"
+  if hearing == :as_she_saves {
+    @sue.click("Save draft")
+    @sue.set_network(:ok)
+  }
+
+  @sue.show()
   wait(15s)
 }
 
@@ -108,6 +122,44 @@ test "a sale that's waiting to be kept shows its range, even after a reload" wit
   })
 }
 
+test "a new range is asked about by its sale, even if the removal is learned of late"
+    with test_tabs {
+  (answer, sales) = each(("Use theirs", 2), ("Keep mine", 3))
+  play(() => {
+    scene = opened(plain())
+    scene.sue.type("Highest for Living area, sale 3", "-41,000")
+    scene.admin.click("Remove sale 3")
+    scene.admin_saves(hearing: :as_she_saves)
+    expect scene.sue.has_text(css(".form-error"), "“3 Cedar St” was removed")
+    for step in [answer, "Save draft"] { scene.sue.click(step) }
+    expect scene.saved().sales.size == sales and scene.saved().differences.size == sales
+  })
+}
+
+test "a reload before that question lets the sale go, and keeps her other typing" with test_tabs {
+  play(() => {
+    scene = opened(plain())
+    scene.sue.type("Market notes", notes)
+    scene.sue.type("Highest for Living area, sale 3", "-41,000")
+    scene.admin.click("Remove sale 3")
+    scene.admin_saves()
+    scene.sue.reload()
+    scene.sue_saves()
+    expect scene.saved().notes == notes and scene.saved().sales.size == 2
+  })
+}
+
+test "an editor that hasn't been touched just follows a removal" with test_tabs {
+  play(() => {
+    scene = opened(plain())
+    scene.admin.click("Remove sale 3")
+    scene.admin_saves()
+    scene.sue.type("Market notes", notes)
+    scene.sue.click("Save draft")
+    expect scene.saved().notes == notes and scene.saved().differences.size == 2
+  })
+}
+
 // A sale or a feature of Elm Street, whose differences each have one of both.
 table Owner | remove: Str        | field: Str                         | id: Int {
   oak       | "Remove sale 1"    | "Address of sale 1"                | 20
@@ -181,6 +233,7 @@ test "whatever one changed in what the other removed, the chosen version is save
   changes: [Change; 3],
   changes_before_removing: [Change; 3],
   reloads: Bool,
+  hearing: Hearing,
 ) with test_tabs {
   set_time_limit(5m)
   play(() => {
@@ -214,14 +267,15 @@ test "whatever one changed in what the other removed, the chosen version is save
 
     wait(2s)
     if reloads { scene.sue.reload() }
-    scene.admin_saves()
+    scene.admin_saves(hearing: hearing)
 
-    // There's a choice to make just when a saved row has been changed, or Admin has saved a new
-    // one.
-    is_asked =
-      is_renamed or changed.differences.any(it => it.high == 20_000 or (sue_removes and it.id == 0))
+    // There's a choice to make when a saved row has been changed. So there is for one that Admin
+    // has added, if her page knew of it before she pressed.
+    asks_about_new = sue_removes and hearing != :as_she_saves
+    is_asked = is_renamed
+      or changed.differences.any(it => it.high == 20_000 or (asks_about_new and it.id == 0))
     answer = answer_for(sue_removes, keeps)
-    scene.sue.click("Save draft")
+    if hearing != :as_she_saves { scene.sue.click("Save draft") }
     expect scene.sue.is_visible(answer) == is_asked
     for _ in 0..scene.sue.count(answer) {
       scene.sue.click(css(".form-error:nth-of-type(2) button", text: answer))
@@ -235,8 +289,6 @@ test "whatever one changed in what the other removed, the chosen version is save
 }
 
 // ## Fields that leave the screen
-
-const notes = "Prices are flat."
 
 // The first press may only say that the draft has changed.
 fn Scene.sue_saves(self) {

@@ -1,4 +1,4 @@
-// Facts about lists that marked_sheet.stet's proofs use.
+// Facts that marked_sheet.stet's proofs use.
 part of marked_sheet
 
 proof fn same_ids_once_each(ids: [Int], others: [Int]) {
