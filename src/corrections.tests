@@ -32,14 +32,18 @@ fn Scene.type_amounts(self, third: Str = "-45000") {
 fn Scene.correct(self, absence: Absence, make_edit: fn(edit CaseForm)) {
   if absence == :other_tab { @tab.hide() } else { @tab.set_network(:offline) }
   wait(10s)
+  @republish(make_edit)
+  if absence == :other_tab { @tab.show() } else { @tab.set_network(:ok) }
+  wait(40s)
+}
+
+fn Scene.republish(self, make_edit: fn(edit CaseForm)) {
   @sue.send(Server.publishing.withdraw(version(@id, 2)))
   was = @sue.send(Server.authoring.draft(@id))
   var corrected = copy was
   make_edit(edit corrected)
   _ = @sue.send(Server.authoring.update(@id, Edit.of(was, corrected)))
   @sue.send(Server.publishing.publish(version(@id, 4), none))
-  if absence == :other_tab { @tab.show() } else { @tab.set_network(:ok) }
-  wait(40s)
 }
 
 fn remove_cedar_street(edit form: CaseForm) { form.sales.truncate(2) }
@@ -137,6 +141,21 @@ test "a removal doesn't let typing overwrite another device's save unasked" with
     scene.correct(:other_tab, remove_cedar_street)
     scene.tab.click("Save for later")
     expect scene.saved_amounts() == [some(8_500), none]
+  })
+}
+
+test "a removal that's learned of during a save isn't asked about either" with test_tabs {
+  play(() => {
+    scene = opened()
+    scene.type_amounts()
+    scene.tab.set_network(:offline)
+    wait(10s)
+    scene.republish(remove_cedar_street)
+    scene.tab.click("Save for later")
+    scene.tab.set_network(:ok)
+    wait(15s)
+    expect not scene.tab.is_visible("Keep mine")
+    scene.expect_hands_in(309_500)
   })
 }
 

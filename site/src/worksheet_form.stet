@@ -18,13 +18,13 @@ import ./gross_and_net { GrossAndNet }
 import ./money { AmountInput, dollars }
 import ./weight_input { WeightInput }
 
-const draft_name = "worksheet"
+const form_name = "worksheet"
 
 pub view WorksheetForm(assignment: Assignment) {
   var draft = Draft.of(assignment.worksheet)
 
   // The saved work that the typing began from. That isn't known for typing from an earlier visit.
-  var began: Worksheet? = if drafts.exists(draft_name) { none } else { assignment.worksheet }
+  var began: Worksheet? = if drafts.exists(form_name) { none } else { assignment.worksheet }
   live sheet = assignment.sheet
   live field_count = @sheet.differences.size + @sheet.sales_to_weight().size
   live is_closed = assignment.status == :closed
@@ -40,12 +40,11 @@ pub view WorksheetForm(assignment: Assignment) {
     and began != assignment.worksheet
     and fields_in(@sheet, Draft.of(began)).value() == assignment.worksheet
 
-  // A form keeps a row that was typed in, even once it has left the saved work.
+  // The form would keep a row that was typed in, and ask about it. This runs before it merges.
   task forget_removed_fields {
     restart on @sheet
 
-    await next_draw()  // A correction comes into the draft just after the draw that shows it.
-    @draft = fields_in(@sheet, @draft)
+    if form_state.is_dirty(form_name) { @draft = fields_in(@sheet, @draft) }
   }
 
   // Puts the typing back in a form that has just been reset.
@@ -88,6 +87,7 @@ pub view WorksheetForm(assignment: Assignment) {
   }
   if @warning is some(warning) { <p class="alert warning">{warning}</p> }
   <form
+    id={form_name}
     class="full-width"
     edits={edit @draft}
     key={assignment.id}
@@ -103,7 +103,7 @@ pub view WorksheetForm(assignment: Assignment) {
       toasts.show("Saved. Only you can see it until you hand in.", kind: :success)
     }
   >
-    <drafts.Autosave name={draft_name}/>
+    <drafts.Autosave name={form_name}/>
     <ComparisonGrid sheet={@sheet}>
       view adjustment(difference, place) {
         i = @draft.entries.find_where(entry => entry.id.value() == difference.id) else return
