@@ -16,6 +16,10 @@ Handing in a case shows a trainee its ranges. So a copy, or a second use of the 
 - A typing mistake in a case that has an attempt stays, since a corrected copy would need new ranges too.
 - Cases that were published with ranges in common before this rule stay published, and a trainee can still read one's ranges in the other.
 
+## Trainees' names
+
+A trainee's name stays as it was invited. Once they've joined, neither they nor a supervisor can change it. Two trainees with the same name can't be told apart in a class's file, and a name that begins with a space comes first there and under People. So check each name as you invite them.
+
 ## Deleting an old draft
 
 Deleting a case that was once published warns that its saved worksheets go with it. The first release didn't record withdrawals, so a case that was last withdrawn under it is deleted without that warning.
@@ -34,7 +38,7 @@ To check a change, run `stet prove --thorough` and `stet test --thorough --scrip
 
 These limits apply to all of it:
 
-- The proofs cover the server's calls, from their arguments to their results. They don't cover the page, even where it uses the same arithmetic, as it does for a worksheet's final value.
+- The proofs cover the server's calls, from their arguments to their results. They don't cover the page, even where it uses the same arithmetic.
 - They take Stet's store, its sign-in and its sending of calls on trust, and say nothing of panics or timing.
 - Where a report, a class's results or a file is promised, that assumes that the saved attempts and ranges can be read.
 
@@ -62,11 +66,12 @@ These limits apply to all of it:
 - Highs and lows are added up apart, so neither offsets the other. A class's tallies come to the sum of its scores, and a trainee's to the sum of theirs.
 - Which difference or feature an error is listed under, their order, and a class's counts of low and high weights are only tested.
 
-**Saving and handing in** (src/practice.stet)
+**Saving and handing in** (src/practice.stet, src/marked_sheet.stet)
 - A trainee can open any published case. Until they hand in, they're sent the case without its ranges, its deadline, when it was last withdrawn, and their own saved work.
 - Their first hand-in of an open case is accepted if it has every amount, any weights total 100, and their screen is up to date with the case and their saved worksheet.
 - Until then they can save a worksheet, even with blanks, if the case is open and their screen is up to date with what they last saved.
 - What's saved is just the amounts, weights and reasoning that they sent, less any that the case doesn't ask for.
+- A finished worksheet's final value is worked out as the one that it's marked at, and an amount that has left the case makes no difference. That the page passes it what was typed, shows the result and hands in those same figures is only tested.
 
 **Downloads** (src/download.stet, src/work_rows.stet, src/spreadsheet.stet)
 - Anyone who is signed in gets a file for a published case, and for no other. It keeps the secrets below.
@@ -79,7 +84,7 @@ These limits apply to all of it:
 
 **Writing a case** (src/authoring.stet, src/review.stet)
 - A draft is saved as it was sent, with each range under its own difference or sale. A supervisor's screen for a case is sent its saved ranges.
-- That a valid draft is accepted, read back for editing and copied is only tested.
+- That a valid draft is accepted, read back for editing and copied is only tested. So is what the page sends when two supervisors' edits clash, including that a sale or a feature that's kept has its differences.
 
 **Publishing and feedback** (src/publishing.stet, src/review.stet)
 - Publishing or reopening leaves a case open, with the deadline that was sent. Closing leaves it closed, and withdrawing leaves it a draft. A refusal to publish changes nothing.
@@ -115,7 +120,7 @@ These limits apply to all of it:
 
 That only a supervisor changes a name, or sets someone else's, is checked at run time, on every change.
 
-Everything on the page is only tested, including the reading of typed dollars and weights, the gross and net percentages, the fit of six sales, that downloading keeps unsaved typing, and the warnings about a corrected case, reopening and deleting. So is closing and reopening cases that were already published with ranges in common, and reading data from before weights (src/earlier_data.tests). The page's figures and charts are read back, and compared with answers that were worked out by hand. Accounts and roles, screens that are out of date, people acting at once, lost replies and crashes are only tested too. src/secrecy.tests also tries the secrets through the whole server, and test/largest_case.py takes the largest case through the built one.
+Everything on the page is only tested, including the reading of typed dollars and weights, the gross and net percentages, the fit of six sales, that downloading keeps unsaved typing, that Cancel asks first, and the warnings about a corrected case, reopening and deleting. So is closing and reopening cases that were already published with ranges in common, and reading data from before weights (src/earlier_data.tests). The page's figures and charts are read back, and compared with answers that were worked out by hand. Accounts and roles, screens that are out of date, people acting at once, lost replies and crashes are only tested too. src/corrections.tests and src/editing_together.tests draw what's typed and what someone else removes, and check that a field which has left the screen counts nowhere and stops nothing. src/secrecy.tests also tries the secrets through the whole server, and test/largest_case.py takes the largest case through the built one.
 
 ## Finding your way
 
