@@ -21,6 +21,17 @@ test "a draft is read back as it was written, and can be copied and deleted" {
   })
 }
 
+test "a copy's title says so only if that fits in 80 characters" {
+  (length, ending) = each((73, " (copy)"), (74, ""))
+  title = "x".repeat(length)
+  play(() => {
+    sue = supervisor()
+    id = sue.send(Server.authoring.add(CaseForm { ..maple_court(), title }))
+    copy_id = sue.send(Server.authoring.duplicate(id))
+    expect sue.send(Server.authoring.draft(copy_id)).title == "{title}{ending}"
+  })
+}
+
 test "weight ranges are read back and copied, even while the draft doesn't ask for weights" {
   form = CaseForm { ..maple_court(), asks_for_weights: each(true, false) }
   play(() => {

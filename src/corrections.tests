@@ -88,6 +88,19 @@ test "nor does a removed difference's" with test_tabs {
   })
 }
 
+test "a correction that removes a sale and changes a price gives the new value" with test_tabs {
+  play(() => {
+    scene = opened()
+    scene.type_amounts()
+    scene.correct(:other_tab, (edit form) => {
+      remove_cedar_street(edit form)
+      form.sales[0].price = 303_000
+    })
+
+    scene.expect_hands_in(311_000)
+  })
+}
+
 test "a slip in a removed field doesn't stop a save" with test_tabs {
   play(() => {
     scene = opened()

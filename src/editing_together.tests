@@ -1,11 +1,13 @@
 // Sue and Admin have one draft open in the editor, and Admin saves first.
 import test_tabs { BrowserTab, css }
 import server/scenarios { TestClient, wait }
-import ./account { signed_in }
+import ../share/dollars { Amount }
+import ./account { joined, signed_in }
 import ./authoring
 import ./case_form { CaseForm, RangedDifference }
-import ./fixtures { elm_street, maple_court, supervisor }
+import ./fixtures { elm_street, maple_court, published, supervisor, version }
 import ./main { play }
+import ./publishing
 
 with scenarios
 
@@ -17,7 +19,10 @@ fn plain() -> CaseForm { CaseForm { ..maple_court(), asks_for_weights: false } }
 
 fn opened(form: CaseForm) -> Scene {
   client = supervisor()
-  id = client.send(Server.authoring.add(form))
+  editing(client, client.send(Server.authoring.add(form)))
+}
+
+fn editing(client: TestClient, id: Str) -> Scene {
   editor: Text = "/cases/{id}/edit"
   (sue, admin) = (client.open_tab(editor), signed_in("admin").open_tab(editor, browser: "admin"))
   Scene { client, id, sue, admin }
@@ -157,6 +162,114 @@ test "an editor that hasn't been touched just follows a removal" with test_tabs 
     scene.sue.type("Market notes", notes)
     scene.sue.click("Save draft")
     expect scene.saved().notes == notes and scene.saved().differences.size == 2
+  })
+}
+
+// Sue changes the price of 3 Cedar St, which Admin removes.
+fn Scene.clash_over_cedar_street(self) {
+  @sue.type("Price of sale 3", "410,000")
+  @admin.click("Remove sale 3")
+  @admin_saves()
+}
+
+test "a trainee's saved amount is still there for a sale that's kept" with test_tabs {
+  play(() => {
+    client = supervisor()
+    id = published(client, plain())
+    tab = joined("ann").open_tab("/practice/{id}")
+    tab.type("Garage at 1 Ash St", "9000")
+    tab.type("Basement at 2 Beech St", "-10000")
+    tab.type("Living area at 3 Cedar St", "-45000")
+    tab.click("Save for later")
+    tab.visit("/")
+    client.send(Server.publishing.withdraw(version(id, 2)))
+
+    scene = editing(client, id)
+    scene.clash_over_cedar_street()
+    scene.sue_chooses("Keep mine")
+    for step in ["Publish", "Confirm"] { scene.sue.click(step) }
+    tab.visit("/practice/{id}")
+    expect tab.value("Living area at 3 Cedar St") == "−$45,000"
+    expect tab.is_visible("Final value $328,000") and tab.has_text(css("footer"), "3 of 3 entered")
+  })
+}
+
+test "a sale that's kept in a copy still has its range in common with the original" with test_tabs {
+  play(() => {
+    client = supervisor()
+    scene = editing(client, client.send(Server.authoring.duplicate(published(client, plain()))))
+    scene.sue.type("Highest for Garage, sale 1", "11000")
+    scene.sue.type("Highest for Basement, sale 2", "-7000")
+    scene.clash_over_cedar_street()
+    scene.sue_chooses("Keep mine")
+    expect scene.sue.is_disabled("Publish")
+    expect scene.sue.texts(css(".alert li")) == ["Living area at 3 Cedar St"]
+  })
+}
+
+test "a removed sale is still asked about after the other has saved again" with test_tabs {
+  keeps = each(true, false)
+  play(() => {
+    scene = opened(plain())
+    scene.clash_over_cedar_street()
+    scene.admin.click("Edit")
+    scene.admin.type("Title", "Oak Court")
+    scene.admin_saves()
+    scene.sue.click("Save draft")
+    expect scene.sue.has_text(css("form"), "“3 Cedar St” was removed")
+    for step in [answer_for(false, keeps), "Save draft"] { scene.sue.click(step) }
+
+    var expected = CaseForm { ..plain(), title: "Oak Court" }
+    expected.sales[2].price = 410_000
+    if not keeps {
+      expected.sales.truncate(2)
+      expected.differences.truncate(2)
+    }
+
+    expect scene.saved() == expected
+  })
+}
+
+test "a sale that one removes and a feature that the other removes both go" with test_tabs {
+  play(() => {
+    scene = opened(plain())
+    scene.sue.click("Remove sale 3")
+    scene.admin.click("Remove feature 1")
+    scene.admin_saves()
+    scene.sue.click("Save draft")
+    expect scene.saved().sales.size == 3 and not scene.sue.is_visible("Keep mine")
+    scene.sue.click("Save draft")
+
+    CaseForm { sales, features, differences, .. } = scene.saved()
+    expect sales == plain().sales[..2] and features == plain().features[1..]
+    expect differences == [plain().differences[1]]
+    scene.expect_believable("$303,000 to $306,000")
+  })
+}
+
+test "a removed feature comes back if the other added to it just before a reload" with test_tabs {
+  play(() => {
+    scene = opened(plain())
+    scene.sue.click("Remove feature 1")
+    wait(2s)
+    scene.sue.hide()
+    wait(10s)
+    scene.admin.click("Add a difference in Garage, sale 2")
+    scene.admin.type("Garage, sale 2", "None")
+    scene.admin.type("Lowest for Garage, sale 2", "16,000")
+    scene.admin.type("Highest for Garage, sale 2", "20,000")
+    scene.admin.click("Save draft")
+    theirs = scene.saved()
+    expect theirs.differences.map(it => it.high)
+      == [10_000, -8_000, -40_000, 20_000].map(it => Amount.of(it))
+
+    scene.sue.reload()
+    scene.sue.show()
+    scene.sue.click("Save draft")
+    expect scene.sue.address() == "/cases/{scene.id}/edit" and scene.saved() == theirs
+    expect scene.sue.value("Feature 1") == "Garage"
+    scene.sue.click("Save draft")
+    expect scene.sue.address() == "/cases/{scene.id}" and scene.saved() == theirs
   })
 }
 

@@ -1,7 +1,7 @@
 import test_tabs { BrowserTab, css }
 import server/scenarios { TestClient, becomes_true, kill, start, wait }
 import ../share/weights { Weight }
-import ./account { joined }
+import ./account { joined, signed_in }
 import ./case_form { CaseForm }
 import ./fixtures {
   blank, elm_street, filled_in, hand_in_amounts, maple_amounts, maple_court, published,
@@ -99,6 +99,39 @@ test "the worksheet and the report give each sale's gross and net, as percentage
     expect report.texts(css(".gross-and-net dd"))
       == birch + ["$20,000 (4.9%)", "−$20,000 (−4.9%)", "$0 (0.0%)", "$0 (0.0%)"]
     expect report.has_text(css(".band"), "$400,883 to $410,783")
+  })
+}
+
+test "the example in README.md gives the marking that it shows" with test_tabs {
+  play(() => {
+    office = signed_in("admin").open_tab("/")
+    for step in ["Start from the sample", "Publish", "Confirm"] { office.click(step) }
+    tab = joined("ann").open_tab("/")
+    tab.click("A ranch on Alder Court")
+    for (field, amount) in [
+      ("Date of sale at 27 Birch Lane", "3500"),
+      ("Living area at 27 Birch Lane", "9000"),
+      ("Garage at 27 Birch Lane", "25000"),
+      ("Basement at 27 Birch Lane", "-32000"),
+      ("Location at 903 Harbor Road", "15000"),
+      ("Living area at 903 Harbor Road", "-12000"),
+      ("Bathrooms at 903 Harbor Road", "-8000"),
+      ("Date of sale at 66 Juniper Way", "9000"),
+      ("Bathrooms at 66 Juniper Way", "-3500"),
+      ("Garage at 66 Juniper Way", "-9500"),
+      ("Kitchen at 66 Juniper Way", "12000"),
+      ("Pool at 66 Juniper Way", "0"),
+    ] {
+      tab.type(field, amount)
+    }
+
+    for step in ["Hand in", "Hand in for marking"] { tab.click(step) }
+    expect tab.texts(css(".verdict h2, .verdict div p, .score strong")) == [
+      "Right for the wrong reasons",
+      "The final value of $405,833 is believable, but it hides $14,000 of highs and $14,000 of lows. The worst high is Garage at 27 Birch Lane, and the worst low is Basement at 27 Birch Lane.",
+      "$28,000",
+    ]
+    expect tab.has_text(css(".band"), "$400,883 to $410,783")
   })
 }
 
