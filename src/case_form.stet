@@ -17,12 +17,9 @@ pub data RangedDifference {
   low: Amount? = none,
   high: Amount? = none,
 
-  // The id to save this under, if the page has had to give its row a new one to keep it. Trainees'
-  // amounts and ranges in common go by the saved id.
-  kept_id: Int? = none,
+  // Only the page uses this, to have its form take the row for a new one. See case_merging.stet.
+  key disguise: Int = 0,
 }
-
-fn RangedDifference.saved_id(self) -> Int { @kept_id else @id }
 
 // The same goes for the ends of a sale's weight range.
 pub data RangedSale {
@@ -53,7 +50,7 @@ spec fn CaseForm.shown_differences(self) -> [RangedDifference] {
 }
 
 spec fn CaseForm.has_distinct_ids(self) -> Bool {
-  @shown_differences().all_distinct(it => it.saved_id()) and @sales.all_distinct(it => it.id)
+  @shown_differences().all_distinct(it => it.id) and @sales.all_distinct(it => it.id)
 }
 
 pub spec fn CaseForm.has_sheet(self, sheet: Sheet) -> Bool {
@@ -63,7 +60,7 @@ pub spec fn CaseForm.has_sheet(self, sheet: Sheet) -> Bool {
     and sheet.sales.map(it => (it.id, it.address, it.price))
       == @sales.map(it => (it.id, it.address, it.price))
     and sheet.differences.map(it => (it.id, it.sale_id, it.feature_id, it.detail))
-      == @shown_differences().map(it => (it.saved_id(), it.sale_id, it.feature_id, it.detail))
+      == @shown_differences().map(it => (it.id, it.sale_id, it.feature_id, it.detail))
 }
 
 // Whether each difference and sale has the ends that were typed beside it, or none if they're
@@ -72,8 +69,7 @@ pub spec fn CaseForm.has_answers(self, answers: AnswerKey) -> Bool {
   answers.large_error == @large_error
     and has_typed_ends(answers.weight_ranges, @sales)
     and every it in @shown_differences() {
-      answers.ranges.get(it.saved_id())?.low == it.low
-        and answers.ranges.get(it.saved_id())?.high == it.high
+      answers.ranges.get(it.id)?.low == it.low and answers.ranges.get(it.id)?.high == it.high
     }
 }
 
@@ -124,7 +120,7 @@ pub fn sheet_of(form: CaseForm) -> Sheet {
   }
 
   differences = form.differences.filter(it => is_attached(form, it)).map(it => Difference {
-    id: it.saved_id(),
+    id: it.id,
     sale_id: it.sale_id,
     feature_id: it.feature_id,
     detail: it.detail,
@@ -145,18 +141,16 @@ pub fn answers_of(form: CaseForm) -> AnswerKey {
     // Each range so far was typed beside its difference, and none that was typed has been missed.
     invariant every id, range in ranges {
       any it in form.shown_differences() {
-        it.saved_id() == id and it.low == range.low and it.high == range.high
+        it.id == id and it.low == range.low and it.high == range.high
       }
     }
 
     invariant every it in form.differences[..position] {
-      if is_attached(form, it) {
-        ranges.has(it.saved_id()) or (it.low is none and it.high is none)
-      }
+      if is_attached(form, it) { ranges.has(it.id) or (it.low is none and it.high is none) }
     }
 
     if is_attached(form, difference) and range_of(difference, position) is some(range) {
-      ranges[difference.saved_id()] = range
+      ranges[difference.id] = range
     }
   }
 

@@ -34,7 +34,7 @@ test "a difference goes with its sale or its feature" {
 
 test "a difference that was kept is saved under the id that it had" {
   var form = elm_street()
-  (form.differences[1].id, form.differences[1].kept_id) = (99, 2)
+  form.differences[1].disguise = 99
   expect join(sheet_of(form), answers_of(form)) == elm_street()
 }
 
@@ -44,7 +44,7 @@ test "nothing is in a case twice" {
     0 => form.sales.push(form.sales[0])
     1 => form.features.push(form.features[0])
     2 => form.differences[1].id = 1
-    3 => form.differences[1].kept_id = 1
+    3 => (form.differences[1].id, form.differences[1].disguise) = (1, 99)
     else => form.differences[1].feature_id = 10
   }
 

@@ -31,12 +31,11 @@ pub view KeepRowsTogether(edit draft: Draft<CaseForm>, saved: CaseForm) {
 // With new ids those count as added, and stay for as long as the owner does.
 fn hold_removed_rows(edit draft: Draft<CaseForm>, theirs: Ids, was_saved: CaseForm) {
   for edit row in draft.differences {
-    was = was_saved.differences.first_where(it => it.id == id_in(row.id)) else continue
+    was = was_saved.differences.first_where(it => (it.id, 0) == key_of(row)) else continue
     if theirs.has_owners(row) { continue }
 
     is_reworked = row.value() is some(difference) and difference != was and is_finished(difference)
-    row.kept_id.set(was.id)
-    row.id.set(Random.below(1 << 50))
+    row.disguise.set(1 + Random.below(1 << 50))
     if not is_reworked { continue }
 
     // The form only asks about an owner whose own fields have changed, so this marks one of them.
@@ -82,7 +81,7 @@ fn put_back_owners(
 ) {
   ids = ids_in(mine)
   chosen = was_saved.differences.filter(
-    it => ids.differences.has(it.id) and not earlier.differences.has(it.id)
+    it => ids.differences.has((it.id, 0)) and not earlier.differences.has((it.id, 0))
   )
   for i, sale in theirs.sales {
     id = id_in(sale.id)
@@ -104,7 +103,7 @@ fn match_differences_to_owners(edit mine: Draft<CaseForm>, theirs: Draft<CaseFor
 
   // An owner that has just come from their version brings the differences that it has there.
   for i, row in theirs.differences {
-    if not earlier.has_owners(row) and not ids.differences.has(id_in(row.id)) {
+    if not earlier.has_owners(row) and not ids.differences.has(key_of(row)) {
       mine.differences.insert(min(i, mine.differences.size), row)
     }
   }
@@ -113,13 +112,13 @@ fn match_differences_to_owners(edit mine: Draft<CaseForm>, theirs: Draft<CaseFor
   mine.differences.retain(row => ids.has_owners(row))
 }
 
-data Ids { sales: Set<Int>, features: Set<Int>, differences: Set<Int> }
+data Ids { sales: Set<Int>, features: Set<Int>, differences: Set<(Int, Int)> }
 
 fn ids_in(draft: Draft<CaseForm>) -> Ids {
   Ids {
     sales: Set.of(draft.sales.map(it => id_in(it.id))),
     features: Set.of(draft.features.map(it => id_in(it.id))),
-    differences: Set.of(draft.differences.map(it => id_in(it.id))),
+    differences: Set.of(draft.differences.map(key_of)),
   }
 }
 
@@ -128,3 +127,5 @@ fn id_in(part: Draft<Int>) -> Int { part.value() else panic("an id is set as its
 fn Ids.has_owners(self, row: Draft<RangedDifference>) -> Bool {
   @sales.has(id_in(row.sale_id)) and @features.has(id_in(row.feature_id))
 }
+
+fn key_of(row: Draft<RangedDifference>) -> (Int, Int) { (id_in(row.id), id_in(row.disguise)) }
