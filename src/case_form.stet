@@ -2,6 +2,7 @@
 // two parts, so that the sheet can be shown without the ranges.
 import calls
 import ../share/dollars { Amount, Price, Range }
+import ../share/range_ends { flaw_in }
 import ../share/sheet {
   Difference, Feature, Label, Prose, Sale, Sheet, fit_together, max_features, max_sales,
 }
@@ -190,10 +191,5 @@ fn range_of(difference: RangedDifference, position: Int) -> Range? {
 }
 
 fn check_ends(lowest: Int?, highest: Int?, field: Str) {
-  match (lowest, highest) {
-    (none, none) => return
-    (some(low), some(high)) if low <= high => return
-    (some(_), some(_)) => fail calls.invalid("The highest can't be below the lowest.", field: field)
-    else => fail calls.invalid("Give both ends of the range, or neither for now.", field: field)
-  }
+  if flaw_in(lowest, highest) is some(flaw) { fail calls.invalid(flaw.message, field: field) }
 }

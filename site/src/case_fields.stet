@@ -15,9 +15,9 @@ fn begin_row() -> Int {
   id
 }
 
-pub view CaseFields(edit draft: Draft<CaseForm>, saved_sales: [RangedSale]) {
+pub view CaseFields(edit draft: Draft<CaseForm>) {
   <div class="halves">
-    <AssignmentFields draft={edit @draft} saved_sales={saved_sales}/>
+    <AssignmentFields draft={edit @draft}/>
     <HouseFields draft={edit @draft}/>
   </div>
   <hgroup>
@@ -37,25 +37,7 @@ pub view CaseFields(edit draft: Draft<CaseForm>, saved_sales: [RangedSale]) {
   </button>
 }
 
-view AssignmentFields(edit draft: Draft<CaseForm>, saved_sales: [RangedSale]) {
-  // Whoever turned weights off, an unfinished range would stop the form for no visible reason.
-  task undo_unfinished_weight_ranges {
-    run while @draft.asks_for_weights.value() == false
-    restart on @draft.sales
-
-    for edit sale in @draft.sales {
-      is_blank = sale.low.text().is_blank() and sale.high.text().is_blank()
-      if is_blank
-          or (sale.low.value() is some(low) and sale.high.value() is some(high) and low <= high) {
-        continue
-      }
-
-      saved = saved_sales.first_where(it => it.id == sale.id.value())
-      sale.low.set(saved?.low)
-      sale.high.set(saved?.high)
-    }
-  }
-
+view AssignmentFields(edit draft: Draft<CaseForm>) {
   <div class="card stack">
     <h2>"The assignment"</h2>
     <Field label="Title" value={edit @draft.title} required/>

@@ -15,6 +15,7 @@
 //
 // If an upgrade of Stet breaks editing_together.tests, check that timing first.
 import editing { Draft }
+import ../../share/range_ends { flaw_in }
 import ../../share/sheet { Label }
 import ../../src/case_form { CaseForm, RangedDifference }
 
@@ -51,7 +52,7 @@ fn disguise_and_flag(edit mine: Draft<CaseForm>, their_rows: Rows, previous_save
     if removed.is_empty() { continue }
 
     was = previous_save.differences.first_where(it => saved_key(it) == key_of(row)) else continue
-    if row.value() is some(now) and now != was and is_finished(now) { to_flag.extend(removed) }
+    if row.value() is some(now) and now != was and flaw_in(now.low, now.high) is none { to_flag.extend(removed) }
     row.disguise.set(1 + Random.below(1 << 50))
   }
 
@@ -59,13 +60,6 @@ fn disguise_and_flag(edit mine: Draft<CaseForm>, their_rows: Rows, previous_save
     if edit name_of(edit mine, owner) is some(name) {
       editing.enter_invalid(edit name, Text(name.text()))
     }
-  }
-}
-
-fn is_finished(difference: RangedDifference) -> Bool {
-  match (difference.low, difference.high) {
-    (some(low), some(high)) => low <= high
-    (low, high) => low is none and high is none
   }
 }
 

@@ -7,6 +7,7 @@ import ../../src/case_form { CaseForm }
 import ./case_fields { CaseFields }
 import ./case_merging { KeepRowsTogether }
 import ./discarding { may_discard }
+import ./hidden_weights { UndoUnfinishedWeightRanges }
 import ./layout { Shell }
 import ../../src/account
 
@@ -33,7 +34,8 @@ view NewCaseScreen() at "/new-case" in Shell {
     }
   >
     <drafts.Autosave name="new case"/>
-    <CaseFields draft={edit @draft} saved_sales={[]}/>
+    <UndoUnfinishedWeightRanges draft={edit @draft} saved_sales={[]}/>
+    <CaseFields draft={edit @draft}/>
     <footer class="action-bar">
       <button class="primary">"Save draft"</button>
       <button
@@ -69,7 +71,8 @@ view EditCaseScreen(id: Text) at "/cases/{id}/edit" in Shell {
   >
     <drafts.Autosave name="case"/>
     <KeepRowsTogether draft={edit @draft} saved={@saved}/>
-    <CaseFields draft={edit @draft} saved_sales={@saved.sales}/>
+    <UndoUnfinishedWeightRanges draft={edit @draft} saved_sales={@saved.sales}/>
+    <CaseFields draft={edit @draft}/>
     <footer class="action-bar">
       <button class="primary">"Save draft"</button>
       <button
