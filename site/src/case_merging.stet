@@ -52,7 +52,10 @@ fn disguise_and_flag(edit mine: Draft<CaseForm>, their_rows: Rows, previous_save
     if removed.is_empty() { continue }
 
     was = previous_save.differences.first_where(it => saved_key(it) == key_of(row)) else continue
-    if row.value() is some(now) and now != was and flaw_in(now.low, now.high) is none { to_flag.extend(removed) }
+    if row.value() is some(now) and now != was and flaw_in(now.low, now.high) is none {
+      to_flag.extend(removed)
+    }
+
     row.disguise.set(1 + Random.below(1 << 50))
   }
 

@@ -21,7 +21,9 @@ pub view UndoUnfinishedWeightRanges(edit draft: Draft<CaseForm>, saved_sales: [R
 }
 
 fn can_save_range(sale: Draft<RangedSale>) -> Bool {
-  is_readable(sale.low) and is_readable(sale.high) and flaw_in(sale.low.value(), sale.high.value()) is none
+  is_readable(sale.low)
+    and is_readable(sale.high)
+    and flaw_in(sale.low.value(), sale.high.value()) is none
 }
 
 // A field has no value if it's blank, but also if its text isn't a weight.

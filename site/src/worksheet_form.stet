@@ -1,9 +1,8 @@
 // Where a trainee enters their adjustments and any weights, and hands them in.
-import calls { Edit, Seen }
+import calls { Edit }
 import drafts
 import editing { Draft }
 import form_state
-import locale
 import widgets/dialog
 import widgets/toasts
 import ../../share/running_value { amounts_of, value_so_far }
@@ -17,43 +16,20 @@ import ./download_button { DownloadButton }
 import ./gross_and_net { GrossAndNet }
 import ./money { AmountInput, dollars }
 import ./weight_input { WeightInput }
+import ./worksheet_corrections { SheetAsSeen, correction_warning, following_corrections }
 
 const form_name = "worksheet"
 
 pub view WorksheetForm(assignment: Assignment) {
   var draft = Draft.of(assignment.worksheet)
-
-  // The saved work that the typing began from. That isn't known for typing from an earlier visit.
-  var began: Worksheet? = if drafts.exists(form_name) { none } else { assignment.worksheet }
+  live corrections = following_corrections(assignment, form_name, @draft, on.retype: @draft = value)
   live sheet = assignment.sheet
-  live field_count = @sheet.differences.size + @sheet.sales_to_weight().size
   live is_closed = assignment.status == :closed
   live warning = assignment.withdrawn.map(correction_warning)
   live amounts = entered_amounts(@draft)
   live percents = entered_weights(@draft, @sheet)
   live total_weight = @percents.sum(weight => Int(weight))
   live final_value = value_so_far(@sheet, @amounts, @percents)
-
-  // A form stops its next press if its saved work has changed, as another device may have saved.
-  // When a correction has only removed fields there's nothing to check, so the press starts afresh.
-  live has_only_lost_fields = @began is some(began)
-    and began != assignment.worksheet
-    and fields_in(@sheet, Draft.of(began)).value() == assignment.worksheet
-
-  // The form would keep a row that was typed in, and ask about it. This runs before it merges.
-  task forget_removed_fields {
-    restart on @sheet
-
-    if form_state.is_dirty(form_name) { @draft = fields_in(@sheet, @draft) }
-  }
-
-  // Puts the typing back in a form that has just been reset.
-  fn resume(typed: Draft<Worksheet>) {
-    @began = assignment.worksheet
-    await next_draw()
-    @draft = typed
-    await next_draw()
-  }
 
   fn is_confirmed(finished: Edit<Worksheet>) -> Bool {
     check_filled_in(form_state.typed(finished))
@@ -92,14 +68,12 @@ pub view WorksheetForm(assignment: Assignment) {
     edits={edit @draft}
     key={assignment.id}
     on.submit={
-      if @has_only_lost_fields {
-        typed = copy @draft
+      if @corrections.set_aside() {
         form.reset()
-        await resume(typed)
+        await @corrections.put_back()
       }
-
       await Server.practice.save(assignment.id, form)
-      @began = @draft.value()
+      @corrections.note_save()
       toasts.show("Saved. Only you can see it until you hand in.", kind: :success)
     }
   >
@@ -146,19 +120,17 @@ pub view WorksheetForm(assignment: Assignment) {
         }
       </p>
       <button disabled={@is_closed}>"Save for later"</button>
-      <Decision sheet={@sheet} key={@field_count}>
+      <SheetAsSeen sheet={@sheet}>
         view button(seen) {
           <button
             type="button"
             class="primary"
             disabled={@is_closed}
             on.click={
-              if @has_only_lost_fields {
-                typed = copy @draft
+              if @corrections.set_aside() {
                 form.reset()
-                await resume(typed)
+                await @corrections.put_back()
               }
-
               if await is_confirmed(form) {
                 await Server.practice.hand_in(assignment.id, seen, form)
               }
@@ -167,33 +139,9 @@ pub view WorksheetForm(assignment: Assignment) {
             "Hand in"
           </button>
         }
-      </Decision>
+      </SheetAsSeen>
     </footer>
   </form>
-}
-
-// Stops a hand-in once after the sheet has changed. It starts over with its key, since the form
-// deals with a correction that adds or removes fields.
-view Decision(sheet: Sheet, button: view(Seen<Sheet>)) {
-  live decision = calls.deciding_on(sheet)
-
-  button(@decision.seen)
-}
-
-// `deciding_on` can't say this, since a withdrawal takes the form away, and the work outlasts it.
-fn correction_warning(withdrawn: Moment) -> Text {
-  "This case was withdrawn for correction on {locale.date_time(withdrawn)}. If you began it before then, check your adjustments again."
-}
-
-// The draft, with only the fields that this sheet has.
-fn fields_in(sheet: Sheet, take draft: Draft<Worksheet>) -> Draft<Worksheet> {
-  draft.entries.retain(
-    entry => entry.id.value() is some(id) and sheet.differences.any(it => it.id == id)
-  )
-  draft.weights.retain(
-    entry => entry.id.value() is some(id) and sheet.sales_to_weight().any(it => it.id == id)
-  )
-  draft
 }
 
 // What has been entered so far, by the id of each difference.
