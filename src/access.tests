@@ -5,7 +5,7 @@ import server/two_worlds
 import ./account { joined, signed_in }
 import ./authoring
 import ./case_form { CaseForm }
-import ./fixtures { blank, canceling, elm_street, filled_in, handing_in, published, widened }
+import ./fixtures { canceling, elm_hand_in, elm_worksheet, published, widened }
 import ./home { supervised_cases }
 import ./main { play }
 import ./people { invited }
@@ -52,15 +52,17 @@ fn set_up_users(name: Str) -> Customer {
   expect signed_out.post("/_calls/sign_out", "").status() == 204
   ((clerk, _), (leaver, leaver_id)) =
     (invited("clerk-{name}", :supervisor), invited("left-{name}", :supervisor))
-  unfinished = Worksheet { ..filled_in([1]), reasoning: "{name}'s first thoughts" }
+  unfinished = Worksheet { ..elm_worksheet([1]), reasoning: "{name}'s first thoughts" }
   earlier_cases = supervised_cases(clerk).size
   [begun, draft, tried] = List.filled_by(3, i => widened(earlier_cases + i)) else never
-  _ = user.send(Server.practice.save(published(clerk, begun), Edit.of(blank(), unfinished)))
+  _ = user.send(
+    Server.practice.save(published(clerk, begun), Edit.of(elm_worksheet([]), unfinished))
+  )
   var weighted = CaseForm { ..draft, asks_for_weights: true }
   for edit sale in weighted.sales { (sale.low, sale.high) = (40, 60) }
   draft_id = clerk.send(Server.authoring.add(weighted))
   _ = clerk.send(Server.authoring.update(draft_id, Edit.of(weighted, weighted)))
-  _ = user.send(handing_in(published(clerk, tried), canceling, reasoning: "{name}'s reasons"))
+  _ = user.send(elm_hand_in(published(clerk, tried), canceling, reasoning: "{name}'s reasons"))
   Customer {
     people: [user],
     staff: [copy admin, copy clerk],  // They may see every user's data.

@@ -5,8 +5,8 @@ import ./account { joined, signed_in }
 import ./authoring
 import ./case_form { RangedSale }
 import ./fixtures {
-  blank, canceling, elm_street, faultless, filled_in, hand_in_amounts, handing_in, maple_amounts,
-  maple_court, published, supervisor, version, widened,
+  assignment_of, canceling, elm_hand_in, elm_street, elm_worksheet, faultless, hand_in_amounts,
+  maple_amounts, maple_court, published, save_amounts, supervisor, version, widened,
 }
 import ./main { play }
 import ./people { invited }
@@ -22,14 +22,14 @@ test "a marking is shown after handing in, to that trainee and to supervisors" {
     (sue, (ann, ann_id), bo) = (supervisor(), invited("ann"), joined("bo"))
     id = published(sue, elm_street())
     reading = Server.attempts.report(id, ann_id)
-    _ = ann.send(Server.practice.save(id, Edit.of(blank(), filled_in(faultless))))
+    save_amounts(ann, id, faultless)
     expect ann.send(reading) fails e and e.kind is :not_found
     expect sue.send(reading) fails e and e.kind is :not_found
 
-    expect ann.send(handing_in(id, canceling)) fails e and e.code == "changed_elsewhere"
-    _ = ann.send(Server.practice.save(id, Edit.of(filled_in(faultless), blank())))
-    _ = ann.send(handing_in(id, canceling))
-    _ = bo.send(handing_in(id, faultless))
+    expect ann.send(elm_hand_in(id, canceling)) fails e and e.code == "changed_elsewhere"
+    _ = ann.send(Server.practice.save(id, Edit.of(elm_worksheet(faultless), elm_worksheet([]))))
+    _ = ann.send(elm_hand_in(id, canceling))
+    _ = bo.send(elm_hand_in(id, faultless))
     expect ann.send(reading).marking.score == 19_000
     expect sue.send(reading) == Report { ..ann.send(reading), may_give_feedback: true }
     expect bo.send(reading) fails e and e.kind is :not_found
@@ -40,12 +40,12 @@ test "a marking is shown after handing in, to that trainee and to supervisors" {
 test "each amount meets its own range, whatever order the differences and the entries are in" {
   play(() => {
     (ann, ann_id) = invited("ann")
-    var form = elm_street(), entered = filled_in(canceling)
+    var form = elm_street(), entered = elm_worksheet(canceling)
     form.differences.reverse()
     form.features.reverse()
     entered.entries.swap(0, 2)
     id = published(supervisor(), form)
-    change = Edit.of(Worksheet { entries: blank().entries.reversed() }, entered)
+    change = Edit.of(Worksheet { entries: elm_worksheet([]).entries.reversed() }, entered)
     _ = ann.send(Server.practice.hand_in(id, Seen.of(case_form.sheet_of(form)), change))
 
     Report { sales, marking, .. } = ann.send(Server.attempts.report(id, ann_id))
@@ -61,7 +61,9 @@ test "a sale with no differences still counts toward the final value" {
     var form = elm_street()
     form.sales.push(RangedSale { id: 22, address: "4 Ash Ln", price: 341_000 })
     (id, seen) = (published(supervisor(), form), Seen.of(case_form.sheet_of(form)))
-    _ = ann.send(Server.practice.hand_in(id, seen, Edit.of(blank(), filled_in(canceling))))
+    _ = ann.send(
+      Server.practice.hand_in(id, seen, Edit.of(elm_worksheet([]), elm_worksheet(canceling)))
+    )
 
     Report { sales, marking, .. } = ann.send(Server.attempts.report(id, ann_id))
     expect sales.map(sale => sale.marking.value) == [311_000, 311_000, 341_000]
@@ -73,7 +75,7 @@ test "a spell as a supervisor leaves a trainee their attempt, and no other case'
   play(() => {
     (admin, (ann, ann_id)) = (signed_in("admin"), invited("ann"))
     (tried, untried) = (published(admin, elm_street()), published(admin, widened(1)))
-    _ = ann.send(handing_in(tried, canceling))
+    _ = ann.send(elm_hand_in(tried, canceling))
     admin.send(Server.people.set_role(ann_id, :supervisor))
     promoted = signed_in("ann")
     expect promoted.send(Server.review.overview(untried)).ranges.size == 4
@@ -83,7 +85,7 @@ test "a spell as a supervisor leaves a trainee their attempt, and no other case'
     admin.send(Server.people.set_role(ann_id, :trainee))
     expect promoted.send(Server.review.overview(untried)) fails e and e.kind is :forbidden
     expect promoted.send(Server.practice.open(untried)) is :working(_)
-    expect promoted.send(handing_in(tried, faultless)) fails e
+    expect promoted.send(elm_hand_in(tried, faultless)) fails e
       and e.message.contains("already handed")
     expect promoted.send(Server.attempts.report(tried, ann_id)).marking.score == 19_000
   })
@@ -93,10 +95,10 @@ test "once an attempt is in, neither it nor its case can be changed" {
   play(() => {
     (sue, ann) = (supervisor(), joined("ann"))
     id = published(sue, elm_street())
-    _ = ann.send(handing_in(id, canceling))
-    saving = Server.practice.save(id, Edit.of(blank(), filled_in(faultless)))
+    _ = ann.send(elm_hand_in(id, canceling))
+    saving = Server.practice.save(id, Edit.of(elm_worksheet([]), elm_worksheet(faultless)))
     expect ann.send(saving) fails e and e.message.contains("already handed")
-    expect ann.send(handing_in(id, faultless)) fails e and e.message.contains("already handed")
+    expect ann.send(elm_hand_in(id, faultless)) fails e and e.message.contains("already handed")
     expect sue.send(Server.publishing.withdraw(version(id, 2))) fails e
       and e.message.contains("has handed in")
       and e.message.contains("The copy needs new ranges")
@@ -106,7 +108,7 @@ test "once an attempt is in, neither it nor its case can be changed" {
 test "weights can't be changed once they're handed in" {
   play(() => {
     (id, (ann, ann_id)) = (published(supervisor(), maple_court()), invited("ann"))
-    :working(shown) = ann.send(Server.practice.open(id)) else never
+    shown = assignment_of(ann, id)
     hand_in_amounts(ann, id, maple_amounts, percents: [34, 33, 33])
     weights =
       [(20, 60), (21, 30), (22, 10)].map(((sale_id, weight)) => WeightEntry { id: sale_id, weight })
@@ -126,11 +128,11 @@ test "an attempt is refused if it's unfinished, a supervisor's, or late" {
   play(() => {
     (sue, ann) = (supervisor(), joined("ann"))
     id = published(sue, elm_street())
-    expect ann.send(handing_in(id, [0, 0, 0])) fails e and e.message.contains("every adjustment")
-    expect sue.send(handing_in(id, faultless)) fails e and e.kind is :forbidden
+    expect ann.send(elm_hand_in(id, [0, 0, 0])) fails e and e.message.contains("every adjustment")
+    expect sue.send(elm_hand_in(id, faultless)) fails e and e.kind is :forbidden
     sue.send(Server.publishing.set_deadline(version(id, 2), Clock.now() + 1m))
     wait(1m)
-    expect ann.send(handing_in(id, faultless)) fails e and e.message.contains("has closed")
+    expect ann.send(elm_hand_in(id, faultless)) fails e and e.message.contains("has closed")
   })
 }
 
@@ -139,13 +141,13 @@ test "an attempt isn't marked against a case that the trainee hasn't seen" {
     (sue, ann) = (supervisor(), joined("ann"))
     id = published(sue, elm_street())
     sue.send(Server.publishing.withdraw(version(id, 2)))
-    expect ann.send(handing_in(id, faultless)) fails e and e.kind is :not_found
+    expect ann.send(elm_hand_in(id, faultless)) fails e and e.kind is :not_found
 
     var corrected = elm_street()
     corrected.differences[0].detail = "3-car"
     _ = sue.send(Server.authoring.update(id, Edit.of(elm_street(), corrected)))
     sue.send(Server.publishing.publish(version(id, 4), none))
-    expect ann.send(handing_in(id, faultless)) fails e and e.code == "changed_elsewhere"
+    expect ann.send(elm_hand_in(id, faultless)) fails e and e.code == "changed_elsewhere"
   })
 }
 
@@ -155,8 +157,8 @@ test "of two hand-ins by one trainee and a withdrawal, all at once, exactly one 
     id = published(sue, elm_street())
     simulate(only: [], () => {
       replies = tasks.map_index(3, i => match i {
-        0 => ann.post_call(handing_in(id, canceling))
-        1 => ann.post_call(handing_in(id, faultless))
+        0 => ann.post_call(elm_hand_in(id, canceling))
+        1 => ann.post_call(elm_hand_in(id, faultless))
         else => sue.post_call(Server.publishing.withdraw(version(id, 2)))
       })
 
@@ -176,8 +178,8 @@ test "an attempt is handed in once, even if the server crashes or its disk fails
   play(() => {
     (id, (ann, ann_id)) = (published(supervisor(), elm_street()), invited("ann"))
     same_call = ann.with_header("idempotency-key", "first-attempt")
-    _ = simulate(() => same_call.post_call(handing_in(id, canceling)))
-    _ = same_call.send(handing_in(id, canceling))
+    _ = simulate(() => same_call.post_call(elm_hand_in(id, canceling)))
+    _ = same_call.send(elm_hand_in(id, canceling))
     expect ann.send(Server.attempts.report(id, ann_id)).marking.score == 19_000
   })
 }

@@ -5,7 +5,7 @@ import server/scenarios { TestClient, wait }
 import ./account { joined }
 import ./authoring
 import ./case_form { CaseForm }
-import ./fixtures { maple_amounts, maple_court, published, supervisor, version }
+import ./fixtures { assignment_of, maple_amounts, maple_court, published, supervisor, version }
 import ./main { play }
 import ./practice
 import ./publishing
@@ -49,8 +49,7 @@ fn Scene.republish(self, make_edit: fn(edit CaseForm)) {
 fn remove_cedar_street(edit form: CaseForm) { form.sales.truncate(2) }
 
 fn Scene.saved_amounts(self) -> List<Int?> {
-  :working(assignment) = @ann.send(Server.practice.open(@id)) else panic("it's been handed in")
-  assignment.worksheet.entries.map(it => it.amount.map(amount => Int(amount)))
+  assignment_of(@ann, @id).worksheet.entries.map(it => it.amount.map(amount => Int(amount)))
 }
 
 // The value is shown, asked about and marked, and nothing stops the hand-in.

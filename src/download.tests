@@ -3,16 +3,14 @@ import csv
 import test_tabs { BrowserTab, css }
 import server/scenarios { TestClient, becomes_true, wait }
 import ../share/dollars { Amount }
-import ../share/weights { Weight }
 import ./authoring
 import ./case_form { CaseForm }
 import ./fixtures {
   elm_street, hand_in_amounts, maple_amounts, maple_court, one_sale, published, published_sample,
-  supervisor, version,
+  save_amounts, supervisor, version,
 }
 import ./main { play }
 import ./people { invited }
-import ./practice
 import ./publishing
 import ./spreadsheet { lines_of }
 
@@ -22,15 +20,6 @@ fn named(name: Str) -> TestClient { invited(name.lower_ascii(), shown_as: name).
 
 fn lines_for(client: TestClient, id: Str) -> List<Text> {
   lines_of(client.send(Server.download.case_work(id)).text)
-}
-
-// Saves the first few amounts and weights of any case, in their order.
-fn save_amounts(trainee: TestClient, id: Str, amounts: [Amount], percents: [Weight] = []) {
-  :working(shown) = trainee.send(Server.practice.open(id)) else panic("it's been handed in")
-  var typed = copy shown.worksheet
-  for i, amount in amounts { typed.entries[i].amount = amount }
-  for i, percent in percents { typed.weights[i].weight = percent }
-  _ = trainee.send(Server.practice.save(id, Edit.of(shown.worksheet, typed)))
 }
 
 const cys_amounts: List<Amount> = [-9_000, -30_000, -45_000]

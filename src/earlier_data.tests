@@ -10,7 +10,7 @@ import ../share/dollars { Amount, Price, Range }
 import ../share/sheet { Difference, Feature, Label, Prose, Sale, Sheet }
 import ./account { joined }
 import ./case_form
-import ./fixtures { canceling, elm_street, handing_in, supervisor, version }
+import ./fixtures { canceling, elm_hand_in, elm_street, supervisor, version }
 import ./home { trainee_cases }
 import ./main { play }
 import ./publishing
@@ -55,7 +55,7 @@ test "cases that were published with the same ranges can be closed, and reopened
   play(() => {
     restart_with_twins()
     (tab, ann) = (supervisor().open_tab("/cases/original"), joined("ann"))
-    _ = ann.send(handing_in("original", canceling))
+    _ = ann.send(elm_hand_in("original", canceling))
     for step in ["More", "Close now", "Reopen"] { tab.click(step) }
     expect trainee_cases(ann).map(it => it.status) == [:closed, :open]
     expect tab.texts(css("dialog .alert")) == [

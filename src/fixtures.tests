@@ -1,15 +1,17 @@
-// A small case that the scenes share.
+// The cases that the tests share, with figures worked out by hand, and the steps of their scenes.
 import calls { Edit, ExportCall, Seen }
 import server/scenarios { TestClient }
 import ../share/dollars { Amount, Price }
-import ../share/sheet { Feature }
+import ../share/sheet { Feature, Sheet }
 import ../share/weights { Weight }
 import ./authoring { Version }
 import ./case_form { CaseForm, RangedDifference, RangedSale }
 import ./people { invited }
+import ./practice { Assignment }
 import ./publishing
 import ./worksheet { Entry, WeightEntry, Worksheet }
-import ./practice
+
+// ## Cases
 
 // The sales average $310,000. The low ends add up to −$2,000 and the high ends to $6,000, so a
 // value from $309,000 to $313,000 is believable.
@@ -36,6 +38,15 @@ pub fn elm_street() -> CaseForm {
     ],
   }
 }
+
+// In Elm Street, these give $310,750, with no errors.
+pub const faultless: List<Amount> = [9_000, -5_000, 11_500, -14_000]
+
+// These give $311,000, from errors of +$10,000, −$3,000, none and −$6,000.
+pub const canceling: List<Amount> = [20_000, -9_000, 12_000, -21_000]
+
+// These give $315,750, since the second has the wrong sign, which is an error of +$9,000.
+pub const backward: List<Amount> = [9_000, 5_000, 11_500, -14_000]
 
 // Elm Street with each low end a few dollars lower, for a scene that needs cases with no range in
 // common. `faultless` and `backward` have the same errors in all of them.
@@ -118,6 +129,8 @@ fn difference(
   RangedDifference { id, sale_id, feature_id, detail, low, high }
 }
 
+// ## A supervisor's steps
+
 pub fn supervisor(name: Str = "sue") -> TestClient { invited(name, :supervisor).0 }
 
 pub fn version(id: Str, revision: Int) -> Seen<Version> { Seen.of(Version { id, revision }) }
@@ -135,42 +148,50 @@ pub fn published_sample(author: TestClient) -> Text {
   id
 }
 
-// A worksheet for Elm Street, with its first few adjustments entered.
-pub fn filled_in(amounts: [Amount]) -> Worksheet {
-  Worksheet { entries: List.filled_by(4, i => Entry { id: i + 1, amount: amounts.get(i) }) }
-}
+// ## A trainee's steps
 
-pub fn blank() -> Worksheet { filled_in([]) }
-
-// These give $310,750, with no errors.
-pub const faultless: List<Amount> = [9_000, -5_000, 11_500, -14_000]
-
-// These give $311,000, from errors of +$10,000, −$3,000, none and −$6,000.
-pub const canceling: List<Amount> = [20_000, -9_000, 12_000, -21_000]
-
-// These give $315,750, since the second has the wrong sign, which is an error of +$9,000.
-pub const backward: List<Amount> = [9_000, 5_000, 11_500, -14_000]
-
-pub fn handing_in(
-  id: Str,
-  amounts: [Amount],
-  reasoning: Str = "",
-  title: Str = "Elm Street",
-) -> ExportCall<Worksheet> {
-  seen = Seen.of(case_form.sheet_of(CaseForm { ..elm_street(), title }))
-  Server.practice.hand_in(id, seen, Edit.of(blank(), Worksheet { ..filled_in(amounts), reasoning }))
-}
-
-// Hands in any case, with an amount for each of its differences and any weights, in their order.
-pub fn hand_in_amounts(trainee: TestClient, id: Str, amounts: [Amount], percents: [Weight] = []) {
+// What the trainee's worksheet screen is sent.
+pub fn assignment_of(trainee: TestClient, id: Str) -> Assignment {
   :working(assignment) = trainee.send(Server.practice.open(id)) else panic("it's been handed in")
-  differences = assignment.sheet.differences
-  entries = List.filled_by(amounts.size, i => Entry { id: differences[i].id, amount: amounts[i] })
-  weights = List.filled_by(percents.size, i => WeightEntry {
-    id: assignment.sheet.sales[i].id,
-    weight: percents[i],
-  })
+  assignment
+}
 
-  change = Edit.of(assignment.worksheet, Worksheet { entries, weights })
-  _ = trainee.send(Server.practice.hand_in(id, Seen.of(assignment.sheet), change))
+// These two work on any case, from a screen that's up to date.
+pub fn save_amounts(trainee: TestClient, id: Str, amounts: [Amount], percents: [Weight] = []) {
+  Assignment { sheet, worksheet: saved, .. } = assignment_of(trainee, id)
+  change = Edit.of(saved, worksheet_for(sheet, amounts, percents))
+  _ = trainee.send(Server.practice.save(id, change))
+}
+
+pub fn hand_in_amounts(trainee: TestClient, id: Str, amounts: [Amount], percents: [Weight] = []) {
+  Assignment { sheet, worksheet: saved, .. } = assignment_of(trainee, id)
+  change = Edit.of(saved, worksheet_for(sheet, amounts, percents))
+  _ = trainee.send(Server.practice.hand_in(id, Seen.of(sheet), change))
+}
+
+// The figures go in the first few fields, in their order, and the rest are blank.
+fn worksheet_for(sheet: Sheet, amounts: [Amount], percents: [Weight]) -> Worksheet {
+  (differences, sales) = (sheet.differences, sheet.sales_to_weight())
+  expect amounts.size <= differences.size and percents.size <= sales.size
+  Worksheet {
+    entries: List.filled_by(differences.size, i => Entry {
+      id: differences[i].id,
+      amount: amounts.get(i),
+    }),
+    weights: List.filled_by(sales.size, i => WeightEntry {
+      id: sales[i].id,
+      weight: percents.get(i),
+    }),
+  }
+}
+
+pub fn elm_worksheet(amounts: [Amount]) -> Worksheet {
+  worksheet_for(case_form.sheet_of(elm_street()), amounts, [])
+}
+
+// The call from a screen that shows Elm Street with nothing saved. It doesn't open the case first,
+// so it suits a test of a refusal, a race or a screen that's out of date.
+pub fn elm_hand_in(id: Str, amounts: [Amount], reasoning: Str = "") -> ExportCall<Worksheet> {
+  change = Edit.of(elm_worksheet([]), Worksheet { ..elm_worksheet(amounts), reasoning })
+  Server.practice.hand_in(id, Seen.of(case_form.sheet_of(elm_street())), change)
 }

@@ -4,11 +4,9 @@ import server/scenarios { TestClient }
 import ./account { joined }
 import ./case_form { CaseForm }
 import ./fixtures {
-  blank, canceling, elm_street, faultless, filled_in, handing_in, published, supervisor, version,
-  widened,
+  canceling, faultless, hand_in_amounts, published, save_amounts, supervisor, version, widened,
 }
 import ./main { play }
-import ./practice
 import ./publishing
 
 with scenarios, test_tabs
@@ -48,11 +46,11 @@ test "a trainee's cases are grouped by how far they've got, and a supervisor's a
       ((title, dollars)) => published(sue, CaseForm { ..widened(dollars), title })
     ) else never
     sue.send(Server.publishing.set_deadline(version(due, 2), Clock.now() + 1h))
-    _ = ann.send(Server.practice.save(begun, Edit.of(blank(), filled_in([0, 1, 2]))))
-    _ = ann.send(handing_in(done, canceling, title: "Done"))
+    save_amounts(ann, begun, [0, 1, 2])
+    hand_in_amounts(ann, done, canceling)
     bo = joined("bo")
-    _ = bo.send(handing_in(done, faultless, title: "Done"))
-    _ = bo.send(handing_in(missed, faultless, title: "Missed"))
+    hand_in_amounts(bo, done, faultless)
+    hand_in_amounts(bo, missed, faultless)
     sue.send(Server.publishing.close(version(missed, 2)))
 
     tab = ann.open_tab("/")

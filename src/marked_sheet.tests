@@ -5,7 +5,7 @@ import ../share/dollars { Amount }
 import ../share/weights { Weight }
 import ./account { joined }
 import ./fixtures {
-  backward, canceling, elm_street, faultless, hand_in_amounts, handing_in, maple_amounts,
+  backward, canceling, elm_hand_in, elm_street, faultless, hand_in_amounts, maple_amounts,
   maple_court, one_sale, published, published_sample, supervisor,
 }
 import ./main { play }
@@ -14,7 +14,7 @@ with scenarios, test_tabs
 
 fn marking_of(amounts: [Amount]) -> BrowserTab {
   (id, ann) = (published(supervisor(), elm_street()), joined("ann"))
-  _ = ann.send(handing_in(id, amounts, reasoning: "I went by cost."))
+  _ = ann.send(elm_hand_in(id, amounts, reasoning: "I went by cost."))
   ann.open_tab("/practice/{id}")
 }
 
@@ -146,7 +146,7 @@ test "a direction is wrong either way round, but not for a zero or a range that 
     var form = elm_street()
     (form.differences[1].high, form.differences[2].low) = (0, 0)
     (id, ann) = (published(supervisor(), form), joined("ann"))
-    _ = ann.send(handing_in(id, [-9_000, 5_000, -11_500, 0]))
+    _ = ann.send(elm_hand_in(id, [-9_000, 5_000, -11_500, 0]))
     expect ann.open_tab("/practice/{id}").texts(css(".entered .badge + strong")) == ["−$9,000"]
   })
 }

@@ -4,8 +4,8 @@ import ../share/weights { Weight }
 import ./account { joined, signed_in }
 import ./case_form { CaseForm }
 import ./fixtures {
-  blank, elm_street, filled_in, hand_in_amounts, maple_amounts, maple_court, published,
-  published_sample, six_sales, supervisor, version,
+  assignment_of, elm_street, elm_worksheet, hand_in_amounts, maple_amounts, maple_court, published,
+  published_sample, save_amounts, six_sales, supervisor, version,
 }
 import ./main { play }
 import ./publishing
@@ -14,18 +14,17 @@ import ./authoring
 with scenarios
 
 fn saved_worksheet(trainee: TestClient, id: Str) -> Worksheet {
-  :working(assignment) = trainee.send(Server.practice.open(id)) else panic("it's been handed in")
-  assignment.worksheet
+  assignment_of(trainee, id).worksheet
 }
 
 test "each trainee's unfinished worksheet is their own, and lasts through a restart" {
   play(() => {
     (id, ann, bo) = (published(supervisor(), elm_street()), joined("ann"), joined("bo"))
-    _ = ann.send(Server.practice.save(id, Edit.of(blank(), filled_in([9_000, 0]))))
+    save_amounts(ann, id, [9_000, 0])
     kill()
     start([])
-    expect saved_worksheet(ann, id) == filled_in([9_000, 0])
-    expect saved_worksheet(bo, id) == blank()
+    expect saved_worksheet(ann, id) == elm_worksheet([9_000, 0])
+    expect saved_worksheet(bo, id) == elm_worksheet([])
   })
 }
 
@@ -33,7 +32,7 @@ test "a worksheet lasts while its case is withdrawn and corrected" {
   play(() => {
     (sue, ann) = (supervisor(), joined("ann"))
     id = published(sue, elm_street())
-    _ = ann.send(Server.practice.save(id, Edit.of(blank(), filled_in([9_000, -5_000]))))
+    save_amounts(ann, id, [9_000, -5_000])
     sue.send(Server.publishing.withdraw(version(id, 2)))
     expect ann.send(Server.practice.open(id)) fails e and e.kind is :not_found
 
@@ -77,7 +76,7 @@ test "the worksheet adds up what's typed, and is saved for another device" with 
     tab.type("Pool at 3 Pine Rd", "")
     expect tab.is_visible("Final value $321,500") and tab.has_text(css("footer"), "3 of 4 entered")
     tab.click("Save for later")
-    expect saved_worksheet(ann, id) == filled_in([20_000, -9_000, 12_000])
+    expect saved_worksheet(ann, id) == elm_worksheet([20_000, -9_000, 12_000])
     expect ann.open_tab("/practice/{id}", browser: "phone").value("Baths at 2 Oak Ave") == "−$9,000"
   })
 }
@@ -284,11 +283,11 @@ test "wherever their work was, a trainee is told of a correction before they han
 test "figures that change while the trainee is confirming aren't handed in" with test_tabs {
   play(() => {
     (id, ann) = (published(supervisor(), elm_street()), joined("ann"))
-    _ = ann.send(Server.practice.save(id, Edit.of(blank(), filled_in([1, 2, 3, 4]))))
+    save_amounts(ann, id, [1, 2, 3, 4])
     tab = ann.open_tab("/practice/{id}")
     tab.click("Hand in")
     _ = ann.send(
-      Server.practice.save(id, Edit.of(filled_in([1, 2, 3, 4]), filled_in([4, 3, 2, 1])))
+      Server.practice.save(id, Edit.of(elm_worksheet([1, 2, 3, 4]), elm_worksheet([4, 3, 2, 1])))
     )
     wait(15s)
     tab.click("Hand in for marking")

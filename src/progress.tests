@@ -2,8 +2,8 @@ import test_tabs { css }
 import server/scenarios { wait }
 import ./account { joined }
 import ./fixtures {
-  backward, canceling, elm_street, faultless, hand_in_amounts, handing_in, maple_amounts,
-  maple_court, published, supervisor, widened,
+  backward, canceling, elm_street, faultless, hand_in_amounts, maple_amounts, maple_court,
+  published, supervisor, widened,
 }
 import ./main { play }
 import ./marked_sheet { has_style }
@@ -20,10 +20,10 @@ test "a trainee's progress adds up their own attempts, feature by feature" {
     tab.click("Progress")
     expect tab.count(css(".empty")) == 1
 
-    _ = ann.send(handing_in(second, canceling))
+    hand_in_amounts(ann, second, canceling)
     wait(1m)
-    _ = ann.send(handing_in(first, backward))
-    _ = bo.send(handing_in(third, faultless))
+    hand_in_amounts(ann, first, backward)
+    hand_in_amounts(bo, third, faultless)
     tab.reload()
     expect tab.texts(css(".stats dd")) == ["2", "0", "1", "4 of 8"]
     expect tab.texts(css("td strong")) == ["$9,000", "$19,000"]
@@ -42,7 +42,7 @@ test "a trainee's progress adds up their own attempts, feature by feature" {
 test "a weighting score is beside the score on a case's card and in the history, if there is one" {
   play(() => {
     (sue, ann) = (supervisor(), joined("ann"))
-    _ = ann.send(handing_in(published(sue, elm_street()), canceling))
+    hand_in_amounts(ann, published(sue, elm_street()), canceling)
     tab = ann.open_tab("/")
     tab.click("Progress")
     expect not tab.is_visible("Weighting score")
@@ -63,7 +63,7 @@ test "a weighting score is beside the score on a case's card and in the history,
 test "features are one topic however their name is capitalized" {
   play(() => {
     (id, (ann, ann_id)) = (published(supervisor(), elm_street()), invited("ann"))
-    _ = ann.send(handing_in(id, canceling))
+    hand_in_amounts(ann, id, canceling)
     var report = ann.send(Server.attempts.report(id, ann_id))
     report.sales[1].lines[0].feature.name = "garage "
     expect topics_in([report]).map(topic => topic.name) == ["Garage", "Pool", "Baths"]

@@ -5,10 +5,10 @@ import ../share/weights { Weight }
 import ./account { joined }
 import ./case_form { CaseForm }
 import ./fixtures {
-  blank, elm_street, filled_in, maple_court, published, supervisor, version, widened,
+  assignment_of, elm_street, elm_worksheet, maple_court, published, save_amounts, supervisor,
+  version, widened,
 }
 import ./main { play }
-import ./practice
 import ./state { Status }
 import ./home { supervised_cases, trainee_cases }
 
@@ -199,7 +199,7 @@ fn deletion_warnings(author: TestClient, id: Str) -> List<Text> {
 
 // Saves a worksheet in a case that has just been published, which is then withdrawn.
 fn begin_and_withdraw(trainee: TestClient, author: TestClient, id: Str) {
-  _ = trainee.send(Server.practice.save(id, Edit.of(blank(), filled_in([9_000]))))
+  save_amounts(trainee, id, [9_000])
   author.send(Server.publishing.withdraw(version(id, 2)))
 }
 
@@ -217,8 +217,7 @@ test "deleting a withdrawn case warns of worksheets, whether or not it has any" 
     }
 
     sue.send(Server.publishing.publish(version(begun, 3), none))
-    expect ann.send(Server.practice.open(begun)) is :working(it)
-      and it.worksheet == filled_in([9_000])
+    expect assignment_of(ann, begun).worksheet == elm_worksheet([9_000])
   })
 }
 

@@ -2,8 +2,8 @@ import test_tabs { BrowserTab, css }
 import server/scenarios { becomes_true }
 import ./account { joined }
 import ./fixtures {
-  backward, canceling, elm_street, faultless, hand_in_amounts, handing_in, maple_amounts,
-  maple_court, published, supervisor, widened,
+  backward, canceling, elm_street, faultless, hand_in_amounts, maple_amounts, maple_court,
+  published, supervisor, widened,
 }
 import ./main { play }
 import ./marked_sheet { has_style }
@@ -15,10 +15,10 @@ with scenarios, test_tabs
 fn open_results() -> BrowserTab {
   sue = supervisor()
   (id, other_id) = (published(sue, elm_street()), published(sue, widened(1)))
-  _ = joined("ann").send(handing_in(id, faultless))
-  _ = joined("bo").send(handing_in(id, canceling))
-  _ = joined("cy").send(handing_in(id, backward))
-  _ = joined("di").send(handing_in(other_id, backward))
+  hand_in_amounts(joined("ann"), id, faultless)
+  hand_in_amounts(joined("bo"), id, canceling)
+  hand_in_amounts(joined("cy"), id, backward)
+  hand_in_amounts(joined("di"), other_id, backward)
   sue.send(Server.people.set_disabled(invited("ed").1, true))
   sue.open_tab("/cases/{id}")
 }
@@ -112,7 +112,7 @@ test "an attempt appears as it's handed in, and the case can then no longer be w
     id = published(sue, elm_street())
     tab = sue.open_tab("/cases/{id}")
     expect tab.is_visible("Nobody has handed in yet.")
-    _ = ann.send(handing_in(id, faultless))
+    hand_in_amounts(ann, id, faultless)
     expect becomes_true(15s, () => tab.texts(css(".stats dd")) == ["1 of 1", "1", "0", "$0"])
     tab.click("More")
     expect not tab.is_visible("Withdraw to edit")
@@ -126,7 +126,7 @@ test "feedback reaches its trainee, who can't change it" {
     id = published(sue, elm_street())
     praise = Server.review.give_feedback(id, ann_id, Edit.of("", "Perfect."))
     expect sue.send(praise) fails e and e.kind is :not_found
-    _ = ann.send(handing_in(id, canceling))
+    hand_in_amounts(ann, id, canceling)
     expect ann.send(praise) fails e and e.kind is :forbidden
 
     office = sue.open_tab("/cases/{id}/attempts/{ann_id}")
@@ -153,7 +153,7 @@ test "Cancel asks before it erases unsaved feedback, and otherwise doesn't" with
   play(() => {
     (sue, (ann, ann_id)) = (supervisor(), invited("ann"))
     id = published(sue, elm_street())
-    _ = ann.send(handing_in(id, canceling))
+    hand_in_amounts(ann, id, canceling)
     tab = sue.open_tab("/cases/{id}/attempts/{ann_id}")
     for step in ["Give feedback", "Cancel", "Give feedback"] { tab.click(step) }
     tab.type("Feedback for ann", "Cost isn't value.")

@@ -8,8 +8,8 @@ import ./account { joined }
 import ./authoring
 import ./case_form { CaseForm }
 import ./fixtures {
-  blank, canceling, elm_street, faultless, filled_in, hand_in_amounts, handing_in, maple_amounts,
-  maple_court, published, supervisor, version, widened,
+  assignment_of, canceling, elm_hand_in, elm_street, elm_worksheet, faultless, hand_in_amounts,
+  maple_amounts, maple_court, published, supervisor, version, widened,
 }
 import ./main { play }
 import ./publishing
@@ -50,16 +50,16 @@ test "a trainee can't tell what the ranges are, even after handing in another ca
     )
 
     sue.send(Server.publishing.publish(version(id, 2), none))
-    _ = ann.send(handing_in(published(sue, widened(1)), faultless))
-    _ = joined("bo").send(handing_in(id, faultless))
+    _ = ann.send(elm_hand_in(published(sue, widened(1)), faultless))
+    _ = joined("bo").send(elm_hand_in(id, faultless))
     try_to_supervise(ann, id, 3)
     try_to_supervise(cy, id, 3)
-    expect ann.send(handing_in(id, [9_000])) fails e and e.kind is :invalid
-    expect ann.send(handing_in(id, faultless[..3])) fails e and e.kind is :invalid
-    _ = ann.send(Server.practice.save(id, Edit.of(blank(), filled_in(faultless))))
+    expect ann.send(elm_hand_in(id, [9_000])) fails e and e.kind is :invalid
+    expect ann.send(elm_hand_in(id, faultless[..3])) fails e and e.kind is :invalid
+    _ = ann.send(Server.practice.save(id, Edit.of(elm_worksheet([]), elm_worksheet(faultless))))
 
     // The reply to Cy's hand-in is compared too. She signs out, since she may now see the ranges.
-    _ = cy.send(handing_in(id, faultless))
+    _ = cy.send(elm_hand_in(id, faultless))
     expect cy.post("/_calls/sign_out", "").status() == 204
   })
 }
@@ -81,7 +81,7 @@ test "a trainee can't tell what the weight ranges are, even from a case that no 
 
     sue.send(Server.publishing.publish(version(id, 2), none))
     try_to_supervise(ann, id, 3)
-    :working(shown) = ann.send(Server.practice.open(id)) else never
+    shown = assignment_of(ann, id)
     var begun = copy shown.worksheet
     for edit it in begun.weights { it.weight = 60 }
     _ = ann.send(Server.practice.save(id, Edit.of(shown.worksheet, begun)))
@@ -103,15 +103,15 @@ test "a trainee can't tell a draft from a deleted case, even if they had begun i
   two_worlds.run(play, worlds => {
     (sue, ann) = (supervisor(), joined("ann"))
     id = published(sue, elm_street())
-    _ = ann.send(Server.practice.save(id, Edit.of(blank(), filled_in([1]))))
+    _ = ann.send(Server.practice.save(id, Edit.of(elm_worksheet([]), elm_worksheet([1]))))
     sue.send(Server.publishing.withdraw(version(id, 2)))
     deleting = Server.authoring.delete(version(id, 3))
     _ = worlds.secretly(owner: sue, outsiders: [copy ann], () => sue.post_call(deleting))
 
     try_to_supervise(ann, id, 3)
-    saving = Server.practice.save(id, Edit.of(filled_in([1]), blank()))
+    saving = Server.practice.save(id, Edit.of(elm_worksheet([1]), elm_worksheet([])))
     expect ann.send(saving) fails e and e.kind is :not_found
-    expect ann.send(handing_in(id, faultless)) fails e and e.kind is :not_found
+    expect ann.send(elm_hand_in(id, faultless)) fails e and e.kind is :not_found
   })
 }
 
@@ -120,7 +120,7 @@ test "nobody else can tell what's in a worksheet, or that it's been begun" {
   two_worlds.run(play, worlds => {
     (sue, ann, bo) = (supervisor(), joined("ann"), joined("bo"))
     (id, unwanted) = (published(sue, elm_street()), published(sue, widened(1)))
-    change = Edit.of(blank(), filled_in([1]))
+    change = Edit.of(elm_worksheet([]), elm_worksheet([1]))
     _ = worlds.secretly(owner: ann, outsiders: [copy sue, copy bo], () => {
       _ = ann.send(Server.practice.save(unwanted, change))
       ann.post_call(Server.practice.save(id, change))
@@ -134,7 +134,7 @@ test "nobody else can tell what's in a worksheet, or that it's been begun" {
     sue.send(Server.publishing.publish(version(id, 3), none))
     sue.send(Server.publishing.close(version(id, 4)))
     sue.send(Server.publishing.set_deadline(version(id, 5), none))
-    _ = bo.send(handing_in(id, faultless))
+    _ = bo.send(elm_hand_in(id, faultless))
 
     // two_worlds can't make up this withdrawal either.
     sue.send(Server.people.invite("Flo", "flo@example.com", :trainee))
@@ -150,9 +150,9 @@ test "a trainee can't tell that another has handed in" {
     _ = worlds.secretly(
       owner: ann,
       outsiders: [copy bo],
-      () => ann.post_call(handing_in(id, canceling)),
+      () => ann.post_call(elm_hand_in(id, canceling)),
     )
-    _ = bo.send(Server.practice.save(id, Edit.of(blank(), blank())))
-    _ = bo.send(handing_in(id, faultless))
+    _ = bo.send(Server.practice.save(id, Edit.of(elm_worksheet([]), elm_worksheet([]))))
+    _ = bo.send(elm_hand_in(id, faultless))
   })
 }

@@ -2,7 +2,7 @@
 // would notice if a rule were weakened or removed.
 import ../share/weights { Weight }
 import ./case_form { CaseForm }
-import ./fixtures { canceling, elm_street, faultless, filled_in, maple_court, widened }
+import ./fixtures { canceling, elm_street, elm_worksheet, faultless, maple_court, widened }
 import ./worksheet
 
 fn sample_case() -> Case {
@@ -23,7 +23,7 @@ fn other_answers() -> AnswerKey {
 }
 
 fn attempt_by(trainee_id: Str, amounts: [Amount]) -> Private<Attempt> {
-  work = worksheet.to_work(filled_in(amounts), sample_case().sheet)
+  work = worksheet.to_work(elm_worksheet(amounts), sample_case().sheet)
   Private(trainee_id, Attempt { work, handed_in: Moment.epoch() })
 }
 
