@@ -2,11 +2,11 @@ import calls { Edit, Seen }
 import tasks
 import server/scenarios { anonymous, wait }
 import ./account { joined, signed_in }
-import ./authoring
 import ./case_form { RangedSale }
 import ./fixtures {
   assignment_of, canceling, elm_hand_in, elm_street, elm_worksheet, faultless, hand_in_amounts,
-  maple_amounts, maple_court, published, save_amounts, supervisor, version, widened,
+  maple_amounts, maple_court, published, republish, save_amounts, supervisor, version, widened,
+  withdraw,
 }
 import ./main { play }
 import ./people { invited }
@@ -140,13 +140,10 @@ test "an attempt isn't marked against a case that the trainee hasn't seen" {
   play(() => {
     (sue, ann) = (supervisor(), joined("ann"))
     id = published(sue, elm_street())
-    sue.send(Server.publishing.withdraw(version(id, 2)))
+    withdraw(sue, id)
     expect ann.send(elm_hand_in(id, faultless)) fails e and e.kind is :not_found
 
-    var corrected = elm_street()
-    corrected.differences[0].detail = "3-car"
-    _ = sue.send(Server.authoring.update(id, Edit.of(elm_street(), corrected)))
-    sue.send(Server.publishing.publish(version(id, 4), none))
+    republish(sue, id, form => { form.differences[0].detail = "3-car" })
     expect ann.send(elm_hand_in(id, faultless)) fails e and e.code == "changed_elsewhere"
   })
 }

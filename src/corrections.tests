@@ -3,12 +3,10 @@ import calls { Edit }
 import test_tabs { BrowserTab, css }
 import server/scenarios { TestClient, wait }
 import ./account { joined }
-import ./authoring
 import ./case_form { CaseForm }
-import ./fixtures { assignment_of, maple_amounts, maple_court, published, supervisor, version }
+import ./fixtures { assignment_of, correct, maple_amounts, maple_court, published, supervisor }
 import ./main { play }
 import ./practice
-import ./publishing
 
 with scenarios
 
@@ -29,21 +27,12 @@ fn Scene.type_amounts(self, third: Str = "-45000") {
   @tab.type("Living area at 3 Cedar St", third)
 }
 
-fn Scene.correct(self, absence: Absence, make_edit: fn(edit CaseForm)) {
+fn Scene.miss_correction(self, absence: Absence, make_edit: fn(edit CaseForm)) {
   if absence == :other_tab { @tab.hide() } else { @tab.set_network(:offline) }
   wait(10s)
-  @republish(make_edit)
+  correct(@sue, @id, make_edit)
   if absence == :other_tab { @tab.show() } else { @tab.set_network(:ok) }
   wait(40s)
-}
-
-fn Scene.republish(self, make_edit: fn(edit CaseForm)) {
-  @sue.send(Server.publishing.withdraw(version(@id, 2)))
-  was = @sue.send(Server.authoring.draft(@id))
-  var corrected = copy was
-  make_edit(edit corrected)
-  _ = @sue.send(Server.authoring.update(@id, Edit.of(was, corrected)))
-  @sue.send(Server.publishing.publish(version(@id, 4), none))
 }
 
 fn remove_cedar_street(edit form: CaseForm) { form.sales.truncate(2) }
@@ -70,7 +59,7 @@ test "a removed sale's amount counts nowhere, even if it was a slip" with test_t
   play(() => {
     scene = opened()
     scene.type_amounts(third: third)
-    scene.correct(absence, remove_cedar_street)
+    scene.miss_correction(absence, remove_cedar_street)
     expect scene.tab.value("Garage at 1 Ash St") == "+$9,000"
     expect scene.tab.value("Basement at 2 Beech St") == "−$10,000"
     scene.expect_hands_in(309_500)
@@ -82,7 +71,7 @@ test "nor does a removed difference's" with test_tabs {
   play(() => {
     scene = opened()
     scene.type_amounts()
-    scene.correct(absence, (edit form) => { _ = form.differences.remove(0) })
+    scene.miss_correction(absence, (edit form) => { _ = form.differences.remove(0) })
     scene.expect_hands_in(321_667)
   })
 }
@@ -91,7 +80,7 @@ test "a correction that removes a sale and changes a price gives the new value" 
   play(() => {
     scene = opened()
     scene.type_amounts()
-    scene.correct(:other_tab, (edit form) => {
+    scene.miss_correction(:other_tab, (edit form) => {
       remove_cedar_street(edit form)
       form.sales[0].price = 303_000
     })
@@ -104,7 +93,7 @@ test "a slip in a removed field doesn't stop a save" with test_tabs {
   play(() => {
     scene = opened()
     scene.type_amounts(third: "45,00")
-    scene.correct(:other_tab, remove_cedar_street)
+    scene.miss_correction(:other_tab, remove_cedar_street)
     scene.tab.click("Save for later")
     expect scene.saved_amounts() == [some(9_000), some(-10_000)]
     scene.expect_hands_in(309_500)
@@ -119,7 +108,7 @@ test "a slip in a removed sale's weight doesn't stop a hand-in" with test_tabs {
       scene.tab.type("Weight of {address}", weight)
     }
 
-    scene.correct(:other_tab, remove_cedar_street)
+    scene.miss_correction(:other_tab, remove_cedar_street)
     scene.expect_hands_in(309_400)
   })
 }
@@ -129,7 +118,7 @@ test "typing lasts through a press that's refused after a removal, and a reload"
     scene = opened()
     scene.type_amounts()
     scene.tab.type("Basement at 2 Beech St", "-10,00")
-    scene.correct(:other_tab, remove_cedar_street)
+    scene.miss_correction(:other_tab, remove_cedar_street)
     scene.tab.click("Hand in")
     expect scene.tab.texts(css(".cell .field-error")) == ["Enter a whole number."]
     wait(2s)
@@ -150,7 +139,7 @@ test "a removal doesn't let typing overwrite another device's save unasked" with
     phone.click("Save for later")
     wait(15s)
     if reloads { scene.tab.reload() }
-    scene.correct(:other_tab, remove_cedar_street)
+    scene.miss_correction(:other_tab, remove_cedar_street)
     scene.tab.click("Save for later")
     expect scene.saved_amounts() == [some(8_500), none]
   })
@@ -162,7 +151,7 @@ test "a removal that's learned of during a save isn't asked about either" with t
     scene.type_amounts()
     scene.tab.set_network(:offline)
     wait(10s)
-    scene.republish(remove_cedar_street)
+    correct(scene.sue, scene.id, remove_cedar_street)
     scene.tab.click("Save for later")
     scene.tab.set_network(:ok)
     wait(15s)
@@ -177,7 +166,7 @@ test "a removal takes away a question about the old value" with test_tabs {
     scene.type_amounts()
     scene.tab.click("Hand in")
     expect scene.tab.is_visible("Hand in a value of $324,667?")
-    scene.correct(:other_tab, remove_cedar_street)
+    scene.miss_correction(:other_tab, remove_cedar_street)
     expect not scene.tab.is_visible("Hand in for marking")
     scene.expect_hands_in(309_500)
   })
@@ -189,7 +178,7 @@ test "a new price stops one hand-in, whether it came before the question or afte
     scene = opened()
     scene.type_amounts()
     if is_after { scene.tab.click("Hand in") }
-    scene.correct(:other_tab, (edit form) => { form.sales[0].price = 303_000 })
+    scene.miss_correction(:other_tab, (edit form) => { form.sales[0].price = 303_000 })
     if not is_after { scene.tab.click("Hand in") }
     scene.tab.click("Hand in for marking")
     expect scene.saved_amounts() == [none, none, none]
@@ -242,7 +231,7 @@ test "whatever was typed and removed, the fields on the screen are all that coun
       if asked { enter(tab, "Weight of {sales[i].address}", story.weight, 30) }
     }
 
-    scene.correct(absence, (edit form) => {
+    scene.miss_correction(absence, (edit form) => {
       form.asks_for_weights = asks
       for edit sale in form.sales { (sale.low, sale.high) = (0, 100) }
       for i, story in stories {

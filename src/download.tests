@@ -7,7 +7,7 @@ import ./authoring
 import ./case_form { CaseForm }
 import ./fixtures {
   elm_street, hand_in_amounts, maple_amounts, maple_court, one_sale, published, published_sample,
-  save_amounts, supervisor, version,
+  republish, save_amounts, supervisor, version, withdraw,
 }
 import ./main { play }
 import ./people { invited }
@@ -146,15 +146,17 @@ test "a worksheet's file leaves out what a correction has taken off the screen" 
     (sue, ann) = (supervisor(), named("Ann"))
     id = published(sue, maple_court())
     save_amounts(ann, id, maple_amounts, percents: [60, 30, 10])
-    sue.send(Server.publishing.withdraw(version(id, 2)))
+    withdraw(sue, id)
     expect lines_for(ann, id) fails e and e.kind is :not_found
 
-    var corrected = CaseForm { ..maple_court(), asks_for_weights: each(true, false) }
-    corrected.sales.truncate(2)
-    corrected.differences.truncate(2)
-    _ = sue.send(Server.authoring.update(id, Edit.of(maple_court(), corrected)))
-    sue.send(Server.publishing.publish(version(id, 4), none))
-    if corrected.asks_for_weights {
+    asks_for_weights = each(true, false)
+    republish(sue, id, form => {
+      form.asks_for_weights = asks_for_weights
+      form.sales.truncate(2)
+      form.differences.truncate(2)
+    })
+
+    if asks_for_weights {
       expect lines_for(ann, id)[4..] == ["Ann,,Final value,,,,,,,"]
     } else {
       expect lines_for(ann, id)[2..] == ["Ann,,Final value,309500,,,,,,"]

@@ -5,9 +5,8 @@ import ../share/dollars { Amount }
 import ./account { joined, signed_in }
 import ./authoring
 import ./case_form { CaseForm, RangedDifference }
-import ./fixtures { elm_street, maple_court, published, supervisor, version }
+import ./fixtures { elm_street, maple_court, published, supervisor, withdraw }
 import ./main { play }
-import ./publishing
 
 with scenarios
 
@@ -182,7 +181,7 @@ test "a trainee's saved amount is still there for a sale that's kept" with test_
     tab.type("Living area at 3 Cedar St", "-45000")
     tab.click("Save for later")
     tab.visit("/")
-    client.send(Server.publishing.withdraw(version(id, 2)))
+    withdraw(client, id)
 
     scene = editing(client, id)
     scene.clash_over_cedar_street()

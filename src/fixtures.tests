@@ -148,6 +148,30 @@ pub fn published_sample(author: TestClient) -> Text {
   id
 }
 
+// Edits a draft, and saves it.
+pub fn revise(author: TestClient, id: Str, make_edit: fn(edit CaseForm)) {
+  saved = author.send(Server.authoring.draft(id))
+  var form = copy saved
+  make_edit(edit form)
+  _ = author.send(Server.authoring.update(id, Edit.of(saved, form)))
+}
+
+// Withdraws a case that `published` gave, edits it and publishes it again.
+pub fn correct(author: TestClient, id: Str, make_edit: fn(edit CaseForm)) {
+  withdraw(author, id)
+  republish(author, id, make_edit)
+}
+
+// These are its two halves, for a test of what happens in between.
+pub fn withdraw(author: TestClient, id: Str) {
+  author.send(Server.publishing.withdraw(version(id, 2)))
+}
+
+pub fn republish(author: TestClient, id: Str, make_edit: fn(edit CaseForm)) {
+  revise(author, id, make_edit)
+  author.send(Server.publishing.publish(version(id, 4), none))
+}
+
 // ## A trainee's steps
 
 // What the trainee's worksheet screen is sent.

@@ -4,8 +4,8 @@ import ../share/weights { Weight }
 import ./account { joined, signed_in }
 import ./case_form { CaseForm }
 import ./fixtures {
-  assignment_of, elm_street, elm_worksheet, hand_in_amounts, maple_amounts, maple_court, published,
-  published_sample, save_amounts, six_sales, supervisor, version,
+  assignment_of, correct, elm_street, elm_worksheet, hand_in_amounts, maple_amounts, maple_court,
+  published, published_sample, republish, save_amounts, six_sales, supervisor, version, withdraw,
 }
 import ./main { play }
 import ./publishing
@@ -33,13 +33,10 @@ test "a worksheet lasts while its case is withdrawn and corrected" {
     (sue, ann) = (supervisor(), joined("ann"))
     id = published(sue, elm_street())
     save_amounts(ann, id, [9_000, -5_000])
-    sue.send(Server.publishing.withdraw(version(id, 2)))
+    withdraw(sue, id)
     expect ann.send(Server.practice.open(id)) fails e and e.kind is :not_found
 
-    var corrected = elm_street()
-    _ = corrected.differences.remove(0)
-    _ = sue.send(Server.authoring.update(id, Edit.of(elm_street(), corrected)))
-    sue.send(Server.publishing.publish(version(id, 4), none))
+    republish(sue, id, form => { _ = form.differences.remove(0) })
     entries = saved_worksheet(ann, id).entries
     expect entries.map(it => it.amount) == [some(-5_000), none, none]
 
@@ -226,13 +223,10 @@ test "typing lasts while a case is withdrawn and corrected" with test_tabs {
     id = published(sue, elm_street())
     tab = joined("ann").open_tab("/practice/{id}")
     type_adjustments(tab)
-    sue.send(Server.publishing.withdraw(version(id, 2)))
+    withdraw(sue, id)
     expect becomes_true(15s, () => tab.has_text(css("h1"), "It may have been withdrawn."))
 
-    var corrected = elm_street()
-    corrected.sales[0].price = 302_000
-    _ = sue.send(Server.authoring.update(id, Edit.of(elm_street(), corrected)))
-    sue.send(Server.publishing.publish(version(id, 4), none))
+    republish(sue, id, form => { form.sales[0].price = 302_000 })
     expect becomes_true(15s, () => tab.is_visible("Final value $312,000"))
   })
 }
@@ -261,10 +255,9 @@ test "wherever their work was, a trainee is told of a correction before they han
     wait(2s)
     if whereabouts != :open_tab { tab.close() }
 
-    sue.send(Server.publishing.withdraw(version(id, 2)))
+    withdraw(sue, id)
     wait(15s)
-    _ = sue.send(Server.authoring.update(id, Edit.of(elm_street(), corrected)))
-    sue.send(Server.publishing.publish(version(id, 4), none))
+    republish(sue, id, form => { form = copy corrected })
     match whereabouts {
       :open_tab => wait(15s)
       :closed_tab => tab = ann.open_tab("/practice/{id}")
@@ -367,25 +360,21 @@ test "a weight is a whole percent from 0 to 100" with test_tabs {
 }
 
 // Ann saves weights of 60, 30 and 10, and the case is then corrected. Returns its id.
-fn saved_and_corrected(ann: TestClient, corrected: CaseForm) -> Text {
+fn saved_and_corrected(ann: TestClient, make_edit: fn(edit CaseForm)) -> Text {
   sue = supervisor()
   id = published(sue, maple_court())
   tab = ann.open_tab("/practice/{id}")
   type_maple_court(tab, ["60", "30", "10"])
   tab.click("Save for later")
   tab.close()
-  sue.send(Server.publishing.withdraw(version(id, 2)))
-  _ = sue.send(Server.authoring.update(id, Edit.of(maple_court(), corrected)))
-  sue.send(Server.publishing.publish(version(id, 4), none))
+  correct(sue, id, make_edit)
   id
 }
 
 test "weights are kept through a correction, but a removed sale's is ignored" with test_tabs {
-  var corrected = maple_court()
-  corrected.sales.truncate(2)
   play(() => {
     ann = joined("ann")
-    id = saved_and_corrected(ann, corrected)
+    id = saved_and_corrected(ann, form => form.sales.truncate(2))
     tab = ann.open_tab("/practice/{id}")
     expect tab.value("Weight of 1 Ash St") == "60" and tab.value("Weight of 2 Beech St") == "30"
     expect running_value(tab) == "Weights total 90%"
@@ -403,7 +392,7 @@ test "weights are kept through a correction, but a removed sale's is ignored" wi
 test "weights are ignored once a case no longer asks for them" with test_tabs {
   play(() => {
     ann = joined("ann")
-    id = saved_and_corrected(ann, CaseForm { ..maple_court(), asks_for_weights: false })
+    id = saved_and_corrected(ann, form => { form.asks_for_weights = false })
     tab = ann.open_tab("/practice/{id}")
     expect running_value(tab) == "Final value $324,667" and tab.count(css(".weight")) == 0
     for step in ["Hand in", "Hand in for marking"] { tab.click(step) }
@@ -414,18 +403,12 @@ test "weights are ignored once a case no longer asks for them" with test_tabs {
 
 test "typing lasts while a correction begins to ask for weights, or stops" with test_tabs {
   asks = each(true, false)
-  (was, corrected) = (
-    CaseForm { ..maple_court(), asks_for_weights: not asks },
-    CaseForm { ..maple_court(), asks_for_weights: asks },
-  )
   play(() => {
     sue = supervisor()
-    id = published(sue, was)
+    id = published(sue, CaseForm { ..maple_court(), asks_for_weights: not asks })
     tab = joined("ann").open_tab("/practice/{id}")
     tab.type("Garage at 1 Ash St", "9,000")
-    sue.send(Server.publishing.withdraw(version(id, 2)))
-    _ = sue.send(Server.authoring.update(id, Edit.of(was, corrected)))
-    sue.send(Server.publishing.publish(version(id, 4), none))
+    correct(sue, id, form => { form.asks_for_weights = asks })
     wait(15s)
     expect running_value(tab) == (if asks { "Weights total 0%" } else { "Final value $343,000" })
     expect tab.count(css(".weight")) == (if asks { 3 } else { 0 })

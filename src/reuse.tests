@@ -7,8 +7,8 @@ import ./attempts
 import ./authoring
 import ./case_form { CaseForm }
 import ./fixtures {
-  elm_street, hand_in_amounts, maple_court, published, published_sample, supervisor, version,
-  widened,
+  elm_street, hand_in_amounts, maple_court, published, published_sample, revise, supervisor,
+  version, widened,
 }
 import ./home { trainee_cases }
 import ./main { play }
@@ -43,13 +43,6 @@ fn publishes(author: TestClient, id: Str) -> Bool {
   }
 
   true
-}
-
-fn revise(author: TestClient, id: Str, make_edit: fn(edit CaseForm)) {
-  saved = author.send(Server.authoring.draft(id))
-  var form = copy saved
-  make_edit(edit form)
-  _ = author.send(Server.authoring.update(id, Edit.of(saved, form)))
 }
 
 test "a trainee can't try a copy with the ranges that its original showed them" {
