@@ -5,8 +5,7 @@ import ./account { joined, signed_in }
 import ./case_form { RangedSale }
 import ./fixtures {
   assignment_of, canceling, elm_hand_in, elm_street, elm_worksheet, faultless, hand_in_amounts,
-  maple_amounts, maple_court, published, republish, save_amounts, supervisor, version, widened,
-  withdraw,
+  maple_amounts, maple_court, published, save_amounts, supervisor, version, widened,
 }
 import ./main { play }
 import ./people { invited }
@@ -133,18 +132,6 @@ test "an attempt is refused if it's unfinished, a supervisor's, or late" {
     sue.send(Server.publishing.set_deadline(version(id, 2), Clock.now() + 1m))
     wait(1m)
     expect ann.send(elm_hand_in(id, faultless)) fails e and e.message.contains("has closed")
-  })
-}
-
-test "an attempt isn't marked against a case that the trainee hasn't seen" {
-  play(() => {
-    (sue, ann) = (supervisor(), joined("ann"))
-    id = published(sue, elm_street())
-    withdraw(sue, id)
-    expect ann.send(elm_hand_in(id, faultless)) fails e and e.kind is :not_found
-
-    republish(sue, id, form => { form.differences[0].detail = "3-car" })
-    expect ann.send(elm_hand_in(id, faultless)) fails e and e.code == "changed_elsewhere"
   })
 }
 

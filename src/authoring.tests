@@ -43,21 +43,6 @@ test "weight ranges are read back and copied, even while the draft doesn't ask f
   })
 }
 
-test "a draft isn't overwritten or deleted from a screen that's behind" {
-  play(() => {
-    (sue, sam) = (supervisor(), supervisor("sam"))
-    id = sue.send(Server.authoring.add(elm_street()))
-    change = Edit.of(elm_street(), CaseForm { ..elm_street(), large_error: 1 })
-    _ = sam.send(Server.authoring.update(id, change))
-
-    late_change = Edit.of(elm_street(), CaseForm { ..elm_street(), large_error: 2 })
-    expect sue.send(Server.authoring.update(id, late_change)) fails e
-      and e.code == "changed_elsewhere"
-    expect sue.send(Server.authoring.delete(version(id, 1))) fails e
-      and e.code == "changed_elsewhere"
-  })
-}
-
 test "a trainee can't read, write, copy or delete a draft" {
   play(() => {
     (id, ann) = (supervisor().send(Server.authoring.add(elm_street())), joined("ann"))
@@ -191,23 +176,6 @@ test "a supervisor reorders features, and removes a sale and a feature" with tes
     saved = sue.send(Server.authoring.draft(id))
     expect saved.features.map(it => it.id) == [12, 11] and saved.sales.map(it => it.id) == [21]
     expect saved.differences == [elm_street().differences[3]]
-  })
-}
-
-test "two supervisors edit one draft, and both changes are kept" with test_tabs {
-  play(() => {
-    (sue, sam) = (supervisor(), supervisor("sam"))
-    id = sue.send(Server.authoring.add(elm_street()))
-    (first, second) = (sue.open_tab("/cases/{id}/edit"), sam.open_tab("/cases/{id}/edit"))
-    second.type("Highest for Garage, sale 1", "10,500")
-    first.click("Remove sale 2")
-    first.click("Save draft")
-    wait(15s)
-    second.click("Save draft")
-    expect second.address() == "/cases/{id}/edit"  // The first press only shows what has changed.
-    second.click("Save draft")
-    saved = sue.send(Server.authoring.draft(id))
-    expect saved.differences.map(it => it.high) == [some(10_500), some(-4_000)]
   })
 }
 

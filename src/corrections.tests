@@ -1,14 +1,165 @@
-// A case is corrected while a trainee's worksheet is open, and they don't see it withdrawn.
+// A case is withdrawn, corrected and published again after a trainee has begun it.
 import calls { Edit }
 import test_tabs { BrowserTab, css }
-import server/scenarios { TestClient, wait }
+import server/scenarios { TestClient, becomes_true, wait }
 import ./account { joined }
+import ./authoring
 import ./case_form { CaseForm }
-import ./fixtures { assignment_of, correct, maple_amounts, maple_court, published, supervisor }
+import ./fixtures {
+  assignment_of, correct, elm_hand_in, elm_street, faultless, hand_in_amounts, maple_amounts,
+  maple_court, published, republish, save_amounts, supervisor, version, withdraw,
+}
 import ./main { play }
-import ./practice
+import ./practice { running_value, type_canceling, type_maple_court }
+import ./publishing
 
 with scenarios
+
+test "a worksheet lasts while its case is withdrawn and corrected" {
+  play(() => {
+    (sue, ann) = (supervisor(), joined("ann"))
+    id = published(sue, elm_street())
+    save_amounts(ann, id, [9_000, -5_000])
+    withdraw(sue, id)
+    expect ann.send(Server.practice.open(id)) fails e and e.kind is :not_found
+
+    republish(sue, id, form => { _ = form.differences.remove(0) })
+    entries = assignment_of(ann, id).worksheet.entries
+    expect entries.map(it => it.amount) == [some(-5_000), none, none]
+
+    sue.send(Server.publishing.withdraw(version(id, 5)))
+    sue.send(Server.authoring.delete(version(id, 6)))
+  })
+}
+
+test "an attempt isn't marked against a case that the trainee hasn't seen" {
+  play(() => {
+    (sue, ann) = (supervisor(), joined("ann"))
+    id = published(sue, elm_street())
+    withdraw(sue, id)
+    expect ann.send(elm_hand_in(id, faultless)) fails e and e.kind is :not_found
+
+    republish(sue, id, form => { form.differences[0].detail = "3-car" })
+    expect ann.send(elm_hand_in(id, faultless)) fails e and e.code == "changed_elsewhere"
+  })
+}
+
+test "typing lasts while a case is withdrawn and corrected" with test_tabs {
+  play(() => {
+    sue = supervisor()
+    id = published(sue, elm_street())
+    tab = joined("ann").open_tab("/practice/{id}")
+    type_canceling(tab)
+    withdraw(sue, id)
+    expect becomes_true(15s, () => tab.has_text(css("h1"), "It may have been withdrawn."))
+
+    republish(sue, id, form => { form.sales[0].price = 302_000 })
+    expect becomes_true(15s, () => tab.is_visible("Final value $312,000"))
+  })
+}
+
+// Where a trainee's work is while their case is being corrected.
+type Whereabouts = open_tab | closed_tab | saved
+
+test "wherever their work was, a trainee is told of a correction before they hand in"
+    with test_tabs {
+  set_time_limit(2m)
+  whereabouts = each(Whereabouts.open_tab, Whereabouts.closed_tab, Whereabouts.saved)
+  var corrected = elm_street()
+  if each(true, false) {
+    corrected.differences[0].detail = "3-car"
+  } else {
+    corrected.notes = "A garage bay is worth about $4,000."
+  }
+
+  play(() => {
+    (sue, ann) = (supervisor(), joined("ann"))
+    id = published(sue, elm_street())
+    var tab = ann.open_tab("/practice/{id}")
+    type_canceling(tab)
+    expect tab.count(css(".alert")) == 0
+    if whereabouts == :saved { tab.click("Save for later") }
+    wait(2s)
+    if whereabouts != :open_tab { tab.close() }
+
+    withdraw(sue, id)
+    wait(15s)
+    republish(sue, id, form => { form = copy corrected })
+    match whereabouts {
+      :open_tab => wait(15s)
+      :closed_tab => tab = ann.open_tab("/practice/{id}")
+      :saved => tab = ann.open_tab("/practice/{id}", browser: "phone")
+    }
+
+    warning = "withdrawn for correction on Mar 1, 2027"
+    expect tab.has_text(css("main"), warning)
+    tab.click("Hand in")
+    expect tab.has_text(css("dialog"), warning)
+    tab.click("Hand in for marking")
+    expect tab.is_visible("Right for the wrong reasons")
+  })
+}
+
+// ## Weights
+
+// Ann saves weights of 60, 30 and 10, and the case is then corrected. Returns its id.
+fn saved_and_corrected(ann: TestClient, make_edit: fn(edit CaseForm)) -> Text {
+  sue = supervisor()
+  id = published(sue, maple_court())
+  tab = ann.open_tab("/practice/{id}")
+  type_maple_court(tab, ["60", "30", "10"])
+  tab.click("Save for later")
+  tab.close()
+  correct(sue, id, make_edit)
+  id
+}
+
+test "weights are kept through a correction, but a removed sale's is ignored" with test_tabs {
+  play(() => {
+    ann = joined("ann")
+    id = saved_and_corrected(ann, form => form.sales.truncate(2))
+    tab = ann.open_tab("/practice/{id}")
+    expect tab.value("Weight of 1 Ash St") == "60" and tab.value("Weight of 2 Beech St") == "30"
+    expect running_value(tab) == "Weights total 90%"
+    expect hand_in_amounts(ann, id, maple_amounts[..2], percents: [60, 30]) fails e
+      and e.message.contains("total 100%")
+
+    tab.type("Weight of 2 Beech St", "40")
+    tab.click("Hand in")
+    expect tab.is_visible("Hand in a value of $309,400?")
+    tab.click("Hand in for marking")
+    expect tab.is_visible("Right for the right reasons")
+  })
+}
+
+test "weights are ignored once a case no longer asks for them" with test_tabs {
+  play(() => {
+    ann = joined("ann")
+    id = saved_and_corrected(ann, form => { form.asks_for_weights = false })
+    tab = ann.open_tab("/practice/{id}")
+    expect running_value(tab) == "Final value $324,667" and tab.count(css(".weight")) == 0
+    for step in ["Hand in", "Hand in for marking"] { tab.click(step) }
+    expect tab.has_text(css(".verdict"), "The final value of $324,667 is believable")
+    expect not tab.screen().lower_ascii().contains("weight")
+  })
+}
+
+test "typing lasts while a correction begins to ask for weights, or stops" with test_tabs {
+  asks = each(true, false)
+  play(() => {
+    sue = supervisor()
+    id = published(sue, CaseForm { ..maple_court(), asks_for_weights: not asks })
+    tab = joined("ann").open_tab("/practice/{id}")
+    tab.type("Garage at 1 Ash St", "9,000")
+    correct(sue, id, form => { form.asks_for_weights = asks })
+    wait(15s)
+    expect running_value(tab) == (if asks { "Weights total 0%" } else { "Final value $343,000" })
+    expect tab.count(css(".weight")) == (if asks { 3 } else { 0 })
+    expect tab.value("Garage at 1 Ash St") == "9,000"
+  })
+}
+
+// ## An open worksheet whose trainee doesn't see the case withdrawn
 
 type Absence = other_tab | offline
 

@@ -1,15 +1,49 @@
-// Sue and Admin have one draft open in the editor, and Admin saves first.
+// Two supervisors work on one draft at once.
+import calls { Edit }
 import test_tabs { BrowserTab, css }
 import server/scenarios { TestClient, wait }
 import ../share/dollars { Amount }
 import ./account { joined, signed_in }
 import ./authoring
 import ./case_form { CaseForm, RangedDifference }
-import ./fixtures { elm_street, maple_court, published, supervisor, withdraw }
+import ./fixtures { elm_street, maple_court, published, supervisor, version, withdraw }
 import ./main { play }
 
 with scenarios
 
+test "a draft isn't overwritten or deleted from a screen that's behind" {
+  play(() => {
+    (sue, sam) = (supervisor(), supervisor("sam"))
+    id = sue.send(Server.authoring.add(elm_street()))
+    change = Edit.of(elm_street(), CaseForm { ..elm_street(), large_error: 1 })
+    _ = sam.send(Server.authoring.update(id, change))
+
+    late_change = Edit.of(elm_street(), CaseForm { ..elm_street(), large_error: 2 })
+    expect sue.send(Server.authoring.update(id, late_change)) fails e
+      and e.code == "changed_elsewhere"
+    expect sue.send(Server.authoring.delete(version(id, 1))) fails e
+      and e.code == "changed_elsewhere"
+  })
+}
+
+test "two supervisors edit one draft, and both changes are kept" with test_tabs {
+  play(() => {
+    (sue, sam) = (supervisor(), supervisor("sam"))
+    id = sue.send(Server.authoring.add(elm_street()))
+    (first, second) = (sue.open_tab("/cases/{id}/edit"), sam.open_tab("/cases/{id}/edit"))
+    second.type("Highest for Garage, sale 1", "10,500")
+    first.click("Remove sale 2")
+    first.click("Save draft")
+    wait(15s)
+    second.click("Save draft")
+    expect second.address() == "/cases/{id}/edit"  // The first press only shows what has changed.
+    second.click("Save draft")
+    saved = sue.send(Server.authoring.draft(id))
+    expect saved.differences.map(it => it.high) == [some(10_500), some(-4_000)]
+  })
+}
+
+// Sue and Admin have one draft open in the editor, and Admin saves first.
 data Scene { client: TestClient, id: Text, sue: BrowserTab, admin: BrowserTab }
 
 const notes = "Prices are flat."

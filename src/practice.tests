@@ -4,12 +4,11 @@ import ../share/weights { Weight }
 import ./account { joined, signed_in }
 import ./case_form { CaseForm }
 import ./fixtures {
-  assignment_of, correct, elm_street, elm_worksheet, hand_in_amounts, maple_amounts, maple_court,
-  published, published_sample, republish, save_amounts, six_sales, supervisor, version, withdraw,
+  assignment_of, elm_street, elm_worksheet, hand_in_amounts, maple_court, published,
+  published_sample, save_amounts, six_sales, supervisor, version,
 }
 import ./main { play }
 import ./publishing
-import ./authoring
 
 with scenarios
 
@@ -28,27 +27,10 @@ test "each trainee's unfinished worksheet is their own, and lasts through a rest
   })
 }
 
-test "a worksheet lasts while its case is withdrawn and corrected" {
-  play(() => {
-    (sue, ann) = (supervisor(), joined("ann"))
-    id = published(sue, elm_street())
-    save_amounts(ann, id, [9_000, -5_000])
-    withdraw(sue, id)
-    expect ann.send(Server.practice.open(id)) fails e and e.kind is :not_found
-
-    republish(sue, id, form => { _ = form.differences.remove(0) })
-    entries = saved_worksheet(ann, id).entries
-    expect entries.map(it => it.amount) == [some(-5_000), none, none]
-
-    sue.send(Server.publishing.withdraw(version(id, 5)))
-    sue.send(Server.authoring.delete(version(id, 6)))
-  })
-}
-
 // ## Through the page
 
-// These are the amounts in `canceling`.
-fn type_adjustments(tab: BrowserTab) {
+// Fills in Elm Street with the amounts in `canceling`.
+pub fn type_canceling(tab: BrowserTab) {
   tab.type("Garage at 2 Oak Ave", "20,000")
   tab.type("Baths at 2 Oak Ave", "-9000")
   tab.type("Garage at 3 Pine Rd", "+$12,000")
@@ -63,7 +45,7 @@ test "the worksheet adds up what's typed, and is saved for another device" with 
     tab = ann.open_tab("/")
     tab.click("Elm Street")
     expect tab.is_visible("Final value $310,000") and tab.count(css(".cell.same")) == 2
-    type_adjustments(tab)
+    type_canceling(tab)
     expect tab.texts(css(".totals dd")) == [
       "$29,000 (9.7%)", "+$11,000 (+3.7%)", "$311,000", "$33,000 (10.3%)", "−$9,000 (−2.8%)",
       "$311,000",
@@ -135,7 +117,7 @@ test "a blank or a slip stops a hand-in, and typing lasts through a reload" with
   play(() => {
     id = published(supervisor(), elm_street())
     tab = joined("ann").open_tab("/practice/{id}")
-    type_adjustments(tab)
+    type_canceling(tab)
     tab.type("Baths at 2 Oak Ave", "")
     tab.click("Hand in")
     expect tab.texts(css(".cell .field-error")) == ["Enter an amount, or 0 if it's worth nothing."]
@@ -159,7 +141,7 @@ test "handing in works whatever the network does, and ends the worksheet everywh
     (id, ann) = (published(supervisor(), elm_street()), joined("ann"))
     (tab, phone) =
       (ann.open_tab("/practice/{id}"), ann.open_tab("/practice/{id}", browser: "phone"))
-    type_adjustments(tab)
+    type_canceling(tab)
     tab.click("Hand in")
     tab.set_network(each(:ok, :lost_request(1), :lost_reply(1)))
     tab.click("Hand in for marking")
@@ -175,7 +157,7 @@ test "a deadline that passes while the worksheet is open is explained" with test
     id = published(sue, elm_street())
     sue.send(Server.publishing.set_deadline(version(id, 2), Clock.now() + 2m))
     tab = joined("ann").open_tab("/practice/{id}")
-    type_adjustments(tab)
+    type_canceling(tab)
     tab.click("Hand in")
     wait(2m)
     tab.click("Hand in for marking")
@@ -190,7 +172,7 @@ test "on a phone, nothing overflows, and the marking opens at its verdict" with 
     tab = joined("ann").open_tab("/practice/{id}")
     tab.resize(390, 700)
     expect not tab.overflows_horizontally(css("html"))
-    type_adjustments(tab)
+    type_canceling(tab)
     tab.type("Your reasoning", "I went by cost.")
     tab.click("Hand in")
     tab.click("Hand in for marking")
@@ -217,62 +199,6 @@ test "at 1,280 pixels, all six sales show without scrolling sideways" with test_
   })
 }
 
-test "typing lasts while a case is withdrawn and corrected" with test_tabs {
-  play(() => {
-    sue = supervisor()
-    id = published(sue, elm_street())
-    tab = joined("ann").open_tab("/practice/{id}")
-    type_adjustments(tab)
-    withdraw(sue, id)
-    expect becomes_true(15s, () => tab.has_text(css("h1"), "It may have been withdrawn."))
-
-    republish(sue, id, form => { form.sales[0].price = 302_000 })
-    expect becomes_true(15s, () => tab.is_visible("Final value $312,000"))
-  })
-}
-
-// Where a trainee's work is while their case is being corrected.
-type Whereabouts = open_tab | closed_tab | saved
-
-test "wherever their work was, a trainee is told of a correction before they hand in"
-    with test_tabs {
-  set_time_limit(2m)
-  whereabouts = each(Whereabouts.open_tab, Whereabouts.closed_tab, Whereabouts.saved)
-  var corrected = elm_street()
-  if each(true, false) {
-    corrected.differences[0].detail = "3-car"
-  } else {
-    corrected.notes = "A garage bay is worth about $4,000."
-  }
-
-  play(() => {
-    (sue, ann) = (supervisor(), joined("ann"))
-    id = published(sue, elm_street())
-    var tab = ann.open_tab("/practice/{id}")
-    type_adjustments(tab)
-    expect tab.count(css(".alert")) == 0
-    if whereabouts == :saved { tab.click("Save for later") }
-    wait(2s)
-    if whereabouts != :open_tab { tab.close() }
-
-    withdraw(sue, id)
-    wait(15s)
-    republish(sue, id, form => { form = copy corrected })
-    match whereabouts {
-      :open_tab => wait(15s)
-      :closed_tab => tab = ann.open_tab("/practice/{id}")
-      :saved => tab = ann.open_tab("/practice/{id}", browser: "phone")
-    }
-
-    warning = "withdrawn for correction on Mar 1, 2027"
-    expect tab.has_text(css("main"), warning)
-    tab.click("Hand in")
-    expect tab.has_text(css("dialog"), warning)
-    tab.click("Hand in for marking")
-    expect tab.is_visible(verdict)
-  })
-}
-
 test "figures that change while the trainee is confirming aren't handed in" with test_tabs {
   play(() => {
     (id, ann) = (published(supervisor(), elm_street()), joined("ann"))
@@ -290,7 +216,7 @@ test "figures that change while the trainee is confirming aren't handed in" with
 
 // ## Weights
 
-fn type_maple_court(tab: BrowserTab, weights: [Str]) {
+pub fn type_maple_court(tab: BrowserTab, weights: [Str]) {
   tab.type("Garage at 1 Ash St", "9,000")
   tab.type("Basement at 2 Beech St", "-10,000")
   tab.type("Living area at 3 Cedar St", "-45,000")
@@ -301,7 +227,7 @@ fn saved_weights(trainee: TestClient, id: Str) -> List<Weight?> {
   saved_worksheet(trainee, id).weights.map(it => it.weight)
 }
 
-fn running_value(tab: BrowserTab) -> Text { tab.texts(css(".running-value strong")).join("") }
+pub fn running_value(tab: BrowserTab) -> Text { tab.texts(css(".running-value strong")).join("") }
 
 test "the worksheet's value is the weighted average, and that's what's handed in" with test_tabs {
   play(() => {
@@ -356,62 +282,5 @@ test "a weight is a whole percent from 0 to 100" with test_tabs {
       tab.click("Save for later")
       expect tab.count(css(".weight .field-error")) == 1 and saved_weights(ann, id)[0] is none
     }
-  })
-}
-
-// Ann saves weights of 60, 30 and 10, and the case is then corrected. Returns its id.
-fn saved_and_corrected(ann: TestClient, make_edit: fn(edit CaseForm)) -> Text {
-  sue = supervisor()
-  id = published(sue, maple_court())
-  tab = ann.open_tab("/practice/{id}")
-  type_maple_court(tab, ["60", "30", "10"])
-  tab.click("Save for later")
-  tab.close()
-  correct(sue, id, make_edit)
-  id
-}
-
-test "weights are kept through a correction, but a removed sale's is ignored" with test_tabs {
-  play(() => {
-    ann = joined("ann")
-    id = saved_and_corrected(ann, form => form.sales.truncate(2))
-    tab = ann.open_tab("/practice/{id}")
-    expect tab.value("Weight of 1 Ash St") == "60" and tab.value("Weight of 2 Beech St") == "30"
-    expect running_value(tab) == "Weights total 90%"
-    expect hand_in_amounts(ann, id, maple_amounts[..2], percents: [60, 30]) fails e
-      and e.message.contains("total 100%")
-
-    tab.type("Weight of 2 Beech St", "40")
-    tab.click("Hand in")
-    expect tab.is_visible("Hand in a value of $309,400?")
-    tab.click("Hand in for marking")
-    expect tab.is_visible("Right for the right reasons")
-  })
-}
-
-test "weights are ignored once a case no longer asks for them" with test_tabs {
-  play(() => {
-    ann = joined("ann")
-    id = saved_and_corrected(ann, form => { form.asks_for_weights = false })
-    tab = ann.open_tab("/practice/{id}")
-    expect running_value(tab) == "Final value $324,667" and tab.count(css(".weight")) == 0
-    for step in ["Hand in", "Hand in for marking"] { tab.click(step) }
-    expect tab.has_text(css(".verdict"), "The final value of $324,667 is believable")
-    expect not tab.screen().lower_ascii().contains("weight")
-  })
-}
-
-test "typing lasts while a correction begins to ask for weights, or stops" with test_tabs {
-  asks = each(true, false)
-  play(() => {
-    sue = supervisor()
-    id = published(sue, CaseForm { ..maple_court(), asks_for_weights: not asks })
-    tab = joined("ann").open_tab("/practice/{id}")
-    tab.type("Garage at 1 Ash St", "9,000")
-    correct(sue, id, form => { form.asks_for_weights = asks })
-    wait(15s)
-    expect running_value(tab) == (if asks { "Weights total 0%" } else { "Final value $343,000" })
-    expect tab.count(css(".weight")) == (if asks { 3 } else { 0 })
-    expect tab.value("Garage at 1 Ash St") == "9,000"
   })
 }
