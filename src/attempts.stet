@@ -20,7 +20,7 @@ pub data Report {
   marking: Marking,
   sales: List<MarkedSale>,
   feedback: Comment?,
-  may_give_feedback: Bool,
+  is_for_supervisor: Bool,  // Whether a supervisor asked for it, and not its trainee.
 }
 
 // Whether this marks what that trainee handed in for that case, against that case's ranges.
@@ -58,6 +58,13 @@ pub spec fn is_ready_to_mark(db: State, id: Str, trainee_id: Str) -> Bool {
     and db.saved_answers(id) is not none
 }
 
+// Whether that's so of every attempt that's been handed in for the case.
+pub spec fn can_mark_all(db: State, id: Str) -> Bool {
+  every trainee_id: Text {
+    if db.attempts.row((id, trainee_id)) is not none { is_ready_to_mark(db, id, trainee_id) }
+  }
+}
+
 export query report(user: User, db: State, id: Text, trainee_id: Text) -> Report {
   claim if succeeds { result.is_of(db, id, trainee_id) }
   claim if succeeds { result.adds_up() }
@@ -91,7 +98,7 @@ pub fn find_report(db: State, user: User, id: Str, trainee_id: Str) -> Report? {
     marking: marked_sheet.overall(case_sheet, answers, attempt.work),
     sales: marked_sheet.by_sale(case_sheet, answers, attempt.work),
     feedback: comment_on(db, user, id, trainee_id),
-    may_give_feedback: access.supervises(user),
+    is_for_supervisor: access.supervises(user),
   }
 }
 

@@ -30,7 +30,7 @@ test "a marking is shown after handing in, to that trainee and to supervisors" {
     _ = ann.send(elm_hand_in(id, canceling))
     _ = bo.send(elm_hand_in(id, faultless))
     expect ann.send(reading).marking.score == 19_000
-    expect sue.send(reading) == Report { ..ann.send(reading), may_give_feedback: true }
+    expect sue.send(reading) == Report { ..ann.send(reading), is_for_supervisor: true }
     expect bo.send(reading) fails e and e.kind is :not_found
     expect anonymous().send(reading) fails e and e.kind is :signed_out
   })

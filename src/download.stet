@@ -16,13 +16,7 @@ const max_name_bytes = 200
 pub data CsvFile { name: Text, text: Text }
 
 export query case_work(user: User, db: State, id: Text) -> CsvFile {
-  spec can_mark_all = every trainee_id: Text {
-    if db.attempts.row((id, trainee_id)) is not none {
-      attempts.is_ready_to_mark(db, id, trainee_id)
-    }
-  }
-
-  claim if can_mark_all { succeeds == (db.cases.row(id)?.is_published == true) }
+  claim if attempts.can_mark_all(db, id) { succeeds == (db.cases.row(id)?.is_published == true) }
 
   sheet = access.published_case(db, user, id).sheet
   rows = if access.supervises(user) {

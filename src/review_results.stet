@@ -23,13 +23,7 @@ export query results(user: User, db: State, id: Text) -> Results {
     fails calls.CallError(refusal) and access.is_for_supervisors(refusal)
   }
 
-  spec can_mark_all = every trainee_id: Text {
-    if db.attempts.row((id, trainee_id)) is not none {
-      attempts.is_ready_to_mark(db, id, trainee_id)
-    }
-  }
-
-  claim if access.supervises(user) and can_mark_all { succeeds }
+  claim if access.supervises(user) and attempts.can_mark_all(db, id) { succeeds }
   claim if succeeds {
     result.attempts.all_distinct(it => it.trainee_id) and every trainee_id: Text {
       result.attempts.any(it => it.trainee_id == trainee_id)

@@ -18,6 +18,6 @@ view PracticeScreen(id: Text) at "/practice/{id}" in Shell {
 view AttemptScreen(id: Text, trainee_id: Text) at "/cases/{id}/attempts/{trainee_id}" in Shell {
   live report = await Server.attempts.report(id, trainee_id)
 
-  if @report.may_give_feedback { <nav><a href="/cases/{id}">"← Everyone's results"</a></nav> }
+  if @report.is_for_supervisor { <nav><a href="/cases/{id}">"← Everyone's results"</a></nav> }
   <ReportView report={@report}/>
 }

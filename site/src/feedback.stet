@@ -17,13 +17,13 @@ pub view FeedbackNote(report: Report) {
       <div class="row">
         <h2>"Feedback from {feedback.author}"</h2>
         <RelativeTime at={feedback.written} is_past={true} class="muted"/>
-        if report.may_give_feedback {
+        if report.is_for_supervisor {
           <button class="small end" on.click={@is_editing = true}>"Edit feedback"</button>
         }
       </div>
       <Paragraphs text={feedback.text}/>
     </div>
-  } else if report.may_give_feedback {
+  } else if report.is_for_supervisor {
     <div class="row">
       <button class="primary" on.click={@is_editing = true}>"Give feedback"</button>
     </div>

@@ -25,7 +25,7 @@ pub view ReportView(report: Report) {
         ", {locale.date_time(report.handed_in)}"
       </p>
     </hgroup>
-    <DownloadButton case_id={report.case_id} is_for_class={report.may_give_feedback}/>
+    <DownloadButton case_id={report.case_id} is_for_class={report.is_for_supervisor}/>
   </header>
   <VerdictBanner report={report}/>
   <FeedbackNote report={report}/>
