@@ -105,10 +105,13 @@ fn topics_in(reports: [Report]) -> List<Topic> {
 fn add_lines(edit topics: Map<Text, Topic>, lines: [Line]) {
   claim total_error(topics.values())
     == total_error((old topics).values()) + lines.sum(line => line.adjustment.error().abs())
+  claim topics.values().sum(it => it.tally.highs)
+    == (old topics).values().sum(it => it.tally.highs)
+      + lines.sum(line => max(0, line.adjustment.amount - line.adjustment.range.high))
 
   for line in lines {
     name = line.feature.name
-    topics.get_or_insert(unicode.name_key(name), Topic { name }).tally.add(line.adjustment)
+    topics.get_or_insert(unicode.name_key(name), Topic { name }).tally.add(line.adjustment.error())
   }
 }
 

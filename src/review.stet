@@ -8,14 +8,13 @@ import fields
 import server/backend { Now, User }
 import server/private_rows { Private }
 import ../share/dollars { Range }
-import ../share/marking { Adjustment, Marking }
+import ../share/marking { Marking }
 import ../share/sheet { Prose, Sheet }
-import ../share/weighted_marking { Weighting }
 import ../share/weights { WeightRange }
 import ./access
 import ./attempts { Report }
 import ./authoring { Version }
-import ./marked_sheet { MarkedSale }
+import ./marked_sheet { Line, MarkedSale }
 import ./publishing
 import ./reuse { SharedRanges }
 import ./state { Feedback, State, Status }

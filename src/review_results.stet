@@ -41,84 +41,86 @@ export query results(user: User, db: State, id: Text) -> Results {
       == result.attempts.sum(it => it.marking.score)
   }
 
-  found = access.who_handed_in(db, user, id).map(trainee_id => result_of(db, user, id, trainee_id))
+  marked = access.who_handed_in(db, user, id).map(it => marked_attempt(db, user, id, it))
   proof tally.adds_up_in_parts(
-    found,
-    it => it.1,
-    it => it.adjustment.error().abs(),
-    it => it.0.marking.score,
+    marked,
+    it => it.adjustment_errors,
+    it => it.error.abs(),
+    it => it.row.marking.score,
   )
   Results {
-    attempts: found.map(it => it.0),
-    tallies: tallies_of(found.flat_map(it => it.1)),
-    weight_tallies: tallies_of(found.flat_map(it => it.2)),
+    attempts: marked.map(it => it.row),
+    tallies: tallies_of(marked.flat_map(it => it.adjustment_errors)),
+    weight_tallies: tallies_of(marked.flat_map(it => it.weight_errors)),
   }
 }
 
-// An adjustment, with the id of its difference, or a weight with that of its sale.
-data Placed { id: Int, adjustment: Adjustment }
+// What one attempt adds to the results.
+data MarkedAttempt { row: Result, adjustment_errors: List<Placed>, weight_errors: List<Placed> }
 
-// Returns an attempt's result, its adjustments and its weights.
-fn result_of(
-  db: State,
-  user: User,
-  id: Str,
-  trainee_id: Str,
-) -> (Result, List<Placed>, List<Placed>) {
+// An adjustment's error, with the id of its difference, or a weight's with that of its sale.
+data Placed { id: Int, error: Int }
+
+fn marked_attempt(db: State, user: User, id: Str, trainee_id: Str) -> MarkedAttempt {
   claim if succeeds {
-    result.0.trainee_id == trainee_id
-      and attempts.is_marking_of(result.0.marking, db, id, trainee_id)
-      and result.1.sum(it => it.adjustment.error().abs()) == result.0.marking.score
+    result.row.trainee_id == trainee_id
+      and attempts.is_marking_of(result.row.marking, db, id, trainee_id)
+      and result.adjustment_errors.sum(it => it.error.abs()) == result.row.marking.score
   }
 
   Report { trainee, handed_in, marking, sales, feedback, .. } =
     attempts.report(user, db, id, trainee_id)
-  placed =
-    sales.flat_map(sale => sale.lines.map(it => Placed { id: it.id, adjustment: it.adjustment }))
   proof tally.adds_up_in_parts(
     sales,
-    sale => sale.lines.map(it => Placed { id: it.id, adjustment: it.adjustment }),
-    it => it.adjustment.error().abs(),
+    sale => sale.lines.map(adjustment_error),
+    it => it.error.abs(),
     sale => sale.marking.score,
   )
-  row = Result { trainee_id, trainee, handed_in, marking, has_feedback: feedback is not none }
-  (row, placed, sales.filter_map(placed_weight))
+  MarkedAttempt {
+    row: Result { trainee_id, trainee, handed_in, marking, has_feedback: feedback is not none },
+    adjustment_errors: sales.flat_map(sale => sale.lines.map(adjustment_error)),
+    weight_errors: sales.filter_map(weight_error),
+  }
 }
 
-// A weight is tallied against its range just as an amount is.
-fn placed_weight(marked: MarkedSale) -> Placed? {
-  Weighting { weight, range } = try marked.weighting
-  adjustment = Adjustment { amount: weight, range: Range { low: range.low, high: range.high } }
-  Placed { id: marked.sale.id, adjustment }
+fn adjustment_error(line: Line) -> Placed {
+  claim result.error == line.adjustment.error()
+
+  Placed { id: line.id, error: line.adjustment.error() }
+}
+
+fn weight_error(marked: MarkedSale) -> Placed? {
+  claim result?.error == marked.weighting?.error()
+
+  Placed { id: marked.sale.id, error: (try marked.weighting).error() }
 }
 
 fn tallies_of(placed: [Placed]) -> Map<Int, Tally> {
-  claim every id: Int { (result.get(id) else Tally {}).is_of(placed_at(id, placed)) }
-  claim result.values().sum(it => it.lows + it.highs)
-    == placed.sum(it => it.adjustment.error().abs())
+  claim every id: Int { (result.get(id) else Tally {}).is_of(errors_at(id, placed)) }
+  claim result.values().sum(it => it.lows + it.highs) == placed.sum(it => it.error.abs())
 
   var tallies = Map<Int, Tally>()
   for done, next in placed {
     invariant every id: Int {
-      (tallies.get(id) else Tally {}).is_of(placed_at(id, placed[..done]))
+      (tallies.get(id) else Tally {}).is_of(errors_at(id, placed[..done]))
     }
 
-    tallies.get_or_insert(next.id, Tally {}).add(next.adjustment)
+    tallies.get_or_insert(next.id, Tally {}).add(next.error)
     prove every id: Int {
       identical(
-        placed_at(id, placed[..done + 1]),
-        placed_at(id, placed[..done]) + (if id == next.id { [next.adjustment] } else { [] }),
+        errors_at(id, placed[..done + 1]),
+        errors_at(id, placed[..done]) + (if id == next.id { [next.error] } else { [] }),
       )
     }
 
     prove (tallies.get(next.id) else Tally {}).is_of(
-      placed_at(next.id, placed[..done]) + [next.adjustment]
+      errors_at(next.id, placed[..done]) + [next.error]
     )
   }
 
   tallies
 }
 
-spec fn placed_at(id: Int, placed: [Placed]) -> [Adjustment] {
-  placed.filter(it => it.id == id).map(it => it.adjustment)
+spec fn errors_at(id: Int, placed: [Placed]) -> [Int] {
+  placed.filter(it => it.id == id).map(it => it.error)
 }
