@@ -36,20 +36,7 @@ view NewCaseScreen() at "/new-case" in Shell {
     <drafts.Autosave name="new case"/>
     <UndoUnfinishedWeightRanges draft={edit @draft} saved_sales={[]}/>
     <CaseFields draft={edit @draft}/>
-    <footer class="action-bar">
-      <button class="primary">"Save draft"</button>
-      <button
-        type="button"
-        on.click={
-          if await may_discard(form_id) {
-            form.reset()
-            router.push("/")
-          }
-        }
-      >
-        "Cancel"
-      </button>
-    </footer>
+    <Buttons exit="/"/>
   </form>
 }
 
@@ -73,19 +60,24 @@ view EditCaseScreen(id: Text) at "/cases/{id}/edit" in Shell {
     <KeepRowsTogether draft={edit @draft} saved={@saved}/>
     <UndoUnfinishedWeightRanges draft={edit @draft} saved_sales={@saved.sales}/>
     <CaseFields draft={edit @draft}/>
-    <footer class="action-bar">
-      <button class="primary">"Save draft"</button>
-      <button
-        type="button"
-        on.click={
-          if await may_discard(form_id) {
-            form.reset()
-            router.push("/cases/{id}")
-          }
-        }
-      >
-        "Cancel"
-      </button>
-    </footer>
+    <Buttons exit="/cases/{id}"/>
   </form>
+}
+
+// `exit` is where Cancel leads.
+view Buttons(exit: Href) {
+  <footer class="action-bar">
+    <button class="primary">"Save draft"</button>
+    <button
+      type="button"
+      on.click={
+        if await may_discard(form_id) {
+          form.reset()
+          router.push(exit)
+        }
+      }
+    >
+      "Cancel"
+    </button>
+  </footer>
 }
