@@ -72,6 +72,8 @@ input.dollars { width: 100%; min-width: 0; text-align: end; font-variant-numeric
   flex-wrap: wrap;
   align-items: baseline;
   gap: .25rem .75rem;
+}
+.chart-group, .chart-line {
   margin-block: .75rem .25rem;
   padding-top: .75rem;
   border-top: 1px solid var(--border);

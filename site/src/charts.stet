@@ -26,6 +26,23 @@ pub view AxisLabels() {
   </div>
 }
 
+// A card of rows of bars. The rows are given the longest of `bar_lengths`, so that they share one
+// scale and any two bars can be compared.
+pub view Chart(
+  heading: Str,
+  bar_lengths: [Int],
+  rows: view(Int),
+  has_groups: Bool = false,
+  ...div,
+) {
+  <div class="card" ...>
+    <div class="chart-row"><h2>{heading}</h2><AxisLabels/></div>
+    // Each group begins with a line, so a chart without groups needs its own under the heading.
+    if not has_groups { <div class="chart-line"></div> }
+    rows(bar_lengths.max() else 0)
+  </div>
+}
+
 // What a chart's errors are measured in. Those of weights are percentage points.
 pub type Unit = dollars | points
 
@@ -70,6 +87,8 @@ pub view ValueGauge(marking: Marking) {
     </div>
   </div>
 }
+
+pub fn longer_bar(tally: Tally) -> Int { max(tally.lows, tally.highs) }
 
 // One row of a chart, for a group of adjustments or weights.
 pub view TallyRow(name: Str, tally: Tally, longest: Int, detail: Str = "", unit: Unit = :dollars) {

@@ -7,7 +7,7 @@ import ../../src/people { Person }
 import ../../src/review { Result, Results }
 import ../../src/tally { Tally }
 import ./badges { VerdictBadge, VerdictCounts }
-import ./charts { AxisLabels, TallyRow }
+import ./charts { Chart, TallyRow, longer_bar }
 import ./class_plot { ClassPlot }
 import ./money { dollars }
 import ./weighting_column { weighting_columns }
@@ -95,35 +95,40 @@ view ResultTable(case_id: Str, attempts: List<Result>) {
 }
 
 view TroubleSpots(sheet: Sheet, tallies: Map<Int, Tally>) {
-  live longest = tallies.values().map(tally => max(tally.lows, tally.highs)).max() else 0
-
-  <div class="card">
-    <div class="chart-row"><h2>"Everyone's errors, added up"</h2><AxisLabels/></div>
-    for sale in sheet.sales {
-      <div class="chart-group"><h3>{sale.address}</h3></div>
-      for feature in sheet.features {
-        difference = sheet.difference(sale.id, feature.id) else continue
-        tally = tallies.get(difference.id) else continue
-        <TallyRow
-          name={feature.name}
-          detail="{difference.detail} → {feature.detail}"
-          tally={tally}
-          longest={@longest}
-        />
+  <Chart
+    heading="Everyone's errors, added up"
+    bar_lengths={tallies.values().map(longer_bar)}
+    has_groups={true}
+  >
+    view rows(longest) {
+      for sale in sheet.sales {
+        <div class="chart-group"><h3>{sale.address}</h3></div>
+        for feature in sheet.features {
+          difference = sheet.difference(sale.id, feature.id) else continue
+          tally = tallies.get(difference.id) else continue
+          <TallyRow
+            name={feature.name}
+            detail="{difference.detail} → {feature.detail}"
+            tally={tally}
+            longest={longest}
+          />
+        }
       }
     }
-  </div>
+  </Chart>
 }
 
 view ClassWeights(sheet: Sheet, tallies: Map<Int, Tally>) {
-  live longest = tallies.values().map(tally => max(tally.lows, tally.highs)).max() else 0
-
-  <div class="card class-weights">
-    <div class="chart-row"><h2>"Everyone's weights"</h2><AxisLabels/></div>
-    <div class="chart-group"></div>
-    for sale in sheet.sales {
-      tally = tallies.get(sale.id) else continue
-      <TallyRow name={sale.address} tally={tally} longest={@longest} unit={:points}/>
+  <Chart
+    class="class-weights"
+    heading="Everyone's weights"
+    bar_lengths={tallies.values().map(longer_bar)}
+  >
+    view rows(longest) {
+      for sale in sheet.sales {
+        tally = tallies.get(sale.id) else continue
+        <TallyRow name={sale.address} tally={tally} longest={longest} unit={:points}/>
+      }
     }
-  </div>
+  </Chart>
 }

@@ -1,36 +1,35 @@
 // How far each of an attempt's adjustments falls above or below its range.
 import ../../share/marking { Adjustment }
 import ../../src/marked_sheet { Line, MarkedSale }
-import ./charts { AxisLabels, ErrorBars }
+import ./charts { Chart, ErrorBars }
 import ./gross_and_net { GrossAndNet }
 import ./money { dollars, range_text, signed }
 
 pub view ErrorChart(sales: List<MarkedSale>) {
-  // All the sales share one scale, so that any two bars can be compared.
-  live longest =
-    sales.flat_map(it => it.lines.map(line => line.adjustment.error().abs())).max() else 0
+  live distances = sales.flat_map(it => it.lines.map(line => line.adjustment.error().abs()))
 
-  <div class="card error-chart">
-    <div class="chart-row"><h2>"Each adjustment"</h2><AxisLabels/></div>
-    for marked in sales key marked.sale.id {
-      <div class="chart-group">
-        <h3>{marked.sale.address}</h3>
-        <p class="muted">
-          "Sold for {dollars(marked.sale.price)}, adjusted to {dollars(marked.marking.value)}"
-        </p>
-        <dl class="gross-and-net">
-          <GrossAndNet
-            sale={marked.sale}
-            amounts={marked.lines.map(line => Int(line.adjustment.amount))}
-          />
-        </dl>
-        if marked.marking.cancels {
-          <span class="badge danger">"Large errors cancel in this sale"</span>
-        }
-      </div>
-      for line in marked.lines { <ErrorRow line={line} longest={@longest}/> }
+  <Chart class="error-chart" heading="Each adjustment" bar_lengths={@distances} has_groups={true}>
+    view rows(longest) {
+      for marked in sales key marked.sale.id {
+        <div class="chart-group">
+          <h3>{marked.sale.address}</h3>
+          <p class="muted">
+            "Sold for {dollars(marked.sale.price)}, adjusted to {dollars(marked.marking.value)}"
+          </p>
+          <dl class="gross-and-net">
+            <GrossAndNet
+              sale={marked.sale}
+              amounts={marked.lines.map(line => Int(line.adjustment.amount))}
+            />
+          </dl>
+          if marked.marking.cancels {
+            <span class="badge danger">"Large errors cancel in this sale"</span>
+          }
+        </div>
+        for line in marked.lines { <ErrorRow line={line} longest={longest}/> }
+      }
     }
-  </div>
+  </Chart>
 }
 
 view ErrorRow(line: Line, longest: Int) {

@@ -2,7 +2,7 @@
 import extra/data_table { column }
 import ../../src/progress { PastAttempt, Progress, Topic }
 import ./badges { VerdictBadge, VerdictCounts }
-import ./charts { AxisLabels, TallyRow }
+import ./charts { Chart, TallyRow, longer_bar }
 import ./layout { Shell }
 import ./money { dollars }
 import ./weighting_column { weighting_columns }
@@ -59,13 +59,14 @@ view History(trainee_id: Str, history: List<PastAttempt>) {
 }
 
 view Topics(topics: List<Topic>) {
-  live longest = topics.map(topic => max(topic.tally.lows, topic.tally.highs)).max() else 0
-
-  <div class="card">
-    <div class="chart-row"><h2>"Errors by feature, worst first"</h2><AxisLabels/></div>
-    <div class="chart-group"></div>
-    for topic in topics key topic.name {
-      <TallyRow name={topic.name} tally={topic.tally} longest={@longest}/>
+  <Chart
+    heading="Errors by feature, worst first"
+    bar_lengths={topics.map(it => longer_bar(it.tally))}
+  >
+    view rows(longest) {
+      for topic in topics key topic.name {
+        <TallyRow name={topic.name} tally={topic.tally} longest={longest}/>
+      }
     }
-  </div>
+  </Chart>
 }
