@@ -41,6 +41,7 @@ pub data Marking {
   value: Int,
 
   // The least and the most that the value could be with everything in its range.
+  // believable_values.stet works out the same for a case's own screen.
   lowest: Int,
   highest: Int,
 

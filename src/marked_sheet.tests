@@ -1,14 +1,17 @@
 // These read a marking back from the page. fixtures.tests has the figures, worked out by hand.
 import test_tabs { BrowserTab, css }
 import server/scenarios
+import ../share/believable_values { Span, believable, plain_span }
 import ../share/dollars { Amount }
 import ../share/weights { Weight }
 import ./account { joined }
+import ./case_form
 import ./fixtures {
   backward, canceling, elm_hand_in, elm_street, faultless, hand_in_amounts, maple_amounts,
   maple_court, one_sale, published, published_sample, supervisor,
 }
 import ./main { play }
+import ./sample_case
 
 with scenarios, test_tabs
 
@@ -293,4 +296,22 @@ test "each weight is charted by its distance from its range, and leaves its sale
     expect tab.texts(css(".error-chart b")) == ["In range", "In range", "In range"]
     expect tab.has_text(css(".error-chart"), "Sold for $400,000, adjusted to $355,000")
   })
+}
+
+// ## A case's own screen
+
+test "a case's believable values are those that its attempts are marked against" {
+  form = each(elm_street(), one_sale(), maple_court(), sample_case.alder_court())
+  (sheet, answers) = (case_form.sheet_of(form), case_form.answers_of(form))
+  var work = Work { amounts: Map.of(sheet.differences, it => (it.id, Amount(0))) }
+  for i, sale in sheet.sales {
+    work.weights[sale.id] = if i == 0 { 100 } else { 0 }
+  }
+
+  Marking { lowest, highest, .. } = overall(sheet, answers, work)
+  expect believable(sheet, answers.ranges, answers.weight_ranges) == Span { lowest, highest }
+  for marked in by_sale(sheet, answers, work) {
+    expect plain_span([marked.sale], sheet, answers.ranges)
+      == Span { lowest: marked.marking.lowest, highest: marked.marking.highest }
+  }
 }

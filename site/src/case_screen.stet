@@ -1,9 +1,8 @@
 // A supervisor's screen for one case.
 import locale
 import widgets/tabs
-import ../../share/marking { indicated_value }
-import ../../share/sheet { Sale, Sheet }
-import ../../share/weights { least_value, most_value }
+import ../../share/believable_values { Span, believable, plain_span }
+import ../../share/sheet { Sheet }
 import ../../src/people
 import ../../src/reuse { SharedRanges }
 import ../../src/review { Overview }
@@ -100,7 +99,9 @@ view Ranges(overview: Overview) {
   } else {
     <p>
       "A final value of "
-      <strong>{span_text(believable(overview))}</strong>
+      <strong>
+        {span_text(believable(overview.sheet, overview.ranges, overview.weight_ranges))}
+      </strong>
       " is believable. A sale or a whole attempt is pointed out if its highs and its lows each add up to {dollars(overview.large_error)} or more."
     </p>
   }
@@ -115,7 +116,7 @@ view Ranges(overview: Overview) {
     view totals(sale) {
       if overview.obstacle is none {
         <dt>"Adjusted"</dt>
-        <dd>{span_text(plain_span(overview, [sale]))}</dd>
+        <dd>{span_text(plain_span([sale], overview.sheet, overview.ranges))}</dd>
       }
       if overview.sheet.asks_for_weights {
         <dt>"Weight"</dt>
@@ -131,24 +132,4 @@ view Ranges(overview: Overview) {
   </ComparisonGrid>
 }
 
-fn span_text(span: (Int, Int)) -> Text { "{dollars(span.0)} to {dollars(span.1)}" }
-
-// The least and the most that a finished case's final value can be, with everything in its range.
-fn believable(overview: Overview) -> (Int, Int) {
-  sales = overview.sheet.sales
-  if not overview.sheet.asks_for_weights { return plain_span(overview, sales) }
-  spans = sales.map(sale => plain_span(overview, [sale]))
-  ranges = sales.filter_map(sale => copy overview.weight_ranges.get(sale.id))
-  (least_value(spans.map(it => it.0), ranges), most_value(spans.map(it => it.1), ranges))
-}
-
-// The same for the plain average of these sales.
-fn plain_span(overview: Overview, sales: [Sale]) -> (Int, Int) {
-  prices = sales.map(sale => sale.price)
-  ranges = overview.sheet.differences
-    .filter(difference => sales.any(sale => sale.id == difference.sale_id))
-    .filter_map(difference => copy overview.ranges.get(difference.id))
-  lowest = indicated_value(prices, ranges.sum(range => Int(range.low)))
-  highest = indicated_value(prices, ranges.sum(range => Int(range.high)))
-  (lowest, highest)
-}
+fn span_text(span: Span) -> Text { "{dollars(span.lowest)} to {dollars(span.highest)}" }
