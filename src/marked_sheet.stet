@@ -217,6 +217,9 @@ spec fn distance(id: Int, answers: AnswerKey, work: Work) -> Int {
   max(0, amount - range.high) + max(0, range.low - amount)
 }
 
+// Each branch ends by repeating what `mark_weighted` or `mark` claims of the value. Those claims
+// only hold of a call that returns, and the prover can't rule out an overflow in the calls here.
+// So `marks_the_value_shown` can't be proved without the repeats.
 pub spec fn marks_the_whole(
   marking: Marking,
   sheet: Sheet,

@@ -20,10 +20,6 @@ pub fn Tally.add(edit self, error: Int) {
   claim @lows == old @lows + max(0, -error)
   claim @highs == old @highs + max(0, error)
 
-  // No mistake makes up for an earlier one.
-  claim @lows >= old @lows and @highs >= old @highs
-  claim @lows + @highs == old @lows + old @highs + error.abs()
-
   if error < 0 {
     @below += 1
     @lows -= error

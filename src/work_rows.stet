@@ -85,7 +85,7 @@ pub fn of_worksheet(trainee: Str, sheet: Sheet, work: Work) -> List<Row> {
     row == Row { trainee, sale: row.sale, item: row.item, entered: row.entered }
   }
 
-  // The work may still have an amount or a weight that a correction has taken off the screen.
+  // `value_so_far` takes plain Ints, and a Map of Amounts doesn't convert by itself.
   amounts = Map.of(sheet.differences, it => (it.id, Int(work.amounts.get(it.id) else 0)))
   percents = sheet.sales.filter_map(sale => work.weights.get(sale.id))
   rows = sheet.sales.flat_map(sale => unmarked_rows(trainee, sale, sheet, work))
