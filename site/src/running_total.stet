@@ -1,9 +1,10 @@
 // What a worksheet comes to so far, as it's typed.
 import editing { Draft }
-import ../../share/running_value { value_so_far }
-import ../../share/sheet { Sheet }
+import ../../share/running_value { amounts_of, value_so_far }
+import ../../share/sheet { Sale, Sheet }
 import ../../share/weights { Weight }
 import ../../src/worksheet { Worksheet }
+import ./gross_and_net { GrossAndNet }
 import ./money { dollars }
 
 // `amounts` is by the id of each difference. There's no final value until any weights are finished.
@@ -28,6 +29,14 @@ pub view RunningValue(sheet: Sheet, total: RunningTotal) {
       <small>"There's no final value until every sale has a weight, and they total 100%"</small>
     }
   </p>
+}
+
+pub view SaleTotals(sheet: Sheet, sale: Sale, amounts: Map<Int, Int>) {
+  live own = amounts_of(sale, sheet, amounts)
+
+  <GrossAndNet sale={sale} amounts={@own}/>
+  <dt>"Adjusted price"</dt>
+  <dd><strong>{dollars(sale.price + @own.sum())}</strong></dd>
 }
 
 fn entered_amounts(draft: Draft<Worksheet>) -> Map<Int, Int> {

@@ -7,11 +7,13 @@ import widgets/toasts
 import ../../src/practice { Assignment }
 import ../../src/worksheet { Worksheet }
 import ./badges { Deadline }
+import ./comparison_grid { ComparisonGrid }
 import ./download_button { DownloadButton }
 import ./handing_in { confirm_hand_in }
-import ./running_total { RunningValue, total_of }
+import ./money { AmountInput }
+import ./running_total { RunningValue, SaleTotals, total_of }
+import ./weight_input { WeightInput }
 import ./worksheet_corrections { SheetAsSeen, correction_warning, following_corrections }
-import ./worksheet_grid { WorksheetGrid }
 
 const form_name = "worksheet"
 
@@ -50,7 +52,28 @@ pub view WorksheetForm(assignment: Assignment) {
     }
   >
     <drafts.Autosave name={form_name}/>
-    <WorksheetGrid sheet={@sheet} draft={edit @draft} amounts={@total.amounts}/>
+    // In a view of their own, these fields made each key about a third slower in the largest case.
+    <ComparisonGrid sheet={@sheet}>
+      view adjustment(difference, place) {
+        i = @draft.entries.find_where(entry => entry.id.value() == difference.id) else return
+        <AmountInput
+          aria-label={place}
+          placeholder="+ or −"
+          amount={edit @draft.entries[i].amount}
+        />
+      }
+      view totals(sale) {
+        <SaleTotals sheet={@sheet} sale={sale} amounts={@total.amounts}/>
+        i = @draft.weights.find_where(entry => entry.id.value() == sale.id) else return
+        <dt>"Weight"</dt>
+        <dd class="weight">
+          <WeightInput
+            aria-label="Weight of {sale.address}"
+            weight={edit @draft.weights[i].weight}
+          />
+        </dd>
+      }
+    </ComparisonGrid>
     <label>
       "Your reasoning"
       <textarea
