@@ -82,4 +82,4 @@ For a hosting service, run `stet release --verify --target x86_64-linux-gnu` and
 - ADMIN_EMAIL and ADMIN_PASSWORD add an admin, and without them nobody can sign in to a new server. Use an address that's yours, since its mail can reset the password. If no admin can sign in, a new address adds another.
 - SMTP is the mail relay's HOST:PORT, and SMTP_LOGIN is user:password@HOST if it needs a login. MAIL_FROM is the sender's address, and SITE_URL is where a mail's links lead.
 
-An earlier release can't read what this one saves, so back up before upgrading from one without weights.
+An earlier release can't read what this one saves, so back up before upgrading from one without weights. Have supervisors save their drafts before any upgrade, since unsaved typing in the editor may afterward only be listed, to copy.
